@@ -1,0 +1,42 @@
+// Who may do what. Handlers look inside quotes only through these functions, and don't test the
+// caller themselves. An applicant may do anything with their own quotes, and nobody else sees them.
+import error
+import server/http
+import server/private_rows { Private, Reader }
+import server/saved_state { Tx }
+import ./quote { Quote }
+import ./state { State }
+
+// Who is asking. The field is private, so that handlers can't read a row themselves.
+pub check Viewer { reader: Reader }
+
+pub fn viewer_for(caller: http.SignedIn<Text>) -> Viewer {
+  claim result.reader.owner == caller.id
+
+  Viewer { reader: private_rows.read_as(caller.id) }
+}
+
+// Who a change is for, which a handler can't set.
+pub fn writer_for(tx: Tx) -> Viewer {
+  claim result.reader.owner == tx.user_id
+
+  Viewer { reader: private_rows.read_as(tx.user_id) }
+}
+
+pub fn Viewer.applicant(self) -> Str { @reader.owner }
+
+// The key of one of the viewer's quotes.
+pub fn Viewer.key(self, id: Str) -> (Text, Text) { (@applicant(), id) }
+
+// Returns none if the viewer may not see this quote.
+pub fn read_quote(viewer: Viewer, stored: Private<Quote>) -> Quote? {
+  claim if result is not none { stored.owner == viewer.reader.owner }
+
+  stored.read(viewer.reader)
+}
+
+// Someone else's quote gets 404, as if it didn't exist.
+pub fn find_quote(state: State, viewer: Viewer, id: Str) -> Quote {
+  stored = error.found(state.quotes.get(viewer.key(id)))
+  error.found(read_quote(viewer, stored))
+}

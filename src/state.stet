@@ -1,0 +1,43 @@
+// The stored data, and the rules that every change to it follows.
+import server/private_rows { Private }
+import server/saved_state { Tx }
+import server/store
+import ./quote { Quote }
+
+const max_quotes_each = 100
+
+pub type State {
+  // By applicant and id.
+  pub quotes: store.Table<(Text, Text), Private<Quote>> = store.Table(),
+}
+
+pub State is store.Tables
+
+pub const database = saved_state.Database<State>.new()
+
+// Deletes a removed member's quotes. The library calls it as that member.
+pub fn State.remove_member(edit self, edit tx: Tx, _member_id: Str) {
+  State { quotes: _ } = self  // A new table won't compile until it's listed here.
+  _ = @quotes.remove_range(:under(tx.user_id))
+}
+
+pub State is saved_state.Stored {
+  keeps_members = true
+
+  // This runs after every change, whichever route made it. If a rule is broken, nothing is saved.
+  fn rules(before: State, after: State, edit tx: Tx) {
+    State { quotes } = after  // A new table won't compile until it's listed here.
+
+    only_own = quotes.all_changes(before.quotes, ((owner, _), _, _) => owner == tx.user_id)
+    tx.guard_rule("an applicant can change only their own quotes", only_own)
+
+    true_owner = quotes.all_new_values(before.quotes, row => row.owner, id => id == tx.user_id)
+    tx.guard_rule("a quote belongs to the applicant who saved it", true_owner)
+
+    tx.guard_rule(
+      "an applicant's quotes are within their quota",
+      quotes.count_under(tx.user_id) <= max_quotes_each,
+      message: "You have too many quotes. Delete one first.",
+    )
+  }
+}

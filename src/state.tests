@@ -1,0 +1,43 @@
+// These tests break each rule in `State.rules` on purpose. The routes never do, so nothing else
+// would notice if a rule were weakened or removed.
+import time
+
+// Returns whether the rules let `user_id` make this edit, starting from a State in which Ann has
+// one quote.
+fn is_allowed(user_id: Str, make_edit: fn(edit State)) -> Bool {
+  var before = State {}
+  add_quote(edit before, "ann", 0)
+  var after = copy before, tx = saved_state.fake_tx(user_id, Moment.epoch())
+  make_edit(edit after)
+  saved_state.run_rules(before, after, edit tx)
+  tx.broken_rule is none
+}
+
+fn blank_quote() -> Quote { Quote(time.date(Moment.epoch())) }
+
+fn add_quote(edit state: State, owner: Str, number: Int) {
+  state.quotes.put((owner, "{number}"), Private(owner, blank_quote()))
+}
+
+test "an applicant can change only their own quotes" {
+  expect is_allowed("ann", state => state.quotes.remove(("ann", "0")))
+  expect not is_allowed("bo", state => state.quotes.remove(("ann", "0")))
+  expect not is_allowed("bo", state => add_quote(edit state, "ann", 1))
+}
+
+test "a quote belongs to the applicant who saved it" {
+  quote = Private("ann", blank_quote())
+  expect not is_allowed("bo", state => state.quotes.insert(("bo", "1"), quote))
+}
+
+test "an applicant has at most 100 quotes" {
+  expect is_allowed("ann", state => for i in 1..100 { add_quote(edit state, "ann", i) })
+  expect not is_allowed("ann", state => for i in 1..101 { add_quote(edit state, "ann", i) })
+}
+
+test "a removed member's quotes are deleted, and nobody else's are" {
+  var state = State {}, tx = saved_state.fake_tx("ann", Moment.epoch())
+  for owner in ["ann", "bo"] { add_quote(edit state, owner, 0) }
+  state.remove_member(edit tx, "ann")
+  expect state.quotes.size() == 1 and state.quotes.has(("bo", "0"))
+}

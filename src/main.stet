@@ -13,7 +13,8 @@ import server/saved_state
 import ./access
 import ./accounts
 import ./quote_routes
-import ./state { database }
+import ./rate_routes
+import ./state { database, underwriter_role }
 
 // A saved quote can only be read for its owner. That takes this claim and those in access.stet.
 claim never uses private_rows.read_as except [access.viewer_for, access.writer_for]
@@ -21,6 +22,7 @@ claim never uses private_rows.read_as except [access.viewer_for, access.writer_f
 fn add_routes(edit router: http.Router<Text>) {
   accounts.add_routes(edit router)
   quote_routes.add_routes(edit router)
+  rate_routes.add_routes(edit router)
   router.health("/healthz", () => true)
 }
 
@@ -35,13 +37,20 @@ fn main() {
   port = settings.port("PORT") else 8080
 
   http_config = http.Config {
-    max_body: 65_536,
+    max_body: 131_072,
+    staff_role: underwriter_role,
     logged_params: ["id"],  // The log shows each write's :id, so it mustn't be a secret.
   }
 
   // Check the settings first, since opening the data may upgrade it, and that can't be undone.
   http_config.validate(host)
   with saved_state.Store = database.open() {
+    members.add_admin_from_env(
+      "UNDERWRITER_NAME",
+      "UNDERWRITER_PASSWORD",
+      database,
+      underwriter_role,
+    )
     cores.each(config.core_count(port), _ => {
       http.serve(
         host,

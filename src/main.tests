@@ -4,17 +4,8 @@ import server/access_test { Customer }
 import server/request_search
 import server/scenarios { TestClient, anonymous, as_user, day, kill, start, wait }
 import server/two_worlds
-
-fn with_server(scene: fn()) { scenarios.run(main, scene) }
-
-fn sign_up(name: Str) -> TestClient {
-  as_user(name).with_login(anonymous().post("/join", "name={name}&password={name}+password", :form))
-}
-
-fn log_in(name: Str) -> TestClient {
-  as_user(name)
-    .with_login(anonymous().post("/login", "name={name}&password={name}+password", :form))
-}
+import ./helpers { sample_with }
+import ./scenes { log_in, sign_up, underwriter, with_server }
 
 test "a quote is started once for each idempotency key, and survives a crash" with scenarios {
   with_server(() => {
@@ -32,9 +23,15 @@ test "a quote is started once for each idempotency key, and survives a crash" wi
 // The next three tests find each route by themselves. If one of them can't make a request work,
 // send that route one here.
 fn set_up_customer(name: Str) -> Customer {
-  (owner, spare) = (sign_up(name), log_in(name))
+  (owner, spare, staff) = (sign_up(name), log_in(name), underwriter())
+  expect staff.post("/rate-tables", sample_with([("2027-03-01", "2027-06-01")])).status() == 201
   expect owner.post("/quotes", "").status() == 201
-  Customer { people: [owner], leavers: [(spare, spare.new_request("POST", "/logout", ""))] }
+  Customer {
+    people: [owner],
+    staff: [staff],
+    staff_only: ["/rate-tables/*"],
+    leavers: [(spare, spare.new_request("POST", "/logout", ""))],
+  }
 }
 
 test "each route keeps applicants apart" with scenarios {

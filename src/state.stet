@@ -1,14 +1,18 @@
 // The stored data, and the rules that every change to it follows.
+import time
 import server/private_rows { Private }
 import server/saved_state { Tx }
 import server/store
 import ./quote { Quote }
+import ./schedule { Schedule }
 
+pub const underwriter_role = 1
 const max_quotes_each = 100
 
 pub type State {
   // By applicant and id.
   pub quotes: store.Table<(Text, Text), Private<Quote>> = store.Table(),
+  pub schedule: Schedule = store.Table(),
 }
 
 pub State is store.Tables
@@ -17,7 +21,7 @@ pub const database = saved_state.Database<State>.new()
 
 // Deletes a removed member's quotes. The library calls it as that member.
 pub fn State.remove_member(edit self, edit tx: Tx, _member_id: Str) {
-  State { quotes: _ } = self  // A new table won't compile until it's listed here.
+  State { quotes: _, schedule: _ } = self  // A new table won't compile until it's listed here.
   _ = @quotes.remove_range(:under(tx.user_id))
 }
 
@@ -26,7 +30,8 @@ pub State is saved_state.Stored {
 
   // This runs after every change, whichever route made it. If a rule is broken, nothing is saved.
   fn rules(before: State, after: State, edit tx: Tx) {
-    State { quotes } = after  // A new table won't compile until it's listed here.
+    State { quotes, schedule: tables } = after  // A new table won't compile until it's listed here.
+    today = time.date(tx.now)
 
     only_own = quotes.all_changes(before.quotes, ((owner, _), _, _) => owner == tx.user_id)
     tx.guard_rule("an applicant can change only their own quotes", only_own)
@@ -39,5 +44,17 @@ pub State is saved_state.Stored {
       quotes.count_under(tx.user_id) <= max_quotes_each,
       message: "You have too many quotes. Delete one first.",
     )
+
+    by_underwriter = tables.all_changes(before.schedule, (_, _, _) => tx.role >= underwriter_role)
+    tx.guard_rule("only underwriters set rates", by_underwriter)
+
+    history_stands = tables.all_changes(before.schedule, (_, was, now) => match (was, now) {
+      (_, none) => false
+      (none, some(added)) => today <= added.rates.effective_from
+      (some(old_row), some(row)) => row.rates == old_row.rates
+        and (row.is_withdrawn == old_row.is_withdrawn or today < row.rates.effective_from)
+    })
+
+    tx.guard_rule("rates aren't rewritten or backdated", history_stands)
   }
 }

@@ -1,6 +1,8 @@
 // These tests break each rule in `State.rules` on purpose. The routes never do, so nothing else
 // would notice if a rule were weakened or removed.
 import time
+import ./helpers { date, sample }
+import ./schedule { Published }
 
 // Returns whether the rules let `user_id` make this edit, starting from a State in which Ann has
 // one quote.
@@ -40,4 +42,32 @@ test "a removed member's quotes are deleted, and nobody else's are" {
   for owner in ["ann", "bo"] { add_quote(edit state, owner, 0) }
   state.remove_member(edit tx, "ann")
   expect state.quotes.size() == 1 and state.quotes.has(("bo", "0"))
+}
+
+// Returns whether the rules let someone with this role change the table that starts on 2027-03-01
+// from `was` to `now`, on this day.
+fn may_change_table(role: Int, day: Str, was: Published?, now: Published?) -> Bool {
+  var before = State {}
+  if was is some(row) { before.schedule.put("t", row) }
+  var after = copy before
+  if now is some(row) { after.schedule.put("t", row) } else { after.schedule.remove("t") }
+  var tx = saved_state.fake_tx("una", date(day).start_of_day(), role: role)
+  saved_state.run_rules(before, after, edit tx)
+  tx.broken_rule is none
+}
+
+test "only underwriters set rates" {
+  row = Published { rates: sample() }
+  expect may_change_table(1, "2027-03-01", none, row)
+  expect not may_change_table(0, "2027-03-01", none, row)
+}
+
+test "rates aren't rewritten or backdated" {
+  row = Published { rates: sample() }
+  withdrawn = Published { ..row, is_withdrawn: true }
+  expect not may_change_table(1, "2027-03-02", none, row)
+  expect may_change_table(1, "2027-02-28", row, withdrawn)
+  expect not may_change_table(1, "2027-03-01", row, withdrawn)
+  expect not may_change_table(1, "2027-02-28", row, none)
+  expect not may_change_table(1, "2027-02-28", row, Published { rates: sample([("800", "900")]) })
 }

@@ -1,0 +1,41 @@
+// One saved answer, and what it amounts to on a given day.
+import time { Date }
+import ./rate_table { Amount, Kind, Months, Name, Question }
+
+// What an applicant said. Dates are kept in order, so that the same ones always compare equal.
+pub type Value = option(Name) | number(Amount) | date(Date) | dates(List<Date>) | text(Text)
+
+// `months_asked` is how far back the applicant was asked to list events. A later table that looks
+// further back can't use the answer.
+pub data Answer { value: Value, confirmed_on: Date, months_asked: Months? = none }
+
+pub fn Answer.given(question: Question, take value: Value, today: Date) -> Answer {
+  months_asked = if question.answer is :events(recent) { some(recent.months) } else { none }
+  Answer { value, confirmed_on: today, months_asked }
+}
+
+// What bands and conditions look at. Unlike a Value, it can change as time passes.
+pub type Fact = option(Name) | amount(Int) | unrated
+
+// A month is complete on the same day of a later month, or on the next 1st if there's no such day.
+pub fn is_recent(event: Date, months: Months, day: Date) -> Bool {
+  event.months_until(day) < months
+}
+
+// Returns none if the question has changed so that this is no longer an answer to it.
+pub fn Answer.fact_on(self, kind: Kind, day: Date) -> Fact? {
+  match (kind, @value) {
+    (:choice(choice), :option(name)) if choice.options.has(name) => :option(name)
+    (:number(_), :number(amount)) => :amount(amount)
+    (:years_since(_), :date(start)) => :amount(start.months_until(day) / 12)
+    (:events(recent), :dates(events)) if @months_asked is some(asked) and recent.months <= asked =>
+      :amount(events.count(event => is_recent(event, recent.months, day)))
+    (:text, :text(_)) => :unrated
+    else => none
+  }
+}
+
+// The day that it was confirmed is the first of its life span.
+pub fn Answer.is_stale(self, question: Question, day: Date) -> Bool {
+  time.days_between(@confirmed_on, day) >= question.life_days
+}

@@ -1,0 +1,72 @@
+// Decides, for a given day, which questions are relevant and which of their answers still stand.
+import time { Date }
+import ./answer { Answer, Fact }
+import ./rate_table { Name, Question, Test }
+
+pub type Answers = Map<Name, Answer>
+
+pub type Status = irrelevant | unanswered | question_changed | stale(Fact) | stands(Fact)
+
+pub fn Status.must_ask(self) -> Bool {
+  match self {
+    :unanswered | :question_changed | :stale(_) => true
+    :irrelevant | :stands(_) => false
+  }
+}
+
+// A stale answer is still the best that's known, so it keeps its follow-up questions relevant.
+fn Status.passes(self, test: Test) -> Bool {
+  (:stale(fact) | :stands(fact)) = self else return false
+  match test {
+    :one_of(names) => fact is :option(name) and names.has(name)
+    :range(range) => fact is :amount(amount) and range.has(amount)
+  }
+}
+
+// `earlier` has the statuses of the questions before this one.
+fn is_relevant(question: Question, questions: [Question], earlier: [Status]) -> Bool {
+  require earlier.size <= questions.size
+
+  condition = question.only_if else return true
+  any at in 0..earlier.size {
+    questions[at].id == condition.question and earlier[at].passes(condition.matches)
+  }
+}
+
+fn status_if_relevant(question: Question, answers: Answers, day: Date) -> Status {
+  answer = answers.get(question.id) else return :unanswered
+  fact = answer.fact_on(question.answer, day) else return :question_changed
+  if answer.is_stale(question, day) { :stale(fact) } else { :stands(fact) }
+}
+
+// Whether there's an answer to the question as it's now put, which is within its life span.
+pub spec fn has_fresh_answer(question: Question, answers: Answers, day: Date) -> Bool {
+  answers.get(question.id) is some(saved)
+    and saved.fact_on(question.answer, day) is not none
+    and time.epoch_day(day) < time.epoch_day(saved.confirmed_on) + question.life_days
+}
+
+// Returns the status of each question, in order.
+pub fn statuses(questions: [Question], answers: Answers, day: Date) -> List<Status> {
+  claim result.size == questions.size
+
+  // A question is asked exactly when it's relevant and has no fresh answer.
+  claim every at, question in questions {
+    result[at].must_ask()
+      == (is_relevant(question, questions, result[..at])
+        and not has_fresh_answer(question, answers, day))
+  }
+
+  var found = List<Status>()
+  for question in questions {
+    status: Status = if is_relevant(question, questions, found) {
+      status_if_relevant(question, answers, day)
+    } else {
+      :irrelevant
+    }
+
+    found.push(status)
+  }
+
+  found
+}

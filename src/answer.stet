@@ -39,3 +39,8 @@ pub fn Answer.fact_on(self, kind: Kind, day: Date) -> Fact? {
 pub fn Answer.is_stale(self, question: Question, day: Date) -> Bool {
   time.days_between(@confirmed_on, day) >= question.life_days
 }
+
+// The first day on which it's stale, or none if that's past the end of the calendar.
+pub fn Answer.stale_on(self, question: Question) -> Date? {
+  @confirmed_on.plus_days(question.life_days)
+}

@@ -5,10 +5,13 @@ import server/request_search
 import server/scenarios { TestClient, anonymous, as_user, day, kill, start, wait }
 import server/two_worlds
 import ./helpers { sample_with }
-import ./scenes { log_in, sign_up, underwriter, with_server }
+import ./scenes {
+  log_in, publish_sample, sign_up, start_quote, usual_answers, underwriter, with_server,
+}
 
 test "a quote is started once for each idempotency key, and survives a crash" with scenarios {
   with_server(() => {
+    _ = publish_sample()
     ann = sign_up("ann")
     for _ in 0..2 {
       expect ann.with_header("idempotency-key", "k").post("/quotes", "").status() == 201
@@ -25,7 +28,9 @@ test "a quote is started once for each idempotency key, and survives a crash" wi
 fn set_up_customer(name: Str) -> Customer {
   (owner, spare, staff) = (sign_up(name), log_in(name), underwriter())
   expect staff.post("/rate-tables", sample_with([("2027-03-01", "2027-06-01")])).status() == 201
-  expect owner.post("/quotes", "").status() == 201
+  _ = publish_sample()
+  quote = start_quote(owner)
+  expect quote.save(usual_answers.replace("ANN 1", name)).status() == 200
   Customer {
     people: [owner],
     staff: [staff],

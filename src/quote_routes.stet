@@ -1,16 +1,24 @@
 // The routes for an applicant's own quotes.
-import json { Json }
+import error
+import json { Json, RawJson }
 import time { Date }
 import server/http { Created, Reply, Request, Response, SignedIn }
 import server/private_rows { Private }
 import server/verbs { Verbs }
 import ./access
+import ./answer_json
 import ./quote { Quote }
+import ./rate_table { Name, Question, RateTable }
+import ./report { Report }
+import ./schedule
 import ./state { database }
 
 pub fn add_routes(edit router: http.Router<Text>) {
   router.read("GET /quotes", list)
   router.write("POST /quotes", create)
+  router.read("GET /quotes/:id", show)
+  router.write("DELETE /quotes/:id", delete)
+  router.write("POST /quotes/:id/answers", save_answers)
 }
 
 data Summary is Json { id: Text, saved_on: Date }
@@ -33,9 +41,69 @@ fn list(caller: SignedIn<Text>, request: Request) -> Summaries {
 fn create(caller: SignedIn<Text>, request: Request) -> Response {
   database.write(request, caller, (state, tx) => {
     viewer = access.writer_for(tx)
-    id = tx.new_id()
-    quote = Quote(time.date(tx.now))
+    (id, today) = (tx.new_id(), time.date(tx.now))
+    quote = Quote(today)
     state.quotes.insert(viewer.key(id), Private(tx.user_id, quote))
-    Created(Summary { id, saved_on: quote.saved_on }).respond()
+    Created(report.on_day(id, quote, schedule.rates_in_force(state.schedule, today), today))
+      .respond()
+  })
+}
+
+fn show(caller: SignedIn<Text>, request: Request, id: Str) -> Report {
+  today = time.date(Clock.now())
+  database.read(request, state => {
+    quote = access.find_quote(state, access.viewer_for(caller), id)
+    report.on_day(id, quote, schedule.rates_in_force(state.schedule, today), today)
+  })
+}
+
+fn delete(caller: SignedIn<Text>, request: Request, id: Str) -> Response {
+  database.write(request, caller, (state, tx) => {
+    viewer = access.writer_for(tx)
+    _ = access.find_quote(state, viewer, id)  // This fails unless the viewer has such a quote.
+    state.quotes.remove(viewer.key(id))
+    http.empty(204)
+  })
+}
+
+data NewAnswers is Json { answers: Map<Name, RawJson> }
+
+fn save_answers(caller: SignedIn<Text>, request: Request, id: Str, sent: NewAnswers) -> Response {
+  change_quote(caller, request, id, (edit quote, rates, today) => {
+    for name, raw in sent.answers {
+      field = "answers.{name}"
+      question = find_question(rates, name, field)
+      value = answer_json.read(question.answer, raw, today) catch e {
+        fail error.with_field(e, field)
+      }
+
+      quote.save(question, value, today)
+    }
+  })
+}
+
+fn find_question(rates: RateTable, name: Str, field: Str) -> read Question {
+  rates.question(name) else fail error.with_field(
+    error.bad_request("isn't one of this quote's questions", code: "unknown_question"),
+    field,
+  )
+}
+
+// Makes one change to one of the caller's quotes, and replies with how it then stands. If `change`
+// fails, none of it is saved.
+fn change_quote(
+  caller: SignedIn<Text>,
+  request: Request,
+  id: Str,
+  change: pure fn(edit Quote, RateTable, Date) fails error.Error,
+) -> Response {
+  database.write(request, caller, (state, tx) => {
+    viewer = access.writer_for(tx)
+    today = time.date(tx.now)
+    var quote = access.find_quote(state, viewer, id)
+    rates = schedule.rates_in_force(state.schedule, today)
+    change(edit quote, rates, today)
+    state.quotes.put(viewer.key(id), Private(tx.user_id, quote))
+    http.json_of(200, report.on_day(id, quote, rates, today))
   })
 }

@@ -1,5 +1,5 @@
 // The steps that the tests of the whole server share. Its simulated clock starts on 2027-03-01.
-import server/scenarios { TestClient, anonymous, as_user }
+import server/scenarios { Reply, TestClient, anonymous, as_user }
 import ./helpers { sample_with }
 import ./main
 
@@ -22,4 +22,27 @@ pub fn underwriter() -> TestClient { log_in("una") }
 // Publishes the sample table with these edits, and returns its id.
 pub fn publish_sample(edits: [(Str, Str)] = []) -> Text {
   underwriter().post("/rate-tables", sample_with(edits)).text_at("id")
+}
+
+// Answers that complete the sample table, for a 24-year-old who turns 25 on 2027-03-10.
+pub const usual_answers = `{"born":"2002-03-10","claims":[],"use":"private","plate":"ANN 1"}`
+
+// An applicant's way to one of their quotes.
+pub data Visit { client: TestClient, path: Text }
+
+pub fn start_quote(client: TestClient) -> Visit {
+  Visit { client, path: "/quotes/{client.post("/quotes", "").text_at("id")}" }
+}
+
+pub fn Visit.show(self) -> Reply { @client.get(@path) }
+
+pub fn Visit.save(self, answers: Str) -> Reply {
+  @client.post("{@path}/answers", "\{\"answers\":{answers}}")
+}
+
+// The questions that a reply asks, each with its reason, as in "claims stale".
+pub fn asked(reply: Reply) -> List<Text> {
+  List.filled_by(reply.int_at("ask.size"), at => {
+    "{reply.text_at("ask.{at}.question")} {reply.text_at("ask.{at}.reason")}"
+  })
 }

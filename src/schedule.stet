@@ -1,5 +1,6 @@
 // The rate tables that have been published, and which of them is in force on a day. None is ever
 // edited or removed, since a guarantee may refer to it.
+import error
 import time { Date }
 import server/store
 import ./rate_table { RateTable }
@@ -19,4 +20,10 @@ pub type Schedule = store.Table<Text, Published, store.InMemory, ByDate>
 
 pub fn id_in_force(schedule: Schedule, day: Date) -> Text? {
   schedule.all_by(it => it.start).through(day).reversed().limit(1).keys().first()
+}
+
+pub fn rates_in_force(schedule: Schedule, day: Date) -> RateTable {
+  id = id_in_force(schedule, day)
+    else fail error.conflict("no rate table is in force yet", code: "no_rates")
+  (schedule.get(id) else panic("the index only has saved tables")).rates
 }

@@ -1,0 +1,61 @@
+import server/scenarios { day, move_clock }
+import ./scenes { asked, publish_sample, sign_up, start_quote, usual_answers, with_server }
+
+test "a quote can't be started before there are rates" with scenarios {
+  with_server(() => {
+    ann = sign_up("ann")
+    expect ann.post("/quotes", "").text_at("error") == "no_rates"
+    expect ann.get("/quotes").int_at("quotes.size") == 0
+  })
+}
+
+test "someone who returns to a half-finished quote is asked only what's needed" with scenarios {
+  with_server(() => {
+    _ = publish_sample()
+    quote = start_quote(sign_up("ann"))
+    saved = quote.save(`{"born":"2002-03-10","claims":[],"use":"business"}`)
+    expect asked(saved) == ["business_miles unanswered", "plate unanswered"]
+    expect saved.text_at("standing.1.stale_on") == "2027-03-21"
+
+    move_clock(day * 20)
+    back = quote.show()
+    expect asked(back) == ["claims stale", "business_miles unanswered", "plate unanswered"]
+    expect back.json_at("ask.0.answer") == "[]"
+    expect back.json_at("standing.1.takes")
+      == `{"type":"choice","options":["private","business","racing"]}`
+  })
+}
+
+test "a new table asks its new and changed questions from its date" with scenarios {
+  with_server(() => {
+    _ = publish_sample()
+    _ = publish_sample([
+      ("2027-03-01", "2027-03-02"),
+      (`"plate"`, `"vin"`),
+      (`"months": 36`, `"months": 60`),
+    ])
+    quote = start_quote(sign_up("ann"))
+    expect asked(quote.save(`{"claims":[],"use":"private","plate":"A"}`)) == ["born unanswered"]
+    move_clock(day)
+    expect asked(quote.show()) == ["born unanswered", "claims question_changed", "vin unanswered"]
+  })
+}
+
+test "if one answer is refused, none is saved" with scenarios {
+  with_server(() => {
+    _ = publish_sample()
+    quote = start_quote(sign_up("ann"))
+    expect quote.save(`{"plate":"A","use":"flying"}`).text_at("field") == "answers.use"
+    expect quote.save(`{"plate":"A","pets":2}`).text_at("error") == "unknown_question"
+    expect quote.show().int_at("standing.size") == 0
+  })
+}
+
+test "a deleted quote is gone" with scenarios {
+  with_server(() => {
+    _ = publish_sample()
+    quote = start_quote(sign_up("ann"))
+    expect quote.client.delete(quote.path).status() == 204
+    expect quote.show().status() == 404 and quote.save(usual_answers).status() == 404
+  })
+}

@@ -1,0 +1,69 @@
+// What an applicant is told about their quote. It shows the questions, but none of the rates.
+import json { Json, RawJson }
+import time { Date }
+import ./answer_json
+import ./quote { Quote }
+import ./rate_table { Kind, Months, Name, Question, RateTable }
+import ./review { Status }
+
+pub data Report { id: Text, on: Date, ask: List<Entry>, standing: List<Entry> }
+pub Report is Json { writes_null = true }
+
+pub type AskReason = unanswered | stale | question_changed
+
+// A relevant question, with the saved answer if there is one.
+pub data Entry {
+  question: Name,
+  reason: AskReason?,
+  prompt: Text,
+  takes: Format,
+  answer: RawJson?,
+  confirmed_on: Date?,
+  stale_on: Date?,
+}
+
+pub Entry is Json
+
+pub type Format = choice(OptionNames) | number | date | dates(Period) | text
+pub data OptionNames { options: List<Name> }
+pub data Period { months: Months }
+pub Format is Json { tag = :member("type") }
+
+pub fn on_day(id: Str, quote: Quote, rates: RateTable, day: Date) -> Report {
+  var ask = List<Entry>(), standing = List<Entry>()
+  for at, status in review.statuses(rates.questions, quote.answers, day) {
+    question = rates.questions[at]
+    match status {
+      :irrelevant => {}
+      :unanswered => ask.push(entry(quote, question, :unanswered))
+      :question_changed => ask.push(entry(quote, question, :question_changed))
+      :stale(_) => ask.push(entry(quote, question, :stale))
+      :stands(_) => standing.push(entry(quote, question, none))
+    }
+  }
+
+  Report { id, on: day, ask, standing }
+}
+
+fn entry(quote: Quote, question: Question, reason: AskReason?) -> Entry {
+  saved = quote.answers.get(question.id)
+  Entry {
+    question: question.id,
+    reason,
+    prompt: question.prompt,
+    takes: format_of(question.answer),
+    answer: saved.map(it => answer_json.write(it.value)),
+    confirmed_on: saved?.confirmed_on,
+    stale_on: saved?.stale_on(question),
+  }
+}
+
+fn format_of(kind: Kind) -> Format {
+  match kind {
+    :choice(choice) => :choice(OptionNames { options: choice.options.keys() })
+    :number(_) => :number
+    :years_since(_) => :date
+    :events(recent) => :dates(Period { months: recent.months })
+    :text => :text
+  }
+}

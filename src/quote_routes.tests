@@ -1,5 +1,5 @@
 import server/scenarios { day, move_clock }
-import ./scenes { asked, publish_sample, sign_up, start_quote, usual_answers, with_server }
+import ./scenes { asked, price, publish_sample, sign_up, start_quote, usual_answers, with_server }
 
 test "a quote can't be started before there are rates" with scenarios {
   with_server(() => {
@@ -48,6 +48,16 @@ test "if one answer is refused, none is saved" with scenarios {
     expect quote.save(`{"plate":"A","use":"flying"}`).text_at("field") == "answers.use"
     expect quote.save(`{"plate":"A","pets":2}`).text_at("error") == "unknown_question"
     expect quote.show().int_at("standing.size") == 0
+  })
+}
+
+test "a quote has a price once nothing is left to ask" with scenarios {
+  with_server(() => {
+    _ = publish_sample()
+    quote = start_quote(sign_up("ann"))
+    expect price(quote.show()) == "needs_answers null"
+    expect price(quote.save(usual_answers)) == "current 1296.00"
+    expect price(quote.save(`{"use":"racing"}`)) == "declined null"
   })
 }
 

@@ -2,12 +2,17 @@
 import json { Json, RawJson }
 import time { Date }
 import ./answer_json
+import ./pricing { Rating }
 import ./quote { Quote }
-import ./rate_table { Kind, Months, Name, Question, RateTable }
+import ./rate_table { Kind, Months, Name, Premium, Question, RateTable }
 import ./review { Status }
 
-pub data Report { id: Text, on: Date, ask: List<Entry>, standing: List<Entry> }
+pub data Report { id: Text, on: Date, price: Price, ask: List<Entry>, standing: List<Entry> }
 pub Report is Json { writes_null = true }
+
+pub type PriceStatus = current | needs_answers | declined
+pub data Price { status: PriceStatus, amount: Premium? = none }
+pub Price is Json { writes_null = true }
 
 pub type AskReason = unanswered | stale | question_changed
 
@@ -31,7 +36,8 @@ pub Format is Json { tag = :member("type") }
 
 pub fn on_day(id: Str, quote: Quote, rates: RateTable, day: Date) -> Report {
   var ask = List<Entry>(), standing = List<Entry>()
-  for at, status in review.statuses(rates.questions, quote.answers, day) {
+  statuses = review.statuses(rates.questions, quote.answers, day)
+  for at, status in statuses {
     question = rates.questions[at]
     match status {
       :irrelevant => {}
@@ -42,7 +48,15 @@ pub fn on_day(id: Str, quote: Quote, rates: RateTable, day: Date) -> Report {
     }
   }
 
-  Report { id, on: day, ask, standing }
+  Report { id, on: day, price: price_of(pricing.rate(rates, statuses)), ask, standing }
+}
+
+fn price_of(rating: Rating) -> Price {
+  match rating {
+    :needs_answers => Price { status: :needs_answers }
+    :declined => Price { status: :declined }
+    :priced(amount) => Price { status: :current, amount }
+  }
 }
 
 fn entry(quote: Quote, question: Question, reason: AskReason?) -> Entry {

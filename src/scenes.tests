@@ -46,3 +46,8 @@ pub fn asked(reply: Reply) -> List<Text> {
     "{reply.text_at("ask.{at}.question")} {reply.text_at("ask.{at}.reason")}"
   })
 }
+
+// A reply's price, as in "current 720.00".
+pub fn price(reply: Reply) -> Text {
+  "{reply.text_at("price.status")} {reply.json_at("price.amount")}"
+}

@@ -35,6 +35,15 @@ pub fn Answer.fact_on(self, kind: Kind, day: Date) -> Fact? {
   }
 }
 
+// Whether two values say the same thing today. Someone who is asked again for their recent claims
+// rightly leaves out one that has dropped out since, so only the recent ones are compared.
+pub fn is_same_fact(kind: Kind, was: Value, now: Value, today: Date) -> Bool {
+  if was == now { return true }
+  (:events(recent), :dates(old_events), :dates(events)) = (kind, was, now) else return false
+  old_events.filter(event => is_recent(event, recent.months, today))
+    == events.filter(event => is_recent(event, recent.months, today))
+}
+
 // The day that it was confirmed is the first of its life span.
 pub fn Answer.is_stale(self, question: Question, day: Date) -> Bool {
   time.days_between(@confirmed_on, day) >= question.life_days

@@ -2,15 +2,96 @@
 import time { Date }
 import server/store
 import ./answer { Answer, Value }
-import ./rate_table { Question }
-import ./review { Answers }
+import ./pricing
+import ./rate_table { Name, Premium, Question, RateTable }
+import ./review { Answers, Status }
 
-pub type Quote { pub readonly answers: Answers = Map(), pub readonly saved_on: Date }
+// `expires_on` is the first day that it doesn't cover. `rate_table` is the id of the table that it
+// was priced from, and `relied_on` names the questions whose answers went into that price.
+pub data Guarantee {
+  price: Premium,
+  rate_table: Text,
+  issued_on: Date,
+  expires_on: Date,
+  relied_on: List<Name>,
+}
+
+pub fn Guarantee.holds_on(self, day: Date) -> Bool { day < @expires_on }
+
+// An expired guarantee is kept, since that's what stops the next save from starting another.
+pub type Quote {
+  pub readonly answers: Answers = Map(),
+  pub readonly guarantee: Guarantee? = none,
+  pub readonly saved_on: Date,
+}
+
 pub Quote is store.Row
 
 pub fn Quote.new(today: Date) -> Quote { Quote { saved_on: today } }
 
+pub fn Quote.guarantee_on(self, day: Date) -> read Guarantee? {
+  if @guarantee is some(held) and held.holds_on(day) { held } else { none }
+}
+
 pub fn Quote.save(edit self, question: Question, take value: Value, today: Date) {
+  // The guarantee ends if a fact that it relied on changes, and is otherwise untouched.
+  claim @guarantee
+    == if (old self).is_contradicted(question, old value, today) { none } else { old @guarantee }
+
+  // Sending the same answer again, or one that the price didn't use, never costs the guarantee.
+  claim if (old @answers).get(question.id)?.value == some(old value) {
+    @guarantee == old @guarantee
+  }
+
+  claim if old @guarantee is some(held) and not held.relied_on.has(question.id) {
+    @guarantee == old @guarantee
+  }
+
+  if @is_contradicted(question, value, today) { @guarantee = none }
   @answers[question.id] = Answer.given(question, value, today)
   @saved_on = today
+}
+
+fn Quote.is_contradicted(self, question: Question, value: Value, today: Date) -> Bool {
+  @guarantee is some(held)
+    and held.relied_on.has(question.id)
+    and @answers.get(question.id) is some(saved)
+    and not answer.is_same_fact(question.answer, saved.value, value, today)
+}
+
+// Guarantees today's price, if there is one and the quote has no guarantee, even an expired one.
+pub fn Quote.offer_guarantee(edit self, rates_id: Str, rates: RateTable, today: Date) {
+  claim if old @guarantee is not none { identical(self, old self) }
+  claim identical(@answers, old @answers)
+
+  // A new guarantee is for today's price, and lasts for as long as the table says.
+  claim if old @guarantee is none {
+    match pricing.rate(rates, review.statuses(rates.questions, @answers, today)) {
+      :priced(price) => @guarantee is some(given)
+        and given.price == price
+        and time.days_between(today, given.expires_on) == rates.guarantee_days
+      :needs_answers | :declined => @guarantee is none
+    }
+  }
+
+  if @guarantee is not none { return }
+  statuses = review.statuses(rates.questions, @answers, today)
+  :priced(price) = pricing.rate(rates, statuses) else return
+  @guarantee = Guarantee {
+    price,
+    rate_table: rates_id,
+    issued_on: today,
+    expires_on: today.plus_days(rates.guarantee_days)
+      else panic("the clock is near the year 10000"),
+    relied_on: rated_questions(rates.questions, statuses),
+  }
+}
+
+fn rated_questions(questions: [Question], statuses: [Status]) -> List<Name> {
+  var ids = List<Name>()
+  for at, status in statuses {
+    if status is :stands(fact) and fact is not :unrated { ids.push(questions[at].id) }
+  }
+
+  ids
 }

@@ -11,7 +11,7 @@ import ./quote { Quote }
 import ./rate_table { Name, Question, RateTable }
 import ./report { Report }
 import ./schedule
-import ./state { database }
+import ./state { database, State }
 
 pub fn add_routes(edit router: http.Router<Text>) {
   router.read("GET /quotes", list)
@@ -44,8 +44,7 @@ fn create(caller: SignedIn<Text>, request: Request) -> Response {
     (id, today) = (tx.new_id(), time.date(tx.now))
     quote = Quote(today)
     state.quotes.insert(viewer.key(id), Private(tx.user_id, quote))
-    Created(report.on_day(id, quote, schedule.rates_in_force(state.schedule, today), today))
-      .respond()
+    Created(assess(state, id, quote, today)).respond()
   })
 }
 
@@ -53,7 +52,7 @@ fn show(caller: SignedIn<Text>, request: Request, id: Str) -> Report {
   today = time.date(Clock.now())
   database.read(request, state => {
     quote = access.find_quote(state, access.viewer_for(caller), id)
-    report.on_day(id, quote, schedule.rates_in_force(state.schedule, today), today)
+    assess(state, id, quote, today)
   })
 }
 
@@ -101,9 +100,17 @@ fn change_quote(
     viewer = access.writer_for(tx)
     today = time.date(tx.now)
     var quote = access.find_quote(state, viewer, id)
-    rates = schedule.rates_in_force(state.schedule, today)
-    change(edit quote, rates, today)
+    change(edit quote, schedule.rates_for(state.schedule, quote, today).1, today)
+
+    // If that ended a guarantee, the quote is now judged by today's table.
+    (rates_id, rates) = schedule.rates_for(state.schedule, quote, today)
+    quote.offer_guarantee(rates_id, rates, today)
     state.quotes.put(viewer.key(id), Private(tx.user_id, quote))
-    http.json_of(200, report.on_day(id, quote, rates, today))
+    http.json_of(200, assess(state, id, quote, today))
   })
+}
+
+fn assess(state: State, id: Str, quote: Quote, day: Date) -> Report {
+  (_, rates) = schedule.rates_for(state.schedule, quote, day)
+  report.on_day(id, quote, rates, day)
 }

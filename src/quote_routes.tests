@@ -56,7 +56,7 @@ test "a quote has a price once nothing is left to ask" with scenarios {
     _ = publish_sample()
     quote = start_quote(sign_up("ann"))
     expect price(quote.show()) == "needs_answers null"
-    expect price(quote.save(usual_answers)) == "current 1296.00"
+    expect price(quote.save(usual_answers)) == "guaranteed 1296.00"
     expect price(quote.save(`{"use":"racing"}`)) == "declined null"
   })
 }
@@ -67,5 +67,42 @@ test "a deleted quote is gone" with scenarios {
     quote = start_quote(sign_up("ann"))
     expect quote.client.delete(quote.path).status() == 204
     expect quote.show().status() == 404 and quote.save(usual_answers).status() == 404
+  })
+}
+
+test "a guarantee holds through a birthday, new rates and a stale answer, until it expires"
+    with scenarios {
+  with_server(() => {
+    _ = publish_sample()
+    quote = start_quote(sign_up("ann"))
+    expect quote.save(usual_answers).text_at("guarantee.expires_on") == "2027-03-31"
+    _ = publish_sample([("800.00", "900.00"), (`"private"`, `"leisure"`)])
+
+    move_clock(day * 29)
+    last_day = quote.logged_in_again().show()
+    expect price(last_day) == "guaranteed 1296.00" and asked(last_day) == ["claims stale"]
+
+    move_clock(day)
+    expired = quote.logged_in_again().show()
+    expect price(expired) == "needs_answers null"
+    expect asked(expired) == ["claims stale", "use question_changed"]
+  })
+}
+
+test "a changed fact ends the guarantee for good, and today's rates apply" with scenarios {
+  with_server(() => {
+    _ = publish_sample()
+    quote = start_quote(sign_up("ann"))
+    _ = quote.save(usual_answers)
+    move_clock(day * 2)
+    _ = publish_sample([("2027-03-01", "2027-03-03"), ("800.00", "900.00")])
+    expect price(quote.save(`{"plate":"ANN 2"}`)) == "guaranteed 1296.00"
+
+    changed = quote.save(`{"use":"business"}`)
+    expect changed.json_at("guarantee") == "null"
+      and asked(changed) == ["business_miles unanswered"]
+    changed_back = quote.save(`{"use":"private"}`)
+    expect price(changed_back) == "guaranteed 1458.00"
+    expect changed_back.text_at("guarantee.expires_on") == "2027-04-02"
   })
 }

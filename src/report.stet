@@ -2,17 +2,28 @@
 import json { Json, RawJson }
 import time { Date }
 import ./answer_json
-import ./pricing { Rating }
-import ./quote { Quote }
+import ./pricing
+import ./quote { Guarantee, Quote }
 import ./rate_table { Kind, Months, Name, Premium, Question, RateTable }
 import ./review { Status }
 
-pub data Report { id: Text, on: Date, price: Price, ask: List<Entry>, standing: List<Entry> }
+pub data Report {
+  id: Text,
+  on: Date,
+  price: Price,
+  guarantee: Promise?,
+  ask: List<Entry>,
+  standing: List<Entry>,
+}
+
 pub Report is Json { writes_null = true }
 
-pub type PriceStatus = current | needs_answers | declined
+pub type PriceStatus = guaranteed | current | needs_answers | declined
 pub data Price { status: PriceStatus, amount: Premium? = none }
 pub Price is Json { writes_null = true }
+
+// The quote's guarantee, which may have expired.
+pub data Promise { amount: Premium, issued_on: Date, expires_on: Date, relied_on: List<Name> }
 
 pub type AskReason = unanswered | stale | question_changed
 
@@ -35,9 +46,23 @@ pub data Period { months: Months }
 pub Format is Json { tag = :member("type") }
 
 pub fn on_day(id: Str, quote: Quote, rates: RateTable, day: Date) -> Report {
+  // Until a guarantee expires, its price is the one shown, whatever the rates and the answers'
+  // ages.
+  claim if quote.guarantee is some(held) and day < held.expires_on {
+    result.price == Price { status: :guaranteed, amount: held.price }
+  } else {
+    result.price.status is not :guaranteed
+  }
+
+  // Any other price rests on a fresh answer to every relevant question.
+  claim if result.price.status is :current {
+    every at, status in review.statuses(rates.questions, quote.answers, day) {
+      status is :irrelevant or review.has_fresh_answer(rates.questions[at], quote.answers, day)
+    }
+  }
+
   var ask = List<Entry>(), standing = List<Entry>()
-  statuses = review.statuses(rates.questions, quote.answers, day)
-  for at, status in statuses {
+  for at, status in review.statuses(rates.questions, quote.answers, day) {
     question = rates.questions[at]
     match status {
       :irrelevant => {}
@@ -48,14 +73,34 @@ pub fn on_day(id: Str, quote: Quote, rates: RateTable, day: Date) -> Report {
     }
   }
 
-  Report { id, on: day, price: price_of(pricing.rate(rates, statuses)), ask, standing }
+  Report {
+    id,
+    on: day,
+    price: price_on(quote, rates, day),
+    guarantee: quote.guarantee.map(held => promise_of(held)),
+    ask,
+    standing,
+  }
 }
 
-fn price_of(rating: Rating) -> Price {
-  match rating {
+fn price_on(quote: Quote, rates: RateTable, day: Date) -> Price {
+  if quote.guarantee_on(day) is some(held) {
+    return Price { status: :guaranteed, amount: held.price }
+  }
+
+  match pricing.rate(rates, review.statuses(rates.questions, quote.answers, day)) {
     :needs_answers => Price { status: :needs_answers }
     :declined => Price { status: :declined }
     :priced(amount) => Price { status: :current, amount }
+  }
+}
+
+fn promise_of(held: Guarantee) -> Promise {
+  Promise {
+    amount: held.price,
+    issued_on: held.issued_on,
+    expires_on: held.expires_on,
+    relied_on: held.relied_on,
   }
 }
 

@@ -57,6 +57,10 @@ pub fn statuses(questions: [Question], answers: Answers, day: Date) -> List<Stat
         and not has_fresh_answer(question, answers, day))
   }
 
+  claim every at, question in questions {
+    (result[at] is :irrelevant) == not is_relevant(question, questions, result[..at])
+  }
+
   var found = List<Status>()
   for question in questions {
     status: Status = if is_relevant(question, questions, found) {

@@ -34,6 +34,9 @@ pub fn start_quote(client: TestClient) -> Visit {
   Visit { client, path: "/quotes/{client.post("/quotes", "").text_at("id")}" }
 }
 
+// A session lasts for 30 days.
+pub fn Visit.logged_in_again(self) -> Visit { Visit { ..self, client: log_in(@client.name) } }
+
 pub fn Visit.show(self) -> Reply { @client.get(@path) }
 
 pub fn Visit.save(self, answers: Str) -> Reply {

@@ -3,6 +3,7 @@
 import error
 import time { Date }
 import server/store
+import ./quote { Quote }
 import ./rate_table { RateTable }
 
 pub data Published { rates: RateTable, is_withdrawn: Bool = false }
@@ -22,8 +23,16 @@ pub fn id_in_force(schedule: Schedule, day: Date) -> Text? {
   schedule.all_by(it => it.start).through(day).reversed().limit(1).keys().first()
 }
 
-pub fn rates_in_force(schedule: Schedule, day: Date) -> RateTable {
-  id = id_in_force(schedule, day)
-    else fail error.conflict("no rate table is in force yet", code: "no_rates")
-  (schedule.get(id) else panic("the index only has saved tables")).rates
+// Returns the table that a quote is judged by, with its id. While a guarantee holds, that's the one
+// that it was priced from, so new rates can't disturb it by changing the questions.
+pub fn rates_for(schedule: Schedule, quote: Quote, day: Date) -> (Text, RateTable) {
+  id: Text = if quote.guarantee_on(day) is some(held) {
+    held.rate_table
+  } else {
+    id_in_force(schedule, day)
+      else fail error.conflict("no rate table is in force yet", code: "no_rates")
+  }
+
+  row = schedule.get(id) else panic("a published table is never removed")
+  (id, row.rates)
 }

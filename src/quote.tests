@@ -1,0 +1,48 @@
+import ./helpers { date, sample, usual_values }
+
+fn Quote.say(edit self, id: Str, value: Value, day: Str) {
+  rates = sample()
+  @save(rates.question(id) else panic("there's no such question"), value, date(day))
+}
+
+// A quote that's guaranteed from 2027-03-01, with one claim that drops out on 2027-03-15.
+fn guaranteed() -> Quote {
+  var quote = Quote(date("2027-03-01"))
+  for id, value in usual_values([("claims", :dates([date("2024-03-15")]))]) {
+    quote.say(id, value, "2027-03-01")
+  }
+
+  quote.offer_guarantee("t1", sample(), date("2027-03-01"))
+  quote
+}
+
+fn survives(id: Str, value: Value, day: Str) -> Bool {
+  var quote = guaranteed()
+  quote.say(id, value, day)
+  quote.guarantee == guaranteed().guarantee
+}
+
+test "a guarantee relies on the relevant answers that were rated" {
+  expect guaranteed().guarantee == some(Guarantee {
+    price: 1800.00,
+    rate_table: "t1",
+    issued_on: date("2027-03-01"),
+    expires_on: date("2027-03-31"),
+    relied_on: ["born", "claims", "use"],
+  })
+}
+
+test "only a change to a fact that it relied on ends a guarantee" {
+  expect survives("use", :option("private"), "2027-03-05")
+  expect survives("plate", :text("ANN 2"), "2027-03-05")
+  expect survives("business_miles", :number(9000), "2027-03-05")
+  expect not survives("use", :option("business"), "2027-03-05")
+  expect not survives("born", :date(date("2002-03-11")), "2027-03-05")
+  expect not survives("claims", :dates([date("2024-03-15"), date("2027-03-04")]), "2027-03-05")
+}
+
+test "leaving out a claim isn't a change once it has dropped out" {
+  expect not survives("claims", :dates([]), "2027-03-14")
+  expect survives("claims", :dates([]), "2027-03-15")
+  expect survives("claims", :dates([date("2010-01-01"), date("2024-03-15")]), "2027-03-05")
+}

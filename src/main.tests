@@ -31,6 +31,7 @@ fn set_up_customer(name: Str) -> Customer {
   _ = publish_sample()
   quote = start_quote(owner)
   expect quote.save(usual_answers.replace("ANN 1", name)).status() == 200
+  expect quote.reconfirm(["claims"]).status() == 200
   Customer {
     people: [owner],
     staff: [staff],

@@ -59,6 +59,32 @@ fn Quote.is_contradicted(self, question: Question, value: Value, today: Date) ->
     and not answer.is_same_fact(question.answer, saved.value, value, today)
 }
 
+// Starts an answer's life span again. Returns false if there's no answer to the question as it's
+// now put.
+pub fn Quote.reconfirm(edit self, question: Question, today: Date) -> Bool {
+  claim @guarantee == old @guarantee
+  claim every id: Name { @answers.get(id)?.value == (old @answers).get(id)?.value }
+  claim every id: Name {
+    id == question.id or @answers.get(id) == (old @answers).get(id)
+  }
+
+  claim result == review.has_fresh_answer(question, @answers, today)
+
+  saved = @answers.get(question.id) else return false
+  if saved.fact_on(question.answer, today) is none { return false }
+  @answers[question.id] = Answer.given(question, copy saved.value, today)
+  @saved_on = today
+  true
+}
+
+// Makes way for a new guarantee.
+pub fn Quote.drop_expired_guarantee(edit self, today: Date) {
+  claim @guarantee
+    == if old @guarantee is some(held) and today < held.expires_on { old @guarantee } else { none }
+
+  if @guarantee_on(today) is none { @guarantee = none }
+}
+
 // Guarantees today's price, if there is one and the quote has no guarantee, even an expired one.
 pub fn Quote.offer_guarantee(edit self, rates_id: Str, rates: RateTable, today: Date) {
   claim if old @guarantee is not none { identical(self, old self) }

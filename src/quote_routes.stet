@@ -19,6 +19,8 @@ pub fn add_routes(edit router: http.Router<Text>) {
   router.read("GET /quotes/:id", show)
   router.write("DELETE /quotes/:id", delete)
   router.write("POST /quotes/:id/answers", save_answers)
+  router.write("POST /quotes/:id/reconfirm", reconfirm)
+  router.write("POST /quotes/:id/guarantee", renew_guarantee)
 }
 
 data Summary is Json { id: Text, saved_on: Date }
@@ -78,6 +80,33 @@ fn save_answers(caller: SignedIn<Text>, request: Request, id: Str, sent: NewAnsw
 
       quote.save(question, value, today)
     }
+  })
+}
+
+data Reconfirmed is Json { questions: List<Name> }
+
+fn reconfirm(caller: SignedIn<Text>, request: Request, id: Str, sent: Reconfirmed) -> Response {
+  change_quote(caller, request, id, (edit quote, rates, today) => {
+    for at, name in sent.questions {
+      field = "questions[{at}]"
+      if not quote.reconfirm(find_question(rates, name, field), today) {
+        fail error.with_field(
+          error.conflict("needs a new answer", code: "nothing_to_reconfirm"),
+          field,
+        )
+      }
+    }
+  })
+}
+
+// A guarantee that still holds is left as it is, so this can't be used to extend one.
+fn renew_guarantee(caller: SignedIn<Text>, request: Request, id: Str) -> Response {
+  change_quote(caller, request, id, (edit quote, rates, today) => {
+    if report.price_on(quote, rates, today).amount is none {
+      fail error.conflict("the quote has no price to guarantee", code: "no_price")
+    }
+
+    quote.drop_expired_guarantee(today)
   })
 }
 

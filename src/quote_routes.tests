@@ -106,3 +106,66 @@ test "a changed fact ends the guarantee for good, and today's rates apply" with 
     expect changed_back.text_at("guarantee.expires_on") == "2027-04-02"
   })
 }
+
+test "reconfirming freshens an answer, and never extends the guarantee" with scenarios {
+  with_server(() => {
+    _ = publish_sample()
+    quote = start_quote(sign_up("ann"))
+    promised = quote.save(usual_answers).json_at("guarantee")
+
+    move_clock(day * 29)
+    reconfirmed = quote.reconfirm(["claims"])
+    expect asked(reconfirmed) == [] and reconfirmed.text_at("standing.1.stale_on") == "2027-04-19"
+    expect reconfirmed.text_at("standing.2.confirmed_on") == "2027-03-01"
+    for reply in [reconfirmed, quote.save(usual_answers), quote.renew()] {
+      expect reply.json_at("guarantee") == promised
+    }
+
+    // Nor does it bring one back. She has turned 25 by now.
+    move_clock(day)
+    later = quote.logged_in_again()
+    for reply in [later.show(), later.reconfirm(["claims"]), later.save(usual_answers)] {
+      expect price(reply) == "current 720.00" and reply.json_at("guarantee") == promised
+    }
+  })
+}
+
+test "an expired guarantee is renewed on request, at today's price, if there is one"
+    with scenarios {
+  with_server(() => {
+    _ = publish_sample([(`"guarantee_days": 30`, `"guarantee_days": 5`)])
+    quote = start_quote(sign_up("ann"))
+    _ = quote.save(usual_answers)
+
+    move_clock(day * 20)
+    expect quote.renew().text_at("error") == "no_price"
+    expect price(quote.reconfirm(["claims"])) == "current 720.00"
+    renewed = quote.renew()
+    expect price(renewed) == "guaranteed 720.00"
+    expect renewed.text_at("guarantee.expires_on") == "2027-03-26"
+  })
+}
+
+test "only an answer to the question as it's now put can be reconfirmed" with scenarios {
+  with_server(() => {
+    _ = publish_sample()
+    quote = start_quote(sign_up("ann"))
+    _ = quote.save(`{"claims":[],"use":"private"}`)
+    _ = publish_sample([(`"months": 36`, `"months": 60`)])
+    move_clock(day)
+    expect quote.reconfirm(["use", each("born", "claims")]).text_at("field") == "questions[1]"
+    expect quote.reconfirm(["pets"]).text_at("error") == "unknown_question"
+    expect quote.show().text_at("standing.0.confirmed_on") == "2027-03-01"
+  })
+}
+
+test "a request that answers one question twice is refused" with scenarios {
+  with_server(() => {
+    _ = publish_sample()
+    quote = start_quote(sign_up("ann"))
+    promised = quote.save(usual_answers).json_at("guarantee")
+    move_clock(day)
+    expect quote.save(`{"use":"business","use":"private"}`).status() == 400
+    expect quote.show().json_at("guarantee") == promised
+  })
+}

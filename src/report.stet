@@ -83,7 +83,7 @@ pub fn on_day(id: Str, quote: Quote, rates: RateTable, day: Date) -> Report {
   }
 }
 
-fn price_on(quote: Quote, rates: RateTable, day: Date) -> Price {
+pub fn price_on(quote: Quote, rates: RateTable, day: Date) -> Price {
   if quote.guarantee_on(day) is some(held) {
     return Price { status: :guaranteed, amount: held.price }
   }

@@ -1,4 +1,5 @@
 // The steps that the tests of the whole server share. Its simulated clock starts on 2027-03-01.
+import json
 import server/scenarios { Reply, TestClient, anonymous, as_user }
 import ./helpers { sample_with }
 import ./main
@@ -42,6 +43,12 @@ pub fn Visit.show(self) -> Reply { @client.get(@path) }
 pub fn Visit.save(self, answers: Str) -> Reply {
   @client.post("{@path}/answers", "\{\"answers\":{answers}}")
 }
+
+pub fn Visit.reconfirm(self, questions: [Str]) -> Reply {
+  @client.post("{@path}/reconfirm", json.object().put("questions", questions).finish())
+}
+
+pub fn Visit.renew(self) -> Reply { @client.post("{@path}/guarantee", "") }
 
 // The questions that a reply asks, each with its reason, as in "claims stale".
 pub fn asked(reply: Reply) -> List<Text> {

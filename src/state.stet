@@ -1,8 +1,9 @@
 // The stored data, and the rules that every change to it follows.
-import time
+import time { Date }
 import server/private_rows { Private }
 import server/saved_state { Tx }
 import server/store
+import ./access
 import ./quote { Quote }
 import ./schedule { Schedule }
 
@@ -45,6 +46,18 @@ pub State is saved_state.Stored {
       message: "You have too many quotes. Delete one first.",
     )
 
+    viewer = access.writer_for(tx)
+    guarantees_stand = quotes.all_changes(before.quotes, (_, was, now) => {
+      old_quote = access.read_quote(viewer, was else return true) else return false
+      quote = access.read_quote(viewer, now else return true) else return false
+      honors_guarantee(old_quote, quote, today)
+    })
+
+    tx.guard_rule(
+      "a guarantee is neither altered nor extended while its facts stand",
+      guarantees_stand,
+    )
+
     by_underwriter = tables.all_changes(before.schedule, (_, _, _) => tx.role >= underwriter_role)
     tx.guard_rule("only underwriters set rates", by_underwriter)
 
@@ -57,4 +70,11 @@ pub State is saved_state.Stored {
 
     tx.guard_rule("rates aren't rewritten or backdated", history_stands)
   }
+}
+
+fn honors_guarantee(was: Quote, now: Quote, today: Date) -> Bool {
+  held = was.guarantee else return true
+  now.guarantee == some(held)
+    or held.expires_on <= today
+    or held.relied_on.any(id => now.answers.get(id)?.value != was.answers.get(id)?.value)
 }

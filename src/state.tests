@@ -1,7 +1,7 @@
 // These tests break each rule in `State.rules` on purpose. The routes never do, so nothing else
 // would notice if a rule were weakened or removed.
 import time
-import ./helpers { date, sample }
+import ./helpers { date, sample, usual_values }
 import ./schedule { Published }
 
 // Returns whether the rules let `user_id` make this edit, starting from a State in which Ann has
@@ -70,4 +70,32 @@ test "rates aren't rewritten or backdated" {
   expect not may_change_table(1, "2027-03-01", row, withdrawn)
   expect not may_change_table(1, "2027-02-28", row, none)
   expect not may_change_table(1, "2027-02-28", row, Published { rates: sample([("800", "900")]) })
+}
+
+// Ann's quote, with this use of the car, which was completed and guaranteed on this day.
+fn guaranteed_quote(use: Str, day: Str) -> Private<Quote> {
+  rates = sample()
+  var quote = Quote(date(day))
+  for id, value in usual_values([("use", :option(use)), ("business_miles", :number(1))]) {
+    quote.save(rates.question(id) else panic("there's no such question"), value, date(day))
+  }
+
+  quote.offer_guarantee("t", rates, date(day))
+  Private("ann", quote)
+}
+
+// Returns whether a quote that was guaranteed on 2027-03-01 may be replaced by a new one on `day`.
+fn may_replace_guarantee(use: Str, day: Str) -> Bool {
+  var before = State {}
+  before.quotes.put(("ann", "q"), guaranteed_quote("private", "2027-03-01"))
+  var after = copy before, tx = saved_state.fake_tx("ann", date(day).start_of_day())
+  after.quotes.put(("ann", "q"), guaranteed_quote(use, day))
+  saved_state.run_rules(before, after, edit tx)
+  tx.broken_rule is none
+}
+
+test "a guarantee is neither altered nor extended while its facts stand" {
+  expect not may_replace_guarantee("private", "2027-03-30")
+  expect may_replace_guarantee("private", "2027-03-31")
+  expect may_replace_guarantee("business", "2027-03-30")
 }

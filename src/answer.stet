@@ -1,5 +1,6 @@
 // One saved answer, and what it amounts to on a given day.
 import time { Date }
+import ./calendar { months_after, whole_months }
 import ./rate_table { Amount, Kind, Months, Name, Question }
 
 // What an applicant said. Dates are kept in order, so that the same ones always compare equal.
@@ -17,20 +18,31 @@ pub fn Answer.given(question: Question, take value: Value, today: Date) -> Answe
 // What bands and conditions look at. Unlike a Value, it can change as time passes.
 pub type Fact = option(Name) | amount(Int) | unrated
 
-// A month is complete on the same day of a later month, or on the next 1st if there's no such day.
-pub fn is_recent(event: Date, months: Months, day: Date) -> Bool {
-  event.months_until(day) < months
-}
+fn whole_years(start: Date, day: Date) -> Int { whole_months(start, day).floor_div(12) }
+
+fn is_recent(event: Date, months: Months, day: Date) -> Bool { whole_months(event, day) < months }
 
 // Returns none if the question has changed so that this is no longer an answer to it.
 pub fn Answer.fact_on(self, kind: Kind, day: Date) -> Fact? {
   match (kind, @value) {
     (:choice(choice), :option(name)) if choice.options.has(name) => :option(name)
     (:number(_), :number(amount)) => :amount(amount)
-    (:years_since(_), :date(start)) => :amount(start.months_until(day) / 12)
+    (:years_since(_), :date(start)) => :amount(whole_years(start, day))
     (:events(recent), :dates(events)) if @months_asked is some(asked) and recent.months <= asked =>
       :amount(events.count(event => is_recent(event, recent.months, day)))
     (:text, :text(_)) => :unrated
+    else => none
+  }
+}
+
+// The first day after `day` on which time alone changes the fact, if there is one.
+pub fn Answer.fact_changes_on(self, kind: Kind, day: Date) -> Date? {
+  match (kind, @value) {
+    (:years_since(_), :date(start)) => months_after(start, (whole_years(start, day) + 1) * 12)
+    (:events(recent), :dates(events)) => {
+      oldest = try events.filter(event => is_recent(event, recent.months, day)).min()
+      months_after(oldest, recent.months)
+    }
     else => none
   }
 }

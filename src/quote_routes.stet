@@ -141,5 +141,5 @@ fn change_quote(
 
 fn assess(state: State, id: Str, quote: Quote, day: Date) -> Report {
   (_, rates) = schedule.rates_for(state.schedule, quote, day)
-  report.on_day(id, quote, rates, day)
+  report.on_day(id, quote, rates, schedule.next_start(state.schedule, day), day)
 }

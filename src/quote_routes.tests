@@ -1,5 +1,7 @@
 import server/scenarios { day, move_clock }
-import ./scenes { asked, price, publish_sample, sign_up, start_quote, usual_answers, with_server }
+import ./scenes {
+  asked, price, publish_sample, sign_up, start_quote, underwriter, usual_answers, with_server,
+}
 
 test "a quote can't be started before there are rates" with scenarios {
   with_server(() => {
@@ -167,5 +169,28 @@ test "a request that answers one question twice is refused" with scenarios {
     move_clock(day)
     expect quote.save(`{"use":"business","use":"private"}`).status() == 400
     expect quote.show().json_at("guarantee") == promised
+  })
+}
+
+test "the next change is the guarantee's expiry, and after that whatever comes first"
+    with scenarios {
+  with_server(() => {
+    _ = publish_sample([(`"guarantee_days": 30`, `"guarantee_days": 12`)])
+    _ = publish_sample([("2027-03-01", "2027-03-05")])
+    _ = publish_sample([("2027-03-01", "2027-03-16"), ("800.00", "900.00")])
+    withdrawn = publish_sample([("2027-03-01", "2027-03-14")])
+    _ = underwriter().post("/rate-tables/{withdrawn}/withdraw", "")
+    quote = start_quote(sign_up("ann"))
+    expect quote.save(usual_answers).json_at("next_change")
+      == `{"on":"2027-03-13","reasons":[{"cause":"guarantee_expires"}]}`
+
+    move_clock(day * 12)
+    expect price(quote.show()) == "current 720.00"
+    expect quote.show().json_at("next_change")
+      == `{"on":"2027-03-16","reasons":[{"cause":"new_rates"}]}`
+
+    move_clock(day * 3)
+    expect price(quote.show()) == "current 810.00"
+    expect quote.show().text_at("next_change.on") == "2027-03-21"
   })
 }

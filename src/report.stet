@@ -2,6 +2,7 @@
 import json { Json, RawJson }
 import time { Date }
 import ./answer_json
+import ./forecast { NextChange }
 import ./pricing
 import ./quote { Guarantee, Quote }
 import ./rate_table { Kind, Months, Name, Premium, Question, RateTable }
@@ -12,6 +13,7 @@ pub data Report {
   on: Date,
   price: Price,
   guarantee: Promise?,
+  next_change: NextChange?,
   ask: List<Entry>,
   standing: List<Entry>,
 }
@@ -45,7 +47,7 @@ pub data OptionNames { options: List<Name> }
 pub data Period { months: Months }
 pub Format is Json { tag = :member("type") }
 
-pub fn on_day(id: Str, quote: Quote, rates: RateTable, day: Date) -> Report {
+pub fn on_day(id: Str, quote: Quote, rates: RateTable, new_rates_on: Date?, day: Date) -> Report {
   // Until a guarantee expires, its price is the one shown, whatever the rates and the answers'
   // ages.
   claim if quote.guarantee is some(held) and day < held.expires_on {
@@ -78,6 +80,7 @@ pub fn on_day(id: Str, quote: Quote, rates: RateTable, day: Date) -> Report {
     on: day,
     price: price_on(quote, rates, day),
     guarantee: quote.guarantee.map(held => promise_of(held)),
+    next_change: forecast.next_change(quote, rates, new_rates_on, day),
     ask,
     standing,
   }

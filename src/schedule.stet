@@ -23,6 +23,15 @@ pub fn id_in_force(schedule: Schedule, day: Date) -> Text? {
   schedule.all_by(it => it.start).through(day).reversed().limit(1).keys().first()
 }
 
+pub fn next_start(schedule: Schedule, day: Date) -> Date? {
+  schedule
+    .all_by(it => it.start)
+    .after(day)
+    .limit(1)
+    .map(row => row.value().rates.effective_from)
+    .first()
+}
+
 // Returns the table that a quote is judged by, with its id. While a guarantee holds, that's the one
 // that it was priced from, so new rates can't disturb it by changing the questions.
 pub fn rates_for(schedule: Schedule, quote: Quote, day: Date) -> (Text, RateTable) {

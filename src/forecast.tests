@@ -1,0 +1,36 @@
+import ./answer { Value }
+import ./helpers { date, sample, usual_values }
+
+// The next change to a quote that was answered on 2027-03-01, and has no guarantee.
+fn next(overrides: [(Name, Value)], day: Str, new_rates_on: Date? = none) -> Text {
+  rates = sample()
+  var quote = Quote(date("2027-03-01"))
+  for id, value in usual_values(overrides) {
+    quote.save(rates.question(id) else panic("there's no such question"), value, date("2027-03-01"))
+  }
+
+  change = next_change(quote, rates, new_rates_on, date(day)) else return "never"
+  reasons = change.reasons.map(reason => "{reason.cause.name}:{reason.question else ""}")
+  "{change.on} {reasons.join(" ")}"
+}
+
+test "the next change is the earliest of a birthday, a claim dropping out and an answer going stale" {
+  claims: Value = :dates([date("2020-01-01"), date("2024-03-15"), date("2026-01-01")])
+  expect next([("claims", claims)], "2027-03-09") == "2027-03-10 anniversary:born"
+  expect next([("claims", claims)], "2027-03-10") == "2027-03-15 event_drops_out:claims"
+  expect next([("claims", claims)], "2027-03-15") == "2027-03-21 answer_goes_stale:claims"
+}
+
+test "every reason for that date is given" {
+  expect next([], "2027-03-01", date("2027-03-05")) == "2027-03-05 new_rates:"
+  expect next([], "2027-03-01", date("2027-03-10")) == "2027-03-10 new_rates: anniversary:born"
+}
+
+test "an irrelevant answer going stale isn't a change" {
+  expect next([("business_miles", :number(1))], "2027-03-21") == "2027-05-30 answer_goes_stale:use"
+}
+
+test "at the end of the calendar, nothing is left to change" {
+  expect next([], "9999-03-09") == "9999-03-10 anniversary:born"
+  expect next([], "9999-03-10") == "never"
+}

@@ -1,6 +1,6 @@
 // One saved answer, and what it amounts to on a given day.
 import time { Date }
-import ./calendar { months_after, whole_months }
+import ./calendar { is_before, months_after, whole_months }
 import ./rate_table { Amount, Kind, Months, Name, Question }
 
 // What an applicant said. Dates are kept in order, so that the same ones always compare equal.
@@ -37,6 +37,8 @@ pub fn Answer.fact_on(self, kind: Kind, day: Date) -> Fact? {
 
 // The first day after `day` on which time alone changes the fact, if there is one.
 pub fn Answer.fact_changes_on(self, kind: Kind, day: Date) -> Date? {
+  claim is_before(day, result)
+
   match (kind, @value) {
     (:years_since(_), :date(start)) => months_after(start, (whole_years(start, day) + 1) * 12)
     (:events(recent), :dates(events)) => {
@@ -64,4 +66,18 @@ pub fn Answer.is_stale(self, question: Question, day: Date) -> Bool {
 // The first day on which it's stale, or none if that's past the end of the calendar.
 pub fn Answer.stale_on(self, question: Question) -> Date? {
   @confirmed_on.plus_days(question.life_days)
+}
+
+pub proof fn fact_holds_until_it_changes(saved: Answer, kind: Kind, day: Date, later: Date) {
+  require day <= later, is_before(later, saved.fact_changes_on(kind, day))
+  claim saved.fact_on(kind, later) == saved.fact_on(kind, day)
+}
+
+pub proof fn stale_from_its_date(saved: Answer, question: Question, day: Date) {
+  claim saved.is_stale(question, day) == not is_before(day, saved.stale_on(question))
+
+  time.epoch_day_round_trip(day)
+  time.epoch_day_round_trip(saved.confirmed_on)
+  time.date_round_trip_from_day(time.epoch_day(saved.confirmed_on) + question.life_days)
+  if saved.stale_on(question) is some(on) { time.epoch_day_is_monotonic(day, on) }
 }

@@ -3,6 +3,9 @@
 // on February 29 is a year older on March 1.
 import time { Date }
 
+// Whether `day` comes before `limit`, where none stands for never.
+pub spec fn is_before(day: Date, limit: Date?) -> Bool { limit is not some(on) or day < on }
+
 // Unlike `Date.months_until`, this rounds down even if `day` is the earlier one, as it can be after
 // the clock is set back. So it steps up once a month, on the days that `months_after` gives.
 pub fn whole_months(start: Date, day: Date) -> Int {

@@ -1,7 +1,10 @@
 // Finds the next date on which a quote's price could change if nobody does anything.
 import time { Date }
+import ./answer
+import ./calendar { is_before }
 import ./quote { Quote }
 import ./rate_table { Name, Question, RateTable }
+import ./report
 import ./review { Answers }
 
 pub type Cause = guarantee_expires | new_rates | answer_goes_stale | anniversary | event_drops_out
@@ -12,19 +15,27 @@ data Upcoming { on: Date, reason: Reason }
 
 // `new_rates_on` is the next date after `day` on which a table takes effect.
 pub fn next_change(quote: Quote, rates: RateTable, new_rates_on: Date?, day: Date) -> NextChange? {
+  // The date is always still to come, and is no later than new rates that would apply.
+  claim if is_before(day, new_rates_on) { is_before(day, result?.on) }
+  claim if quote.guarantee_on(day) is some(held) {
+    result?.on == some(held.expires_on)
+  } else {
+    new_rates_on is not some(start) or result is some(next) and next.on <= start
+  }
+
+  claim if quote.guarantee_on(day) is none {
+    every change in changes_to_relevant(rates.questions, quote.answers, day) {
+      result is some(next) and next.on <= change.on
+    }
+  }
+
   if quote.guarantee_on(day) is some(held) {
     return NextChange { on: held.expires_on, reasons: [Reason { cause: :guarantee_expires }] }
   }
 
-  var changes = List<Upcoming>()
+  var changes = changes_to_relevant(rates.questions, quote.answers, day)
   if new_rates_on is some(on) {
-    changes.push(Upcoming { on, reason: Reason { cause: :new_rates } })
-  }
-
-  for at, status in review.statuses(rates.questions, quote.answers, day) {
-    if status is not :irrelevant {
-      changes.append(changes_to(rates.questions[at], quote.answers, day))
-    }
+    changes.insert(0, Upcoming { on, reason: Reason { cause: :new_rates } })
   }
 
   first = (try changes.min_by(change => change.on)).on
@@ -32,6 +43,21 @@ pub fn next_change(quote: Quote, rates: RateTable, new_rates_on: Date?, day: Dat
     on: first,
     reasons: changes.filter(change => change.on == first).map(change => change.reason),
   }
+}
+
+fn changes_to_relevant(questions: [Question], answers: Answers, day: Date) -> List<Upcoming> {
+  claim every change in result { day < change.on }
+  claim every at, status in review.statuses(questions, answers, day) {
+    status is :irrelevant
+      or every change in changes_to(questions[at], answers, day) { result.has(change) }
+  }
+
+  var changes = List<Upcoming>()
+  for at, status in review.statuses(questions, answers, day) {
+    if status is not :irrelevant { changes.append(changes_to(questions[at], answers, day)) }
+  }
+
+  changes
 }
 
 // The next day on which a question's answer goes stale, and the next on which its fact changes.
@@ -53,4 +79,46 @@ fn changes_to(question: Question, answers: Answers, day: Date) -> List<Upcoming>
   }
 
   changes
+}
+
+// Left alone under the same table, a quote keeps its price on every day before the date that's
+// given.
+pub proof fn price_holds_until_next_change(
+  quote: Quote,
+  rates: RateTable,
+  new_rates_on: Date?,
+  day: Date,
+  later: Date,
+) {
+  require day <= later, is_before(later, next_change(quote, rates, new_rates_on, day)?.on)
+  claim if report.price_on(quote, rates, day) returns price {
+    report.price_on(quote, rates, later) == price
+  }
+
+  if quote.guarantee_on(day) is none {
+    prove every at, status in review.statuses(rates.questions, quote.answers, day) {
+      status is :irrelevant
+        or status == review.status_if_relevant(rates.questions[at], quote.answers, later)
+    } by {
+      if status is not :irrelevant {
+        status_holds_until_a_change(rates.questions[at], quote.answers, day, later)
+      }
+    }
+
+    review.same_statuses(rates.questions, quote.answers, day, later, rates.questions.size)
+    prove review.statuses(rates.questions, quote.answers, later)
+      == review.statuses(rates.questions, quote.answers, day)
+  }
+}
+
+proof fn status_holds_until_a_change(question: Question, answers: Answers, day: Date, later: Date) {
+  require day <= later, every change in changes_to(question, answers, day) { later < change.on }
+  claim review.status_if_relevant(question, answers, later)
+    == review.status_if_relevant(question, answers, day)
+
+  if answers.get(question.id) is some(saved) and saved.fact_on(question.answer, day) is not none {
+    answer.fact_holds_until_it_changes(saved, question.answer, day, later)
+    answer.stale_from_its_date(saved, question, day)
+    answer.stale_from_its_date(saved, question, later)
+  }
 }

@@ -33,7 +33,7 @@ fn is_relevant(question: Question, questions: [Question], earlier: [Status]) -> 
   }
 }
 
-fn status_if_relevant(question: Question, answers: Answers, day: Date) -> Status {
+pub fn status_if_relevant(question: Question, answers: Answers, day: Date) -> Status {
   answer = answers.get(question.id) else return :unanswered
   fact = answer.fact_on(question.answer, day) else return :question_changed
   if answer.is_stale(question, day) { :stale(fact) } else { :stands(fact) }
@@ -61,6 +61,10 @@ pub fn statuses(questions: [Question], answers: Answers, day: Date) -> List<Stat
     (result[at] is :irrelevant) == not is_relevant(question, questions, result[..at])
   }
 
+  claim every at, question in questions {
+    result[at] is :irrelevant or result[at] == status_if_relevant(question, answers, day)
+  }
+
   var found = List<Status>()
   for question in questions {
     status: Status = if is_relevant(question, questions, found) {
@@ -73,4 +77,22 @@ pub fn statuses(questions: [Question], answers: Answers, day: Date) -> List<Stat
   }
 
   found
+}
+
+// If time does nothing to the relevant answers, it can't make another question relevant either.
+pub proof fn same_statuses(
+  questions: [Question],
+  answers: Answers,
+  day: Date,
+  later: Date,
+  count: Int,
+) {
+  require 0 <= count <= questions.size
+  require every at, status in statuses(questions, answers, day) {
+    status is :irrelevant or status == status_if_relevant(questions[at], answers, later)
+  }
+
+  claim statuses(questions, answers, later)[..count] == statuses(questions, answers, day)[..count]
+
+  if count > 0 { same_statuses(questions, answers, day, later, count - 1) }
 }

@@ -50,11 +50,19 @@ fn create(caller: SignedIn<Text>, request: Request) -> Response {
   })
 }
 
-fn show(caller: SignedIn<Text>, request: Request, id: Str) -> Report {
+// `on` looks ahead, to how the quote will stand on that day if nobody does anything.
+data Wanted is http.Query { on: Date? }
+
+fn show(caller: SignedIn<Text>, request: Request, id: Str, wanted: Wanted) -> Report {
   today = time.date(Clock.now())
+  day = wanted.on else today
+  if day < today {
+    fail error.with_field(error.bad_request("can't be in the past"), "on")
+  }
+
   database.read(request, state => {
     quote = access.find_quote(state, access.viewer_for(caller), id)
-    assess(state, id, quote, today)
+    assess(state, id, quote, day)
   })
 }
 

@@ -194,3 +194,31 @@ test "the next change is the guarantee's expiry, and after that whatever comes f
     expect quote.show().text_at("next_change.on") == "2027-03-21"
   })
 }
+
+test "a report says what time has changed since the last save" with scenarios {
+  with_server(() => {
+    _ = publish_sample()
+    quote = start_quote(sign_up("ann"))
+    expect quote.save(`{"born":"2002-03-10","claims":["2024-03-15"]}`).json_at("changed_by_time")
+      == "[]"
+    move_clock(day * 14)
+    expect quote.show().json_at("changed_by_time")
+      == `[{"question":"born","was":24,"now":25},{"question":"claims","was":1,"now":0}]`
+    expect quote.reconfirm(["claims"]).json_at("changed_by_time") == "[]"
+  })
+}
+
+test "looking ahead shows what that day will bring, and saves nothing" with scenarios {
+  with_server(() => {
+    _ = publish_sample()
+    quote = start_quote(sign_up("ann"))
+    saved = quote.save(usual_answers)
+    ahead = quote.client.get("{quote.path}?on=2027-04-01")
+    expect asked(ahead) == ["claims stale"] and quote.show().body == saved.body
+    expect quote.client.get("{quote.path}?on=2027-02-28").text_at("field") == "on"
+    expect quote.client.get("{quote.path}?on=9999-12-31").json_at("next_change") == "null"
+
+    move_clock(day * 31)
+    expect quote.logged_in_again().show().body == ahead.body
+  })
+}

@@ -16,6 +16,7 @@ pub data Report {
   next_change: NextChange?,
   ask: List<Entry>,
   standing: List<Entry>,
+  changed_by_time: List<Drift>,
 }
 
 pub Report is Json { writes_null = true }
@@ -26,6 +27,9 @@ pub Price is Json { writes_null = true }
 
 // The quote's guarantee, which may have expired.
 pub data Promise { amount: Premium, issued_on: Date, expires_on: Date, relied_on: List<Name> }
+
+// An age, or a count of recent events, as it was when the quote was last saved and as it is now.
+pub data Drift { question: Name, was: Int, now: Int }
 
 pub type AskReason = unanswered | stale | question_changed
 
@@ -63,9 +67,13 @@ pub fn on_day(id: Str, quote: Quote, rates: RateTable, new_rates_on: Date?, day:
     }
   }
 
-  var ask = List<Entry>(), standing = List<Entry>()
+  var ask = List<Entry>(), standing = List<Entry>(), changed_by_time = List<Drift>()
   for at, status in review.statuses(rates.questions, quote.answers, day) {
     question = rates.questions[at]
+    if status is not :irrelevant and drift(quote, question, day) is some(change) {
+      changed_by_time.push(change)
+    }
+
     match status {
       :irrelevant => {}
       :unanswered => ask.push(entry(quote, question, :unanswered))
@@ -83,6 +91,7 @@ pub fn on_day(id: Str, quote: Quote, rates: RateTable, new_rates_on: Date?, day:
     next_change: forecast.next_change(quote, rates, new_rates_on, day),
     ask,
     standing,
+    changed_by_time,
   }
 }
 
@@ -105,6 +114,13 @@ fn promise_of(held: Guarantee) -> Promise {
     expires_on: held.expires_on,
     relied_on: held.relied_on,
   }
+}
+
+fn drift(quote: Quote, question: Question, day: Date) -> Drift? {
+  saved = try quote.answers.get(question.id)
+  :amount(was) = try saved.fact_on(question.answer, quote.saved_on) else return none
+  :amount(now) = try saved.fact_on(question.answer, day) else return none
+  if was == now { none } else { Drift { question: question.id, was, now } }
 }
 
 fn entry(quote: Quote, question: Question, reason: AskReason?) -> Entry {

@@ -1,12 +1,13 @@
 // These tests run the real server on a simulated network, disk and clock, which starts on
 // 2027-03-01.
+import tasks
 import server/access_test { Customer }
 import server/request_search
-import server/scenarios { TestClient, anonymous, as_user, day, kill, start, wait }
+import server/scenarios { TestClient, anonymous, as_user, day, kill, move_clock, start, wait }
 import server/two_worlds
 import ./helpers { sample_with }
 import ./scenes {
-  log_in, publish_sample, sign_up, start_quote, usual_answers, underwriter, with_server,
+  log_in, price, publish_sample, sign_up, start_quote, usual_answers, underwriter, with_server,
 }
 
 test "a quote is started once for each idempotency key, and survives a crash" with scenarios {
@@ -20,6 +21,65 @@ test "a quote is started once for each idempotency key, and survives a crash" wi
     kill()
     start([])
     expect ann.get("/quotes").int_at("quotes.size") == 1
+  })
+}
+
+test "saves that race are all kept, and agree on one guarantee" with scenarios {
+  with_server(() => {
+    _ = publish_sample()
+    quote = start_quote(sign_up("ann"))
+    parts = [`{"born":"2002-03-10"}`, `{"claims":[]}`, `{"use":"private"}`, `{"plate":"A"}`]
+    replies = simulate(only: [], () => tasks.map_index(4, at => quote.save(parts[at])))
+    expect replies.count(reply => price(reply) == "guaranteed 1296.00") == 1
+    expect price(quote.show()) == "guaranteed 1296.00"
+  })
+}
+
+test "when new rates race with the last answer, the price that was told is the one that holds"
+    with scenarios {
+  with_server(() => {
+    _ = publish_sample()
+    (una, quote) = (underwriter(), start_quote(sign_up("ann")))
+    replies = simulate(only: [], () => tasks.map_index(4, at => match at {
+      0 => quote.save(usual_answers)
+      1 => una.post("/rate-tables", sample_with([("800.00", "900.00")]))
+      2 => quote.renew()
+      else => quote.reconfirm(["claims"])
+    }))
+
+    told = price(replies[0])
+    expect told == "guaranteed 1296.00" or told == "guaranteed 1458.00"
+    expect price(quote.show()) == told
+    for reply in replies[2..] { expect reply.status() == 409 or price(reply) == told }
+  })
+}
+
+// This runs many times, with a crash, a power loss, a full disk or a failed sync at each write.
+test "whatever fails, an acknowledged guarantee is kept, and no save is half done" with scenarios {
+  with_server(() => {
+    _ = publish_sample()
+    ann = sign_up("ann")
+    quotes = [start_quote(ann), start_quote(ann)]
+    replies = simulate(() => tasks.map_index(2, at => quotes[at].save(usual_answers)))
+    for at, reply in replies {
+      now = quotes[at].show()
+      if reply.end is :status(200) { expect now.body == reply.body }
+      expect now.int_at("standing.size") == 0 or price(now) == "guaranteed 1296.00"
+      expect price(quotes[at].save(usual_answers)) == "guaranteed 1296.00"
+    }
+  })
+}
+
+test "setting the clock back neither loses a guarantee's table nor breaks a quote" with scenarios {
+  with_server(() => {
+    _ = publish_sample()
+    later = publish_sample([("2027-03-01", "2027-03-05"), ("800.00", "900.00")])
+    move_clock(day * 4)
+    quote = start_quote(sign_up("ann"))
+    _ = quote.save(usual_answers)
+    move_clock(day * -2)
+    expect underwriter().post("/rate-tables/{later}/withdraw", "").status() == 204
+    expect price(quote.reconfirm(["claims"])) == "guaranteed 1458.00"
   })
 }
 

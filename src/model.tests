@@ -1,5 +1,6 @@
 // Compares the whole server with a plain model of the spec, on generated histories. The model knows
 // the sample table by heart, calls none of the server's code, and finds dates by trying each day.
+import random
 import time { Date }
 import server/scenarios { Reply, day, move_clock }
 import ./helpers { date }
@@ -206,16 +207,30 @@ fn compare(model: Model, reply: Reply) {
   }
 }
 
-test "the server agrees with a plain model" (first: Pick?, steps: [Step; 16]) with scenarios {
+// Steps are drawn evenly, and mostly keep the quote priced. Generated values lean toward the first
+// choice and a single day, and so seldom reach a guarantee's expiry or a changed fact.
+fn draw_step(edit rng: random.Rng) -> Step {
+  (topic, pick) = (Topic.all[rng.below(Topic.all.size)], Pick([0, 0, 1, 1, 2][rng.below(5)]))
+  match rng.below(12) {
+    0 | 1 => :pass(1 + rng.below(4))
+    2 => :pass(1 + rng.below(35))
+    3..=5 => :say(topic, pick)
+    6 | 7 => :answer_what_is_asked(pick)
+    8 | 9 => :reconfirm(topic)
+    10 => :renew
+    else => :publish(rng.below(11), pick)
+  }
+}
+
+test "the server agrees with a plain model" (seed: u64) with scenarios {
   set_time_limit(5m)
   with_server(() => {
     _ = publish_sample()
     today = date("2027-03-01")
     var model = Model { today, tables: [Rates { from: today, dollars: 800, guarantee_days: 30 }] }
-    var quote = start_quote(sign_up("ann"))
-    if first is some(pick) { say_both(edit model, quote, Topic.all, pick) }
-    for step in steps {
-      take_step(edit model, edit quote, step)
+    var quote = start_quote(sign_up("ann")), rng = random.new(seed)
+    for _ in 0..150 {
+      take_step(edit model, edit quote, draw_step(edit rng))
       compare(model, quote.show())
     }
   })

@@ -1,0 +1,95 @@
+#!/usr/bin/env python3
+"""Sends the largest tables, answers and lists that the limits allow to the built server."""
+import datetime
+import json
+import os
+import subprocess
+import time
+import urllib.error
+import urllib.request
+from concurrent.futures import ThreadPoolExecutor
+
+PASSWORD = "a long password"
+slowest = {}
+
+
+def call(token, method, path, body=None, status=200):
+    headers = {"content-type": "application/json"}
+    if token:
+        headers["authorization"] = f"Bearer {token}"
+    data = None if body is None else json.dumps(body, separators=(",", ":")).encode()
+    request = urllib.request.Request(os.environ["URL"] + path, data, headers, method=method)
+    began = time.monotonic()
+    try:
+        reply = urllib.request.urlopen(request, timeout=60)
+    except urllib.error.HTTPError as refusal:
+        reply = refusal
+    text = reply.read()
+    route = method + " " + "/".join(path.split("?")[0].split("/")[1::2])
+    slowest[route] = max(slowest.get(route, 0), time.monotonic() - began)
+    assert reply.status == status, (method, path, reply.status, text[:300])
+    return json.loads(text) if text else None
+
+
+def name(number):
+    return f"{number:040}"
+
+
+def table(answer, matches):
+    """Has 100 questions, each of which follows up the one before."""
+    questions = [
+        {"id": name(at), "prompt": "p" * 500, "life_days": 36500, "answer": answer}
+        for at in range(100)
+    ]
+    for at in range(1, 100):
+        questions[at]["only_if"] = {"question": name(at - 1), "matches": matches}
+    return {
+        "effective_from": str(datetime.datetime.now(datetime.timezone.utc).date()),
+        "base_premium": 1000, "min_premium": 0.01, "max_premium": 1000000,
+        "guarantee_days": 36500, "questions": questions,
+    }
+
+
+def complete_quote(applicant, value):
+    path = "/quotes/" + call(applicant, "POST", "/quotes", status=201)["id"]
+    answers = {name(at): value for at in range(100)}
+    for report in [
+        call(applicant, "POST", path + "/answers", {"answers": answers}),
+        call(applicant, "POST", path + "/reconfirm", {"questions": list(answers) * 30}),
+        call(applicant, "POST", path + "/guarantee"),
+        call(applicant, "GET", path),
+    ]:
+        assert report["price"] == {"status": "guaranteed", "amount": 1010.05}  # 1000 × 1.0001^100
+        assert len(report["standing"]) == 100
+    assert len(call(applicant, "GET", path + "?on=9999-12-31")["ask"]) == 100
+
+
+def main():
+    una = call(None, "POST", "/login", {"name": "una", "password": PASSWORD})["token"]
+    ann = call(None, "POST", "/join", {"name": "ann", "password": PASSWORD})["token"]
+
+    options = {name(at): 1.0001 for at in range(200)}
+    choices = table({"type": "choice", "options": options}, {"one_of": list(options)})
+    published = call(una, "POST", "/rate-tables", choices, 201)["id"]
+    assert len(call(una, "GET", f"/rate-tables/{published}")["questions"]) == 100
+    complete_quote(ann, name(199))
+
+    bands = [{"from": at, "to": at, "factor": 1.0001} for at in range(200)]
+    events = table({"type": "events", "months": 1200, "bands": bands}, {"range": {"from": 0}})
+    call(una, "POST", "/rate-tables", events, 201)
+    with ThreadPoolExecutor(4) as pool:
+        list(pool.map(lambda _: complete_quote(ann, ["2020-02-29"] * 50), range(99)))
+
+    call(ann, "POST", "/quotes", status=409)
+    assert len(call(ann, "GET", "/quotes")["quotes"]) == 100
+    call(ann, "DELETE", "/me", {"password": PASSWORD}, 204)
+    print({route: f"{seconds * 1000:.0f} ms" for route, seconds in slowest.items()})
+
+
+settings = {**os.environ, "UNDERWRITER_NAME": "una", "UNDERWRITER_PASSWORD": PASSWORD}
+with subprocess.Popen([os.environ["PROGRAM"]], env=settings, stdout=subprocess.PIPE) as server:
+    try:
+        assert server.stdout.readline(), "the server didn't start"
+        main()
+    finally:
+        server.terminate()

@@ -47,6 +47,15 @@ pub fn Quote.save(edit self, question: Question, take value: Value, today: Date)
     @guarantee == old @guarantee
   }
 
+  // Nobody keeps a guarantee after changing an option, a number or a date that it relied on.
+  claim if old @guarantee is some(held)
+      and held.relied_on.has(question.id)
+      and (old @answers).get(question.id) is some(saved)
+      and saved.value != old value
+      and saved.value is not :dates(_) {
+    @guarantee is none
+  }
+
   if @is_contradicted(question, value, today) { @guarantee = none }
   @answers[question.id] = Answer.given(question, value, today)
   @saved_on = today
@@ -114,6 +123,11 @@ pub fn Quote.offer_guarantee(edit self, rates_id: Str, rates: RateTable, today: 
 }
 
 fn rated_questions(questions: [Question], statuses: [Status]) -> List<Name> {
+  require statuses.size == questions.size
+  claim every at, status in statuses {
+    if status is :stands(fact) and fact is not :unrated { result.has(questions[at].id) }
+  }
+
   var ids = List<Name>()
   for at, status in statuses {
     if status is :stands(fact) and fact is not :unrated { ids.push(questions[at].id) }

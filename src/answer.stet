@@ -75,9 +75,4 @@ pub proof fn fact_holds_until_it_changes(saved: Answer, kind: Kind, day: Date, l
 
 pub proof fn stale_from_its_date(saved: Answer, question: Question, day: Date) {
   claim saved.is_stale(question, day) == not is_before(day, saved.stale_on(question))
-
-  time.epoch_day_round_trip(day)
-  time.epoch_day_round_trip(saved.confirmed_on)
-  time.date_round_trip_from_day(time.epoch_day(saved.confirmed_on) + question.life_days)
-  if saved.stale_on(question) is some(on) { time.epoch_day_is_monotonic(day, on) }
 }

@@ -106,8 +106,6 @@ pub proof fn price_holds_until_next_change(
     }
 
     review.same_statuses(rates.questions, quote.answers, day, later, rates.questions.size)
-    prove review.statuses(rates.questions, quote.answers, later)
-      == review.statuses(rates.questions, quote.answers, day)
   }
 }
 
@@ -119,6 +117,5 @@ proof fn status_holds_until_a_change(question: Question, answers: Answers, day: 
   if answers.get(question.id) is some(saved) and saved.fact_on(question.answer, day) is not none {
     answer.fact_holds_until_it_changes(saved, question.answer, day, later)
     answer.stale_from_its_date(saved, question, day)
-    answer.stale_from_its_date(saved, question, later)
   }
 }

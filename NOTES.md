@@ -3,19 +3,46 @@
 ## Open questions about the spec
 - **Is a birthday "a fact it relied on" changing?** We say no. The facts are what the applicant told
   us, such as their date of birth. A birthday or a claim dropping out was foreseeable when the
-  guarantee was given, so it moves the price only once the guarantee is over.
+  guarantee was given, so it moves the price only once the guarantee is over. A question that
+  a birthday makes relevant is asked at once, but even an answer that's declined leaves the
+  guarantee standing, since it didn't rely on that.
 - **What if the price would now be lower than the guaranteed one?** The guaranteed one still
   applies, since it "holds to the cent". The applicant can start another quote.
 - **Does a stale answer suspend a guarantee?** We say no: it's asked again, and the price holds.
 - **When does a guarantee begin?** With the first save that leaves the quote with a price. After one
   has expired, reconfirming doesn't bring another, since that would extend it in all but name. The
   applicant has to ask for a new one, at that day's rates.
+- **Who appoints underwriters?** The operator does, by starting the server with a new name. No route
+  removes one, other than their deleting their own account.
 
 ## What must always hold
 1. My guaranteed price holds to the cent until it expires, unless I change a fact that it relied on.
 2. Reconfirming an answer never extends my guarantee.
-3. I'm asked only what has gone stale, or what is relevant and I haven't answered yet.
+3. I'm asked only relevant questions, and only if my answer is stale or I haven't answered them as
+   they're now put.
 4. No price is worked out from a stale or missing answer.
 5. If nobody does anything, my price doesn't change before the date that I was given.
 6. Only underwriters set rates, and they can't rewrite or backdate them.
 7. Nobody else can see or change my quote, and what I was told is saved stays saved.
+
+## Other rules
+- Days are UTC days. `stale_on` and `expires_on` are the first day that isn't covered.
+- A date in an answer can't be in the future.
+- Someone born on February 29 is a year older on March 1, and claims drop out in the same way.
+- While a guarantee holds, the quote keeps the questions and life spans of the table that priced it.
+- Any change to a fact that was relied on ends a guarantee, expired or not, even within one band.
+  Changing it back doesn't restore it. The next one is at that day's rates.
+- Adding or leaving out a claim that's too old to count today isn't a change.
+- Sending an answer again reconfirms it.
+- An answer to an irrelevant question is kept, and is used if that becomes relevant.
+- A stale answer keeps its follow-up questions relevant.
+- A question that keeps its id keeps its answers in a new table. It's asked again, and can't just be
+  reconfirmed, if its type changed, the chosen option is gone, or it looks further back for events.
+- Nobody is declined until there's nothing left to ask them.
+- `next_change` counts every birthday, even within a band. A table that's published afterward can
+  change an unguaranteed price sooner.
+- Looking ahead uses the tables that are scheduled, so an applicant can see a coming price.
+- A table takes effect today or later. Of two for one date, the later one published wins, which is
+  how a mistake is corrected. A quote can't be started until one is in force.
+- An applicant has at most 100 quotes. An answer has at most 50 dates or 200 bytes of text. A table
+  has at most 100 questions, each with 200 options or bands, in 2 MB.

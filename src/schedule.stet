@@ -3,38 +3,103 @@
 import error
 import time { Date }
 import server/store
+import ./calendar { is_before }
 import ./quote { Quote }
 import ./rate_table { RateTable }
 
 pub data Published { rates: RateTable, is_withdrawn: Bool = false }
 
-// Ids are in the order that they were made, so of two tables for one date, the later one wins.
-pub data ByDate { start: store.Index<(Date, Text)> }
+// Ids are in the order that they were made, so of two tables for one date, the later one wins. The
+// date is kept as a day's number, since proofs can't follow an index that's ordered by a Date.
+pub data ByDate { start: store.Index<(Int, Text)> }
 
 pub ByDate is store.Indexes<Text, Published> {
   fn add_keys(edit self, id: Text, row: Published) {
-    if not row.is_withdrawn { @start.add((row.rates.effective_from, id)) }
+    if not row.is_withdrawn { @start.add((row.rates.effective_from.day_number(), id)) }
   }
 }
 
 pub type Schedule = store.Table<Text, Published, store.InMemory, ByDate>
 
-pub fn id_in_force(schedule: Schedule, day: Date) -> Text? {
-  schedule.all_by(it => it.start).through(day).reversed().limit(1).keys().first()
+// The date on which a table takes effect, or none if it's withdrawn or was never published.
+pub spec fn start_of(schedule: Schedule, id: Str) -> Date? {
+  row = try schedule.row(id)
+  if row.is_withdrawn { none } else { row.rates.effective_from }
 }
 
+// Of the tables that have started by `day`, this one started last, and was published last of those.
+pub spec fn is_in_force(schedule: Schedule, id: Str, day: Date) -> Bool {
+  start_of(schedule, id) is some(start) and start <= day and every other: Text {
+    if start_of(schedule, other) is some(rival) and rival <= day {
+      (time.epoch_day(rival), other[..]) <= (time.epoch_day(start), id)
+    }
+  }
+}
+
+pub fn id_in_force(schedule: Schedule, day: Date) -> Text? {
+  claim match result {
+    some(id) => is_in_force(schedule, id, day)
+    none => every id: Text { is_before(day, start_of(schedule, id)) }
+  }
+
+  last_started_by(schedule, day.day_number())
+}
+
+fn last_started_by(schedule: Schedule, day_number: Int) -> Text? {
+  claim if result is some(id) {
+    start_of(schedule, id) is some(start) and start.day_number() <= day_number
+  }
+
+  claim every other: Text {
+    if schedule.row(other) is some(rival)
+        and not rival.is_withdrawn
+        and rival.rates.effective_from.day_number() <= day_number {
+      result is some(id)
+        and schedule.row(id) is some(row)
+        and (rival.rates.effective_from.day_number(), other)
+          <= (row.rates.effective_from.day_number(), id)
+    }
+  }
+
+  schedule.all_by(it => it.start).through(day_number).reversed().limit(1).keys().first()
+}
+
+// The first date after `day` on which a table takes effect.
 pub fn next_start(schedule: Schedule, day: Date) -> Date? {
-  schedule
-    .all_by(it => it.start)
-    .after(day)
-    .limit(1)
-    .map(row => row.value().rates.effective_from)
-    .first()
+  claim if result is some(next) {
+    day < next and any id: Text { start_of(schedule, id) == next }
+  }
+
+  claim every id: Text {
+    if start_of(schedule, id) is some(start) and day < start {
+      result is some(next) and next <= start
+    }
+  }
+
+  upcoming = schedule.all_by(it => it.start).after(day.day_number()).limit(1).keys()
+  prove every other: Text {
+    if start_of(schedule, other) is some(rival) and day.day_number() < rival.day_number() {
+      upcoming.size > 0
+        and start_of(schedule, upcoming[0]) is some(start)
+        and start.day_number() <= rival.day_number()
+    }
+  }
+
+  schedule.get(try upcoming.first())?.rates.effective_from
 }
 
 // Returns the table that a quote is judged by, with its id. While a guarantee holds, that's the one
 // that it was priced from, so new rates can't disturb it by changing the questions.
 pub fn rates_for(schedule: Schedule, quote: Quote, day: Date) -> (Text, RateTable) {
+  claim if succeeds { identical(schedule.row(result.0)?.rates, some(result.1)) }
+  claim if quote.guarantee is some(held) and day < held.expires_on {
+    succeeds and result.0 == held.rate_table
+  } else if succeeds {
+    is_in_force(schedule, result.0, day)
+  } else {
+    every id: Text { is_before(day, start_of(schedule, id)) }
+  }
+
   id: Text = if quote.guarantee_on(day) is some(held) {
     held.rate_table
   } else {

@@ -2,6 +2,7 @@
 import time { Date }
 import ./calendar { is_before, months_after, whole_months }
 import ./rate_table { Amount, Kind, Months, Name, Question }
+import ./terms
 
 // What an applicant said. Dates are kept in order, so that the same ones always compare equal.
 pub type Value = option(Name) | number(Amount) | date(Date) | dates(List<Date>) | text(Text)
@@ -18,12 +19,29 @@ pub fn Answer.given(question: Question, take value: Value, today: Date) -> Answe
 // What bands and conditions look at. Unlike a Value, it can change as time passes.
 pub type Fact = option(Name) | amount(Int) | unrated
 
-fn whole_years(start: Date, day: Date) -> Int { whole_months(start, day).floor_div(12) }
+fn whole_years(start: Date, day: Date) -> Int {
+  claim result == terms.age_on(start, day)
 
-fn is_recent(event: Date, months: Months, day: Date) -> Bool { whole_months(event, day) < months }
+  whole_months(start, day).floor_div(12)
+}
+
+fn is_recent(event: Date, months: Months, day: Date) -> Bool {
+  claim result == terms.counts_on(event, months, day)
+
+  whole_months(event, day) < months
+}
 
 // Returns none if the question has changed so that this is no longer an answer to it.
 pub fn Answer.fact_on(self, kind: Kind, day: Date) -> Fact? {
+  claim (result is not none) == terms.fits(self, kind)
+  claim if result is some(fact) {
+    match fact {
+      :option(name) => @value == :option(name)
+      :amount(amount) => terms.amount_on(self, kind, day) is some(due) and due == amount
+      :unrated => kind is :text
+    }
+  }
+
   match (kind, @value) {
     (:choice(choice), :option(name)) if choice.options.has(name) => :option(name)
     (:number(_), :number(amount)) => :amount(amount)

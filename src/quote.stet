@@ -5,6 +5,7 @@ import ./answer { Answer, Value }
 import ./pricing
 import ./rate_table { Name, Premium, Question, RateTable }
 import ./review { Answers, Status }
+import ./terms
 
 // `expires_on` is the first day that it doesn't cover. `rate_table` is the id of the table that it
 // was priced from, and `relied_on` names the questions whose answers went into that price.
@@ -77,7 +78,7 @@ pub fn Quote.reconfirm(edit self, question: Question, today: Date) -> Bool {
     id == question.id or @answers.get(id) == (old @answers).get(id)
   }
 
-  claim result == review.has_fresh_answer(question, @answers, today)
+  claim result == terms.has_fresh_answer(question, @answers, today)
 
   saved = @answers.get(question.id) else return false
   if saved.fact_on(question.answer, today) is none { return false }

@@ -7,6 +7,7 @@ import ./pricing
 import ./quote { Guarantee, Quote }
 import ./rate_table { Kind, Months, Name, Premium, Question, RateTable }
 import ./review { Status }
+import ./terms
 
 pub data Report {
   id: Text,
@@ -63,7 +64,7 @@ pub fn on_day(id: Str, quote: Quote, rates: RateTable, new_rates_on: Date?, day:
   // Any other price rests on a fresh answer to every relevant question.
   claim if result.price.status is :current {
     every at, status in review.statuses(rates.questions, quote.answers, day) {
-      status is :irrelevant or review.has_fresh_answer(rates.questions[at], quote.answers, day)
+      status is :irrelevant or terms.has_fresh_answer(rates.questions[at], quote.answers, day)
     }
   }
 

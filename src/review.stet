@@ -2,6 +2,7 @@
 import time { Date }
 import ./answer { Answer, Fact }
 import ./rate_table { Name, Question, Test }
+import ./terms { applies, has_fresh_answer }
 
 pub type Answers = Map<Name, Answer>
 
@@ -39,13 +40,6 @@ pub fn status_if_relevant(question: Question, answers: Answers, day: Date) -> St
   if answer.is_stale(question, day) { :stale(fact) } else { :stands(fact) }
 }
 
-// Whether there's an answer to the question as it's now put, which is within its life span.
-pub spec fn has_fresh_answer(question: Question, answers: Answers, day: Date) -> Bool {
-  answers.get(question.id) is some(saved)
-    and saved.fact_on(question.answer, day) is not none
-    and time.epoch_day(day) < time.epoch_day(saved.confirmed_on) + question.life_days
-}
-
 // Returns the status of each question, in order.
 pub fn statuses(questions: [Question], answers: Answers, day: Date) -> List<Status> {
   claim result.size == questions.size
@@ -53,8 +47,11 @@ pub fn statuses(questions: [Question], answers: Answers, day: Date) -> List<Stat
   // A question is asked exactly when it's relevant and has no fresh answer.
   claim every at, question in questions {
     result[at].must_ask()
-      == (is_relevant(question, questions, result[..at])
-        and not has_fresh_answer(question, answers, day))
+      == (applies(questions, at, answers, day) and not has_fresh_answer(question, answers, day))
+  }
+
+  claim every at in 0..questions.size {
+    (result[at] is :irrelevant) == not applies(questions, at, answers, day)
   }
 
   claim every at, question in questions {

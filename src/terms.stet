@@ -1,0 +1,73 @@
+// The terms that the claims use, worked out from NOTES.md and README.md. They call none of the code
+// that they judge, so a slip there can't change both. Keep it that way, however alike they look.
+import time { Date }
+import ./answer { Answer }
+import ./rate_table { Kind, Name, Question, Test }
+import ./review { Answers }
+
+// Someone born on February 29 is a year older on March 1.
+pub spec fn age_on(born: Date, day: Date) -> Int {
+  has_had_birthday = born.month < day.month or born.month == day.month and born.day <= day.day
+  day.year - born.year - if has_had_birthday { 0 } else { 1 }
+}
+
+// An event counts until the same day of the month, that many months later.
+pub spec fn counts_on(event: Date, months: Int, day: Date) -> Bool {
+  (this_month, last_month) = (day.year * 12 + day.month, event.year * 12 + event.month + months)
+  this_month < last_month or this_month == last_month and day.day < event.day
+}
+
+// Whether this answers the question as it's now put.
+pub spec fn fits(saved: Answer, kind: Kind) -> Bool {
+  match kind {
+    :choice(choice) => saved.value is :option(name) and choice.options.has(name)
+    :number(_) => saved.value is :number(_)
+    :years_since(_) => saved.value is :date(_)
+    :events(recent) =>
+      saved.value is :dates(_) and saved.months_asked is some(asked) and asked >= recent.months
+    :text => saved.value is :text(_)
+  }
+}
+
+// The number, the age or the count of recent events.
+pub spec fn amount_on(saved: Answer, kind: Kind, day: Date) -> Int? {
+  match (saved.value, kind) {
+    (:number(amount), _) => amount
+    (:date(born), _) => age_on(born, day)
+    (:dates(events), :events(recent)) => events.count(event => counts_on(event, recent.months, day))
+    else => none
+  }
+}
+
+pub spec fn is_within(amount: Int, from: Int, to: Int?) -> Bool {
+  amount >= from and not (to is some(last) and amount > last)
+}
+
+// An answer meets a follow-up's condition even if it's stale.
+pub spec fn meets(test: Test, question: Question, answers: Answers, day: Date) -> Bool {
+  answers.get(question.id) is some(saved) and fits(saved, question.answer) and match test {
+    :one_of(names) => saved.value is :option(name) and names.has(name)
+    :range(range) => amount_on(saved, question.answer, day) is some(amount)
+      and is_within(amount, range.from, range.to)
+  }
+}
+
+// A follow-up applies only if the question that it follows does, all the way up the chain.
+pub spec fn applies(questions: [Question], at: Int, answers: Answers, day: Date) -> Bool {
+  decreases at
+
+  question = questions.get(at) else return false
+  condition = question.only_if else return true
+  any parent in 0..at {
+    questions[parent].id == condition.question
+      and applies(questions, parent, answers, day)
+      and meets(condition.matches, questions[parent], answers, day)
+  }
+}
+
+// Whether there's an answer to the question as it's now put, which is within its life span.
+pub spec fn has_fresh_answer(question: Question, answers: Answers, day: Date) -> Bool {
+  answers.get(question.id) is some(saved)
+    and fits(saved, question.answer)
+    and time.epoch_day(day) < time.epoch_day(saved.confirmed_on) + question.life_days
+}

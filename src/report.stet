@@ -68,6 +68,18 @@ pub fn on_day(id: Str, quote: Quote, rates: RateTable, new_rates_on: Date?, day:
     }
   }
 
+  // The questions that are due are asked once each, in the table's order, and no others are.
+  claim result.ask.map(entry => (entry.question, entry.reason))
+    == range_list(0, rates.questions.size)
+      .filter(at => terms.is_due(rates.questions, at, quote.answers, day))
+      .map(at => terms.asking(rates.questions[at], quote.answers))
+
+  // The other relevant answers are listed as standing.
+  claim result.standing.map(entry => entry.question)
+    == range_list(0, rates.questions.size)
+      .filter(at => terms.stands(rates.questions, at, quote.answers, day))
+      .map(at => rates.questions[at].id)
+
   var ask = List<Entry>(), standing = List<Entry>(), changed_by_time = List<Drift>()
   for at, status in review.statuses(rates.questions, quote.answers, day) {
     question = rates.questions[at]

@@ -3,6 +3,7 @@
 import time { Date }
 import ./answer { Answer }
 import ./rate_table { Kind, Name, Question, Test }
+import ./report { AskReason }
 import ./review { Answers }
 
 // Someone born on February 29 is a year older on March 1.
@@ -70,4 +71,20 @@ pub spec fn has_fresh_answer(question: Question, answers: Answers, day: Date) ->
   answers.get(question.id) is some(saved)
     and fits(saved, question.answer)
     and time.epoch_day(day) < time.epoch_day(saved.confirmed_on) + question.life_days
+}
+
+// Whether the question at this position has to be asked.
+pub spec fn is_due(questions: [Question], at: Int, answers: Answers, day: Date) -> Bool {
+  applies(questions, at, answers, day) and not has_fresh_answer(questions[at], answers, day)
+}
+
+// Whether it's relevant, and needn't be asked again.
+pub spec fn stands(questions: [Question], at: Int, answers: Answers, day: Date) -> Bool {
+  applies(questions, at, answers, day) and has_fresh_answer(questions[at], answers, day)
+}
+
+// A question that's due, with the reason for asking it.
+pub spec fn asking(question: Question, answers: Answers) -> (Name, AskReason?) {
+  saved = answers.get(question.id) else return (question.id, :unanswered)
+  (question.id, if fits(saved, question.answer) { :stale } else { :question_changed })
 }

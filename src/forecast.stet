@@ -6,6 +6,7 @@ import ./quote { Quote }
 import ./rate_table { Name, Question, RateTable }
 import ./report
 import ./review { Answers }
+import ./terms
 
 pub type Cause = guarantee_expires | new_rates | answer_goes_stale | anniversary | event_drops_out
 pub data Reason { cause: Cause, question: Name? = none }
@@ -106,7 +107,36 @@ pub proof fn price_holds_until_next_change(
     }
 
     review.same_statuses(rates.questions, quote.answers, day, later, rates.questions.size)
+    same_premium(rates, quote.answers, day, later)
   }
+}
+
+proof fn same_premium(rates: RateTable, answers: Answers, day: Date, later: Date) {
+  require review.statuses(rates.questions, answers, later)
+    == review.statuses(rates.questions, answers, day)
+  claim terms.needs_answers(rates.questions, answers, later)
+    == terms.needs_answers(rates.questions, answers, day)
+  claim terms.premium_on(rates, answers, later) == terms.premium_on(rates, answers, day)
+
+  prove every at in 0..rates.questions.size {
+    terms.applies(rates.questions, at, answers, later)
+      == terms.applies(rates.questions, at, answers, day)
+  }
+
+  prove every at in 0..rates.questions.size {
+    terms.is_due(rates.questions, at, answers, later)
+      == terms.is_due(rates.questions, at, answers, day)
+  }
+
+  prove every at in 0..rates.questions.size {
+    if terms.applies(rates.questions, at, answers, day) {
+      terms.factor_of(rates.questions[at], answers, later)
+        == terms.factor_of(rates.questions[at], answers, day)
+    }
+  }
+
+  prove terms.factors(rates.questions, answers, later)
+    == terms.factors(rates.questions, answers, day)
 }
 
 proof fn status_holds_until_a_change(question: Question, answers: Answers, day: Date, later: Date) {

@@ -1,27 +1,48 @@
 // Works out the premium from a rate table and the facts as they stand on one day.
 import big { Integer }
+import time { Date }
 import ./answer { Fact }
 import ./rate_table { Band, Dollars, Factor, Kind, Premium, Range, RateTable }
-import ./review { Status }
+import ./review { Answers, Status }
+import ./terms
 
 pub type Rating = needs_answers | declined | priced(Premium)
 
-// `statuses` has one for each of the table's questions.
-pub fn rate(rates: RateTable, statuses: [Status]) -> Rating {
-  require statuses.size == rates.questions.size
-
+pub fn rate(rates: RateTable, answers: Answers, day: Date) -> Rating {
   // Nobody is priced, or declined, while there's something left to ask them.
-  claim (result is :needs_answers) == statuses.any(status => status.must_ask())
+  claim (result is :needs_answers) == terms.needs_answers(rates.questions, answers, day)
+  claim match terms.premium_on(rates, answers, day) {
+    some(cents) => result is :priced(price) and price.units == cents
+    none => result is not :priced(_)
+  }
 
+  statuses = review.statuses(rates.questions, answers, day)
   if statuses.any(status => status.must_ask()) { return :needs_answers }
 
   var factors = List<Factor>()
   for at, status in statuses {
+    invariant factors.map(factor => factor.units)
+      == range_list(0, at)
+        .filter(done => terms.applies(rates.questions, done, answers, day))
+        .map(done => terms.factor_of(rates.questions[done], answers, day))
+
+    invariant every done in 0..at {
+      if terms.applies(rates.questions, done, answers, day) {
+        terms.factor_of(rates.questions[done], answers, day) != 0
+      }
+    }
+
     if status is :stands(fact) {
+      prove (factor_for(rates.questions[at].answer, fact)?.units else 0)
+        == terms.factor_of(rates.questions[at], answers, day)
       factors.push(factor_for(rates.questions[at].answer, fact) else return :declined)
     }
   }
 
+  spec units = terms.factors(rates.questions, answers, day)
+  prove factors.map(factor => factor.units) == units
+  prove not terms.has_declined_answer(rates.questions, answers, day)
+  prove not terms.needs_answers(rates.questions, answers, day)
   :priced(premium(rates, factors) else return :declined)
 }
 
@@ -37,12 +58,20 @@ fn factor_for(kind: Kind, fact: Fact) -> Factor? {
 }
 
 fn band_factor(bands: [Band], amount: Int) -> Factor? {
+  claim (result?.units else 0) == terms.factor_in(bands, amount)
+
   bands.first_where(band => Range { from: band.from, to: band.to }.has(amount))?.factor
 }
 
 // Returns none if the premium would be over the table's maximum.
 fn premium(rates: RateTable, factors: [Factor]) -> Premium? {
   claim if result is some(price) { rates.min_premium <= price <= rates.max_premium }
+  spec exact = terms.cents_for(rates.base_premium, factors.map(factor => factor.units))
+  claim if exact > rates.max_premium.units {
+    result is none
+  } else {
+    result is some(price) and price.units == max(exact, rates.min_premium.units)
+  }
 
   cents = rounded_cents(rates.base_premium, factors)
   if cents.compare(Integer.from_int(rates.max_premium.units)) > 0 { return none }
@@ -53,27 +82,24 @@ fn premium(rates: RateTable, factors: [Factor]) -> Premium? {
 // A factor's units are ten-thousandths.
 const factor_scale = 10_000
 
-spec fn product_of_units(factors: [Factor]) -> Int {
-  last = factors.last() else return 1
-  product_of_units(factors[..factors.size - 1]) * last.units
-}
-
 // The product is kept exact and rounded once, so the order of the questions makes no difference.
 fn rounded_cents(base: Premium, factors: [Factor]) -> Integer {
-  claim big.is_rounded_quotient(
-    result.value(),
-    base.units * product_of_units(factors),
-    big.power(factor_scale, factors.size),
-    :half_up,
-  )
+  claim result.value() == terms.cents_for(base, factors.map(factor => factor.units))
 
   var exact = Integer.from_int(base.units)
   for at, factor in factors {
-    invariant exact.value() == base.units * product_of_units(factors[..at])
+    invariant exact.value() == base.units * terms.product(factors.map(each => each.units)[..at])
 
     exact = exact.mul_int(factor.units)
   }
 
   scale = Integer.from_int(factor_scale).pow(factors.size)
-  exact.div_rounded(scale, :half_up) else panic("a power of ten isn't zero")
+  cents = exact.div_rounded(scale, :half_up) else panic("a power of ten isn't zero")
+  proof rounds_half_up(cents.value(), exact.value(), scale.value())
+  cents
+}
+
+proof fn rounds_half_up(quotient: Int, dividend: Int, divisor: Int) {
+  require dividend >= 0, divisor > 0, big.is_rounded_quotient(quotient, dividend, divisor, :half_up)
+  claim quotient == (2 * dividend + divisor) / (2 * divisor)
 }

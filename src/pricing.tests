@@ -3,8 +3,7 @@ import ./helpers { answered, date, sample, usual_values }
 import ./rate_table { Name }
 
 fn rating(overrides: [(Name, Value)], day: Str = "2027-03-01") -> Rating {
-  rates = sample()
-  rate(rates, review.statuses(rates.questions, answered(usual_values(overrides)), date(day)))
+  rate(sample(), answered(usual_values(overrides)), date(day))
 }
 
 test "the base is multiplied by the factor of each relevant answer" {

@@ -102,7 +102,7 @@ pub fn Quote.offer_guarantee(edit self, rates_id: Str, rates: RateTable, today: 
 
   // A new guarantee is for today's price, and lasts for as long as the table says.
   claim if old @guarantee is none {
-    match pricing.rate(rates, review.statuses(rates.questions, @answers, today)) {
+    match pricing.rate(rates, @answers, today) {
       :priced(price) => @guarantee is some(given)
         and given.price == price
         and time.days_between(today, given.expires_on) == rates.guarantee_days
@@ -111,8 +111,8 @@ pub fn Quote.offer_guarantee(edit self, rates_id: Str, rates: RateTable, today: 
   }
 
   if @guarantee is not none { return }
+  :priced(price) = pricing.rate(rates, @answers, today) else return
   statuses = review.statuses(rates.questions, @answers, today)
-  :priced(price) = pricing.rate(rates, statuses) else return
   @guarantee = Guarantee {
     price,
     rate_table: rates_id,

@@ -68,6 +68,11 @@ pub fn on_day(id: Str, quote: Quote, rates: RateTable, new_rates_on: Date?, day:
     }
   }
 
+  // It comes from the right factor of each of those answers, and of no other.
+  claim if quote.guarantee is not some(held) or held.expires_on <= day {
+    terms.is_right_price(result.price, rates, quote.answers, day)
+  }
+
   // The questions that are due are asked once each, in the table's order, and no others are.
   claim result.ask.map(entry => (entry.question, entry.reason))
     == range_list(0, rates.questions.size)
@@ -113,7 +118,7 @@ pub fn price_on(quote: Quote, rates: RateTable, day: Date) -> Price {
     return Price { status: :guaranteed, amount: held.price }
   }
 
-  match pricing.rate(rates, review.statuses(rates.questions, quote.answers, day)) {
+  match pricing.rate(rates, quote.answers, day) {
     :needs_answers => Price { status: :needs_answers }
     :declined => Price { status: :declined }
     :priced(amount) => Price { status: :current, amount }

@@ -1,9 +1,10 @@
 // The terms that the claims use, worked out from NOTES.md and README.md. They call none of the code
 // that they judge, so a slip there can't change both. Keep it that way, however alike they look.
+import big
 import time { Date }
 import ./answer { Answer }
-import ./rate_table { Kind, Name, Question, Test }
-import ./report { AskReason }
+import ./rate_table { Band, Kind, Name, Premium, Question, RateTable, Test }
+import ./report { AskReason, Price }
 import ./review { Answers }
 
 // Someone born on February 29 is a year older on March 1.
@@ -87,4 +88,77 @@ pub spec fn stands(questions: [Question], at: Int, answers: Answers, day: Date) 
 pub spec fn asking(question: Question, answers: Answers) -> (Name, AskReason?) {
   saved = answers.get(question.id) else return (question.id, :unanswered)
   (question.id, if fits(saved, question.answer) { :stale } else { :question_changed })
+}
+
+// An answer's factor in ten-thousandths, or 0 if it's declined or there's no answer that fits.
+pub spec fn factor_of(question: Question, answers: Answers, day: Date) -> Int {
+  saved = answers.get(question.id) else return 0
+  if not fits(saved, question.answer) { return 0 }
+  amount = amount_on(saved, question.answer, day)
+  match question.answer {
+    :choice(choice) => if saved.value is :option(name)
+        and choice.options.get(name) is some(some(factor)) {
+      factor.units
+    } else {
+      0
+    }
+    :number(banded) | :years_since(banded) => factor_in(banded.bands, amount)
+    :events(recent) => factor_in(recent.bands, amount)
+    :text => 10_000
+  }
+}
+
+pub spec fn factor_in(bands: [Band], amount: Int?) -> Int {
+  number = amount else return 0
+  at = bands.find_where(band => is_within(number, band.from, band.to)) else return 0
+  bands[at].factor.units
+}
+
+// One for each relevant question, and none for any other.
+pub spec fn factors(questions: [Question], answers: Answers, day: Date) -> [Int] {
+  range_list(0, questions.size)
+    .filter(at => applies(questions, at, answers, day))
+    .map(at => factor_of(questions[at], answers, day))
+}
+
+pub spec fn product(numbers: [Int]) -> Int {
+  claim if every number in numbers { number > 0 } { result > 0 }
+
+  last = numbers.last() else return 1
+  product(numbers[..numbers.size - 1]) * last
+}
+
+// The base times the factors, to the nearest cent, with half a cent going up.
+pub spec fn cents_for(base: Premium, units: [Int]) -> Int {
+  scale = big.power(10_000, units.size)
+  (2 * base.units * product(units) + scale) / (2 * scale)
+}
+
+pub spec fn needs_answers(questions: [Question], answers: Answers, day: Date) -> Bool {
+  any at in 0..questions.size { is_due(questions, at, answers, day) }
+}
+
+pub spec fn has_declined_answer(questions: [Question], answers: Answers, day: Date) -> Bool {
+  any at in 0..questions.size {
+    applies(questions, at, answers, day) and factor_of(questions[at], answers, day) == 0
+  }
+}
+
+// The premium in cents, or none if the applicant is declined or still has questions to answer.
+pub spec fn premium_on(rates: RateTable, answers: Answers, day: Date) -> Int? {
+  if needs_answers(rates.questions, answers, day) { return none }
+  if has_declined_answer(rates.questions, answers, day) { return none }
+  cents = cents_for(rates.base_premium, factors(rates.questions, answers, day))
+  if cents > rates.max_premium.units { none } else { max(cents, rates.min_premium.units) }
+}
+
+// What's shown when no guarantee holds.
+pub spec fn is_right_price(shown: Price, rates: RateTable, answers: Answers, day: Date) -> Bool {
+  if premium_on(rates, answers, day) is some(cents) {
+    shown.status is :current and shown.amount is some(amount) and amount.units == cents
+  } else if needs_answers(rates.questions, answers, day) {
+    shown == Price { status: :needs_answers }
+  } else {
+    shown == Price { status: :declined }
+  }
 }

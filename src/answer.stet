@@ -70,10 +70,33 @@ pub fn Answer.fact_changes_on(self, kind: Kind, day: Date) -> Date? {
 // Whether two values say the same thing today. Someone who is asked again for their recent claims
 // rightly leaves out one that has dropped out since, so only the recent ones are compared.
 pub fn is_same_fact(kind: Kind, was: Value, now: Value, today: Date) -> Bool {
+  claim result == not terms.is_changed(kind, was, now, today)
+
   if was == now { return true }
   (:events(recent), :dates(old_events), :dates(events)) = (kind, was, now) else return false
-  old_events.filter(event => is_recent(event, recent.months, today))
-    == events.filter(event => is_recent(event, recent.months, today))
+  old_recent = recent_events(old_events, recent.months, today)
+  new_recent = recent_events(events, recent.months, today)
+  proof same_when_sorted(old_recent, new_recent)
+  old_recent == new_recent
+}
+
+fn recent_events(events: [Date], months: Months, day: Date) -> List<Date> {
+  claim result.is_sorted()
+  claim every event: Date {
+    result.count_of(event)
+      == if terms.counts_on(event, months, day) { events.count_of(event) } else { 0 }
+  }
+
+  events.filter(event => is_recent(event, months, day)).sorted()
+}
+
+proof fn same_when_sorted(a: [Date], b: [Date]) {
+  require a.is_sorted(), b.is_sorted()
+  claim if every event: Date { a.count_of(event) == b.count_of(event) } { a == b }
+
+  if every event: Date { a.count_of(event) == b.count_of(event) } {
+    permutation_sorted(a, b, (first, second) => first < second)
+  }
 }
 
 // The day that it was confirmed is the first of its life span.

@@ -37,7 +37,14 @@ pub fn Quote.guarantee_on(self, day: Date) -> read Guarantee? {
 pub fn Quote.save(edit self, question: Question, take value: Value, today: Date) {
   // The guarantee ends if a fact that it relied on changes, and is otherwise untouched.
   claim @guarantee
-    == if (old self).is_contradicted(question, old value, today) { none } else { old @guarantee }
+    == if old @guarantee is some(held)
+        and held.relied_on.has(question.id)
+        and (old @answers).get(question.id) is some(saved)
+        and terms.is_changed(question.answer, saved.value, old value, today) {
+          none
+        } else {
+          old @guarantee
+        }
 
   // Sending the same answer again, or one that the price didn't use, never costs the guarantee.
   claim if (old @answers).get(question.id)?.value == some(old value) {
@@ -56,6 +63,18 @@ pub fn Quote.save(edit self, question: Question, take value: Value, today: Date)
       and saved.value is not :dates(_) {
     @guarantee is none
   }
+
+  // The answer is kept, with today's date, and the others are left alone.
+  claim @answers.get(question.id) is some(kept)
+    and kept.value == old value
+    and kept.confirmed_on == today
+  claim question.answer is not :events(recent)
+    or @answers.get(question.id)?.months_asked == recent.months
+  claim every id: Name {
+    id == question.id or @answers.get(id) == (old @answers).get(id)
+  }
+
+  claim @saved_on == today
 
   if @is_contradicted(question, value, today) { @guarantee = none }
   @answers[question.id] = Answer.given(question, value, today)
@@ -79,6 +98,13 @@ pub fn Quote.reconfirm(edit self, question: Question, today: Date) -> Bool {
   }
 
   claim result == terms.has_fresh_answer(question, @answers, today)
+  claim result
+    == ((old @answers).get(question.id) is some(saved) and terms.fits(saved, question.answer))
+  claim if result {
+    @answers.get(question.id)?.confirmed_on == today
+  } else {
+    identical(self, old self)
+  }
 
   saved = @answers.get(question.id) else return false
   if saved.fact_on(question.answer, today) is none { return false }
@@ -89,6 +115,7 @@ pub fn Quote.reconfirm(edit self, question: Question, today: Date) -> Bool {
 
 // Makes way for a new guarantee.
 pub fn Quote.drop_expired_guarantee(edit self, today: Date) {
+  claim identical(@answers, old @answers) and @saved_on == old @saved_on
   claim @guarantee
     == if old @guarantee is some(held) and today < held.expires_on { old @guarantee } else { none }
 
@@ -98,39 +125,37 @@ pub fn Quote.drop_expired_guarantee(edit self, today: Date) {
 // Guarantees today's price, if there is one and the quote has no guarantee, even an expired one.
 pub fn Quote.offer_guarantee(edit self, rates_id: Str, rates: RateTable, today: Date) {
   claim if old @guarantee is not none { identical(self, old self) }
-  claim identical(@answers, old @answers)
+  claim identical(@answers, old @answers) and @saved_on == old @saved_on
 
-  // A new guarantee is for today's price, and lasts for as long as the table says.
+  // A new guarantee is given exactly when there's a price, and is for that price.
   claim if old @guarantee is none {
-    match pricing.rate(rates, @answers, today) {
-      :priced(price) => @guarantee is some(given)
-        and given.price == price
-        and time.days_between(today, given.expires_on) == rates.guarantee_days
-      :needs_answers | :declined => @guarantee is none
+    if @guarantee is some(given) {
+      terms.is_fair_offer(given, rates, @answers, today) and given.rate_table == rates_id
+    } else {
+      terms.premium_on(rates, @answers, today) is none
     }
   }
 
   if @guarantee is not none { return }
   :priced(price) = pricing.rate(rates, @answers, today) else return
-  statuses = review.statuses(rates.questions, @answers, today)
   @guarantee = Guarantee {
     price,
     rate_table: rates_id,
     issued_on: today,
     expires_on: today.plus_days(rates.guarantee_days)
       else panic("the clock is near the year 10000"),
-    relied_on: rated_questions(rates.questions, statuses),
+    relied_on: rated_questions(rates.questions, @answers, today),
   }
 }
 
-fn rated_questions(questions: [Question], statuses: [Status]) -> List<Name> {
-  require statuses.size == questions.size
-  claim every at, status in statuses {
-    if status is :stands(fact) and fact is not :unrated { result.has(questions[at].id) }
-  }
+fn rated_questions(questions: [Question], answers: Answers, day: Date) -> List<Name> {
+  claim result
+    == range_list(0, questions.size)
+      .filter(at => terms.is_rated(questions, at, answers, day))
+      .map(at => questions[at].id)
 
   var ids = List<Name>()
-  for at, status in statuses {
+  for at, status in review.statuses(questions, answers, day) {
     if status is :stands(fact) and fact is not :unrated { ids.push(questions[at].id) }
   }
 

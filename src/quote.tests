@@ -46,3 +46,14 @@ test "leaving out a claim isn't a change once it has dropped out" {
   expect survives("claims", :dates([]), "2027-03-15")
   expect survives("claims", :dates([date("2010-01-01"), date("2024-03-15")]), "2027-03-05")
 }
+
+test "the order of claims isn't a change, but a second claim on the same date is" {
+  (first, second) = (date("2025-01-01"), date("2026-01-01"))
+  var quote = guaranteed()
+  quote.say("claims", :dates([first, second]), "2027-03-01")
+  quote.offer_guarantee("t1", sample(), date("2027-03-01"))
+  quote.say("claims", :dates([second, first]), "2027-03-02")
+  expect quote.guarantee is not none
+  quote.say("claims", :dates([first, second, second]), "2027-03-02")
+  expect quote.guarantee is none
+}

@@ -2,7 +2,8 @@
 // that they judge, so a slip there can't change both. Keep it that way, however alike they look.
 import big
 import time { Date }
-import ./answer { Answer }
+import ./answer { Answer, Value }
+import ./quote { Guarantee }
 import ./rate_table { Band, Kind, Name, Premium, Question, RateTable, Test }
 import ./report { AskReason, Price }
 import ./review { Answers }
@@ -161,4 +162,35 @@ pub spec fn is_right_price(shown: Price, rates: RateTable, answers: Answers, day
   } else {
     shown == Price { status: :declined }
   }
+}
+
+// Whether a new answer changes a fact. A list of events has changed if it has more or fewer on any
+// date that still counts, so neither their order nor those that have dropped out matter.
+pub spec fn is_changed(kind: Kind, was: Value, now: Value, today: Date) -> Bool {
+  if kind is :events(recent) and was is :dates(old_events) and now is :dates(events) {
+    any event: Date {
+      counts_on(event, recent.months, today)
+        and old_events.count_of(event) != events.count_of(event)
+    }
+  } else {
+    was != now
+  }
+}
+
+// Whether this question's answer goes into the price.
+pub spec fn is_rated(questions: [Question], at: Int, answers: Answers, day: Date) -> Bool {
+  stands(questions, at, answers, day) and questions[at].answer is not :text
+}
+
+// A guarantee that's given on `day` is for that day's price, lasts for as long as the table says,
+// and relies on the answers that went into the price and no others.
+pub spec fn is_fair_offer(given: Guarantee, rates: RateTable, answers: Answers, day: Date) -> Bool {
+  premium_on(rates, answers, day) is some(cents)
+    and given.price.units == cents
+    and given.issued_on == day
+    and time.epoch_day(given.expires_on) == time.epoch_day(day) + rates.guarantee_days
+    and given.relied_on
+      == range_list(0, rates.questions.size)
+        .filter(at => is_rated(rates.questions, at, answers, day))
+        .map(at => rates.questions[at].id)
 }

@@ -96,6 +96,12 @@ pub proof fn price_holds_until_next_change(
     report.price_on(quote, rates, later) == price
   }
 
+  claim if quote.guarantee_on(day) is none {
+    terms.premium_on(rates, quote.answers, later) == terms.premium_on(rates, quote.answers, day)
+      and terms.needs_answers(rates.questions, quote.answers, later)
+        == terms.needs_answers(rates.questions, quote.answers, day)
+  }
+
   if quote.guarantee_on(day) is none {
     prove every at, status in review.statuses(rates.questions, quote.answers, day) {
       status is :irrelevant

@@ -12,12 +12,17 @@ import server/private_rows
 import server/saved_state
 import ./access
 import ./accounts
+import ./desk
+import ./quote
 import ./quote_routes
 import ./rate_routes
 import ./state { database, underwriter_role }
 
 // A saved quote can only be read for its owner. That takes this claim and those in access.stet.
 claim never uses private_rows.read_as except [access.viewer_for, access.writer_for]
+
+// Only asking for a new guarantee clears away one that has expired.
+claim never uses quote.Quote.drop_expired_guarantee except [desk.renew]
 
 fn add_routes(edit router: http.Router<Text>) {
   accounts.add_routes(edit router)

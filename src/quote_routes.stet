@@ -6,12 +6,11 @@ import server/http { Created, Reply, Request, Response, SignedIn }
 import server/private_rows { Private }
 import server/verbs { Verbs }
 import ./access
-import ./answer_json
+import ./desk { Change }
 import ./quote { Quote }
-import ./rate_table { Name, Question, RateTable }
+import ./rate_table { Name }
 import ./report { Report }
-import ./schedule
-import ./state { database, State }
+import ./state { database }
 
 pub fn add_routes(edit router: http.Router<Text>) {
   router.read("GET /quotes", list)
@@ -46,7 +45,7 @@ fn create(caller: SignedIn<Text>, request: Request) -> Response {
     (id, today) = (tx.new_id(), time.date(tx.now))
     quote = Quote(today)
     state.quotes.insert(viewer.key(id), Private(tx.user_id, quote))
-    Created(assess(state, id, quote, today)).respond()
+    Created(desk.assess(state.schedule, id, quote, today)).respond()
   })
 }
 
@@ -62,7 +61,7 @@ fn show(caller: SignedIn<Text>, request: Request, id: Str, wanted: Wanted) -> Re
 
   database.read(request, state => {
     quote = access.find_quote(state, access.viewer_for(caller), id)
-    assess(state, id, quote, day)
+    desk.assess(state.schedule, id, quote, day)
   })
 }
 
@@ -78,76 +77,28 @@ fn delete(caller: SignedIn<Text>, request: Request, id: Str) -> Response {
 data NewAnswers is Json { answers: Map<Name, RawJson> }
 
 fn save_answers(caller: SignedIn<Text>, request: Request, id: Str, sent: NewAnswers) -> Response {
-  change_quote(caller, request, id, (edit quote, rates, today) => {
-    for name, raw in sent.answers {
-      field = "answers.{name}"
-      question = find_question(rates, name, field)
-      value = answer_json.read(question.answer, raw, today) catch e {
-        fail error.with_field(e, field)
-      }
-
-      quote.save(question, value, today)
-    }
-  })
+  change_quote(caller, request, id, :save(sent.answers))
 }
 
 data Reconfirmed is Json { questions: List<Name> }
 
 fn reconfirm(caller: SignedIn<Text>, request: Request, id: Str, sent: Reconfirmed) -> Response {
-  change_quote(caller, request, id, (edit quote, rates, today) => {
-    for at, name in sent.questions {
-      field = "questions[{at}]"
-      if not quote.reconfirm(find_question(rates, name, field), today) {
-        fail error.with_field(
-          error.conflict("needs a new answer", code: "nothing_to_reconfirm"),
-          field,
-        )
-      }
-    }
-  })
+  change_quote(caller, request, id, :reconfirm(sent.questions))
 }
 
-// A guarantee that still holds is left as it is, so this can't be used to extend one.
 fn renew_guarantee(caller: SignedIn<Text>, request: Request, id: Str) -> Response {
-  change_quote(caller, request, id, (edit quote, rates, today) => {
-    if report.price_on(quote, rates, today).amount is none {
-      fail error.conflict("the quote has no price to guarantee", code: "no_price")
-    }
-
-    quote.drop_expired_guarantee(today)
-  })
+  change_quote(caller, request, id, :renew)
 }
 
-fn find_question(rates: RateTable, name: Str, field: Str) -> read Question {
-  rates.question(name) else fail error.with_field(
-    error.bad_request("isn't one of this quote's questions", code: "unknown_question"),
-    field,
-  )
-}
-
-// Makes one change to one of the caller's quotes, and replies with how it then stands. If `change`
+// Makes one change to one of the caller's quotes, and replies with how it then stands. If that
 // fails, none of it is saved.
-fn change_quote(
-  caller: SignedIn<Text>,
-  request: Request,
-  id: Str,
-  change: pure fn(edit Quote, RateTable, Date) fails error.Error,
-) -> Response {
+fn change_quote(caller: SignedIn<Text>, request: Request, id: Str, change: Change) -> Response {
   database.write(request, caller, (state, tx) => {
     viewer = access.writer_for(tx)
     today = time.date(tx.now)
     var quote = access.find_quote(state, viewer, id)
-    change(edit quote, schedule.rates_for(state.schedule, quote, today).1, today)
-
-    // If that ended a guarantee, the quote is now judged by today's table.
-    (rates_id, rates) = schedule.rates_for(state.schedule, quote, today)
-    quote.offer_guarantee(rates_id, rates, today)
+    desk.apply(edit quote, state.schedule, change, today)
     state.quotes.put(viewer.key(id), Private(tx.user_id, quote))
-    http.json_of(200, assess(state, id, quote, today))
+    http.json_of(200, desk.assess(state.schedule, id, quote, today))
   })
-}
-
-fn assess(state: State, id: Str, quote: Quote, day: Date) -> Report {
-  (_, rates) = schedule.rates_for(state.schedule, quote, day)
-  report.on_day(id, quote, rates, schedule.next_start(state.schedule, day), day)
 }

@@ -85,6 +85,8 @@ pub fn on_day(id: Str, quote: Quote, rates: RateTable, new_rates_on: Date?, day:
       .filter(at => terms.stands(rates.questions, at, quote.answers, day))
       .map(at => rates.questions[at].id)
 
+  claim result.next_change == forecast.next_change(quote, rates, new_rates_on, day)
+
   var ask = List<Entry>(), standing = List<Entry>(), changed_by_time = List<Drift>()
   for at, status in review.statuses(rates.questions, quote.answers, day) {
     question = rates.questions[at]

@@ -110,3 +110,13 @@ pub fn rates_for(schedule: Schedule, quote: Quote, day: Date) -> (Text, RateTabl
   row = schedule.get(id) else panic("a published table is never removed")
   (id, row.rates)
 }
+
+// Until another table starts, the one that's in force stays in force, and no other is.
+pub proof fn stays_in_force(schedule: Schedule, id: Text, day: Date, later: Date) {
+  require day <= later, is_in_force(schedule, id, day)
+  require every other: Text {
+    start_of(schedule, other) is not some(start) or start <= day or later < start
+  }
+
+  claim every other: Text { is_in_force(schedule, other, later) == (other == id) }
+}

@@ -1,0 +1,198 @@
+// All that a request does to a quote, given the published tables and the date. The routes only
+// find the quote and store it, so that the claims here cover a whole request.
+import error
+import json { RawJson }
+import time { Date }
+import ./answer_json
+import ./calendar { is_before }
+import ./forecast
+import ./quote { Quote }
+import ./rate_table { Name, Question, RateTable }
+import ./report { Price, Report }
+import ./schedule { Schedule }
+import ./terms
+
+pub type Change = save(Map<Name, RawJson>) | reconfirm(List<Name>) | renew
+
+// If this fails, the quote may be half changed, and mustn't be stored.
+pub fn apply(edit quote: Quote, tables: Schedule, change: Change, today: Date) {
+  // Reconfirming leaves a guarantee exactly as it was, even one that has expired.
+  claim if change is :reconfirm(_) and old quote.guarantee is not none {
+    quote.guarantee == old quote.guarantee
+  }
+
+  // Nor can asking for a new one extend a guarantee that holds.
+  claim if change is :renew and old quote.guarantee is some(held) and today < held.expires_on {
+    succeeds and quote.guarantee == some(held)
+  }
+
+  (_, rates) = schedule.rates_for(tables, quote, today)
+  match change {
+    :save(answers) => save(edit quote, rates, answers, today)
+    :reconfirm(names) => reconfirm(edit quote, rates, names, today)
+    :renew => renew(edit quote, rates, today)
+  }
+
+  // If that ended a guarantee, the quote is now judged by today's table.
+  (rates_id, new_rates) = schedule.rates_for(tables, quote, today)
+  quote.offer_guarantee(rates_id, new_rates, today)
+}
+
+fn save(edit quote: Quote, rates: RateTable, answers: Map<Name, RawJson>, today: Date) {
+  // It's accepted if each answer is one that its question takes, and then each is kept.
+  claim succeeds == every name, raw in answers {
+    rates.question(name) is some(question)
+      and answer_json.read(question.answer, raw, today) returns _
+  }
+
+  claim if succeeds {
+    every name, raw in answers {
+      if rates.question(name) is some(question)
+          and answer_json.read(question.answer, raw, today) returns value {
+        quote.answers.get(name) is some(kept) and kept.value == value and kept.confirmed_on == today
+      }
+    }
+  }
+
+  claim every id: Name {
+    answers.has(id) or quote.answers.get(id) == (old quote.answers).get(id)
+  }
+
+  for name, raw in answers {
+    field = "answers.{name}"
+    question = find_question(rates, name, field)
+    value = answer_json.read(question.answer, raw, today) catch e {
+      fail error.with_field(e, field)
+    }
+
+    quote.save(question, value, today)
+  }
+}
+
+fn reconfirm(edit quote: Quote, rates: RateTable, names: [Name], today: Date) {
+  claim quote.guarantee == old quote.guarantee
+  claim every id: Name {
+    quote.answers.get(id)?.value == (old quote.answers).get(id)?.value
+  }
+
+  // It's accepted if each question has an answer that fits it, and only those are freshened.
+  claim succeeds == every name in names {
+    rates.question(name) is some(question)
+      and (old quote.answers).get(name) is some(saved)
+      and terms.fits(saved, question.answer)
+  }
+
+  claim if succeeds {
+    every name in names { quote.answers.get(name)?.confirmed_on == today }
+  }
+
+  claim every id: Name {
+    names.has(id) or quote.answers.get(id) == (old quote.answers).get(id)
+  }
+
+  for at, name in names {
+    invariant every id: Name {
+      if rates.question(id) is some(question)
+          and quote.answers.get(id) is some(kept)
+          and terms.fits(kept, question.answer) {
+        (old quote.answers).get(id) is some(saved) and terms.fits(saved, question.answer)
+      }
+    }
+
+    invariant every done in names[..at] {
+      rates.question(done) is some(question)
+        and (old quote.answers).get(done) is some(saved)
+        and terms.fits(saved, question.answer)
+    }
+
+    invariant every id: Name {
+      if rates.question(id) is some(question)
+          and (old quote.answers).get(id) is some(saved)
+          and terms.fits(saved, question.answer) {
+        quote.answers.get(id) is some(kept) and terms.fits(kept, question.answer)
+      }
+    }
+
+    field = "questions[{at}]"
+    if not quote.reconfirm(find_question(rates, name, field), today) {
+      fail error.with_field(
+        error.conflict("needs a new answer", code: "nothing_to_reconfirm"),
+        field,
+      )
+    }
+  }
+}
+
+fn renew(edit quote: Quote, rates: RateTable, today: Date) {
+  if report.price_on(quote, rates, today).amount is none {
+    fail error.conflict("the quote has no price to guarantee", code: "no_price")
+  }
+
+  quote.drop_expired_guarantee(today)
+}
+
+fn find_question(rates: RateTable, name: Str, field: Str) -> read Question {
+  rates.question(name) else fail error.with_field(
+    error.bad_request("isn't one of this quote's questions", code: "unknown_question"),
+    field,
+  )
+}
+
+pub fn assess(tables: Schedule, id: Str, quote: Quote, day: Date) -> Report {
+  // Whatever has been published since, a guaranteed price is shown until it expires.
+  claim if quote.guarantee is some(held) and day < held.expires_on {
+    succeeds and result.price == Price { status: :guaranteed, amount: held.price }
+  }
+
+  // Any other price is by the table that's in force, and there's a report unless none is.
+  claim if succeeds and quote.guarantee_on(day) is none {
+    any rates_id: Text {
+      schedule.is_in_force(tables, rates_id, day)
+        and tables.row(rates_id) is some(row)
+        and terms.is_right_price(result.price, row.rates, quote.answers, day)
+    }
+  }
+
+  claim if fails {
+    every rates_id: Text { is_before(day, schedule.start_of(tables, rates_id)) }
+  }
+
+  (_, rates) = schedule.rates_for(tables, quote, day)
+  report.on_day(id, quote, rates, schedule.next_start(tables, day), day)
+}
+
+// If nobody does anything, a quote keeps its price on every day before the date that's given,
+// whichever tables are scheduled.
+pub proof fn price_holds_until_the_date_given(
+  tables: Schedule,
+  id: Str,
+  quote: Quote,
+  day: Date,
+  later: Date,
+) {
+  require day <= later
+  claim if assess(tables, id, quote, day) returns told
+      and is_before(later, told.next_change?.on)
+      and assess(tables, id, quote, later) returns shown {
+    shown.price == told.price
+  }
+
+  if assess(tables, id, quote, day) returns told
+      and is_before(later, told.next_change?.on)
+      and assess(tables, id, quote, later) returns shown
+      and schedule.rates_for(tables, quote, day) returns (rates_id, rates)
+      and schedule.next_start(tables, day) returns new_rates_on
+      and schedule.rates_for(tables, quote, later) returns (later_id, later_rates) {
+    prove told.next_change == forecast.next_change(quote, rates, new_rates_on, day)
+    if quote.guarantee_on(day) is none {
+      forecast.price_holds_until_next_change(quote, rates, new_rates_on, day, later)
+      prove is_before(later, new_rates_on)
+      schedule.stays_in_force(tables, rates_id, day, later)
+      prove later_id == rates_id and identical(later_rates, rates)
+      prove terms.is_right_price(told.price, rates, quote.answers, day)
+      prove terms.is_right_price(shown.price, rates, quote.answers, later)
+    }
+
+    prove shown.price == told.price
+  }
+}

@@ -4,6 +4,7 @@ import server/private_rows { Private }
 import server/saved_state { Tx }
 import server/store
 import ./access
+import ./guarantee_rules { honors_guarantee, is_kept_or_fair }
 import ./quote { Quote }
 import ./schedule { Schedule }
 
@@ -50,12 +51,24 @@ pub State is saved_state.Stored {
     guarantees_stand = quotes.all_changes(before.quotes, (_, was, now) => {
       old_quote = access.read_quote(viewer, was else return true) else return false
       quote = access.read_quote(viewer, now else return true) else return false
-      honors_guarantee(old_quote, quote, today)
+      honors_guarantee(old_quote, quote, before.schedule, today)
     })
 
     tx.guard_rule(
       "a guarantee is neither altered nor extended while its facts stand",
       guarantees_stand,
+    )
+
+    offers_are_fair = quotes.all_changes(before.quotes, (_, was, now) => {
+      quote = access.read_quote(viewer, now else return true) else return false
+      old_quote = (if was is some(stored) { access.read_quote(viewer, stored) } else { none })
+        else Quote(today)
+      is_kept_or_fair(old_quote, quote, before.schedule, today)
+    })
+
+    tx.guard_rule(
+      "a new guarantee is on today's terms, and none outlives its facts",
+      offers_are_fair,
     )
 
     by_underwriter = tables.all_changes(before.schedule, (_, _, _) => tx.role >= underwriter_role)
@@ -70,11 +83,4 @@ pub State is saved_state.Stored {
 
     tx.guard_rule("rates aren't rewritten or backdated", history_stands)
   }
-}
-
-fn honors_guarantee(was: Quote, now: Quote, today: Date) -> Bool {
-  held = was.guarantee else return true
-  now.guarantee == some(held)
-    or held.expires_on <= today
-    or held.relied_on.any(id => now.answers.get(id)?.value != was.answers.get(id)?.value)
 }

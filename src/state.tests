@@ -1,7 +1,9 @@
 // These tests break each rule in `State.rules` on purpose. The routes never do, so nothing else
 // would notice if a rule were weakened or removed.
 import time
+import ./answer { Value }
 import ./helpers { date, sample, usual_values }
+import ./rate_table { Name, RateTable }
 import ./schedule { Published }
 
 // Returns whether the rules let `user_id` make this edit, starting from a State in which Ann has
@@ -72,30 +74,118 @@ test "rates aren't rewritten or backdated" {
   expect not may_change_table(1, "2027-02-28", row, Published { rates: sample([("800", "900")]) })
 }
 
-// Ann's quote, with this use of the car, which was completed and guaranteed on this day.
-fn guaranteed_quote(use: Str, day: Str) -> Private<Quote> {
+// The sample table, which starts on 2027-03-01, and dearer rates from 2027-03-10.
+fn with_tables() -> State {
+  var state = State {}
+  state.schedule.put("first", Published { rates: sample() })
+  state.schedule.put("second", Published { rates: dearer() })
+  state
+}
+
+fn dearer() -> RateTable { sample([("2027-03-01", "2027-03-10"), ("800.00", "900.00")]) }
+
+// Ann's quote, answered on this day. Her one claim drops out on 2027-03-15.
+fn completed(overrides: [(Name, Value)], day: Str) -> Quote {
   rates = sample()
   var quote = Quote(date(day))
-  for id, value in usual_values([("use", :option(use)), ("business_miles", :number(1))]) {
+  usual: List<(Name, Value)> = [
+    ("claims", :dates([date("2024-03-15")])),
+    ("business_miles", :number(1)),
+  ]
+  for id, value in usual_values(usual + overrides) {
     quote.save(rates.question(id) else panic("there's no such question"), value, date(day))
   }
 
-  quote.offer_guarantee("t", rates, date(day))
-  Private("ann", quote)
+  quote
 }
 
-// Returns whether a quote that was guaranteed on 2027-03-01 may be replaced by a new one on `day`.
-fn may_replace_guarantee(use: Str, day: Str) -> Bool {
-  var before = State {}
-  before.quotes.put(("ann", "q"), guaranteed_quote("private", "2027-03-01"))
+fn guaranteed(
+  take quote: Quote,
+  day: Str,
+  rates_id: Str = "second",
+  rates: RateTable? = none,
+) -> Quote {
+  quote.offer_guarantee(rates_id, rates else dearer(), date(day))
+  quote
+}
+
+// It expires on 2027-03-31.
+fn original() -> Quote {
+  guaranteed(completed([], "2027-03-01"), "2027-03-01", "first", sample())
+}
+
+// Returns whether the rules let Ann's quote go from `was` to `now` on this day.
+fn may_replace(was: Quote?, now: Quote, day: Str) -> Bool {
+  var before = with_tables()
+  if was is some(quote) { before.quotes.put(("ann", "q"), Private("ann", quote)) }
   var after = copy before, tx = saved_state.fake_tx("ann", date(day).start_of_day())
-  after.quotes.put(("ann", "q"), guaranteed_quote(use, day))
+  after.quotes.put(("ann", "q"), Private("ann", now))
   saved_state.run_rules(before, after, edit tx)
   tx.broken_rule is none
 }
 
+// Returns whether the original guarantee may end on this day, as she sends these answers.
+fn may_end(overrides: [(Name, Value)], day: Str) -> Bool {
+  dropped = may_replace(original(), completed(overrides, day), day)
+  expect may_replace(original(), guaranteed(completed(overrides, day), day), day) == dropped
+  dropped
+}
+
 test "a guarantee is neither altered nor extended while its facts stand" {
-  expect not may_replace_guarantee("private", "2027-03-30")
-  expect may_replace_guarantee("private", "2027-03-31")
-  expect may_replace_guarantee("business", "2027-03-30")
+  day = each("2027-03-30", "2027-03-31")
+  expect not may_end([], day)
+  expect not may_end([("plate", :text("ANN 2")), ("business_miles", :number(2))], day)
+  expect may_end([("use", :option("business"))], day)
+}
+
+test "a claim that has dropped out is no reason to end a guarantee" {
+  expect may_end([("claims", :dates([]))], "2027-03-14")
+  expect not may_end([("claims", :dates([]))], each("2027-03-15", "2027-03-31"))
+  expect may_end([("claims", :dates([date("2027-03-02")]))], "2027-03-15")
+}
+
+test "a guarantee is renewed only once it has expired, and not while reconfirming" {
+  var was = original()
+  claims = sample().questions[2]
+  expect was.reconfirm(claims, date("2027-03-29"))
+  var cleared = copy was
+  cleared.drop_expired_guarantee(date("2027-03-31"))
+  expect may_replace(was, guaranteed(cleared, "2027-03-31"), "2027-03-31")
+  expect not may_replace(was, guaranteed(cleared, "2027-03-30"), "2027-03-30")
+
+  expect cleared.reconfirm(claims, date("2027-03-31"))
+  expect not may_replace(was, guaranteed(cleared, "2027-03-31"), "2027-03-31")
+}
+
+test "a new guarantee is on today's terms" {
+  day = "2027-03-10"
+  quote = completed([], day)
+  was: Quote? = each(none, some(quote))
+  expect may_replace(was, guaranteed(quote, day), day)
+  expect not may_replace(was, guaranteed(quote, day, "first", sample()), day)
+  expect not may_replace(was, guaranteed(quote, day, "third"), day)
+  expect not may_replace(was, guaranteed(quote, day, "second", sample()), day)
+  expect not may_replace(
+    was,
+    guaranteed(quote, day, "second", RateTable { ..dearer(), guarantee_days: 31 }),
+    day,
+  )
+
+  // This one has the right price and expiry, but is dated a day early.
+  early =
+    guaranteed(completed([], day), day, "second", RateTable { ..dearer(), guarantee_days: 31 })
+  expect not may_replace(was, early, "2027-03-11")
+}
+
+test "a guarantee doesn't outlive its facts" {
+  // It was given for the same price, on the same day, but to someone with another birthday.
+  other = guaranteed(
+    completed([("born", :date(date("2002-03-11")))], "2027-03-01"),
+    "2027-03-01",
+    "first",
+    sample(),
+  )
+  expect other.guarantee == original().guarantee
+  expect may_replace(original(), other, "2027-03-01")
+  expect not may_replace(original(), other, "2027-03-02")
 }

@@ -1,0 +1,47 @@
+// What any write may do to a quote's guarantee, judged only by the quote before and after it.
+import time { Date }
+import ./answer
+import ./pricing
+import ./quote { Guarantee, Quote }
+import ./schedule { Schedule }
+
+// A guarantee stays exactly as it was unless a fact that it relied on changes. One that has expired
+// may also be renewed, but not by a write that saves or reconfirms an answer.
+pub fn honors_guarantee(was: Quote, now: Quote, tables: Schedule, today: Date) -> Bool {
+  held = was.guarantee else return true
+  now.guarantee == some(held)
+    or held.expires_on <= today and now.answers == was.answers
+    or has_changed_fact(was, now, tables, today)
+}
+
+// A guarantee is either the same one, with the same facts, or what today's table gives.
+pub fn is_kept_or_fair(was: Quote, now: Quote, tables: Schedule, today: Date) -> Bool {
+  given = now.guarantee else return true
+  was.guarantee == some(given) and not has_changed_fact(was, now, tables, today)
+    or is_on_todays_terms(given, now, tables, today)
+}
+
+fn has_changed_fact(was: Quote, now: Quote, tables: Schedule, today: Date) -> Bool {
+  held = was.guarantee else return false
+
+  // Most writes change none of these answers, and so needn't look up the table.
+  if held.relied_on.all(id => now.answers.get(id)?.value == was.answers.get(id)?.value) {
+    return false
+  }
+
+  (_, rates) = schedule.rates_for(tables, was, today) catch _ { return false }
+  held.relied_on.any(id => {
+    rates.question(id) is some(question)
+      and was.answers.get(id) is some(saved)
+      and now.answers.get(id) is some(sent)
+      and not answer.is_same_fact(question.answer, saved.value, sent.value, today)
+  })
+}
+
+fn is_on_todays_terms(given: Guarantee, quote: Quote, tables: Schedule, today: Date) -> Bool {
+  row = tables.get(given.rate_table) else return false
+  schedule.id_in_force(tables, today) == some(given.rate_table)
+    and given.issued_on == today
+    and time.days_between(today, given.expires_on) == row.rates.guarantee_days
+    and pricing.rate(row.rates, quote.answers, today) == :priced(given.price)
+}

@@ -30,13 +30,19 @@ pub fn Viewer.key(self, id: Str) -> (Text, Text) { (@applicant(), id) }
 
 // Returns none if the viewer may not see this quote.
 pub fn read_quote(viewer: Viewer, stored: Private<Quote>) -> Quote? {
-  claim if result is not none { stored.owner == viewer.reader.owner }
+  claim (result is not none) == (stored.owner == viewer.reader.owner)
 
   stored.read(viewer.reader)
 }
 
 // Someone else's quote gets 404, as if it didn't exist.
 pub fn find_quote(state: State, viewer: Viewer, id: Str) -> Quote {
+  claim succeeds == (state.quotes.row(viewer.key(id))?.owner == some(viewer.reader.owner))
+  claim if succeeds {
+    state.quotes.row(viewer.key(id)) is some(stored)
+      and identical(read_quote(viewer, stored), some(result))
+  }
+
   stored = error.found(state.quotes.get(viewer.key(id)))
   error.found(read_quote(viewer, stored))
 }

@@ -6,6 +6,7 @@ import time { Date }
 import ./answer_json
 import ./calendar { is_before }
 import ./forecast
+import ./guarantee_rules
 import ./quote { Quote }
 import ./rate_table { Name, Question, RateTable }
 import ./report { Price, Report }
@@ -24,6 +25,26 @@ pub fn apply(edit quote: Quote, tables: Schedule, change: Change, today: Date) {
   // Nor can asking for a new one extend a guarantee that holds.
   claim if change is :renew and old quote.guarantee is some(held) and today < held.expires_on {
     succeeds and quote.guarantee == some(held)
+  }
+
+  // A guarantee is kept unless a fact that it relied on changes, or it has expired and is renewed.
+  // A quote that's left with none gets today's, if it has a price.
+  claim if succeeds {
+    if old quote.guarantee is some(held)
+        and not terms.contradicts(old quote, quote.answers, tables, today)
+        and not (change is :renew and held.expires_on <= today) {
+      quote.guarantee == some(held)
+    } else {
+      terms.has_todays_offer(quote, tables, today)
+    }
+  }
+
+  claim if change is :renew { identical(quote.answers, old quote.answers) }
+
+  // So the checks on each write never refuse it.
+  claim if succeeds {
+    guarantee_rules.honors_guarantee(old quote, quote, tables, today)
+      and guarantee_rules.is_kept_or_fair(old quote, quote, tables, today)
   }
 
   (_, rates) = schedule.rates_for(tables, quote, today)
@@ -57,6 +78,15 @@ fn save(edit quote: Quote, rates: RateTable, answers: Map<Name, RawJson>, today:
   claim every id: Name {
     answers.has(id) or quote.answers.get(id) == (old quote.answers).get(id)
   }
+
+  claim quote.guarantee
+    == if old quote.guarantee is some(held) and any id in held.relied_on {
+      terms.is_changed_answer(id, rates, old quote.answers, quote.answers, today)
+    } {
+      none
+    } else {
+      old quote.guarantee
+    }
 
   for name, raw in answers {
     field = "answers.{name}"

@@ -4,6 +4,7 @@ import ./answer
 import ./pricing
 import ./quote { Guarantee, Quote }
 import ./schedule { Schedule }
+import ./terms
 
 // A guarantee stays exactly as it was unless a fact that it relied on changes. One that has expired
 // may also be renewed, but not by a write that saves or reconfirms an answer.
@@ -22,6 +23,8 @@ pub fn is_kept_or_fair(was: Quote, now: Quote, tables: Schedule, today: Date) ->
 }
 
 fn has_changed_fact(was: Quote, now: Quote, tables: Schedule, today: Date) -> Bool {
+  claim result == terms.contradicts(was, now.answers, tables, today)
+
   held = was.guarantee else return false
 
   // Most writes change none of these answers, and so needn't look up the table.
@@ -39,6 +42,10 @@ fn has_changed_fact(was: Quote, now: Quote, tables: Schedule, today: Date) -> Bo
 }
 
 fn is_on_todays_terms(given: Guarantee, quote: Quote, tables: Schedule, today: Date) -> Bool {
+  claim if quote.guarantee == some(given) and terms.has_todays_offer(quote, tables, today) {
+    result
+  }
+
   row = tables.get(given.rate_table) else return false
   schedule.id_in_force(tables, today) == some(given.rate_table)
     and given.issued_on == today

@@ -5,12 +5,13 @@ import time { Date }
 import server/http { Created, Reply, Request, Response, SignedIn }
 import server/private_rows { Private }
 import server/verbs { Verbs }
-import ./access
+import ./access { Viewer }
 import ./desk { Change }
+import ./guarantee_rules
 import ./quote { Quote }
 import ./rate_table { Name }
 import ./report { Report }
-import ./state { database }
+import ./state { database, State }
 
 pub fn add_routes(edit router: http.Router<Text>) {
   router.read("GET /quotes", list)
@@ -94,11 +95,34 @@ fn renew_guarantee(caller: SignedIn<Text>, request: Request, id: Str) -> Respons
 // fails, none of it is saved.
 fn change_quote(caller: SignedIn<Text>, request: Request, id: Str, change: Change) -> Response {
   database.write(request, caller, (state, tx) => {
-    viewer = access.writer_for(tx)
-    today = time.date(tx.now)
-    var quote = access.find_quote(state, viewer, id)
-    desk.apply(edit quote, state.schedule, change, today)
-    state.quotes.put(viewer.key(id), Private(tx.user_id, quote))
-    http.json_of(200, desk.assess(state.schedule, id, quote, today))
+    report = change_stored(edit state, access.writer_for(tx), id, change, time.date(tx.now))
+    http.json_of(200, report)
   })
+}
+
+fn change_stored(
+  edit state: State,
+  viewer: Viewer,
+  id: Str,
+  change: Change,
+  today: Date,
+) -> Report {
+  // These say what the proofs of `State.rules` need, and that reconfirming stores the same
+  // guarantee.
+  claim identical(state.schedule, old state.schedule)
+  claim state.quotes.differs_only_at(old state.quotes, viewer.key(id))
+  claim if succeeds {
+    (old state.quotes).row(viewer.key(id)) is some(old_row)
+      and access.read_quote(viewer, old_row) is some(was)
+      and state.quotes.row(viewer.key(id)) is some(row)
+      and access.read_quote(viewer, row) is some(now)
+      and guarantee_rules.honors_guarantee(was, now, state.schedule, today)
+      and guarantee_rules.is_kept_or_fair(was, now, state.schedule, today)
+      and (change is not :reconfirm(_) or was.guarantee is none or now.guarantee == was.guarantee)
+  }
+
+  var quote = access.find_quote(state, viewer, id)
+  desk.apply(edit quote, state.schedule, change, today)
+  state.quotes.put(viewer.key(id), Private(viewer.applicant(), quote))
+  desk.assess(state.schedule, id, quote, today)
 }

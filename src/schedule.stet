@@ -6,6 +6,7 @@ import server/store
 import ./calendar { is_before }
 import ./quote { Quote }
 import ./rate_table { RateTable }
+import ./terms
 
 pub data Published { rates: RateTable, is_withdrawn: Bool = false }
 
@@ -98,6 +99,12 @@ pub fn rates_for(schedule: Schedule, quote: Quote, day: Date) -> (Text, RateTabl
     is_in_force(schedule, result.0, day)
   } else {
     every id: Text { is_before(day, start_of(schedule, id)) }
+  }
+
+  claim if succeeds {
+    every other: Text {
+      terms.is_judged_by(quote, schedule, other, day) == (other == result.0)
+    }
   }
 
   id: Text = if quote.guarantee_on(day) is some(held) {

@@ -31,15 +31,18 @@ pub State is saved_state.Stored {
   keeps_members = true
 
   // This runs after every change, whichever route made it. If a rule is broken, nothing is saved.
+  // No route can break one that has a `proved require`.
   fn rules(before: State, after: State, edit tx: Tx) {
     State { quotes, schedule: tables } = after  // A new table won't compile until it's listed here.
     today = time.date(tx.now)
 
     only_own = quotes.all_changes(before.quotes, ((owner, _), _, _) => owner == tx.user_id)
-    tx.guard_rule("an applicant can change only their own quotes", only_own)
+    kept_only_own = tx.keeps_rule("an applicant can change only their own quotes", only_own)
+    proved require kept_only_own
 
     true_owner = quotes.all_new_values(before.quotes, row => row.owner, id => id == tx.user_id)
-    tx.guard_rule("a quote belongs to the applicant who saved it", true_owner)
+    kept_true_owner = tx.keeps_rule("a quote belongs to the applicant who saved it", true_owner)
+    proved require kept_true_owner
 
     tx.guard_rule(
       "an applicant's quotes are within their quota",
@@ -49,30 +52,33 @@ pub State is saved_state.Stored {
 
     viewer = access.writer_for(tx)
     guarantees_stand = quotes.all_changes(before.quotes, (_, was, now) => {
-      old_quote = access.read_quote(viewer, was else return true) else return false
       quote = access.read_quote(viewer, now else return true) else return false
-      honors_guarantee(old_quote, quote, before.schedule, today)
+      old_quote = access.read_quote(viewer, was else return true) else return false
+      honors_guarantee(old_quote, quote, tables, today)
     })
 
-    tx.guard_rule(
+    kept_guarantees_stand = tx.keeps_rule(
       "a guarantee is neither altered nor extended while its facts stand",
       guarantees_stand,
     )
+    proved require kept_guarantees_stand
 
     offers_are_fair = quotes.all_changes(before.quotes, (_, was, now) => {
       quote = access.read_quote(viewer, now else return true) else return false
       old_quote = (if was is some(stored) { access.read_quote(viewer, stored) } else { none })
         else Quote(today)
-      is_kept_or_fair(old_quote, quote, before.schedule, today)
+      is_kept_or_fair(old_quote, quote, tables, today)
     })
 
-    tx.guard_rule(
+    kept_offers_are_fair = tx.keeps_rule(
       "a new guarantee is on today's terms, and none outlives its facts",
       offers_are_fair,
     )
+    proved require kept_offers_are_fair
 
     by_underwriter = tables.all_changes(before.schedule, (_, _, _) => tx.role >= underwriter_role)
-    tx.guard_rule("only underwriters set rates", by_underwriter)
+    kept_by_underwriter = tx.keeps_rule("only underwriters set rates", by_underwriter)
+    proved require kept_by_underwriter
 
     history_stands = tables.all_changes(before.schedule, (_, was, now) => match (was, now) {
       (_, none) => false
@@ -81,6 +87,7 @@ pub State is saved_state.Stored {
         and (row.is_withdrawn == old_row.is_withdrawn or today < row.rates.effective_from)
     })
 
-    tx.guard_rule("rates aren't rewritten or backdated", history_stands)
+    kept_history_stands = tx.keeps_rule("rates aren't rewritten or backdated", history_stands)
+    proved require kept_history_stands
   }
 }

@@ -3,10 +3,11 @@
 import big
 import time { Date }
 import ./answer { Answer, Value }
-import ./quote { Guarantee }
+import ./quote { Guarantee, Quote }
 import ./rate_table { Band, Kind, Name, Premium, Question, RateTable, Test }
 import ./report { AskReason, Price }
 import ./review { Answers }
+import ./schedule { Schedule, is_in_force }
 
 // Someone born on February 29 is a year older on March 1.
 pub spec fn age_on(born: Date, day: Date) -> Int {
@@ -193,4 +194,49 @@ pub spec fn is_fair_offer(given: Guarantee, rates: RateTable, answers: Answers, 
       == range_list(0, rates.questions.size)
         .filter(at => is_rated(rates.questions, at, answers, day))
         .map(at => rates.questions[at].id)
+}
+
+// Whether the answer to this question, as `rates` puts it, says something else than it did.
+pub spec fn is_changed_answer(
+  id: Name,
+  rates: RateTable,
+  was: Answers,
+  now: Answers,
+  today: Date,
+) -> Bool {
+  rates.question(id) is some(question)
+    and was.get(id) is some(saved)
+    and now.get(id) is some(sent)
+    and is_changed(question.answer, saved.value, sent.value, today)
+}
+
+// While a guarantee holds, its own table puts the questions. Otherwise the one in force does.
+pub spec fn is_judged_by(quote: Quote, tables: Schedule, id: Str, day: Date) -> Bool {
+  if quote.guarantee is some(held) and day < held.expires_on {
+    id == held.rate_table
+  } else {
+    is_in_force(tables, id, day)
+  }
+}
+
+// Whether these answers change a fact that the quote's guarantee relied on.
+pub spec fn contradicts(quote: Quote, answers: Answers, tables: Schedule, today: Date) -> Bool {
+  quote.guarantee is some(held) and any rates_id: Text {
+    is_judged_by(quote, tables, rates_id, today)
+      and tables.row(rates_id) is some(row)
+      and any id in held.relied_on {
+        is_changed_answer(id, row.rates, quote.answers, answers, today)
+      }
+  }
+}
+
+// Whether the quote has the guarantee that today's table gives, or none if that gives no price.
+pub spec fn has_todays_offer(quote: Quote, tables: Schedule, today: Date) -> Bool {
+  any id: Text {
+    is_in_force(tables, id, today) and tables.row(id) is some(row) and match quote.guarantee {
+      some(given) =>
+        given.rate_table == id and is_fair_offer(given, row.rates, quote.answers, today)
+      none => premium_on(row.rates, quote.answers, today) is none
+    }
+  }
 }

@@ -13,6 +13,7 @@ import server/saved_state
 import ./access
 import ./accounts
 import ./desk
+import ./privacy
 import ./quote
 import ./quote_routes
 import ./rate_routes

@@ -118,6 +118,20 @@ test "nobody else can tell that Ann has a quote" with scenarios {
   })
 }
 
+test "nobody else, even an underwriter, can tell what Ann answered" with scenarios {
+  set_time_limit(5m)
+  two_worlds.run(with_server, worlds => {
+    (ann, bo) = (set_up_customer("ann").people[0], set_up_customer("bo").people[0])
+    quote = start_quote(ann)
+    _ = worlds.secretly_either(
+      owner: ann,
+      outsiders: [bo, underwriter(), anonymous()],
+      () => quote.save(usual_answers),
+      () => quote.save(`{"use":"racing"}`),
+    )
+  })
+}
+
 test "an old session needs the password to delete the account" with scenarios {
   with_server(() => {
     ann = sign_up("ann")

@@ -60,10 +60,11 @@ fn show(caller: SignedIn<Text>, request: Request, id: Str, wanted: Wanted) -> Re
     fail error.with_field(error.bad_request("can't be in the past"), "on")
   }
 
-  database.read(request, state => {
-    quote = access.find_quote(state, access.viewer_for(caller), id)
-    desk.assess(state.schedule, id, quote, day)
-  })
+  database.read(request, state => report_on(state, access.viewer_for(caller), id, day))
+}
+
+pub fn report_on(state: State, viewer: Viewer, id: Str, day: Date) -> Report {
+  desk.assess(state.schedule, id, access.find_quote(state, viewer, id), day)
 }
 
 fn delete(caller: SignedIn<Text>, request: Request, id: Str) -> Response {
@@ -100,7 +101,7 @@ fn change_quote(caller: SignedIn<Text>, request: Request, id: Str, change: Chang
   })
 }
 
-fn change_stored(
+pub fn change_stored(
   edit state: State,
   viewer: Viewer,
   id: Str,

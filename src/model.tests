@@ -1,237 +1,424 @@
-// Compares the whole server with a plain model of the spec, on generated histories. The model knows
-// the sample table by heart, calls none of the server's code, and finds dates by trying each day.
+// Compares the whole server with a plain model of the spec, on generated tables and histories. The
+// model calls none of the server's code.
+import json
 import random
 import time { Date }
 import server/scenarios { Reply, day, move_clock }
 import ./helpers { date }
-import ./scenes { Visit, asked, price, publish_sample, sign_up, start_quote, with_server }
+import ./model_rates { Item, Rates, Sort, Topic, dollars, draw_rates }
+import ./scenes { Visit, asked, price, sign_up, start_quote, underwriter, with_server }
 
-table Topic      | life: Int | choices: List<Text> {
-  born           | 3650      | [`"2002-03-10"`, `"1957-04-05"`, `"2004-02-29"`]
-  fit_to_drive   | 365       | [`"yes"`, `"yes"`, `"no"`]
-  claims         | 20        | [`["2024-03-15"]`, `[]`, `["2024-03-15","2024-04-20","2026-01-01"]`]
-  use            | 90        | [`"private"`, `"business"`, `"racing"`]
-  business_miles | 60        | ["4999", "5000", "5001"]
-  plate          | 365       | [`"A"`, `"B"`, `"C"`]
-}
+type Sent = word(Text) | number(Int) | date(Date) | dates(List<Date>) | text(Text)
 
-type Pick = Int where 0 <= it <= 2
-type Gap = Int where 1 <= it <= 35
-type Notice = Int where 0 <= it <= 10
-
-type Step =
-  | pass(Gap)
-  | say(Topic, Pick)
-  | answer_what_is_asked(Pick)
-  | reconfirm(Topic)
-  | renew
-  | publish(Notice, Pick)
-
-data Said { sent: Text, on: Date }
-data Rates { from: Date, dollars: Int, guarantee_days: Int }
-data Promised { cents: Int, until: Date, relied_on: List<Topic> }
+// `months` is how far back the question looked.
+data Said { sent: Sent, on: Date, months: Int }
+data Filed { id: Text, rates: Rates, is_withdrawn: Bool = false }
+data Promised { cents: Int, table_at: Int, from: Date, until: Date, relied_on: List<Topic> }
 
 type Model {
   today: Date,
-  tables: List<Rates>,
+  saved_on: Date,
+  tables: List<Filed> = [],
   said: Map<Topic, Said> = Map(),
   promised: Promised? = none,
+  met: Set<Text> = Set(),  // The cases that this history has reached.
 }
 
 fn later(start: Date, days: Int) -> Date { start.plus_days(days) else panic("that's too late") }
 
-fn years(since: Date, on: Date) -> Int {
-  on.year - since.year - if (on.month, on.day) < (since.month, since.day) { 1 } else { 0 }
+fn Sort.months(self) -> Int {
+  if self is :events(months, _) { months } else { 0 }
 }
 
-// What an answer means on a day: an age, the claims of the last three years, or just what was sent.
-fn meaning(topic: Topic, sent: Str, on: Date) -> List<Text> {
-  dates = sent.split('"').filter_map(part => Date.parse(part))
-  match topic {
-    :born => ["{years(dates[0], on)}"]
-    :claims => dates.filter(made => years(made, on) < 3).map(made => "{made}")
-    else => [sent]
+fn Sort.recent(self, dates: [Date], on: Date) -> List<Date> {
+  dates.filter(made => made.months_until(on) < @months()).sorted()
+}
+
+// Returns the saved answer, if it answers the question as it's now put.
+fn Model.answer(self, item: Item) -> Said? {
+  said = try @said.get(item.topic)
+  fits = match (item.sort, said.sent) {
+    (:choice(options), :word(word)) => options.any(((name, _)) => name == word)
+    (:events(months, _), :dates(_)) => months <= said.months
+    (:number(_), :number(_)) | (:years_since(_), :date(_)) | (:text, :text(_)) => true
+    else => false
+  }
+
+  if fits { said } else { none }
+}
+
+fn Model.amount(self, item: Item, on: Date) -> Int? {
+  match (try @answer(item)).sent {
+    :number(number) => number
+    :date(born) => born.months_until(on) / 12
+    :dates(dates) => item.sort.recent(dates, on).size
+    :word(_) | :text(_) => none
   }
 }
 
-fn Model.age(self, on: Date) -> Int? { meaning(:born, (try @said.get(:born)).sent, on)[0].to_int() }
-
-fn Model.relevant(self, on: Date) -> List<Topic> {
-  Topic.all.filter(topic => match topic {
-    :fit_to_drive => @age(on) is some(age) and age >= 70
-    :business_miles => @said.get(:use) is some(use) and use.sent == `"business"`
-    else => true
-  })
+fn Model.is_fresh(self, item: Item, on: Date) -> Bool {
+  @answer(item) is some(said) and on < later(said.on, item.life)
 }
 
-fn Model.to_ask(self, on: Date) -> List<Topic> {
-  @relevant(on).filter(topic => @said.get(topic) is not some(it) or later(it.on, topic.life) <= on)
+fn Model.is_relevant(self, rates: Rates, item: Item, on: Date) -> Bool {
+  match item.gate {
+    :always => true
+    :one_of(topic, names) => rates.item(topic) is some(parent)
+      and @is_relevant(rates, parent, on)
+      and @answer(parent)?.sent is some(:word(word))
+      and names.has(word)
+    :between(topic, from, to) => rates.item(topic) is some(parent)
+      and @is_relevant(rates, parent, on)
+      and @amount(parent, on) is some(amount)
+      and from <= amount <= to
+  }
+}
+
+fn Model.holding(self, on: Date) -> Promised? {
+  if @promised is some(it) and on < it.until { it } else { none }
 }
 
 fn Model.table_at(self, on: Date) -> Int {
+  if @holding(on) is some(it) { return it.table_at }
   var best = 0
-  for at, rates in @tables {
-    if @tables[best].from <= rates.from <= on { best = at }
+  for at, filed in @tables {
+    if not filed.is_withdrawn and @tables[best].rates.from <= filed.rates.from <= on { best = at }
   }
 
   best
 }
 
+fn Model.rates(self, on: Date) -> read Rates { @tables[@table_at(on)].rates }
+
+fn Model.relevant(self, on: Date) -> List<Item> {
+  rates = @rates(on)
+  rates.items.filter(item => @is_relevant(rates, item, on))
+}
+
+fn Model.to_ask(self, on: Date) -> List<Item> {
+  @relevant(on).filter(item => not @is_fresh(item, on))
+}
+
 // In ten-thousandths, or 0 for a risk that's declined.
-fn factor(topic: Topic, means: [Text]) -> Int {
-  match (topic, means.first() else "") {
-    (:born, age) => if age < "25" { 18_000 } else if age < "70" { 10_000 } else { 13_000 }
-    (:claims, _) => [9000, 12_500, 12_500, 0][means.size]
-    (_, `"no"` | `"racing"`) => 0
-    (_, `"business"`) => 11_500
-    (_, "5000" | "5001") => 11_275
-    else => 10_000
+fn Model.factor(self, item: Item, on: Date) -> Int {
+  match item.sort {
+    :choice(options) => options.sum(((name, factor)) => if @said[item.topic].sent == :word(name) {
+      factor
+    } else {
+      0
+    })
+    :number(tiers) | :years_since(tiers) | :events(_, tiers) => {
+      amount = @amount(item, on) else panic("it has been answered")
+      tiers.sum(tier => if tier.from <= amount <= tier.to { tier.factor } else { 0 })
+    }
+    :text => 10_000
   }
 }
 
-fn Model.cents_today(self) -> Int? {
-  if not @to_ask(@today).is_empty() { return none }
-  var top = i128(@tables[@table_at(@today)].dollars * 100), bottom = i128(1)
-  for topic in @relevant(@today) {
-    top *= i128(factor(topic, meaning(topic, @said[topic].sent, @today)))
+// The premium before the table's limits, or none if there's something to ask or it's declined.
+fn Model.raw_cents(self, on: Date) -> Int? {
+  if not @to_ask(on).is_empty() { return none }
+  var top = i128(@rates(on).base_cents), bottom = i128(1)
+  for item in @relevant(on) {
+    if item.sort is :text { continue }
+    top *= i128(@factor(item, on))
     bottom *= 10_000
   }
 
   if top == 0 { none } else { Int((2 * top + bottom) / (2 * bottom)) }
 }
 
-fn Model.is_guaranteed(self) -> Bool { @promised is some(it) and @today < it.until }
-
-fn Model.price(self) -> Text {
-  if @promised is some(it) and @is_guaranteed() { return "guaranteed {dollars(it.cents)}" }
-  if @cents_today() is some(cents) { return "current {dollars(cents)}" }
-  if @to_ask(@today).is_empty() { "declined null" } else { "needs_answers null" }
+fn Model.cents(self, on: Date) -> Int? {
+  cents = try @raw_cents(on)
+  if cents > @rates(on).max_cents { none } else { max(cents, @rates(on).min_cents) }
 }
 
-fn dollars(cents: Int) -> Text { "{cents / 100}.{(cents % 100).zero_pad(2)}" }
-
-// All that an unguaranteed price depends on.
-fn Model.circumstances(self, on: Date) -> Text {
-  facts = @relevant(on).filter_map(topic => meaning(topic, (try @said.get(topic)).sent, on))
-  "{@table_at(on)} {@to_ask(on)} {facts}"
+fn Model.price(self, on: Date) -> Text {
+  if @holding(on) is some(it) { return "guaranteed {dollars(it.cents)}" }
+  if @cents(on) is some(cents) { return "current {dollars(cents)}" }
+  if @to_ask(on).is_empty() { "declined null" } else { "needs_answers null" }
 }
 
-fn Model.next_change(self) -> Date? {
-  if @is_guaranteed() { return @promised?.until }
-  now = @circumstances(@today)
-  later(@today, 1).through(later(@today, 366)).first_where(on => @circumstances(on) != now)
+// What happens between two days that could change the price. None of it can be undone by time.
+fn Model.causes(self, on: Date, until: Date) -> List<Text> {
+  if @holding(on) is some(it) {
+    return if it.until <= until { ["guarantee_expires"] } else { [] }
+  }
+
+  var causes = List<Text>()
+  if @table_at(on) != @table_at(until) { causes.push("new_rates") }
+  for item in @relevant(on) {
+    if @is_fresh(item, on) != @is_fresh(item, until) { causes.push("answer_goes_stale") }
+    if @amount(item, on) != @amount(item, until) {
+      causes.push(if item.sort is :events(_, _) { "event_drops_out" } else { "anniversary" })
+    }
+  }
+
+  causes
 }
 
-fn Model.say(edit self, topic: Topic, sent: Str) {
-  if @promised is some(it) and it.relied_on.has(topic) {
-    before = @said[topic].sent
-    is_same = if topic is :claims {
-      meaning(topic, before, @today) == meaning(topic, sent, @today)
+fn Model.say(edit self, item: Item, sent: Sent) {
+  if @promised is some(it) and it.relied_on.has(item.topic) {
+    before = @said[item.topic].sent
+    is_same = if before is :dates(old_dates) and sent is :dates(dates) {
+      item.sort.recent(old_dates, @today) == item.sort.recent(dates, @today)
     } else {
       before == sent
     }
 
-    if not is_same { @promised = none }
+    if is_same and before != sent { @met.add("same claims") }
+    if not is_same {
+      @met.add(if @today < it.until { "ended" } else { "ended once expired" })
+      @promised = none
+    }
   }
 
-  @said[topic] = Said { sent, on: @today }
+  @said[item.topic] = Said { sent, on: @today, months: item.sort.months() }
+  @saved_on = @today
 }
 
 fn Model.promise_if_due(edit self) {
-  if @promised is none and @cents_today() is some(cents) {
-    until = later(@today, @tables[@table_at(@today)].guarantee_days)
+  if @promised is none and @cents(@today) is some(cents) {
     @promised = Promised {
       cents,
-      until,
-      relied_on: @relevant(@today).filter(topic => topic is not :plate),
+      table_at: @table_at(@today),
+      from: @today,
+      until: later(@today, @rates(@today).guarantee_days),
+      relied_on: @relevant(@today).filter(item => item.sort is not :text).map(item => item.topic),
     }
   }
 }
 
-fn say_both(edit model: Model, quote: Visit, topics: [Topic], pick: Pick) {
-  fields = topics.map(topic => "\"{topic.name}\":{topic.choices[pick]}")
-  expect quote.save("\{{fields.join(",")}}").status() == 200
-  for topic in topics { model.say(topic, topic.choices[pick]) }
+fn Sent.json(self) -> Text {
+  match self {
+    :word(text) | :text(text) => json.quote(text)
+    :number(number) => "{number}"
+    :date(born) => json.encode(born)
+    :dates(dates) => json.encode(dates)
+  }
+}
+
+// Mostly an answer that can be priced, and that's close to a birthday, a band's edge or dropping
+// out.
+fn Model.draw_answer(self, edit rng: random.Rng, item: Item) -> Sent {
+  pick = [0, 0, 0, 1, 1, 1, 2][rng.below(7)]
+  match item.sort {
+    :choice(options) =>
+      :word(options[if options[1].1 == 0 { pick / 2 } else { pick % options.size }].0)
+    :number(_) => :number([5000, 4999, 9001][pick])
+    :years_since(_) => :date(date(["2002-03-10", "1957-04-05", "2004-02-29"][pick]))
+    :events(months, _) => {
+      edge = @today.plus_months(-months) else panic("that's too early")
+      before: List<Date> = if @said.get(item.topic)?.sent is some(:dates(dates)) {
+        dates
+      } else {
+        []
+      }
+
+      counted = item.sort.recent(before, @today).reversed()
+      :dates(match pick {
+        0 => counted
+        // This adds a claim, or moves one to another date.
+        1 => counted.first_items(max(counted.size - rng.below(2), 0))
+          + [later(edge, rng.below(12) - 3)]
+        else => []
+      })
+    }
+    :text => :text(["A", "B", "C"][pick])
+  }
+}
+
+fn say_both(edit model: Model, edit rng: random.Rng, quote: Visit, items: [Item]) {
+  answers = items.map(item => (item, model.draw_answer(edit rng, item)))
+  fields = answers.map(((item, sent)) => "\"{item.topic.name}\":{sent.json()}")
+  reply = quote.save("\{{fields.join(",")}}")
+  for (item, sent) in answers { model.say(item, sent) }
   model.promise_if_due()
+  compare(edit model, reply, model.today)
 }
 
-fn take_step(edit model: Model, edit quote: Visit, step: Step) {
-  match step {
-    :pass(days) => {
-      move_clock(day * days)
-      model.today = later(model.today, days)
-      quote = quote.logged_in_again()
-    }
-    :say(topic, pick) => say_both(edit model, quote, [topic], pick)
-    :answer_what_is_asked(pick) => say_both(edit model, quote, model.to_ask(model.today), pick)
-    :reconfirm(topic) => {
-      expect quote.reconfirm([topic.name]).status() == if model.said.has(topic) { 200 } else { 409 }
-      if edit model.said.get(topic) is some(said) {
-        said.on = model.today
-        model.promise_if_due()
-      }
-    }
-    :renew => {
-      has_price = model.is_guaranteed() or model.cents_today() is not none
-      expect quote.renew().status() == if has_price { 200 } else { 409 }
-      if has_price and not model.is_guaranteed() { model.promised = none }
-      model.promise_if_due()
-    }
-    :publish(notice, pick) => {
-      rates = Rates {
-        from: later(model.today, notice),
-        dollars: [701, 800, 933][pick],
-        guarantee_days: [3, 30, 45][pick],
-      }
+fn reconfirm_both(edit model: Model, quote: Visit, items: [Item]) {
+  reply = quote.reconfirm(items.map(item => item.topic.name))
+  if items.any(item => model.answer(item) is none) {
+    expect reply.status() == 409
+    return
+  }
 
-      _ = publish_sample([
-        ("2027-03-01", "{rates.from}"),
-        ("800.00", "{rates.dollars}"),
-        (`"guarantee_days": 30`, "\"guarantee_days\": {rates.guarantee_days}"),
-      ])
+  if model.promised is some(it) and it.until <= model.today {
+    model.met.add("reconfirmed once expired")
+  }
 
-      model.tables.push(rates)
-    }
+  for item in items { model.say(item, model.said[item.topic].sent) }
+  model.promise_if_due()
+  compare(edit model, reply, model.today)
+}
+
+fn renew_both(edit model: Model, quote: Visit) {
+  is_held = model.holding(model.today) is not none
+  has_price = is_held or model.cents(model.today) is not none
+  expect quote.renew().status() == if has_price { 200 } else { 409 }
+  if has_price and not is_held {
+    if model.promised is not none { model.met.add("renewed") }
+    model.promised = none
+    model.promise_if_due()
   }
 }
 
-fn compare(model: Model, reply: Reply) {
-  expect price(reply) == model.price()
-  expect asked(reply) == model.to_ask(model.today).map(topic => {
-    "{topic.name} {if model.said.has(topic) { "stale" } else { "unanswered" }}"
-  })
+fn publish_both(edit model: Model, edit rng: random.Rng, notice: Int) {
+  rates = draw_rates(edit rng, later(model.today, notice))
+  id = underwriter().post("/rate-tables", rates.json()).text_at("id")
+  model.tables.push(Filed { id, rates })
+}
 
-  match model.next_change() {
-    some(on) => expect reply.text_at("next_change.on") == "{on}"
-    none => expect reply.json_at("next_change") == "null"
+fn withdraw_both(edit model: Model, at: Int) {
+  filed = model.tables[at]
+  is_in_time = filed.is_withdrawn or model.today < filed.rates.from
+  status = underwriter().post("/rate-tables/{filed.id}/withdraw", "").status()
+  expect status == if is_in_time { 204 } else { 409 }
+  if is_in_time {
+    model.tables[at].is_withdrawn = true
+    model.met.add("withdrawn")
   }
 }
 
 // Steps are drawn evenly, and mostly keep the quote priced. Generated values lean toward the first
 // choice and a single day, and so seldom reach a guarantee's expiry or a changed fact.
-fn draw_step(edit rng: random.Rng) -> Step {
-  (topic, pick) = (Topic.all[rng.below(Topic.all.size)], Pick([0, 0, 1, 1, 2][rng.below(5)]))
-  match rng.below(12) {
-    0 | 1 => :pass(1 + rng.below(4))
-    2 => :pass(1 + rng.below(35))
-    3..=5 => :say(topic, pick)
-    6 | 7 => :answer_what_is_asked(pick)
-    8 | 9 => :reconfirm(topic)
-    10 => :renew
-    else => :publish(rng.below(11), pick)
+fn take_step(edit model: Model, edit quote: Visit, edit rng: random.Rng) {
+  today = model.today
+  items = copy model.rates(today).items
+  item = items[rng.below(items.size)]
+  match rng.below(20) {
+    0..=3 => {
+      days = 1 + rng.below(if rng.below(3) == 0 { 35 } else { 4 })
+      move_clock(day * days)
+      model.today = later(today, days)
+      quote = quote.logged_in_again()
+    }
+    4..=7 => say_both(edit model, edit rng, quote, [item])
+    8..=10 => say_both(edit model, edit rng, quote, model.to_ask(today))
+    11 => reconfirm_both(edit model, quote, [item])
+    12 | 13 => reconfirm_both(
+      edit model,
+      quote,
+      model.to_ask(today).filter(due => model.answer(due) is not none),
+    )
+    14 => renew_both(edit model, quote)
+    15 | 16 => publish_both(edit model, edit rng, rng.below(11))
+    17 => withdraw_both(edit model, max(model.tables.size - 1 - rng.below(2), 0))
+    else => {
+      on = later(today, rng.below(50))
+      compare(edit model, quote.client.get("{quote.path}?on={on}"), on)
+    }
   }
+}
+
+// One line for each item of a list in the reply, made of these fields.
+fn rows(reply: Reply, list: Str, fields: [Str]) -> List<Text> {
+  List.filled_by(reply.int_at("{list}.size"), at => {
+    fields.map(field => reply.json_at("{list}.{at}.{field}").replace("\"", "")).join(" ")
+  })
+}
+
+fn compare(edit model: Model, reply: Reply, on: Date) {
+  expect price(reply) == model.price(on)
+  expect asked(reply) == model.to_ask(on).map(item => {
+    reason = if not model.said.has(item.topic) {
+      "unanswered"
+    } else if model.answer(item) is none {
+      "question_changed"
+    } else {
+      "stale"
+    }
+
+    "{item.topic.name} {reason}"
+  })
+
+  relevant = model.relevant(on)
+  expect rows(reply, "standing", ["question", "answer", "confirmed_on", "stale_on"])
+    == relevant.filter(item => model.is_fresh(item, on)).map(item => {
+      said = model.said[item.topic]
+      shown = if said.sent is :dates(dates) { Sent.dates(dates.sorted()) } else { said.sent }
+      "{item.topic.name} {shown.json().replace("\"", "")} {said.on} {later(said.on, item.life)}"
+    })
+
+  expect rows(reply, "changed_by_time", ["question", "was", "now"]) == relevant.filter_map(item => {
+    (was, now) = (try model.amount(item, model.saved_on), try model.amount(item, on))
+    if was == now { none } else { "{item.topic.name} {was} {now}" }
+  })
+
+  expect reply.json_at("guarantee")
+    == if model.promised is some(it) {
+      "\{\"amount\":{dollars(it.cents)},\"issued_on\":\"{it.from}\",\"expires_on\":\"{it.until}\","
+        + "\"relied_on\":{json.encode(it.relied_on.map(topic => topic.name))}}"
+    } else {
+      "null"
+    }
+
+  // The date is the first on which anything happens.
+  if reply.json_at("next_change") == "null" {
+    expect model.causes(on, date("2999-01-01")) == []
+  } else {
+    next = date(reply.text_at("next_change.on"))
+    expect on < next and model.causes(on, later(next, -1)) == []
+    expect model.price(later(next, -1)) == model.price(on)
+    expect not model.causes(on, next).is_empty()
+    expect rows(reply, "next_change.reasons", ["cause"]) == model.causes(on, next)
+    model.met.extend(model.causes(on, next))
+  }
+
+  model.note_cases(on)
+}
+
+fn Model.note_cases(edit self, on: Date) {
+  if @to_ask(on).any(item => @said.has(item.topic) and @answer(item) is none) {
+    @met.add("question changed")
+  }
+
+  if @raw_cents(on) is some(cents) and @holding(on) is none {
+    if cents < @rates(on).min_cents { @met.add("minimum") }
+    if cents > @rates(on).max_cents { @met.add("maximum") }
+    if @relevant(on).any(item => item.topic is :cargo) { @met.add("chain") }
+  }
+}
+
+// Returns the cases that it reached.
+fn run_history(seed: u64) -> Set<Text> {
+  today = date("2027-03-01")
+  var model = Model { today, saved_on: today }, rng = random.new(seed)
+  publish_both(edit model, edit rng, 0)
+  var quote = start_quote(sign_up("ann"))
+  for _ in 0..150 {
+    take_step(edit model, edit quote, edit rng)
+    compare(edit model, quote.show(), model.today)
+  }
+
+  model.met
 }
 
 test "the server agrees with a plain model" (seed: u64) with scenarios {
   set_time_limit(5m)
+  with_server(() => _ = run_history(seed))
+}
+
+// If a change to how steps are drawn loses a case, try other seeds before you doubt the server.
+test "a history can reach each of the cases that matter" with scenarios {
   with_server(() => {
-    _ = publish_sample()
-    today = date("2027-03-01")
-    var model = Model { today, tables: [Rates { from: today, dollars: 800, guarantee_days: 30 }] }
-    var quote = start_quote(sign_up("ann")), rng = random.new(seed)
-    for _ in 0..150 {
-      take_step(edit model, edit quote, draw_step(edit rng))
-      compare(model, quote.show())
-    }
+    expect run_history(15).keys().sorted() == [
+      "anniversary",
+      "answer_goes_stale",
+      "chain",
+      "ended",
+      "ended once expired",
+      "event_drops_out",
+      "guarantee_expires",
+      "maximum",
+      "minimum",
+      "new_rates",
+      "question changed",
+      "reconfirmed once expired",
+      "renewed",
+      "same claims",
+      "withdrawn",
+    ]
   })
 }

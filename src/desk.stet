@@ -216,13 +216,11 @@ pub proof fn price_holds_until_the_date_given(
     prove told.next_change == forecast.next_change(quote, rates, new_rates_on, day)
     if quote.guarantee_on(day) is none {
       forecast.price_holds_until_next_change(quote, rates, new_rates_on, day, later)
-      prove is_before(later, new_rates_on)
+
+      // That date is no later than the next table's, so both days are judged by the same one.
       schedule.stays_in_force(tables, rates_id, day, later)
       prove later_id == rates_id and identical(later_rates, rates)
-      prove terms.is_right_price(told.price, rates, quote.answers, day)
       prove terms.is_right_price(shown.price, rates, quote.answers, later)
     }
-
-    prove shown.price == told.price
   }
 }

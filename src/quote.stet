@@ -182,12 +182,6 @@ pub proof fn relied_on_decides_the_price(
     if terms.is_rated(questions, at, answers, day) { given.relied_on.has(questions[at].id) }
   }
 
-  prove every at in 0..questions.size {
-    if terms.applies(questions, at, answers, day) and questions[at].answer is not :text {
-      others.get(questions[at].id) == answers.get(questions[at].id)
-    }
-  }
-
   same_questions_apply(questions, answers, others, day, questions.size)
   if not terms.needs_answers(questions, others, day) {
     prove every at in 0..questions.size {

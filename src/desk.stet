@@ -10,6 +10,7 @@ import ./guarantee_rules
 import ./quote { Quote }
 import ./rate_table { Name, Question, RateTable }
 import ./report { Price, Report }
+import ./review { Answers }
 import ./schedule { Schedule }
 import ./terms
 
@@ -36,6 +37,18 @@ pub fn apply(edit quote: Quote, tables: Schedule, change: Change, today: Date) {
       quote.guarantee == some(held)
     } else {
       terms.has_todays_offer(quote, tables, today)
+    }
+  }
+
+  // The answers that it names are dated today, and the others are left alone.
+  claim if succeeds {
+    every id: Name {
+      if change is :save(answers) and answers.has(id)
+          or change is :reconfirm(names) and names.has(id) {
+        quote.answers.get(id)?.confirmed_on == today
+      } else {
+        quote.answers.get(id) == (old quote.answers).get(id)
+      }
     }
   }
 
@@ -106,12 +119,7 @@ fn reconfirm(edit quote: Quote, rates: RateTable, names: [Name], today: Date) {
   }
 
   // It's accepted if each question has an answer that fits it, and only those are freshened.
-  claim succeeds == every name in names {
-    rates.question(name) is some(question)
-      and (old quote.answers).get(name) is some(saved)
-      and terms.fits(saved, question.answer)
-  }
-
+  claim succeeds == every name in names { can_reconfirm(name, rates, old quote.answers) }
   claim if succeeds {
     every name in names { quote.answers.get(name)?.confirmed_on == today }
   }
@@ -122,26 +130,10 @@ fn reconfirm(edit quote: Quote, rates: RateTable, names: [Name], today: Date) {
 
   for at, name in names {
     invariant every id: Name {
-      if rates.question(id) is some(question)
-          and quote.answers.get(id) is some(kept)
-          and terms.fits(kept, question.answer) {
-        (old quote.answers).get(id) is some(saved) and terms.fits(saved, question.answer)
-      }
+      can_reconfirm(id, rates, quote.answers) == can_reconfirm(id, rates, old quote.answers)
     }
 
-    invariant every done in names[..at] {
-      rates.question(done) is some(question)
-        and (old quote.answers).get(done) is some(saved)
-        and terms.fits(saved, question.answer)
-    }
-
-    invariant every id: Name {
-      if rates.question(id) is some(question)
-          and (old quote.answers).get(id) is some(saved)
-          and terms.fits(saved, question.answer) {
-        quote.answers.get(id) is some(kept) and terms.fits(kept, question.answer)
-      }
-    }
+    invariant every done in names[..at] { can_reconfirm(done, rates, old quote.answers) }
 
     field = "questions[{at}]"
     if not quote.reconfirm(find_question(rates, name, field), today) {
@@ -151,6 +143,12 @@ fn reconfirm(edit quote: Quote, rates: RateTable, names: [Name], today: Date) {
       )
     }
   }
+}
+
+spec fn can_reconfirm(id: Name, rates: RateTable, answers: Answers) -> Bool {
+  rates.question(id) is some(question)
+    and answers.get(id) is some(saved)
+    and terms.fits(saved, question.answer)
 }
 
 fn renew(edit quote: Quote, rates: RateTable, today: Date) {
@@ -181,6 +179,14 @@ pub fn assess(tables: Schedule, id: Str, quote: Quote, day: Date) -> Report {
         and tables.row(rates_id) is some(row)
         and terms.is_right_price(result.price, row.rates, quote.answers, day)
     }
+  }
+
+  claim if succeeds { is_before(day, result.next_change?.on) }
+
+  // So what `on_day` claims of the questions holds for the table that the quote is judged by.
+  claim if schedule.rates_for(tables, quote, day) returns (_, rates) {
+    succeeds
+      and identical(result, report.on_day(id, quote, rates, schedule.next_start(tables, day), day))
   }
 
   claim if fails {

@@ -46,6 +46,15 @@ fn is_on_todays_terms(given: Guarantee, quote: Quote, tables: Schedule, today: D
     result
   }
 
+  claim if result {
+    schedule.is_in_force(tables, given.rate_table, today)
+      and tables.row(given.rate_table) is some(row)
+      and terms.premium_on(row.rates, quote.answers, today) is some(cents)
+      and cents == given.price.units
+      and given.issued_on == today
+      and time.epoch_day(given.expires_on) == time.epoch_day(today) + row.rates.guarantee_days
+  }
+
   row = tables.get(given.rate_table) else return false
   schedule.id_in_force(tables, today) == some(given.rate_table)
     and given.issued_on == today

@@ -112,5 +112,10 @@ pub data RateTable {
 pub RateTable is Json
 
 pub fn RateTable.question(self, id: Str) -> read Question? {
+  claim (result is not none) == any question in @questions { question.id == id }
+  claim if result is some(found) {
+    found.id == id and any question in @questions { identical(question, found) }
+  }
+
   @questions.first_where(question => question.id == id)
 }

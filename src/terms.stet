@@ -1,5 +1,7 @@
 // The terms that the claims use, worked out from NOTES.md and README.md. They call none of the code
 // that they judge, so a slip there can't change both. Keep it that way, however alike they look.
+// The one ordinary function of ours that they call is `RateTable.question`, which has its own
+// claims.
 import big
 import time { Date }
 import ./answer { Answer, Value }

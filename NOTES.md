@@ -32,7 +32,10 @@
 - While a guarantee holds, the quote keeps the questions and life spans of the table that priced it.
 - Any change to a fact that was relied on ends a guarantee, expired or not, even within one band.
   Changing it back doesn't restore it. The next one is at that day's rates.
-- Adding or leaving out a claim that's too old to count today isn't a change.
+- Adding or leaving out a claim that's too old to count today isn't a change. How far back counts is
+  set by the guarantee's table while it holds, and by today's once it has expired.
+- Once a guarantee has expired, a different answer to a question that a new table has changed counts
+  as a changed fact, so it brings a new guarantee without the applicant asking.
 - Sending an answer again reconfirms it.
 - An answer to an irrelevant question is kept, and is used if that becomes relevant.
 - A stale answer keeps its follow-up questions relevant.

@@ -74,26 +74,59 @@ one's answer is `one_of` some options or in a `range`.
 
 ## What's proved and what's tested
 
-These are proved of the functions that change a quote and build its report, for any rate table:
-- Until a guarantee expires, the report gives its price, whatever the rates and the answers' ages.
-- Reconfirming an answer, sending the same one again or changing one that the price didn't use
-  leaves a guarantee exactly as it was. Asking for a guarantee never replaces one that holds.
-- Changing an option, a number or a date that a guarantee relied on ends it. Whether a list of
-  claims has changed is only tested.
-- A new guarantee is for that day's price, and lasts for the table's number of days.
-- A question is marked to be asked exactly when it's relevant and has no fresh answer that fits it.
-  Deciding what's relevant and what fits, and copying the marks into the report, are only tested.
-- A `current` price rests on a fresh answer to every relevant question.
-- Left alone under one table, a price stays the same until `next_change`. That date is in the future,
-  and without a guarantee it's no later than the next table. That it's no earlier than it needs to be
-  is only tested, as is finding the right tables for a day.
-- The base and the factors are multiplied exactly and rounded once, and a premium is within its
-  table's limits. Looking up the factors is only tested.
-- A stored quote can be opened only for its owner, given that sign-in is right.
+The numbers are those of the rules in NOTES.md. The claims are stated in the terms of src/terms.stet,
+which work out ages, relevance and prices apart from the code.
 
-These are checked on every write, which is refused if one fails: only its owner changes a quote,
-only underwriters change the tables, no table is rewritten or backdated, and an unexpired guarantee
-isn't altered unless an answer that it relied on changes.
+**Proved of a report,** for any tables, answers and day:
+- Until a guarantee expires, the report gives its price, whatever has been published since and
+  however old the answers are (1).
+- `ask` lists exactly the relevant questions that have no fresh answer that fits them, in order and
+  each with the right reason. `standing` lists the other relevant ones (3).
+- With no guarantee that holds, there's a price exactly when nothing is left to ask and nothing is
+  declined. It's the base times the right factor of each relevant answer and no other, rounded once
+  and within the table's limits (4).
+- That table is the latest to have started, and of two for one date the one with the later id. A
+  withdrawn one is passed over. While a guarantee holds, its own table puts the questions.
+- Left alone, a price stays the same until `next_change`, whichever tables are scheduled, and that
+  date is in the future (5).
+- The reply or refusal to reading or posting to a quote doesn't depend on anyone else's quotes, and a
+  stored quote can be opened only for its owner (7).
 
-The routes are only tested: against a plain model on generated histories, with racing callers,
-crashes and disk faults, and at the largest sizes that the limits allow.
+**Proved of a request** that saves answers, reconfirms them or asks for a guarantee:
+- A guarantee stays exactly as it was, unless a fact that it relied on changes, or it has expired and
+  the applicant asks for another. A list of claims has changed only if those that still count
+  differ, and any such change ends it (1).
+- Reconfirming leaves a guarantee exactly as it was, even one that has expired (2).
+- A quote that's left with no guarantee gets one exactly when it has a price. That's for the day's
+  price, from the table in force, for that table's number of days. It relies on the answers that went
+  into the price and no others, and those are enough to decide the price.
+- The answers that it names are dated today, and the others are left alone. The step that saves
+  accepts answers whenever each can be read for its question, and keeps what was read. The step that
+  reconfirms accepts them whenever each still fits, and changes no value.
+
+**Proved of every route, and checked again on each write:**
+- Only its owner changes a quote (7). Only underwriters change the tables, and no table is removed,
+  rewritten, backdated or withdrawn once its date has come (6).
+- A guarantee isn't altered or dropped while its facts stand, unless the whole quote is deleted. One
+  that has expired can be replaced by a write that leaves the answers alone (1, 2).
+- A new guarantee has today's date, table, price and length, and none outlives a changed fact.
+
+The limit of 100 quotes is only checked on each write.
+
+**Where the proofs stop.** They cover calls that don't panic, and take the store's word for what its
+tables do and for later ids sorting later. They trust sign-in to find the right user and role, and
+each handler to pass on the request's own caller, id, body and date.
+
+**Only tested:**
+- Reading answers and tables from JSON, and writing a report as JSON.
+- The rest of a report: `guarantee`, `changed_by_time`, and each entry's answer, dates and format.
+- That `next_change` is no earlier than it needs to be, and its reasons.
+- That asking for a guarantee is accepted once the last has expired and there's a price, and that
+  publishing and withdrawing a table are accepted when they should be.
+- That the other routes, such as the list of quotes, tell nothing of anyone else's, and that only
+  underwriters read the tables. Timing isn't covered.
+- That what was saved stays saved (7), with racing callers, crashes and disk faults.
+
+The whole server is also compared with a plain model, on generated tables and histories. Those change
+questions and life spans, chain follow-ups, reach the premium's limits, withdraw tables and look
+ahead. A script runs it at the largest sizes that the limits allow.

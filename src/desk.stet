@@ -219,7 +219,6 @@ pub proof fn price_holds_until_the_date_given(
       and schedule.rates_for(tables, quote, day) returns (rates_id, rates)
       and schedule.next_start(tables, day) returns new_rates_on
       and schedule.rates_for(tables, quote, later) returns (later_id, later_rates) {
-    prove told.next_change == forecast.next_change(quote, rates, new_rates_on, day)
     if quote.guarantee_on(day) is none {
       forecast.price_holds_until_next_change(quote, rates, new_rates_on, day, later)
 

@@ -161,6 +161,27 @@ test "only an answer to the question as it's now put can be reconfirmed" with sc
   })
 }
 
+test "claims that were reconfirmed under a shorter look-back still stand once it's put back"
+    with scenarios {
+  with_server(() => {
+    _ = publish_sample()
+    quote = start_quote(sign_up("ann"))
+    _ = quote.save(`{"born":"2002-03-10","claims":[],"use":"private"}`)
+    _ = publish_sample([(`"months": 36`, `"months": 3`)])
+    reply = if each(true, false) {
+      quote.reconfirm(["claims"])
+    } else {
+      quote.save(`{"claims":[]}`)
+    }
+
+    expect asked(reply) == ["plate unanswered"]
+
+    _ = publish_sample()
+    expect asked(quote.show()) == ["plate unanswered"]
+    expect price(quote.save(`{"plate":"ANN 1"}`)) == "guaranteed 1296.00"
+  })
+}
+
 test "a request that answers one question twice is refused" with scenarios {
   with_server(() => {
     _ = publish_sample()

@@ -173,7 +173,17 @@ fn Model.say(edit self, item: Item, sent: Sent) {
     }
   }
 
-  @said[item.topic] = Said { sent, on: @today, months: item.sort.months() }
+  // The same list, with no day left out since it was given, goes back as far as it did.
+  var months = item.sort.months()
+  if @said.get(item.topic) is some(said)
+      and said.sent is :dates(old_dates)
+      and sent is :dates(dates)
+      and old_dates.sorted() == dates.sorted()
+      and said.on.months_until(@today) < months {
+    months = max(months, said.months)
+  }
+
+  @said[item.topic] = Said { sent, on: @today, months }
   @saved_on = @today
 }
 

@@ -69,12 +69,18 @@ pub fn Quote.save(edit self, question: Question, take value: Value, today: Date)
     and kept.value == old value
     and kept.confirmed_on == today
   claim question.answer is not :events(recent)
-    or @answers.get(question.id)?.months_asked == recent.months
+    or @answers.get(question.id)?.months_asked is some(asked) and asked >= recent.months
   claim every id: Name {
     id == question.id or @answers.get(id) == (old @answers).get(id)
   }
 
   claim @saved_on == today
+
+  // Repeating an answer doesn't get it asked again, nor stretch it over days that nobody asked
+  // about.
+  claim @answers.get(question.id) is some(kept)
+    and terms.answers_as_much((old @answers).get(question.id), kept, question.answer, today)
+    and terms.has_no_blind_spot((old @answers).get(question.id), kept, question.answer, today)
 
   if @is_contradicted(question, value, today) { @guarantee = none }
   @answers[question.id] = Answer.given(question, value, today)
@@ -104,6 +110,14 @@ pub fn Quote.reconfirm(edit self, question: Question, today: Date) -> Bool {
     @answers.get(question.id)?.confirmed_on == today
   } else {
     identical(self, old self)
+  }
+
+  // Repeating an answer doesn't get it asked again, nor stretch it over days that nobody asked
+  // about.
+  claim if result {
+    @answers.get(question.id) is some(kept)
+      and terms.answers_as_much((old @answers).get(question.id), kept, question.answer, today)
+      and terms.has_no_blind_spot((old @answers).get(question.id), kept, question.answer, today)
   }
 
   saved = @answers.get(question.id) else return false

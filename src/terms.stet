@@ -35,6 +35,36 @@ pub spec fn fits(saved: Answer, kind: Kind) -> Bool {
   }
 }
 
+// Whether a list of events is taken to be complete for that day.
+pub spec fn accounts_for(saved: Answer, day: Date) -> Bool {
+  saved.months_asked is some(months)
+    and day <= saved.confirmed_on
+    and counts_on(day, months, saved.confirmed_on)
+}
+
+// A list that's given today accounts only for days that the applicant was asked about, either now
+// or when they gave the same list before.
+pub spec fn has_no_blind_spot(was: Answer?, now: Answer, kind: Kind, today: Date) -> Bool {
+  every day: Date {
+    if accounts_for(now, day) {
+      kind is :events(recent) and counts_on(day, recent.months, today)
+        or was is some(earlier) and earlier.value == now.value and accounts_for(earlier, day)
+    }
+  }
+}
+
+// An answer that's repeated still answers every question that it did, in any table. The exception
+// is a list of events whose question doesn't look back to when it was last confirmed.
+pub spec fn answers_as_much(was: Answer?, now: Answer, kind: Kind, today: Date) -> Bool {
+  earlier = was else return true
+  leaves_a_gap = kind is :events(recent)
+    and not (earlier.confirmed_on <= today
+      and counts_on(earlier.confirmed_on, recent.months, today))
+  earlier.value != now.value or not fits(now, kind) or leaves_a_gap or every other: Kind {
+    if fits(earlier, other) { fits(now, other) }
+  }
+}
+
 // The number, the age or the count of recent events.
 pub spec fn amount_on(saved: Answer, kind: Kind, day: Date) -> Int? {
   match (saved.value, kind) {

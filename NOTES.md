@@ -41,6 +41,9 @@
 - A stale answer keeps its follow-up questions relevant.
 - A question that keeps its id keeps its answers in a new table. It's asked again, and can't just be
   reconfirmed, if its type changed, the chosen option is gone, or it looks further back for events.
+- A list of events that's reconfirmed for fewer months still goes back as far as it did, so long as
+  those months cover the time since it was last confirmed. Otherwise, or if the list is
+  different, it goes back only as far as it was last asked for.
 - Nobody is declined until there's nothing left to ask them.
 - `next_change` counts every birthday, even within a band. A table that's published afterward can
   change an unguaranteed price sooner.

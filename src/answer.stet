@@ -11,8 +11,25 @@ pub type Value = option(Name) | number(Amount) | date(Date) | dates(List<Date>) 
 // further back can't use the answer.
 pub data Answer { value: Value, confirmed_on: Date, months_asked: Months? = none }
 
-pub fn Answer.given(question: Question, take value: Value, today: Date) -> Answer {
-  months_asked = if question.answer is :events(recent) { some(recent.months) } else { none }
+// `replaced` is the answer that was saved before, if there was one.
+pub fn Answer.given(
+  question: Question,
+  take value: Value,
+  today: Date,
+  replaced: read Answer? = none,
+) -> Answer {
+  :events(recent) = question.answer else return Answer { value, confirmed_on: today }
+
+  // The same list goes back as far as it did, if this question covers every day since it was given.
+  var months_asked = recent.months
+  if replaced is some(earlier)
+      and earlier.value == value
+      and earlier.confirmed_on <= today
+      and is_recent(earlier.confirmed_on, recent.months, today)
+      and earlier.months_asked is some(months) {
+    months_asked = max(months_asked, months)
+  }
+
   Answer { value, confirmed_on: today, months_asked }
 }
 

@@ -83,7 +83,7 @@ pub fn Quote.save(edit self, question: Question, take value: Value, today: Date)
     and terms.has_no_blind_spot((old @answers).get(question.id), kept, question.answer, today)
 
   if @is_contradicted(question, value, today) { @guarantee = none }
-  @answers[question.id] = Answer.given(question, value, today)
+  @answers[question.id] = Answer.given(question, value, today, @answers.get(question.id))
   @saved_on = today
 }
 
@@ -122,7 +122,7 @@ pub fn Quote.reconfirm(edit self, question: Question, today: Date) -> Bool {
 
   saved = @answers.get(question.id) else return false
   if saved.fact_on(question.answer, today) is none { return false }
-  @answers[question.id] = Answer.given(question, copy saved.value, today)
+  @answers[question.id] = Answer.given(question, copy saved.value, today, saved)
   @saved_on = today
   true
 }

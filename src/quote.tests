@@ -57,3 +57,20 @@ test "the order of claims isn't a change, but a second claim on the same date is
   quote.say("claims", :dates([first, second, second]), "2027-03-02")
   expect quote.guarantee is none
 }
+
+// Her empty list of claims was for 36 months, on 2027-03-01. Returns whether it will still do for
+// that many once she has sent these, on this day, to a question that asks for one month.
+fn still_goes_back(claims: List<Date>, day: Str) -> Bool {
+  (long, short) = (sample().questions[2], sample([(`"months": 36`, `"months": 1`)]).questions[2])
+  var quote = Quote(date("2027-03-01"))
+  quote.save(long, :dates([]), date("2027-03-01"))
+  quote.save(short, :dates(claims), date(day))
+  quote.reconfirm(long, date(day))
+}
+
+test "a shorter look-back can't vouch for days that it leaves out, or for a different list" {
+  expect still_goes_back([], "2027-03-31")
+  expect not still_goes_back([], "2027-04-01")
+  expect not still_goes_back([], "2027-02-28")  // The clock has been set back.
+  expect not still_goes_back([date("2027-03-02")], "2027-03-02")
+}

@@ -16,6 +16,36 @@ import ./terms
 
 pub type Change = save(Map<Name, RawJson>) | reconfirm(List<Name>) | renew
 
+// A guarantee is kept unless a fact that it relied on changes, or it has expired and is renewed.
+// A quote that's left with none gets today's, if it has a price.
+pub spec fn has_right_guarantee(
+  was: Quote,
+  now: Quote,
+  tables: Schedule,
+  change: Change,
+  today: Date,
+) -> Bool {
+  if was.guarantee is some(held)
+      and not terms.contradicts(was, now.answers, tables, today)
+      and not (change is :renew and held.expires_on <= today) {
+    now.guarantee == some(held)
+  } else {
+    terms.has_todays_offer(now, tables, today)
+  }
+}
+
+// The answers that a change names are dated today, and the others are left alone.
+pub spec fn has_right_dates(was: Answers, now: Answers, change: Change, today: Date) -> Bool {
+  every id: Name {
+    if change is :save(answers) and answers.has(id)
+        or change is :reconfirm(names) and names.has(id) {
+      now.get(id)?.confirmed_on == today
+    } else {
+      now.get(id) == was.get(id)
+    }
+  }
+}
+
 // If this fails, the quote may be half changed, and mustn't be stored.
 pub fn apply(edit quote: Quote, tables: Schedule, change: Change, today: Date) {
   // Reconfirming leaves a guarantee exactly as it was, even one that has expired.
@@ -28,28 +58,9 @@ pub fn apply(edit quote: Quote, tables: Schedule, change: Change, today: Date) {
     succeeds and quote.guarantee == some(held)
   }
 
-  // A guarantee is kept unless a fact that it relied on changes, or it has expired and is renewed.
-  // A quote that's left with none gets today's, if it has a price.
+  claim if succeeds { has_right_guarantee(old quote, quote, tables, change, today) }
   claim if succeeds {
-    if old quote.guarantee is some(held)
-        and not terms.contradicts(old quote, quote.answers, tables, today)
-        and not (change is :renew and held.expires_on <= today) {
-      quote.guarantee == some(held)
-    } else {
-      terms.has_todays_offer(quote, tables, today)
-    }
-  }
-
-  // The answers that it names are dated today, and the others are left alone.
-  claim if succeeds {
-    every id: Name {
-      if change is :save(answers) and answers.has(id)
-          or change is :reconfirm(names) and names.has(id) {
-        quote.answers.get(id)?.confirmed_on == today
-      } else {
-        quote.answers.get(id) == (old quote.answers).get(id)
-      }
-    }
+    has_right_dates(old quote.answers, quote.answers, change, today)
   }
 
   claim if change is :renew { identical(quote.answers, old quote.answers) }

@@ -122,6 +122,18 @@ pub fn change_stored(
       and (change is not :reconfirm(_) or was.guarantee is none or now.guarantee == was.guarantee)
   }
 
+  // The change is made to the stored quote, and the reply is the report on what was stored.
+  claim if succeeds {
+    (old state.quotes).row(viewer.key(id)) is some(old_row)
+      and access.read_quote(viewer, old_row) is some(was)
+      and state.quotes.row(viewer.key(id)) is some(row)
+      and access.read_quote(viewer, row) is some(now)
+      and desk.has_right_guarantee(was, now, state.schedule, change, today)
+      and desk.has_right_dates(was.answers, now.answers, change, today)
+      and desk.assess(state.schedule, id, now, today) returns report
+      and identical(result, report)
+  }
+
   var quote = access.find_quote(state, viewer, id)
   desk.apply(edit quote, state.schedule, change, today)
   state.quotes.put(viewer.key(id), Private(viewer.applicant(), quote))

@@ -1,6 +1,16 @@
 # Notes
 
 ## Open questions about the spec
+- **Should an answer be refused if its question changed after it was shown?** It isn't. Someone
+  who's shown "claims in 36 months", and answers after a table for 60 has started, is priced and
+  guaranteed as if they had answered for 60. To stop that, clients would have to send back which
+  table they were shown.
+- **Should owning up to a claim end a guarantee, if the claim has dropped out since it was given?**
+  It doesn't, even if that claim would have had the applicant declined. The alternative is to end
+  it, and give today's price, which is higher only if rates or other factors have risen.
+- **After a guarantee has expired, should answering a changed question bring a new one?** It does if
+  the answer differs from the saved one, though nothing about the applicant may have changed. That
+  can hold them to a higher price through a birthday. The alternative is to wait until they ask.
 - **Is a birthday "a fact it relied on" changing?** We say no. The facts are what the applicant told
   us, such as their date of birth. A birthday or a claim dropping out was foreseeable when the
   guarantee was given, so it moves the price only once the guarantee is over. A question that
@@ -13,7 +23,8 @@
   has expired, reconfirming doesn't bring another, since that would extend it in all but name. The
   applicant has to ask for a new one, at that day's rates.
 - **Who appoints underwriters?** The operator does, by starting the server with a new name. No route
-  removes one, other than their deleting their own account.
+  removes one, other than their deleting their own account. Nor does any cancel the guarantees that
+  were given from a mistaken table.
 
 ## What must always hold
 1. My guaranteed price holds to the cent until it expires, unless I change a fact that it relied on.

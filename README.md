@@ -62,7 +62,8 @@ Reading or posting to a quote returns its report:
 samples/rates.json shows each feature. The premium is `base_premium` times the factor of each
 relevant answer, rounded once, with half a cent going up. It's raised to `min_premium`, and declined
 over `max_premium`. Each question has a life span in `life_days`, and may apply `only_if` an earlier
-one's answer is `one_of` some options or in a `range`.
+one's answer is `one_of` some options or in a `range`. A question that keeps its id keeps its saved
+answers, so give it a new id if a new prompt changes what it means.
 
 | Type | The applicant sends | Its factor comes from |
 |-|-|-|
@@ -103,6 +104,10 @@ which work out ages, relevance and prices apart from the code.
 - The answers that it names are dated today, and the others are left alone. The step that saves
   accepts answers whenever each can be read for its question, and keeps what was read. The step that
   reconfirms accepts them whenever each still fits, and changes no value.
+- Repeating an answer doesn't get it asked again by any table, unless it's a list of events whose
+  question no longer looks back to when it was last confirmed (3). A list is never taken to cover a
+  day that its questions didn't (4).
+- Those dates and that guarantee are what's stored, and the reply is the report on the stored quote.
 
 **Proved of every route, and checked again on each write:**
 - Only its owner changes a quote (7). Only underwriters change the tables, and no table is removed,
@@ -111,16 +116,22 @@ which work out ages, relevance and prices apart from the code.
   that has expired can be replaced by a write that leaves the answers alone (1, 2).
 - A new guarantee has today's date, table, price and length, and none outlives a changed fact.
 
-The limit of 100 quotes is only checked on each write.
+The limit of 100 quotes is only checked on each write. The check on a write takes a guarantee's word
+for which answers it relied on, and doesn't count a removed answer as changed. Today's routes get
+both right, by the claims about a request, but a new route would need its own.
 
 **Where the proofs stop.** They cover calls that don't panic, and take the store's word for what its
 tables do and for later ids sorting later. They trust sign-in to find the right user and role, and
-each handler to pass on the request's own caller, id, body and date.
+each handler to pass on the request's own caller, id, body and date. They trust the server's clock:
+if it's set back, an expired guarantee holds again, and a table that had started can be withdrawn.
+And they take each answer to be for the question as it's put when the answer arrives, which may not
+be what the applicant was shown (see NOTES.md).
 
 **Only tested:**
 - Reading answers and tables from JSON, and writing a report as JSON.
 - The rest of a report: `guarantee`, `changed_by_time`, and each entry's answer, dates and format.
-- That `next_change` is no earlier than it needs to be, and its reasons.
+- That something does happen on the date of `next_change`, and its reasons. The price may well stay
+  the same, as after a birthday within a band.
 - That asking for a guarantee is accepted once the last has expired and there's a price, and that
   publishing and withdrawing a table are accepted when they should be.
 - That the other routes, such as the list of quotes, tell nothing of anyone else's, and that only

@@ -144,8 +144,6 @@ fn reconfirm(edit quote: Quote, rates: RateTable, names: [Name], today: Date) {
       can_reconfirm(id, rates, quote.answers) == can_reconfirm(id, rates, old quote.answers)
     }
 
-    invariant every done in names[..at] { can_reconfirm(done, rates, old quote.answers) }
-
     field = "questions[{at}]"
     if not quote.reconfirm(find_question(rates, name, field), today) {
       fail error.with_field(

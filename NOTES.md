@@ -11,20 +11,6 @@
 - **After a guarantee has expired, should answering a changed question bring a new one?** It does if
   the answer differs from the saved one, though nothing about the applicant may have changed. That
   can hold them to a higher price through a birthday. The alternative is to wait until they ask.
-- **Is a birthday "a fact it relied on" changing?** We say no. The facts are what the applicant told
-  us, such as their date of birth. A birthday or a claim dropping out was foreseeable when the
-  guarantee was given, so it moves the price only once the guarantee is over. A question that
-  a birthday makes relevant is asked at once, but even an answer that's declined leaves the
-  guarantee standing, since it didn't rely on that.
-- **What if the price would now be lower than the guaranteed one?** The guaranteed one still
-  applies, since it "holds to the cent". The applicant can start another quote.
-- **Does a stale answer suspend a guarantee?** We say no: it's asked again, and the price holds.
-- **When does a guarantee begin?** With the first save that leaves the quote with a price. After one
-  has expired, reconfirming doesn't bring another, since that would extend it in all but name. The
-  applicant has to ask for a new one, at that day's rates.
-- **Who appoints underwriters?** The operator does, by starting the server with a new name. No route
-  removes one, other than their deleting their own account. Nor does any cancel the guarantees that
-  were given from a mistaken table.
 
 ## What must always hold
 1. My guaranteed price holds to the cent until it expires, unless I change a fact that it relied on.
@@ -40,6 +26,13 @@
 - Days are UTC days. `stale_on` and `expires_on` are the first day that isn't covered.
 - A date in an answer can't be in the future.
 - Someone born on February 29 is a year older on March 1, and claims drop out in the same way.
+- A quote's first guarantee begins with the first save that leaves it with a price.
+- The facts that a guarantee relies on are what the applicant told us, such as their date of birth.
+  A birthday or a claim dropping out moves the price only once the guarantee is over.
+- A guarantee stands when an answer goes stale, which is asked again, and when today's price is
+  lower. The applicant can start another quote.
+- A question that a birthday makes relevant is asked at once. The guarantee didn't rely on it, and
+  stands even if the answer would be declined.
 - While a guarantee holds, the quote keeps the questions and life spans of the table that priced it.
 - Any change to a fact that was relied on ends a guarantee, expired or not, even within one band.
   Changing it back doesn't restore it. The next one is at that day's rates.
@@ -47,6 +40,7 @@
   set by the guarantee's table while it holds, and by today's once it has expired.
 - Once a guarantee has expired, a different answer to a question that a new table has changed counts
   as a changed fact, so it brings a new guarantee without the applicant asking.
+- After a guarantee has expired, reconfirming doesn't bring another. The applicant has to ask.
 - Sending an answer again reconfirms it.
 - An answer to an irrelevant question is kept, and is used if that becomes relevant.
 - A stale answer keeps its follow-up questions relevant.
@@ -61,5 +55,7 @@
 - Looking ahead uses the tables that are scheduled, so an applicant can see a coming price.
 - A table takes effect today or later. Of two for one date, the later one published wins, which is
   how a mistake is corrected. A quote can't be started until one is in force.
+- The operator appoints an underwriter by starting the server with a new name. No route removes one,
+  other than their deleting their own account, or cancels the guarantees from a mistaken table.
 - An applicant has at most 100 quotes. An answer has at most 50 dates or 200 bytes of text. A table
   has at most 100 questions, each with 200 options or bands, in 2 MB.

@@ -1,6 +1,7 @@
 import server/scenarios { day, move_clock }
 import ./scenes {
-  asked, price, publish_sample, sign_up, start_quote, underwriter, usual_answers, with_server,
+  asked, older_answers, price, promise, publish_sample, sign_up, start_quote, underwriter,
+  usual_answers, with_server,
 }
 
 test "a quote can't be started before there are rates" with scenarios {
@@ -145,6 +146,37 @@ test "an expired guarantee is renewed on request, at today's price, if there is 
     renewed = quote.renew()
     expect price(renewed) == "guaranteed 720.00"
     expect renewed.text_at("guarantee.expires_on") == "2027-03-26"
+  })
+}
+
+test "answering a changed question after expiry brings no guarantee until one is asked for"
+    with scenarios {
+  with_server(() => {
+    _ = publish_sample()
+    _ = publish_sample([("2027-03-01", "2027-04-01"), (`"private"`, `"social"`)])
+    var quote = start_quote(sign_up("ann"))
+    _ = quote.save(usual_answers.replace("2002-03-10", "2002-04-10"))
+
+    quote = quote.back_on("2027-04-05")
+    _ = quote.reconfirm(["claims"])
+    answered = quote.save(`{"use":"social"}`)
+    expect price(answered) == "current 1296.00"
+    expect promise(answered) == "1296.00 from 2027-03-01 until 2027-03-31"
+
+    quote = quote.back_on("2027-04-10")
+    expect price(quote.show()) == "current 720.00"
+    expect promise(quote.renew()) == "720.00 from 2027-04-10 until 2027-05-10"
+  })
+}
+
+test "a changed fact after expiry moves the price, and leaves the old guarantee" with scenarios {
+  with_server(() => {
+    _ = publish_sample()
+    quote = start_quote(sign_up("ann"))
+    _ = quote.save(older_answers)
+    changed = quote.back_on(each("2027-04-02", "2027-04-05")).save(`{"claims":["2027-04-02"]}`)
+    expect price(changed) == "current 1000.00"
+    expect promise(changed) == "720.00 from 2027-03-01 until 2027-03-31"
   })
 }
 

@@ -1,7 +1,8 @@
 // The steps that the tests of the whole server share. Its simulated clock starts on 2027-03-01.
 import json
-import server/scenarios { Reply, TestClient, anonymous, as_user }
-import ./helpers { sample_with }
+import time
+import server/scenarios { Reply, TestClient, anonymous, as_user, day, move_clock }
+import ./helpers { date, sample_with }
 import ./main
 
 pub fn with_server(scene: fn()) {
@@ -28,6 +29,9 @@ pub fn publish_sample(edits: [(Str, Str)] = []) -> Text {
 // Answers that complete the sample table, for a 24-year-old who turns 25 on 2027-03-10.
 pub const usual_answers = `{"born":"2002-03-10","claims":[],"use":"private","plate":"ANN 1"}`
 
+// The same for someone whose age won't change their price, which is 720.00.
+pub const older_answers = `{"born":"1990-01-01","claims":[],"use":"private","plate":"A 1"}`
+
 // An applicant's way to one of their quotes.
 pub data Visit { client: TestClient, path: Text }
 
@@ -37,6 +41,12 @@ pub fn start_quote(client: TestClient) -> Visit {
 
 // A session lasts for 30 days.
 pub fn Visit.logged_in_again(self) -> Visit { Visit { ..self, client: log_in(@client.name) } }
+
+// Moves the clock to this date, on which the applicant comes back.
+pub fn Visit.back_on(self, on: Str) -> Visit {
+  move_clock(day * time.days_between(time.date(Clock.now()), date(on)))
+  @logged_in_again()
+}
 
 pub fn Visit.show(self) -> Reply { @client.get(@path) }
 
@@ -60,4 +70,10 @@ pub fn asked(reply: Reply) -> List<Text> {
 // A reply's price, as in "current 720.00".
 pub fn price(reply: Reply) -> Text {
   "{reply.text_at("price.status")} {reply.json_at("price.amount")}"
+}
+
+// A reply's guarantee, as in "720.00 from 2027-03-01 until 2027-03-31".
+pub fn promise(reply: Reply) -> Text {
+  (from, until) = (reply.text_at("guarantee.issued_on"), reply.text_at("guarantee.expires_on"))
+  "{reply.json_at("guarantee.amount")} from {from} until {until}"
 }

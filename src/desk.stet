@@ -58,6 +58,11 @@ pub fn apply(edit quote: Quote, tables: Schedule, change: Change, today: Date) {
     succeeds and quote.guarantee == some(held)
   }
 
+  // Once a guarantee has expired, the applicant gets another only by asking.
+  claim if change is not :renew and old quote.guarantee is some(held) and held.expires_on <= today {
+    quote.guarantee == some(held)
+  }
+
   claim if succeeds { has_right_guarantee(old quote, quote, tables, change, today) }
   claim if succeeds {
     has_right_dates(old quote.answers, quote.answers, change, today)

@@ -6,13 +6,17 @@ import ./quote { Guarantee, Quote }
 import ./schedule { Schedule }
 import ./terms
 
-// A guarantee stays exactly as it was unless a fact that it relied on changes. One that has expired
-// may also be renewed, but not by a write that saves or reconfirms an answer.
+// While a guarantee holds, it stays exactly as it was unless a fact that it relied on changes. One
+// that has expired can only be renewed, and not by a write that saves or reconfirms an answer. It
+// can't be dropped, since the next save would then bring another.
 pub fn honors_guarantee(was: Quote, now: Quote, tables: Schedule, today: Date) -> Bool {
   held = was.guarantee else return true
-  now.guarantee == some(held)
-    or held.expires_on <= today and now.answers == was.answers
-    or has_changed_fact(was, now, tables, today)
+  if now.guarantee == some(held) { return true }
+  if held.holds_on(today) {
+    has_changed_fact(was, now, tables, today)
+  } else {
+    now.guarantee is not none and now.answers == was.answers
+  }
 }
 
 // A guarantee is either the same one, with the same facts, or what today's table gives.

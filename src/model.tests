@@ -166,10 +166,13 @@ fn Model.say(edit self, item: Item, sent: Sent) {
       before == sent
     }
 
-    if is_same and before != sent { @met.add("same claims") }
-    if not is_same {
-      @met.add(if @today < it.until { "ended" } else { "ended once expired" })
+    if it.until <= @today {
+      if not is_same { @met.add("changed once expired") }
+    } else if not is_same {
+      @met.add("ended")
       @promised = none
+    } else if before != sent {
+      @met.add("same claims")
     }
   }
 
@@ -417,8 +420,8 @@ test "a history can reach each of the cases that matter" with scenarios {
       "anniversary",
       "answer_goes_stale",
       "chain",
+      "changed once expired",
       "ended",
-      "ended once expired",
       "event_drops_out",
       "guarantee_expires",
       "maximum",

@@ -135,7 +135,20 @@ test "a guarantee is neither altered nor extended while its facts stand" {
   day = each("2027-03-30", "2027-03-31")
   expect not may_end([], day)
   expect not may_end([("plate", :text("ANN 2")), ("business_miles", :number(2))], day)
-  expect may_end([("use", :option("business"))], day)
+  expect may_end([("use", :option("business"))], "2027-03-30")
+}
+
+test "a guarantee that has expired isn't dropped, or replaced by a write that changes an answer" {
+  day = "2027-03-31"
+  expect not may_end([("use", :option("business"))], day)
+
+  var changed = original()
+  changed.save(sample().questions[3], :option("business"), date(day))
+  expect changed.guarantee == original().guarantee and may_replace(original(), changed, day)
+
+  var cleared = original()
+  cleared.drop_expired_guarantee(date(day))
+  expect not may_replace(original(), cleared, day)
 }
 
 test "a claim that has dropped out is no reason to end a guarantee" {

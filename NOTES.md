@@ -8,9 +8,6 @@
 - **Should owning up to a claim end a guarantee, if the claim has dropped out since it was given?**
   It doesn't, even if that claim would have had the applicant declined. The alternative is to end
   it, and give today's price, which is higher only if rates or other factors have risen.
-- **After a guarantee has expired, should answering a changed question bring a new one?** It does if
-  the answer differs from the saved one, though nothing about the applicant may have changed. That
-  can hold them to a higher price through a birthday. The alternative is to wait until they ask.
 
 ## What must always hold
 1. My guaranteed price holds to the cent until it expires, unless I change a fact that it relied on.
@@ -21,6 +18,7 @@
 5. If nobody does anything, my price doesn't change before the date that I was given.
 6. Only underwriters set rates, and they can't rewrite or backdate them.
 7. Nobody else can see or change my quote, and what I was told is saved stays saved.
+8. Once my guarantee has expired, I get another only by asking.
 
 ## Other rules
 - Days are UTC days. `stale_on` and `expires_on` are the first day that isn't covered.
@@ -34,13 +32,12 @@
 - A question that a birthday makes relevant is asked at once. The guarantee didn't rely on it, and
   stands even if the answer would be declined.
 - While a guarantee holds, the quote keeps the questions and life spans of the table that priced it.
-- Any change to a fact that was relied on ends a guarantee, expired or not, even within one band.
-  Changing it back doesn't restore it. The next one is at that day's rates.
+- Any change to a fact that was relied on ends a guarantee that holds, even within one band.
+  Changing it back doesn't restore it. The next one is automatic, and at that day's rates.
 - Adding or leaving out a claim that's too old to count today isn't a change. How far back counts is
-  set by the guarantee's table while it holds, and by today's once it has expired.
-- Once a guarantee has expired, a different answer to a question that a new table has changed counts
-  as a changed fact, so it brings a new guarantee without the applicant asking.
-- After a guarantee has expired, reconfirming doesn't bring another. The applicant has to ask.
+  set by the guarantee's table.
+- Once a guarantee has expired, no answer ends or replaces it, changed or not. The report shows it
+  as expired, and the price by today's table, until the applicant asks for another.
 - Sending an answer again reconfirms it.
 - An answer to an irrelevant question is kept, and is used if that becomes relevant.
 - A stale answer keeps its follow-up questions relevant.

@@ -16,8 +16,8 @@ import ./terms
 
 pub type Change = save(Map<Name, RawJson>) | reconfirm(List<Name>) | renew
 
-// A guarantee is kept unless a fact that it relied on changes, or it has expired and is renewed.
-// A quote that's left with none gets today's, if it has a price.
+// A guarantee is kept unless a fact that it relied on changes while it holds, or it has expired and
+// is renewed. A quote that's left with none gets today's, if it has a price.
 pub spec fn has_right_guarantee(
   was: Quote,
   now: Quote,
@@ -109,13 +109,15 @@ fn save(edit quote: Quote, rates: RateTable, answers: Map<Name, RawJson>, today:
   }
 
   claim quote.guarantee
-    == if old quote.guarantee is some(held) and any id in held.relied_on {
-      terms.is_changed_answer(id, rates, old quote.answers, quote.answers, today)
-    } {
-      none
-    } else {
-      old quote.guarantee
-    }
+    == if old quote.guarantee is some(held)
+        and today < held.expires_on
+        and any id in held.relied_on {
+          terms.is_changed_answer(id, rates, old quote.answers, quote.answers, today)
+        } {
+          none
+        } else {
+          old quote.guarantee
+        }
 
   for name, raw in answers {
     field = "answers.{name}"

@@ -29,16 +29,16 @@ pub fn is_kept_or_fair(was: Quote, now: Quote, tables: Schedule, today: Date) ->
 fn has_changed_fact(was: Quote, now: Quote, tables: Schedule, today: Date) -> Bool {
   claim result == terms.contradicts(was, now.answers, tables, today)
 
-  held = was.guarantee else return false
+  held = was.guarantee_on(today) else return false
 
   // Most writes change none of these answers, and so needn't look up the table.
   if held.relied_on.all(id => now.answers.get(id)?.value == was.answers.get(id)?.value) {
     return false
   }
 
-  (_, rates) = schedule.rates_for(tables, was, today) catch _ { return false }
+  row = tables.get(held.rate_table) else return false
   held.relied_on.any(id => {
-    rates.question(id) is some(question)
+    row.rates.question(id) is some(question)
       and was.answers.get(id) is some(saved)
       and now.answers.get(id) is some(sent)
       and not answer.is_same_fact(question.answer, saved.value, sent.value, today)

@@ -416,7 +416,7 @@ test "the server agrees with a plain model" (seed: u64) with scenarios {
 // If a change to how steps are drawn loses a case, try other seeds before you doubt the server.
 test "a history can reach each of the cases that matter" with scenarios {
   with_server(() => {
-    expect run_history(15).keys().sorted() == [
+    expect run_history(90).keys().sorted() == [
       "anniversary",
       "answer_goes_stale",
       "chain",

@@ -35,9 +35,10 @@ pub fn Quote.guarantee_on(self, day: Date) -> read Guarantee? {
 }
 
 pub fn Quote.save(edit self, question: Question, take value: Value, today: Date) {
-  // The guarantee ends if a fact that it relied on changes, and is otherwise untouched.
+  // A guarantee that holds ends if a fact that it relied on changes. Any other is untouched.
   claim @guarantee
     == if old @guarantee is some(held)
+        and today < held.expires_on
         and held.relied_on.has(question.id)
         and (old @answers).get(question.id) is some(saved)
         and terms.is_changed(question.answer, saved.value, old value, today) {
@@ -57,6 +58,7 @@ pub fn Quote.save(edit self, question: Question, take value: Value, today: Date)
 
   // Nobody keeps a guarantee after changing an option, a number or a date that it relied on.
   claim if old @guarantee is some(held)
+      and today < held.expires_on
       and held.relied_on.has(question.id)
       and (old @answers).get(question.id) is some(saved)
       and saved.value != old value
@@ -88,7 +90,7 @@ pub fn Quote.save(edit self, question: Question, take value: Value, today: Date)
 }
 
 fn Quote.is_contradicted(self, question: Question, value: Value, today: Date) -> Bool {
-  @guarantee is some(held)
+  @guarantee_on(today) is some(held)
     and held.relied_on.has(question.id)
     and @answers.get(question.id) is some(saved)
     and not answer.is_same_fact(question.answer, saved.value, value, today)

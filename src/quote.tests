@@ -74,3 +74,13 @@ test "a shorter look-back can't vouch for days that it leaves out, or for a diff
   expect not still_goes_back([], "2027-02-28")  // The clock has been set back.
   expect not still_goes_back([date("2027-03-02")], "2027-03-02")
 }
+
+// These make the edits that no method of a Quote does, for the tests of the check on each write.
+pub fn without_answer(take quote: Quote, id: Str) -> Quote {
+  _ = quote.answers.swap_remove(id)
+  quote
+}
+
+pub fn with_guarantee(take quote: Quote, guarantee: Guarantee?) -> Quote {
+  Quote { ..quote, guarantee }
+}

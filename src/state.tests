@@ -3,6 +3,7 @@
 import time
 import ./answer { Value }
 import ./helpers { date, sample, usual_values }
+import ./quote { Guarantee }
 import ./rate_table { Name, RateTable }
 import ./schedule { Published }
 
@@ -201,4 +202,28 @@ test "a guarantee doesn't outlive its facts" {
   expect other.guarantee == original().guarantee
   expect may_replace(original(), other, "2027-03-01")
   expect not may_replace(original(), other, "2027-03-02")
+}
+
+// It's guaranteed at 720.00 on 2027-03-01.
+fn at_720() -> Quote {
+  answered = completed([("born", :date(date("1990-01-01"))), ("claims", :dates([]))], "2027-03-01")
+  guaranteed(answered, "2027-03-01", "first", sample())
+}
+
+test "a guarantee doesn't outlive the removal of an answer that it relied on" {
+  day = each("2027-03-01", "2027-03-30")
+  removed = quote.without_answer(at_720(), each("use", "born", "claims"))
+  expect not may_replace(at_720(), removed, day)
+  expect may_replace(at_720(), quote.with_guarantee(removed, none), day)
+  expect may_replace(at_720(), quote.without_answer(at_720(), "plate"), day)
+}
+
+test "a new guarantee relies on the answers that went into its price, and no others" {
+  given = at_720().guarantee else panic("it has a price")
+  was = quote.with_guarantee(at_720(), none)
+  expect given.price == 720.00 and may_replace(was, at_720(), "2027-03-01")
+
+  relied_on = each<List<Name>>(["born", "claims"], [], ["born", "claims", "use", "plate"])
+  now = quote.with_guarantee(was, Guarantee { ..given, relied_on })
+  expect not may_replace(was, now, "2027-03-01")
 }

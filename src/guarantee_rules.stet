@@ -21,6 +21,17 @@ pub fn honors_guarantee(was: Quote, now: Quote, tables: Schedule, today: Date) -
 
 // A guarantee is either the same one, with the same facts, or what today's table gives.
 pub fn is_kept_or_fair(was: Quote, now: Quote, tables: Schedule, today: Date) -> Bool {
+  // A guarantee that's accepted is right in every part, or else is the old one with its facts.
+  claim if result and now.guarantee is not none {
+    terms.has_todays_offer(now, tables, today)
+      or now.guarantee == was.guarantee and not terms.contradicts(was, now.answers, tables, today)
+  }
+
+  // No write takes an answer away from a guarantee that goes on holding.
+  claim if result and now.guarantee is some(given) and today < given.expires_on {
+    every id in given.relied_on { now.answers.has(id) or not was.answers.has(id) }
+  }
+
   given = now.guarantee else return true
   was.guarantee == some(given) and not has_changed_fact(was, now, tables, today)
     or is_on_todays_terms(given, now, tables, today)
@@ -46,18 +57,7 @@ fn has_changed_fact(was: Quote, now: Quote, tables: Schedule, today: Date) -> Bo
 }
 
 fn is_on_todays_terms(given: Guarantee, quote: Quote, tables: Schedule, today: Date) -> Bool {
-  claim if quote.guarantee == some(given) and terms.has_todays_offer(quote, tables, today) {
-    result
-  }
-
-  claim if result {
-    schedule.is_in_force(tables, given.rate_table, today)
-      and tables.row(given.rate_table) is some(row)
-      and terms.premium_on(row.rates, quote.answers, today) is some(cents)
-      and cents == given.price.units
-      and given.issued_on == today
-      and time.epoch_day(given.expires_on) == time.epoch_day(today) + row.rates.guarantee_days
-  }
+  claim if quote.guarantee == some(given) { result == terms.has_todays_offer(quote, tables, today) }
 
   row = tables.get(given.rate_table) else return false
   schedule.id_in_force(tables, today) == some(given.rate_table)

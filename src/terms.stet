@@ -251,14 +251,14 @@ pub spec fn is_judged_by(quote: Quote, tables: Schedule, id: Str, day: Date) -> 
   }
 }
 
-// Whether the quote has a guarantee that holds, and these answers change a fact that it relied on.
+// Whether the quote has a guarantee that holds, and these answers lack or change a fact that it
+// relied on.
 pub spec fn contradicts(quote: Quote, answers: Answers, tables: Schedule, today: Date) -> Bool {
-  quote.guarantee is some(held)
-    and today < held.expires_on
-    and tables.row(held.rate_table) is some(row)
-    and any id in held.relied_on {
-      is_changed_answer(id, row.rates, quote.answers, answers, today)
-    }
+  quote.guarantee is some(held) and today < held.expires_on and any id in held.relied_on {
+    quote.answers.has(id) and not answers.has(id)
+      or tables.row(held.rate_table) is some(row)
+        and is_changed_answer(id, row.rates, quote.answers, answers, today)
+  }
 }
 
 // Whether the quote has the guarantee that today's table gives, or none if that gives no price.

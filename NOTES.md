@@ -19,6 +19,7 @@
 6. Only underwriters set rates, and they can't rewrite or backdate them.
 7. Nobody else can see or change my quote, and what I was told is saved stays saved.
 8. Once my guarantee has expired, I get another only by asking.
+9. No guarantee goes on holding once an answer that went into its price is changed or removed.
 
 ## Other rules
 - Days are UTC days. `stale_on` and `expires_on` are the first day that isn't covered.

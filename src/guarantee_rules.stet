@@ -2,7 +2,9 @@
 import time { Date }
 import ./answer
 import ./pricing
-import ./quote { Guarantee, Quote }
+import ./quote { Guarantee, Quote, rated_questions }
+import ./rate_table { RateTable }
+import ./review { Answers }
 import ./schedule { Schedule }
 import ./terms
 
@@ -41,6 +43,7 @@ fn has_changed_fact(was: Quote, now: Quote, tables: Schedule, today: Date) -> Bo
   claim result == terms.contradicts(was, now.answers, tables, today)
 
   held = was.guarantee_on(today) else return false
+  if held.relied_on.any(id => was.answers.has(id) and not now.answers.has(id)) { return true }
 
   // Most writes change none of these answers, and so needn't look up the table.
   if held.relied_on.all(id => now.answers.get(id)?.value == was.answers.get(id)?.value) {
@@ -61,7 +64,14 @@ fn is_on_todays_terms(given: Guarantee, quote: Quote, tables: Schedule, today: D
 
   row = tables.get(given.rate_table) else return false
   schedule.id_in_force(tables, today) == some(given.rate_table)
-    and given.issued_on == today
-    and time.days_between(today, given.expires_on) == row.rates.guarantee_days
-    and pricing.rate(row.rates, quote.answers, today) == :priced(given.price)
+    and is_offered_by(row.rates, given, quote.answers, today)
+}
+
+fn is_offered_by(rates: RateTable, given: Guarantee, answers: Answers, today: Date) -> Bool {
+  claim result == terms.is_fair_offer(given, rates, answers, today)
+
+  given.issued_on == today
+    and time.days_between(today, given.expires_on) == rates.guarantee_days
+    and pricing.rate(rates, answers, today) == :priced(given.price)
+    and given.relied_on == rated_questions(rates.questions, answers, today)
 }

@@ -164,7 +164,7 @@ pub fn Quote.offer_guarantee(edit self, rates_id: Str, rates: RateTable, today: 
   }
 }
 
-fn rated_questions(questions: [Question], answers: Answers, day: Date) -> List<Name> {
+pub fn rated_questions(questions: [Question], answers: Answers, day: Date) -> List<Name> {
   claim result
     == range_list(0, questions.size)
       .filter(at => terms.is_rated(questions, at, answers, day))

@@ -2,7 +2,7 @@
 import time { Date }
 import ./answer
 import ./pricing
-import ./quote { Guarantee, Quote, rated_questions }
+import ./quote { Guarantee, Quote, lists_in, rated_questions }
 import ./rate_table { RateTable }
 import ./review { Answers }
 import ./schedule { Schedule }
@@ -60,7 +60,9 @@ fn has_changed_fact(was: Quote, now: Quote, tables: Schedule, today: Date) -> Bo
 }
 
 fn is_on_todays_terms(given: Guarantee, quote: Quote, tables: Schedule, today: Date) -> Bool {
-  claim if quote.guarantee == some(given) { result == terms.has_todays_offer(quote, tables, today) }
+  claim if identical(quote.guarantee, some(given)) {
+    result == terms.has_todays_offer(quote, tables, today)
+  }
 
   row = tables.get(given.rate_table) else return false
   schedule.id_in_force(tables, today) == some(given.rate_table)
@@ -70,8 +72,10 @@ fn is_on_todays_terms(given: Guarantee, quote: Quote, tables: Schedule, today: D
 fn is_offered_by(rates: RateTable, given: Guarantee, answers: Answers, today: Date) -> Bool {
   claim result == terms.is_fair_offer(given, rates, answers, today)
 
+  lists = lists_in(given.relied_on, answers)
   given.issued_on == today
     and time.days_between(today, given.expires_on) == rates.guarantee_days
     and pricing.rate(rates, answers, today) == :priced(given.price)
     and given.relied_on == rated_questions(rates.questions, answers, today)
+    and given.relied_on.all(id => given.lists.get(id) == lists.get(id))
 }

@@ -9,12 +9,14 @@ import ./terms
 
 // `expires_on` is the first day that it doesn't cover. `rate_table` is the id of the table that it
 // was priced from, and `relied_on` names the questions whose answers went into that price.
+// `lists` has those of the answers that are lists of events, as they were when it was given.
 pub data Guarantee {
   price: Premium,
   rate_table: Text,
   issued_on: Date,
   expires_on: Date,
   relied_on: List<Name>,
+  lists: Map<Name, List<Date>> = Map(),
 }
 
 pub fn Guarantee.holds_on(self, day: Date) -> Bool { day < @expires_on }
@@ -26,7 +28,20 @@ pub type Quote {
   pub readonly saved_on: Date,
 }
 
-pub Quote is store.Row
+pub Quote is store.Row {
+  version = 2
+
+  // The list that's saved now stands in for the one that the guarantee was given for.
+  fn upgrade(take old: QuoteV1) -> Quote {
+    guarantee =
+      old.guarantee.map(held => Guarantee { ..held, lists: lists_in(held.relied_on, old.answers) })
+    Quote { answers: old.answers, guarantee, saved_on: old.saved_on }
+  }
+}
+
+// A quote from before guarantees kept their lists.
+data QuoteV1 { answers: Answers = Map(), guarantee: Guarantee? = none, saved_on: Date }
+pub QuoteV1 is store.Row
 
 pub fn Quote.new(today: Date) -> Quote { Quote { saved_on: today } }
 
@@ -154,14 +169,27 @@ pub fn Quote.offer_guarantee(edit self, rates_id: Str, rates: RateTable, today: 
 
   if @guarantee is not none { return }
   :priced(price) = pricing.rate(rates, @answers, today) else return
+  relied_on = rated_questions(rates.questions, @answers, today)
   @guarantee = Guarantee {
     price,
     rate_table: rates_id,
     issued_on: today,
     expires_on: today.plus_days(rates.guarantee_days)
       else panic("the clock is near the year 10000"),
-    relied_on: rated_questions(rates.questions, @answers, today),
+    relied_on,
+    lists: lists_in(relied_on, @answers),
   }
+}
+
+pub fn lists_in(ids: [Name], answers: Answers) -> Map<Name, List<Date>> {
+  claim terms.has_the_lists(result, ids, answers)
+
+  var lists = Map<Name, List<Date>>()
+  for id in ids {
+    if answers.get(id)?.value is some(:dates(events)) { lists[id] = events }
+  }
+
+  lists
 }
 
 pub fn rated_questions(questions: [Question], answers: Answers, day: Date) -> List<Name> {

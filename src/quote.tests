@@ -29,7 +29,20 @@ test "a guarantee relies on the relevant answers that were rated" {
     issued_on: date("2027-03-01"),
     expires_on: date("2027-03-31"),
     relied_on: ["born", "claims", "use"],
+    lists: Map.of_pairs([("claims", [date("2024-03-15")])]),
   })
+}
+
+// The guaranteed quote, as it's read from a release whose guarantees kept no lists.
+fn upgraded() -> Quote {
+  Quote { answers, guarantee, saved_on } = guaranteed()
+  stored = guarantee.map(held => Guarantee { ..held, lists: Map() })
+  Quote.upgrade(QuoteV1 { answers, guarantee: stored, saved_on })
+}
+
+test "a guarantee that was stored without its lists takes the saved ones" {
+  expect upgraded() == guaranteed()
+  expect Quote.upgrade(QuoteV1 { saved_on: date("2027-03-01") }) == Quote(date("2027-03-01"))
 }
 
 test "only a change to a fact that it relied on ends a guarantee" {

@@ -227,3 +227,11 @@ test "a new guarantee relies on the answers that went into its price, and no oth
   now = quote.with_guarantee(was, Guarantee { ..given, relied_on })
   expect not may_replace(was, now, "2027-03-01")
 }
+
+test "a guarantee keeps the lists that it was given for, and no write alters them" {
+  given = original().guarantee else panic("it has a price")
+  var lists = Map<Name, List<Date>>()
+  if each(true, false) { lists["claims"] = [date("2024-03-15"), date("2027-02-01")] }
+  now = quote.with_guarantee(original(), Guarantee { ..given, lists })
+  expect not may_replace(each(none, some(original())), now, "2027-03-01")
+}

@@ -215,8 +215,19 @@ pub spec fn is_rated(questions: [Question], at: Int, answers: Answers, day: Date
   stands(questions, at, answers, day) and questions[at].answer is not :text
 }
 
+// Whether `lists` has each of these answers that's a list of events, and none of the others.
+pub spec fn has_the_lists(lists: Map<Name, List<Date>>, ids: [Name], answers: Answers) -> Bool {
+  every id in ids {
+    if answers.get(id) is some(saved) and saved.value is :dates(events) {
+      lists.get(id) == some(events)
+    } else {
+      not lists.has(id)
+    }
+  }
+}
+
 // A guarantee that's given on `day` is for that day's price, lasts for as long as the table says,
-// and relies on the answers that went into the price and no others.
+// relies on the answers that went into the price and no others, and keeps the lists among them.
 pub spec fn is_fair_offer(given: Guarantee, rates: RateTable, answers: Answers, day: Date) -> Bool {
   premium_on(rates, answers, day) is some(cents)
     and given.price.units == cents
@@ -226,6 +237,7 @@ pub spec fn is_fair_offer(given: Guarantee, rates: RateTable, answers: Answers, 
       == range_list(0, rates.questions.size)
         .filter(at => is_rated(rates.questions, at, answers, day))
         .map(at => rates.questions[at].id)
+    and has_the_lists(given.lists, given.relied_on, answers)
 }
 
 // Whether the answer to this question, as `rates` puts it, says something else than it did.

@@ -1,4 +1,4 @@
-import server/scenarios { day, move_clock }
+import server/scenarios { day, kill, move_clock, start }
 import ./scenes {
   asked, older_answers, price, promise, publish_sample, sign_up, start_quote, underwriter,
   usual_answers, with_server,
@@ -107,6 +107,43 @@ test "a changed fact ends the guarantee for good, and today's rates apply" with 
     changed_back = quote.save(`{"use":"private"}`)
     expect price(changed_back) == "guaranteed 1458.00"
     expect changed_back.text_at("guarantee.expires_on") == "2027-04-02"
+  })
+}
+
+test "owning up to a claim ends a guarantee if it counted on the day of issue" with scenarios {
+  with_server(() => {
+    _ = publish_sample()
+    _ = publish_sample([("2027-03-01", "2027-03-10"), ("800.00", "900.00")])
+    ann = sign_up("ann")
+    quotes = [start_quote(ann), start_quote(ann), start_quote(ann)]
+    for quote in quotes {
+      expect price(quote.save(older_answers)) == "guaranteed 720.00"
+    }
+
+    move_clock(day * 11)
+    replaced = "810.00 from 2027-03-12 until 2027-04-11"
+    expect promise(quotes[0].save(`{"claims":["2024-03-05","2024-03-06","2024-03-07"]}`))
+      == replaced
+    expect promise(quotes[1].save(`{"claims":["2024-03-02"]}`)) == replaced
+    expect promise(quotes[2].save(`{"claims":["2024-03-01"]}`))
+      == "720.00 from 2027-03-01 until 2027-03-31"
+  })
+}
+
+test "a claim that has dropped out can be left out and put back, but not doubled" with scenarios {
+  with_server(() => {
+    _ = publish_sample()
+    quote = start_quote(sign_up("ann"))
+    promised = "1000.00 from 2027-03-01 until 2027-03-31"
+    expect promise(quote.save(older_answers.replace("[]", `["2024-03-05"]`))) == promised
+    expect promise(quote.back_on("2027-03-12").save(`{"claims":[]}`)) == promised
+
+    kill()
+    start([])
+    back = quote.back_on("2027-03-13")
+    expect promise(back.save(`{"claims":["2024-03-05"]}`)) == promised
+    expect promise(back.save(`{"claims":["2024-03-05","2024-03-05"]}`))
+      == "720.00 from 2027-03-13 until 2027-04-12"
   })
 }
 

@@ -87,8 +87,6 @@ pub fn Answer.fact_changes_on(self, kind: Kind, day: Date) -> Date? {
 // Whether two values say the same thing today. Someone who is asked again for their recent claims
 // rightly leaves out one that has dropped out since, so only the recent ones are compared.
 pub fn is_same_fact(kind: Kind, was: Value, now: Value, today: Date) -> Bool {
-  claim result == not terms.is_changed(kind, was, now, today)
-
   if was == now { return true }
   (:events(recent), :dates(old_events), :dates(events)) = (kind, was, now) else return false
   old_recent = recent_events(old_events, recent.months, today)

@@ -112,7 +112,7 @@ fn save(edit quote: Quote, rates: RateTable, answers: Map<Name, RawJson>, today:
     == if old quote.guarantee is some(held)
         and today < held.expires_on
         and any id in held.relied_on {
-          terms.is_changed_answer(id, rates, old quote.answers, quote.answers, today)
+          terms.is_changed_answer(held, id, rates, old quote.answers, quote.answers, today)
         } {
           none
         } else {

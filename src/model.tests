@@ -13,7 +13,15 @@ type Sent = word(Text) | number(Int) | date(Date) | dates(List<Date>) | text(Tex
 // `months` is how far back the question looked.
 data Said { sent: Sent, on: Date, months: Int }
 data Filed { id: Text, rates: Rates, is_withdrawn: Bool = false }
-data Promised { cents: Int, table_at: Int, from: Date, until: Date, relied_on: List<Topic> }
+
+data Promised {
+  cents: Int,
+  table_at: Int,
+  from: Date,
+  until: Date,
+  relied_on: List<Topic>,
+  said: Map<Topic, Said>,
+}
 
 type Model {
   today: Date,
@@ -157,23 +165,34 @@ fn Model.causes(self, on: Date, until: Date) -> List<Text> {
   causes
 }
 
+// What's left of `dates` once one has been crossed off for each of `others`.
+fn beyond(dates: [Date], others: [Date]) -> List<Date> {
+  var left = copy dates
+  for other in others {
+    if left.find(other) is some(at) { _ = left.remove(at) }
+  }
+
+  left
+}
+
+// What this answer does to a guarantee that relied on the question, and whether that ends it.
+fn Model.verdict(self, it: Promised, item: Item, sent: Sent) -> (Text, Bool) {
+  (first, last) = (it.said[item.topic].sent, @said[item.topic].sent)
+  if sent == last { return ("repeated", false) }
+  if it.until <= @today { return ("changed once expired", false) }
+  (:dates(original), :dates(saved), :dates(dates)) = (first, last, sent) else return ("ended", true)
+
+  (added, left_out) = (beyond(dates, original), beyond(original, dates))
+  if not item.sort.recent(added + left_out, @today).is_empty() { return ("ended", true) }
+  if not item.sort.recent(added, it.from).is_empty() { return ("owned up late", true) }
+  (if left_out.size < beyond(original, saved).size { "put back" } else { "same claims" }, false)
+}
+
 fn Model.say(edit self, item: Item, sent: Sent) {
   if @promised is some(it) and it.relied_on.has(item.topic) {
-    before = @said[item.topic].sent
-    is_same = if before is :dates(old_dates) and sent is :dates(dates) {
-      item.sort.recent(old_dates, @today) == item.sort.recent(dates, @today)
-    } else {
-      before == sent
-    }
-
-    if it.until <= @today {
-      if not is_same { @met.add("changed once expired") }
-    } else if not is_same {
-      @met.add("ended")
-      @promised = none
-    } else if before != sent {
-      @met.add("same claims")
-    }
+    (case, is_ended) = @verdict(it, item, sent)
+    @met.add(case)
+    if is_ended { @promised = none }
   }
 
   // The same list, with no day left out since it was given, goes back as far as it did.
@@ -198,6 +217,7 @@ fn Model.promise_if_due(edit self) {
       from: @today,
       until: later(@today, @rates(@today).guarantee_days),
       relied_on: @relevant(@today).filter(item => item.sort is not :text).map(item => item.topic),
+      said: @said,
     }
   }
 }
@@ -221,11 +241,19 @@ fn Model.draw_answer(self, edit rng: random.Rng, item: Item) -> Sent {
     :number(_) => :number([5000, 4999, 9001][pick])
     :years_since(_) => :date(date(["2002-03-10", "1957-04-05", "2004-02-29"][pick]))
     :events(months, _) => {
-      edge = @today.plus_months(-months) else panic("that's too early")
+      from = if @holding(@today) is some(it) and rng.below(2) == 0 { it.from } else { @today }
+      edge = from.plus_months(-months) else panic("that's too early")
       before: List<Date> = if @said.get(item.topic)?.sent is some(:dates(dates)) {
         dates
       } else {
         []
+      }
+
+      // This puts back any that have been left out since the guarantee was given.
+      if @promised?.said.get(item.topic)?.sent is some(:dates(original))
+          and not beyond(original, before).is_empty()
+          and rng.below(2) == 0 {
+        return :dates(original)
       }
 
       counted = item.sort.recent(before, @today).reversed()
@@ -427,9 +455,12 @@ test "a history can reach each of the cases that matter" with scenarios {
       "maximum",
       "minimum",
       "new_rates",
+      "owned up late",
+      "put back",
       "question changed",
       "reconfirmed once expired",
       "renewed",
+      "repeated",
       "same claims",
       "withdrawn",
     ]

@@ -56,7 +56,7 @@ pub fn Quote.save(edit self, question: Question, take value: Value, today: Date)
         and today < held.expires_on
         and held.relied_on.has(question.id)
         and (old @answers).get(question.id) is some(saved)
-        and terms.is_changed(question.answer, saved.value, old value, today) {
+        and terms.is_changed(held, question, saved.value, old value, today) {
           none
         } else {
           old @guarantee
@@ -79,6 +79,37 @@ pub fn Quote.save(edit self, question: Question, take value: Value, today: Date)
       and saved.value != old value
       and saved.value is not :dates(_) {
     @guarantee is none
+  }
+
+  // A guarantee that survives a different list has been told of nothing that it should have
+  // counted.
+  claim if @guarantee is some(held)
+      and today < held.expires_on
+      and held.relied_on.has(question.id)
+      and held.lists.get(question.id) is some(original)
+      and (old @answers).get(question.id) is some(saved)
+      and saved.value != old value
+      and question.answer is :events(recent)
+      and old value is :dates(events) {
+    every event in events {
+      if terms.counts_on(event, recent.months, held.issued_on) {
+        events.count_of(event) <= original.count_of(event)
+      }
+    }
+  }
+
+  // Going back to the list that it was given for, less any that have dropped out, never costs it.
+  claim if old @guarantee is some(held)
+      and held.lists.get(question.id) is some(original)
+      and (old @answers).get(question.id)?.value is some(:dates(_))
+      and question.answer is :events(recent)
+      and old value is :dates(events)
+      and every event: Date {
+        events.count_of(event) == original.count_of(event)
+          or events.count_of(event) < original.count_of(event)
+            and not terms.counts_on(event, recent.months, today)
+      } {
+    @guarantee == old @guarantee
   }
 
   // The answer is kept, with today's date, and the others are left alone.

@@ -197,17 +197,35 @@ pub spec fn is_right_price(shown: Price, rates: RateTable, answers: Answers, day
   }
 }
 
-// Whether a new answer changes a fact. A list of events has changed if it has more or fewer on any
-// date that still counts, so neither their order nor those that have dropped out matter.
-pub spec fn is_changed(kind: Kind, was: Value, now: Value, today: Date) -> Bool {
-  if kind is :events(recent) and was is :dates(old_events) and now is :dates(events) {
-    any event: Date {
-      counts_on(event, recent.months, today)
-        and old_events.count_of(event) != events.count_of(event)
-    }
-  } else {
-    was != now
+// Whether `events` adds one to `original` that wasn't already too old on the day of issue.
+pub spec fn adds_an_event(original: [Date], events: [Date], months: Int, issued_on: Date) -> Bool {
+  any event: Date {
+    events.count_of(event) > original.count_of(event) and counts_on(event, months, issued_on)
   }
+}
+
+// Whether it leaves out one that still counts.
+pub spec fn omits_an_event(original: [Date], events: [Date], months: Int, today: Date) -> Bool {
+  any event: Date {
+    events.count_of(event) < original.count_of(event) and counts_on(event, months, today)
+  }
+}
+
+// Whether a new answer changes a fact that `held` relied on. Repeating the saved one never does,
+// even if the clock has been set back. A different list is compared with the one that it was given
+// for.
+pub spec fn is_changed(
+  held: Guarantee,
+  question: Question,
+  was: Value,
+  now: Value,
+  today: Date,
+) -> Bool {
+  if was == now { return false }
+  (:events(recent), :dates(_), :dates(events)) = (question.answer, was, now) else return true
+  original = held.lists.get(question.id) else return true
+  adds_an_event(original, events, recent.months, held.issued_on)
+    or omits_an_event(original, events, recent.months, today)
 }
 
 // Whether this question's answer goes into the price.
@@ -242,6 +260,7 @@ pub spec fn is_fair_offer(given: Guarantee, rates: RateTable, answers: Answers, 
 
 // Whether the answer to this question, as `rates` puts it, says something else than it did.
 pub spec fn is_changed_answer(
+  held: Guarantee,
   id: Name,
   rates: RateTable,
   was: Answers,
@@ -251,7 +270,7 @@ pub spec fn is_changed_answer(
   rates.question(id) is some(question)
     and was.get(id) is some(saved)
     and now.get(id) is some(sent)
-    and is_changed(question.answer, saved.value, sent.value, today)
+    and is_changed(held, question, saved.value, sent.value, today)
 }
 
 // While a guarantee holds, its own table puts the questions. Otherwise the one in force does.
@@ -269,7 +288,7 @@ pub spec fn contradicts(quote: Quote, answers: Answers, tables: Schedule, today:
   quote.guarantee is some(held) and today < held.expires_on and any id in held.relied_on {
     quote.answers.has(id) and not answers.has(id)
       or tables.row(held.rate_table) is some(row)
-        and is_changed_answer(id, row.rates, quote.answers, answers, today)
+        and is_changed_answer(held, id, row.rates, quote.answers, answers, today)
   }
 }
 

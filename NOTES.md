@@ -5,9 +5,6 @@
   who's shown "claims in 36 months", and answers after a table for 60 has started, is priced and
   guaranteed as if they had answered for 60. To stop that, clients would have to send back which
   table they were shown.
-- **Should owning up to a claim end a guarantee, if the claim has dropped out since it was given?**
-  It doesn't, even if that claim would have had the applicant declined. The alternative is to end
-  it, and give today's price, which is higher only if rates or other factors have risen.
 
 ## What must always hold
 1. My guaranteed price holds to the cent until it expires, unless I change a fact that it relied on.
@@ -20,6 +17,8 @@
 7. Nobody else can see or change my quote, and what I was told is saved stays saved.
 8. Once my guarantee has expired, I get another only by asking.
 9. No guarantee goes on holding once an answer that went into its price is changed or removed.
+10. My guarantee ends when I own up to a claim that it should have counted, and never because I left
+    out or put back one that had dropped out.
 
 ## Other rules
 - Days are UTC days. `stale_on` and `expires_on` are the first day that isn't covered.
@@ -35,8 +34,11 @@
 - While a guarantee holds, the quote keeps the questions and life spans of the table that priced it.
 - Any change to a fact that was relied on ends a guarantee that holds, even within one band.
   Changing it back doesn't restore it. The next one is automatic, and at that day's rates.
-- Adding or leaving out a claim that's too old to count today isn't a change. How far back counts is
-  set by the guarantee's table.
+- While a guarantee holds, a list of events is compared with the list that it was given for, by the
+  months of its own table. An added event ends it, unless that was already too old to count on the day
+  of issue, and two on one date are two. Leaving one out ends it only if that still counts today, and
+  putting it back is no change.
+- For a guarantee that an earlier release stored, the list that it had saved stands in for the original.
 - Once a guarantee has expired, no answer ends or replaces it, changed or not. The report shows it
   as expired, and the price by today's table, until the applicant asks for another.
 - Sending an answer again reconfirms it.

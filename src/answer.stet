@@ -84,34 +84,21 @@ pub fn Answer.fact_changes_on(self, kind: Kind, day: Date) -> Date? {
   }
 }
 
-// Whether two values say the same thing today. Someone who is asked again for their recent claims
-// rightly leaves out one that has dropped out since, so only the recent ones are compared.
-pub fn is_same_fact(kind: Kind, was: Value, now: Value, today: Date) -> Bool {
-  if was == now { return true }
-  (:events(recent), :dates(old_events), :dates(events)) = (kind, was, now) else return false
-  old_recent = recent_events(old_events, recent.months, today)
-  new_recent = recent_events(events, recent.months, today)
-  proof same_when_sorted(old_recent, new_recent)
-  old_recent == new_recent
-}
-
-fn recent_events(events: [Date], months: Months, day: Date) -> List<Date> {
-  claim result.is_sorted()
-  claim every event: Date {
-    result.count_of(event)
-      == if terms.counts_on(event, months, day) { events.count_of(event) } else { 0 }
+// Whether `events` has more than `others` does of some event that counts on this day.
+pub fn has_more_recent(events: [Date], others: [Date], months: Months, day: Date) -> Bool {
+  claim result == any event: Date {
+    events.count_of(event) > others.count_of(event) and terms.counts_on(event, months, day)
   }
 
-  events.filter(event => is_recent(event, months, day)).sorted()
+  events.any(event => {
+    is_recent(event, months, day) and times_listed(event, events) > times_listed(event, others)
+  })
 }
 
-proof fn same_when_sorted(a: [Date], b: [Date]) {
-  require a.is_sorted(), b.is_sorted()
-  claim if every event: Date { a.count_of(event) == b.count_of(event) } { a == b }
+fn times_listed(event: Date, events: [Date]) -> Int {
+  claim result == events.count_of(event)
 
-  if every event: Date { a.count_of(event) == b.count_of(event) } {
-    permutation_sorted(a, b, (first, second) => first < second)
-  }
+  events.count(other => other == event)
 }
 
 // The day that it was confirmed is the first of its life span.

@@ -1,6 +1,5 @@
 // What any write may do to a quote's guarantee, judged only by the quote before and after it.
 import time { Date }
-import ./answer
 import ./pricing
 import ./quote { Guarantee, Quote, lists_in, rated_questions }
 import ./rate_table { RateTable }
@@ -55,7 +54,7 @@ fn has_changed_fact(was: Quote, now: Quote, tables: Schedule, today: Date) -> Bo
     row.rates.question(id) is some(question)
       and was.answers.get(id) is some(saved)
       and now.answers.get(id) is some(sent)
-      and not answer.is_same_fact(question.answer, saved.value, sent.value, today)
+      and not held.allows(question, saved.value, sent.value, today)
   })
 }
 

@@ -442,27 +442,27 @@ test "the server agrees with a plain model" (seed: u64) with scenarios {
 }
 
 // If a change to how steps are drawn loses a case, try other seeds before you doubt the server.
-test "a history can reach each of the cases that matter" with scenarios {
-  with_server(() => {
-    expect run_history(90).keys().sorted() == [
-      "anniversary",
-      "answer_goes_stale",
-      "chain",
-      "changed once expired",
-      "ended",
-      "event_drops_out",
-      "guarantee_expires",
-      "maximum",
-      "minimum",
-      "new_rates",
-      "owned up late",
-      "put back",
-      "question changed",
-      "reconfirmed once expired",
-      "renewed",
-      "repeated",
-      "same claims",
-      "withdrawn",
-    ]
-  })
+test "histories can reach each of the cases that matter" with scenarios {
+  var met = Set<Text>()
+  for seed in [u64(3), 56, 90] { with_server(() => met.add_all(run_history(seed))) }
+  expect met.keys().sorted() == [
+    "anniversary",
+    "answer_goes_stale",
+    "chain",
+    "changed once expired",
+    "ended",
+    "event_drops_out",
+    "guarantee_expires",
+    "maximum",
+    "minimum",
+    "new_rates",
+    "owned up late",
+    "put back",
+    "question changed",
+    "reconfirmed once expired",
+    "renewed",
+    "repeated",
+    "same claims",
+    "withdrawn",
+  ]
 }

@@ -21,6 +21,19 @@ pub data Guarantee {
 
 pub fn Guarantee.holds_on(self, day: Date) -> Bool { day < @expires_on }
 
+// Whether this change to an answer that it relied on leaves the facts as they were. Someone who is
+// asked again for their claims rightly leaves out one that has dropped out since, but one that they
+// add should have gone into the price, unless it was too old even then.
+pub fn Guarantee.allows(self, question: Question, was: Value, now: Value, today: Date) -> Bool {
+  claim result == not terms.is_changed(self, question, was, now, today)
+
+  if was == now { return true }
+  (:events(recent), :dates(_), :dates(events)) = (question.answer, was, now) else return false
+  original = @lists.get(question.id) else return false
+  not answer.has_more_recent(events, original, recent.months, @issued_on)
+    and not answer.has_more_recent(original, events, recent.months, today)
+}
+
 // An expired guarantee is kept, since that's what stops the next save from starting another.
 pub type Quote {
   pub readonly answers: Answers = Map(),
@@ -139,7 +152,7 @@ fn Quote.is_contradicted(self, question: Question, value: Value, today: Date) ->
   @guarantee_on(today) is some(held)
     and held.relied_on.has(question.id)
     and @answers.get(question.id) is some(saved)
-    and not answer.is_same_fact(question.answer, saved.value, value, today)
+    and not held.allows(question, saved.value, value, today)
 }
 
 // Starts an answer's life span again. Returns false if there's no answer to the question as it's

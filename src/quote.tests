@@ -60,6 +60,20 @@ test "leaving out a claim isn't a change once it has dropped out" {
   expect survives("claims", :dates([date("2010-01-01"), date("2024-03-15")]), "2027-03-05")
 }
 
+test "a claim that was left out can be put back, even after an upgrade or with the clock set back" {
+  var quote = if each(true, false) { guaranteed() } else { upgraded() }
+  quote.say("claims", :dates([]), "2027-03-15")
+  day = each("2027-03-16", "2027-03-14")
+  quote.say("claims", :dates([]), day)
+  quote.say("claims", :dates([date("2024-03-15")]), day)
+  expect quote.guarantee == guaranteed().guarantee
+}
+
+test "one claim that has dropped out can't be swapped for another" {
+  expect not survives("claims", :dates([date("2024-03-14")]), "2027-03-20")
+  expect survives("claims", :dates([date("2024-03-01")]), "2027-03-20")
+}
+
 test "the order of claims isn't a change, but a second claim on the same date is" {
   (first, second) = (date("2025-01-01"), date("2026-01-01"))
   var quote = guaranteed()

@@ -158,6 +158,13 @@ test "a claim that has dropped out is no reason to end a guarantee" {
   expect may_end([("claims", :dates([date("2027-03-02")]))], "2027-03-15")
 }
 
+test "a guarantee doesn't outlive a claim that it should have counted" {
+  day = "2027-03-20"
+  owned_up = completed([("claims", :dates([date("2024-03-02"), date("2024-03-15")]))], day)
+  expect not may_replace(original(), quote.with_guarantee(owned_up, original().guarantee), day)
+  expect may_replace(original(), owned_up, day)
+}
+
 test "a guarantee is renewed only once it has expired, and not while reconfirming" {
   var was = original()
   claims = sample().questions[2]

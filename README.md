@@ -50,6 +50,7 @@ Reading or posting to a quote returns its report:
 
 | Field | What it says |
 |-|-|
+| `rate_table` | The id of the table that puts its questions |
 | `ask` | The questions to put, each with its `reason`: `unanswered`, `stale` or `question_changed` |
 | `standing` | The relevant answers that still stand, each with the date that it's `stale_on` |
 | `price` | The `amount`, and a `status`: `guaranteed`, `current`, `needs_answers` or `declined` |

@@ -198,19 +198,23 @@ pub fn assess(tables: Schedule, id: Str, quote: Quote, day: Date) -> Report {
   }
 
   claim if succeeds { is_before(day, result.next_change?.on) }
+  claim if succeeds { terms.is_judged_by(quote, tables, result.rate_table, day) }
 
   // So what `on_day` claims of the questions holds for the table that the quote is judged by.
-  claim if schedule.rates_for(tables, quote, day) returns (_, rates) {
+  claim if schedule.rates_for(tables, quote, day) returns (rates_id, rates) {
     succeeds
-      and identical(result, report.on_day(id, quote, rates, schedule.next_start(tables, day), day))
+      and identical(
+        result,
+        report.on_day(id, quote, rates_id, rates, schedule.next_start(tables, day), day),
+      )
   }
 
   claim if fails {
     every rates_id: Text { is_before(day, schedule.start_of(tables, rates_id)) }
   }
 
-  (_, rates) = schedule.rates_for(tables, quote, day)
-  report.on_day(id, quote, rates, schedule.next_start(tables, day), day)
+  (rates_id, rates) = schedule.rates_for(tables, quote, day)
+  report.on_day(id, quote, rates_id, rates, schedule.next_start(tables, day), day)
 }
 
 // If nobody does anything, a quote keeps its price on every day before the date that's given,

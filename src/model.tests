@@ -361,6 +361,7 @@ fn rows(reply: Reply, list: Str, fields: [Str]) -> List<Text> {
 }
 
 fn compare(edit model: Model, reply: Reply, on: Date) {
+  expect reply.text_at("rate_table") == model.tables[model.table_at(on)].id
   expect price(reply) == model.price(on)
   expect asked(reply) == model.to_ask(on).map(item => {
     reason = if not model.said.has(item.topic) {

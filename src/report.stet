@@ -9,9 +9,11 @@ import ./rate_table { Kind, Months, Name, Premium, Question, RateTable }
 import ./review { Status }
 import ./terms
 
+// `rate_table` is the id of the table that puts its questions.
 pub data Report {
   id: Text,
   on: Date,
+  rate_table: Text,
   price: Price,
   guarantee: Promise?,
   next_change: NextChange?,
@@ -52,7 +54,14 @@ pub data OptionNames { options: List<Name> }
 pub data Period { months: Months }
 pub Format is Json { tag = :member("type") }
 
-pub fn on_day(id: Str, quote: Quote, rates: RateTable, new_rates_on: Date?, day: Date) -> Report {
+pub fn on_day(
+  id: Str,
+  quote: Quote,
+  rates_id: Str,
+  rates: RateTable,
+  new_rates_on: Date?,
+  day: Date,
+) -> Report {
   // Until a guarantee expires, its price is the one shown, whatever the rates and the answers'
   // ages.
   claim if quote.guarantee is some(held) and day < held.expires_on {
@@ -85,6 +94,7 @@ pub fn on_day(id: Str, quote: Quote, rates: RateTable, new_rates_on: Date?, day:
       .filter(at => terms.stands(rates.questions, at, quote.answers, day))
       .map(at => rates.questions[at].id)
 
+  claim result.rate_table == rates_id
   claim result.next_change == forecast.next_change(quote, rates, new_rates_on, day)
 
   var ask = List<Entry>(), standing = List<Entry>(), changed_by_time = List<Drift>()
@@ -106,6 +116,7 @@ pub fn on_day(id: Str, quote: Quote, rates: RateTable, new_rates_on: Date?, day:
   Report {
     id,
     on: day,
+    rate_table: rates_id,
     price: price_on(quote, rates, day),
     guarantee: quote.guarantee.map(held => promise_of(held)),
     next_change: forecast.next_change(quote, rates, new_rates_on, day),

@@ -54,6 +54,22 @@ test "when new rates race with the last answer, the price that was told is the o
   })
 }
 
+test "when a changed question races with its answer, the answer is only kept for the old one"
+    with scenarios {
+  with_server(() => {
+    first = publish_sample()
+    (una, quote) = (underwriter(), start_quote(sign_up("ann")).having_seen(first))
+    replies = simulate(only: [], () => tasks.map_index(2, at => match at {
+      0 => quote.save(`{"claims":[]}`)
+      else => una.post("/rate-tables", sample_with([(`"months": 36`, `"months": 60`)]))
+    }))
+
+    outcome = (replies[0].status(), quote.show().text_at("ask.1.reason"))
+    expect outcome == (200, "question_changed") or outcome == (409, "unanswered")
+    expect quote.show().int_at("standing.size") == 0
+  })
+}
+
 // This runs many times, with a crash, a power loss, a full disk or a failed sync at each write.
 test "whatever fails, an acknowledged guarantee is kept, and no save is half done" with scenarios {
   with_server(() => {

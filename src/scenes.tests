@@ -32,8 +32,8 @@ pub const usual_answers = `{"born":"2002-03-10","claims":[],"use":"private","pla
 // The same for someone whose age won't change their price, which is 720.00.
 pub const older_answers = `{"born":"1990-01-01","claims":[],"use":"private","plate":"A 1"}`
 
-// An applicant's way to one of their quotes.
-pub data Visit { client: TestClient, path: Text }
+// An applicant's way to one of their quotes. `shown` is the table that they say they were shown.
+pub data Visit { client: TestClient, path: Text, shown: Text? = none }
 
 pub fn start_quote(client: TestClient) -> Visit {
   Visit { client, path: "/quotes/{client.post("/quotes", "").text_at("id")}" }
@@ -48,14 +48,19 @@ pub fn Visit.back_on(self, on: Str) -> Visit {
   @logged_in_again()
 }
 
+pub fn Visit.having_seen(self, rates_id: Str) -> Visit { Visit { ..self, shown: rates_id } }
+
 pub fn Visit.show(self) -> Reply { @client.get(@path) }
 
-pub fn Visit.save(self, answers: Str) -> Reply {
-  @client.post("{@path}/answers", "\{\"answers\":{answers}}")
+fn Visit.send(self, route: Str, field: Str, value: Str) -> Reply {
+  rate_table = if @shown is some(id) { ",\"rate_table\":{json.quote(id)}" } else { "" }
+  @client.post("{@path}/{route}", "\{\"{field}\":{value}{rate_table}}")
 }
 
+pub fn Visit.save(self, answers: Str) -> Reply { @send("answers", "answers", answers) }
+
 pub fn Visit.reconfirm(self, questions: [Str]) -> Reply {
-  @client.post("{@path}/reconfirm", json.object().put("questions", questions).finish())
+  @send("reconfirm", "questions", json.encode(questions))
 }
 
 pub fn Visit.renew(self) -> Reply { @client.post("{@path}/guarantee", "") }
@@ -76,4 +81,9 @@ pub fn price(reply: Reply) -> Text {
 pub fn promise(reply: Reply) -> Text {
   (from, until) = (reply.text_at("guarantee.issued_on"), reply.text_at("guarantee.expires_on"))
   "{reply.json_at("guarantee.amount")} from {from} until {until}"
+}
+
+// Why a request was refused, as in "400 bad_answer answers.use".
+pub fn refusal(reply: Reply) -> Text {
+  "{reply.status()} {reply.text_at("error")} {reply.text_at("field")}"
 }

@@ -1,0 +1,101 @@
+// Requests that say which table the applicant was shown.
+import server/scenarios
+import ./scenes {
+  asked, older_answers, price, promise, publish_sample, refusal, sign_up, start_quote, with_server,
+}
+
+test "an answer isn't saved for a question that has changed since it was shown" with scenarios {
+  with_server(() => {
+    first = publish_sample()
+    second = publish_sample([("2027-03-01", "2027-03-02"), (`"months": 36`, `"months": 60`)])
+    var quote = start_quote(sign_up("ann"))
+    expect quote.show().text_at("rate_table") == first
+
+    quote = quote.back_on("2027-03-02").having_seen(first)
+    expect refusal(quote.save(older_answers)) == "409 question_changed answers.claims"
+    expect asked(quote.show())
+      == ["born unanswered", "claims unanswered", "use unanswered", "plate unanswered"]
+
+    others = quote.save(`{"born":"1990-01-01","use":"private","plate":"A 1"}`)
+    expect others.text_at("rate_table") == second and asked(others) == ["claims unanswered"]
+    completed = quote.having_seen(second).save(`{"claims":[]}`)
+    expect price(completed) == "guaranteed 720.00"
+    expect promise(completed) == "720.00 from 2027-03-02 until 2027-04-01"
+  })
+}
+
+test "other rates refuse nothing, but the table has to exist" with scenarios {
+  with_server(() => {
+    first = publish_sample()
+    second = publish_sample([("2027-03-01", "2027-03-02"), ("800.00", "900.00")])
+    quote = start_quote(sign_up("ann")).back_on("2027-03-02")
+    unknown = quote.having_seen(each<Text>("nothing", "", "x".repeat(100_000)))
+    for reply in [unknown.save(older_answers), unknown.save(`{}`), unknown.reconfirm([])] {
+      expect refusal(reply) == "400 unknown_rate_table rate_table"
+    }
+
+    expect quote.show().int_at("standing.size") == 0
+    saved = quote.having_seen(first).save(older_answers)
+    expect price(saved) == "guaranteed 810.00" and saved.text_at("rate_table") == second
+  })
+}
+
+test "a guarantee's own table puts the questions to reconfirm, until it expires" with scenarios {
+  with_server(() => {
+    first = publish_sample()
+    second = publish_sample([("2027-03-01", "2027-03-10"), ("the car used for", "it used for")])
+    var quote = start_quote(sign_up("ann"))
+    promised = promise(quote.save(older_answers))
+
+    quote = quote.back_on("2027-03-30")
+    expect quote.show().text_at("rate_table") == first
+    expect quote.client.get("{quote.path}?on=2027-03-31").text_at("rate_table") == second
+    expect quote.having_seen(first).reconfirm(["use"]).status() == 200
+    expect quote.having_seen(second).reconfirm(["use"]).status() == 409
+
+    quote = quote.back_on("2027-03-31")
+    expect refusal(quote.having_seen(first).reconfirm(["use"]))
+      == "409 question_changed questions[0]"
+    expect promise(quote.having_seen(second).reconfirm(["use"])) == promised
+  })
+}
+
+test "a changed question is the reason given, whatever else is wrong with the request"
+    with scenarios {
+  with_server(() => {
+    first = publish_sample()
+    _ = publish_sample([(`"private"`, `"social"`), (`"plate"`, `"vin"`)])
+    quote = start_quote(sign_up("ann")).having_seen(first)
+    expect refusal(quote.save(`{"born":5,"use":"private"}`)) == "409 question_changed answers.use"
+    expect refusal(quote.save(`{"born":5}`)) == "400 bad_answer answers.born"
+
+    // One is gone, one is new, and neither table has the third.
+    name = each("plate", "vin", "pets")
+    expect refusal(quote.save("\{\"{name}\":\"A\"}")) == "409 question_changed answers.{name}"
+    expect refusal(quote.reconfirm(["born", name])) == "409 question_changed questions[1]"
+  })
+}
+
+test "a question is put differently only if a report would show it differently" with scenarios {
+  with_server(() => {
+    (before, after, answers, status) = each(
+      (`"months": 36`, `"months": 24`, `{"claims":[]}`, 409),
+      (
+        `"private": 1, "business": 1.15`,
+        `"business": 1.15, "private": 1`,
+        `{"use":"private"}`,
+        409,
+      ),
+      (`"racing": null`, `"racing": null, "taxi": 2`, `{"use":"private"}`, 409),
+      (`"type": "years_since"`, `"type": "number"`, `{"born":30}`, 409),
+      (`"racing": null`, `"racing": 3`, `{"use":"private"}`, 200),
+      (`"factor": 0.9`, `"factor": 0.8`, `{"claims":[]}`, 200),
+      (`"life_days": 20`, `"life_days": 5`, `{"claims":[]}`, 200),
+      (`["business"]`, `["racing"]`, `{"business_miles":1}`, 200),
+    )
+
+    first = publish_sample()
+    _ = publish_sample([(before, after)])
+    expect start_quote(sign_up("ann")).having_seen(first).save(answers).status() == status
+  })
+}

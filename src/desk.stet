@@ -14,7 +14,23 @@ import ./review { Answers }
 import ./schedule { Schedule }
 import ./terms
 
-pub type Change = save(Map<Name, RawJson>) | reconfirm(List<Name>) | renew
+// `shown` is the id of the table that the applicant was shown, if they say.
+pub type Change =
+  | save(answers: Map<Name, RawJson>, shown: Text?)
+  | reconfirm(names: List<Name>, shown: Text?)
+  | renew
+
+// If a change says which table was shown, that exists, and puts each of the questions that the
+// change names as `rates` does.
+pub spec fn is_as_shown(change: Change, tables: Schedule, rates: RateTable) -> Bool {
+  match change {
+    :save(answers, some(shown)) => tables.row(shown) is some(row)
+      and every id, _ in answers { terms.is_put_alike(id, row.rates, rates) }
+    :reconfirm(names, some(shown)) => tables.row(shown) is some(row)
+      and every id in names { terms.is_put_alike(id, row.rates, rates) }
+    else => true
+  }
+}
 
 // A guarantee is kept unless a fact that it relied on changes while it holds, or it has expired and
 // is renewed. A quote that's left with none gets today's, if it has a price.
@@ -37,8 +53,8 @@ pub spec fn has_right_guarantee(
 // The answers that a change names are dated today, and the others are left alone.
 pub spec fn has_right_dates(was: Answers, now: Answers, change: Change, today: Date) -> Bool {
   every id: Name {
-    if change is :save(answers) and answers.has(id)
-        or change is :reconfirm(names) and names.has(id) {
+    if change is :save(answers, _) and answers.has(id)
+        or change is :reconfirm(names, _) and names.has(id) {
       now.get(id)?.confirmed_on == today
     } else {
       now.get(id) == was.get(id)
@@ -49,7 +65,7 @@ pub spec fn has_right_dates(was: Answers, now: Answers, change: Change, today: D
 // If this fails, the quote may be half changed, and mustn't be stored.
 pub fn apply(edit quote: Quote, tables: Schedule, change: Change, today: Date) {
   // Reconfirming leaves a guarantee exactly as it was, even one that has expired.
-  claim if change is :reconfirm(_) and old quote.guarantee is not none {
+  claim if change is :reconfirm(_, _) and old quote.guarantee is not none {
     quote.guarantee == old quote.guarantee
   }
 
@@ -70,6 +86,11 @@ pub fn apply(edit quote: Quote, tables: Schedule, change: Change, today: Date) {
 
   claim if change is :renew { identical(quote.answers, old quote.answers) }
 
+  // No answer is saved or reconfirmed for a question that's put differently than it was shown.
+  claim if succeeds and schedule.rates_for(tables, old quote, today) returns (_, rates) {
+    is_as_shown(change, tables, rates)
+  }
+
   // So the checks on each write never refuse it.
   claim if succeeds {
     guarantee_rules.honors_guarantee(old quote, quote, tables, today)
@@ -78,8 +99,8 @@ pub fn apply(edit quote: Quote, tables: Schedule, change: Change, today: Date) {
 
   (_, rates) = schedule.rates_for(tables, quote, today)
   match change {
-    :save(answers) => save(edit quote, rates, answers, today)
-    :reconfirm(names) => reconfirm(edit quote, rates, names, today)
+    :save(answers, _) => save(edit quote, rates, answers, today)
+    :reconfirm(names, _) => reconfirm(edit quote, rates, names, today)
     :renew => renew(edit quote, rates, today)
   }
 

@@ -6,7 +6,7 @@ import time { Date }
 import server/scenarios { Reply, day, move_clock }
 import ./helpers { date }
 import ./model_rates { Item, Rates, Sort, Topic, dollars, draw_rates }
-import ./scenes { Visit, asked, price, sign_up, start_quote, underwriter, with_server }
+import ./scenes { Visit, asked, price, refusal, sign_up, start_quote, underwriter, with_server }
 
 type Sent = word(Text) | number(Int) | date(Date) | dates(List<Date>) | text(Text)
 
@@ -269,17 +269,57 @@ fn Model.draw_answer(self, edit rng: random.Rng, item: Item) -> Sent {
   }
 }
 
+// All that the applicant sees of a question.
+fn Item.wording(self) -> Text {
+  takes: Text = match @sort {
+    :choice(options) => "one of {options.map(((name, _)) => name)}"
+    :number(_) => "a number"
+    :years_since(_) => "a date"
+    :events(months, _) => "dates in {months} months"
+    :text => "text"
+  }
+
+  "{@prompt} {takes}"
+}
+
+// Often says that some table was shown. Also returns the first of these questions that it puts
+// differently, if there is one.
+fn Model.draw_shown(edit self, edit rng: random.Rng, quote: Visit, items: [Item]) -> (Visit, Int?) {
+  if rng.below(2) == 0 { return (quote, none) }
+  current = @table_at(@today)
+  at = if rng.below(2) == 0 { current } else { rng.below(@tables.size) }
+  changed =
+    items.find_where(item => @tables[at].rates.item(item.topic)?.wording() != some(item.wording()))
+  if at != current and not items.is_empty() {
+    @met.add(if changed is none { "shown alike" } else { "shown differently" })
+  }
+
+  (quote.having_seen(@tables[at].id), changed)
+}
+
 fn say_both(edit model: Model, edit rng: random.Rng, quote: Visit, items: [Item]) {
   answers = items.map(item => (item, model.draw_answer(edit rng, item)))
   fields = answers.map(((item, sent)) => "\"{item.topic.name}\":{sent.json()}")
-  reply = quote.save("\{{fields.join(",")}}")
+  (sender, changed) = model.draw_shown(edit rng, quote, items)
+  reply = sender.save("\{{fields.join(",")}}")
+  if changed is some(at) {
+    expect refusal(reply) == "409 question_changed answers.{items[at].topic.name}"
+    return
+  }
+
   for (item, sent) in answers { model.say(item, sent) }
   model.promise_if_due()
   compare(edit model, reply, model.today)
 }
 
-fn reconfirm_both(edit model: Model, quote: Visit, items: [Item]) {
-  reply = quote.reconfirm(items.map(item => item.topic.name))
+fn reconfirm_both(edit model: Model, edit rng: random.Rng, quote: Visit, items: [Item]) {
+  (sender, changed) = model.draw_shown(edit rng, quote, items)
+  reply = sender.reconfirm(items.map(item => item.topic.name))
+  if changed is some(at) {
+    expect refusal(reply) == "409 question_changed questions[{at}]"
+    return
+  }
+
   if items.any(item => model.answer(item) is none) {
     expect reply.status() == 409
     return
@@ -337,9 +377,10 @@ fn take_step(edit model: Model, edit quote: Visit, edit rng: random.Rng) {
     }
     4..=7 => say_both(edit model, edit rng, quote, [item])
     8..=10 => say_both(edit model, edit rng, quote, model.to_ask(today))
-    11 => reconfirm_both(edit model, quote, [item])
+    11 => reconfirm_both(edit model, edit rng, quote, [item])
     12 | 13 => reconfirm_both(
       edit model,
+      edit rng,
       quote,
       model.to_ask(today).filter(due => model.answer(due) is not none),
     )
@@ -464,6 +505,8 @@ test "histories can reach each of the cases that matter" with scenarios {
     "renewed",
     "repeated",
     "same claims",
+    "shown alike",
+    "shown differently",
     "withdrawn",
   ]
 }

@@ -16,7 +16,7 @@ pub type Sort =
   | text
 
 pub type Gate = always | one_of(Topic, List<Text>) | between(Topic, Int, Int)
-pub data Item { topic: Topic, life: Int, sort: Sort, gate: Gate = :always }
+pub data Item { topic: Topic, life: Int, sort: Sort, gate: Gate = :always, prompt: Text = "?" }
 
 pub data Rates {
   from: Date,
@@ -90,6 +90,8 @@ pub fn draw_rates(edit rng: random.Rng, from: Date) -> Rates {
     if rng.below(5) == 0 { items.retain(item => item.topic != topic) }
   }
 
+  if rng.below(2) == 0 { items[rng.below(items.size)].prompt = "And?" }
+
   Rates {
     from,
     base_cents: [70_101, 80_000, 93_350][rng.below(3)],
@@ -137,7 +139,7 @@ fn Gate.json(self) -> Text {
 
 pub fn Rates.json(self) -> Text {
   questions = @items.map(item => {
-    "\{'id':'{item.topic.name}','prompt':'?','life_days':{item.life},"
+    "\{'id':'{item.topic.name}','prompt':'{item.prompt}','life_days':{item.life},"
       + "'answer':{item.sort.json()},'only_if':{item.gate.json()}}"
   })
 

@@ -11,6 +11,7 @@ import ./guarantee_rules
 import ./quote { Quote }
 import ./rate_table { Name }
 import ./report { Report }
+import ./schedule
 import ./state { database, State }
 
 pub fn add_routes(edit router: http.Router<Text>) {
@@ -76,16 +77,17 @@ fn delete(caller: SignedIn<Text>, request: Request, id: Str) -> Response {
   })
 }
 
-data NewAnswers is Json { answers: Map<Name, RawJson> }
+// `rate_table` is from the report whose questions the applicant was shown.
+data NewAnswers is Json { answers: Map<Name, RawJson>, rate_table: Text? }
 
 fn save_answers(caller: SignedIn<Text>, request: Request, id: Str, sent: NewAnswers) -> Response {
-  change_quote(caller, request, id, :save(sent.answers))
+  change_quote(caller, request, id, :save(sent.answers, sent.rate_table))
 }
 
-data Reconfirmed is Json { questions: List<Name> }
+data Reconfirmed is Json { questions: List<Name>, rate_table: Text? }
 
 fn reconfirm(caller: SignedIn<Text>, request: Request, id: Str, sent: Reconfirmed) -> Response {
-  change_quote(caller, request, id, :reconfirm(sent.questions))
+  change_quote(caller, request, id, :reconfirm(sent.questions, sent.rate_table))
 }
 
 fn renew_guarantee(caller: SignedIn<Text>, request: Request, id: Str) -> Response {
@@ -119,7 +121,9 @@ pub fn change_stored(
       and access.read_quote(viewer, row) is some(now)
       and guarantee_rules.honors_guarantee(was, now, state.schedule, today)
       and guarantee_rules.is_kept_or_fair(was, now, state.schedule, today)
-      and (change is not :reconfirm(_) or was.guarantee is none or now.guarantee == was.guarantee)
+      and (change is not :reconfirm(_, _)
+        or was.guarantee is none
+        or now.guarantee == was.guarantee)
   }
 
   // The change is made to the stored quote, and the reply is the report on what was stored.
@@ -132,6 +136,13 @@ pub fn change_stored(
       and desk.has_right_dates(was.answers, now.answers, change, today)
       and desk.assess(state.schedule, id, now, today) returns report
       and identical(result, report)
+  }
+
+  // Nothing is stored for a question that's put differently than it was shown.
+  claim if succeeds
+      and access.find_quote(old state, viewer, id) returns was
+      and schedule.rates_for(state.schedule, was, today) returns (_, rates) {
+    desk.is_as_shown(change, state.schedule, rates)
   }
 
   var quote = access.find_quote(state, viewer, id)

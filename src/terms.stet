@@ -35,6 +35,19 @@ pub spec fn fits(saved: Answer, kind: Kind) -> Bool {
   }
 }
 
+// Whether both tables have this question, with the same prompt, and take the same answers to it.
+pub spec fn is_put_alike(id: Name, shown: RateTable, rates: RateTable) -> Bool {
+  shown.question(id) is some(was)
+    and rates.question(id) is some(now)
+    and was.prompt == now.prompt
+    and match (was.answer, now.answer) {
+      (:choice(old_choice), :choice(choice)) => old_choice.options.keys() == choice.options.keys()
+      (:events(old_recent), :events(recent)) => old_recent.months == recent.months
+      (:number(_), :number(_)) | (:years_since(_), :years_since(_)) | (:text, :text) => true
+      else => false
+    }
+}
+
 // Whether a list of events is taken to be complete for that day.
 pub spec fn accounts_for(saved: Answer, day: Date) -> Bool {
   saved.months_asked is some(months)

@@ -1,10 +1,7 @@
 # Notes
 
 ## Open questions about the spec
-- **Should an answer be refused if its question changed after it was shown?** It isn't. Someone
-  who's shown "claims in 36 months", and answers after a table for 60 has started, is priced and
-  guaranteed as if they had answered for 60. To stop that, clients would have to send back which
-  table they were shown.
+None.
 
 ## What must always hold
 1. My guaranteed price holds to the cent until it expires, unless I change a fact that it relied on.
@@ -19,6 +16,8 @@
 9. No guarantee goes on holding once an answer that went into its price is changed or removed.
 10. My guarantee ends when I own up to a claim that it should have counted, and never because I left
     out or put back one that had dropped out.
+11. If I say which table I was shown, my answer is never saved or reconfirmed for a question that's
+    put differently.
 
 ## Other rules
 - Days are UTC days. `stale_on` and `expires_on` are the first day that isn't covered.
@@ -41,6 +40,9 @@
 - For a guarantee that an earlier release stored, the list that it had saved stands in for the original.
 - Once a guarantee has expired, no answer ends or replaces it, changed or not. The report shows it
   as expired, and the price by today's table, until the applicant asks for another.
+- If a request names the table that was shown, its questions are compared before any answer is read,
+  and the first that differs is reported. A question differs if either table lacks it, or if its
+  options are in another order. The table may be withdrawn, or not yet in force.
 - Sending an answer again reconfirms it.
 - An answer to an irrelevant question is kept, and is used if that becomes relevant.
 - A stale answer keeps its follow-up questions relevant.

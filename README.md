@@ -24,12 +24,14 @@ Those two variables create an underwriter's account, once for each name. It list
 
     # Complete a quote, which is then guaranteed at 720.00 for 30 days.
     quote=$api/quotes/$(curl -s -X POST $api/quotes --oauth2-bearer $ann | field id)
-    curl -s $quote/answers --oauth2-bearer $ann \
-      --json '{"answers": {"born": "1990-06-15", "claims": [], "use": "private", "plate": "ANN 1"}}'
+    shown=$(curl -s $quote --oauth2-bearer $ann | field rate_table)
+    curl -s $quote/answers --oauth2-bearer $ann --json '{"rate_table": "'$shown'",
+      "answers": {"born": "1990-06-15", "claims": [], "use": "private", "plate": "ANN 1"}}'
 
     # In 25 days the price will still hold, but the claims question will be asked again.
     curl -s "$quote?on=$(date -u -d '+25 days' +%F)" --oauth2-bearer $ann
-    curl -s $quote/reconfirm --oauth2-bearer $ann --json '{"questions": ["claims"]}'
+    curl -s $quote/reconfirm --oauth2-bearer $ann \
+      --json '{"rate_table": "'$shown'", "questions": ["claims"]}'
 
 ## Routes
 
@@ -57,6 +59,14 @@ Reading or posting to a quote returns its report:
 | `guarantee` | Its `amount`, `issued_on`, `expires_on` and the answers that it `relied_on`, even once expired |
 | `next_change` | The date (`on`) when the price could next change, and each reason's `cause`: `guarantee_expires`, `new_rates`, `answer_goes_stale`, `anniversary` or `event_drops_out` |
 | `changed_by_time` | Each age or count of claims that has changed since the last save |
+
+When you save or reconfirm, send the `rate_table` of the report that the applicant was shown. If that
+table lacks a question that you name, or gives it another `prompt` or `takes` than the quote now does,
+nothing is saved. The reply is 409 `question_changed`, with that answer's `field`, so read the quote
+and put the question again. An id that no table has gets 400 `unknown_rate_table`.
+
+The field is optional, but **without it an answer is taken to be for the question as it's put when the
+answer arrives,** which may not be the one that was shown.
 
 ## Rate tables
 

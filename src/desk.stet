@@ -98,6 +98,7 @@ pub fn apply(edit quote: Quote, tables: Schedule, change: Change, today: Date) {
   }
 
   (_, rates) = schedule.rates_for(tables, quote, today)
+  check_shown(change, tables, rates)
   match change {
     :save(answers, _) => save(edit quote, rates, answers, today)
     :reconfirm(names, _) => reconfirm(edit quote, rates, names, today)
@@ -107,6 +108,48 @@ pub fn apply(edit quote: Quote, tables: Schedule, change: Change, today: Date) {
   // If that ended a guarantee, the quote is now judged by today's table.
   (rates_id, new_rates) = schedule.rates_for(tables, quote, today)
   quote.offer_guarantee(rates_id, new_rates, today)
+}
+
+// This comes before any answer is read, since one to an old question may not fit the new one.
+fn check_shown(change: Change, tables: Schedule, rates: RateTable) {
+  claim succeeds == is_as_shown(change, tables, rates)
+
+  match change {
+    :save(answers, some(shown)) => {
+      alike = questions_put_alike(tables, shown, rates)
+      for name, _ in answers {
+        if not alike.has(name) { fail question_changed("answers.{name}") }
+      }
+    }
+    :reconfirm(names, some(shown)) => {
+      alike = questions_put_alike(tables, shown, rates)
+      for at, name in names {
+        if not alike.has(name) { fail question_changed("questions[{at}]") }
+      }
+    }
+    :save(_, none) | :reconfirm(_, none) | :renew => {}
+  }
+}
+
+// Each question is compared once, however often a request names it.
+fn questions_put_alike(tables: Schedule, shown: Str, rates: RateTable) -> List<Name> {
+  claim succeeds == (tables.row(shown) is not none)
+  claim if succeeds and tables.row(shown) is some(row) {
+    every id: Name { result.has(id) == terms.is_put_alike(id, row.rates, rates) }
+  }
+
+  row = tables.get(shown) else fail error.with_field(
+    error.bad_request("isn't the id of a rate table", code: "unknown_rate_table"),
+    "rate_table",
+  )
+
+  rates.questions
+    .map(question => question.id)
+    .filter(id => report.is_put_alike(id, row.rates, rates))
+}
+
+fn question_changed(field: Str) -> error.Error {
+  error.with_field(error.conflict("isn't asked as it was shown", code: "question_changed"), field)
 }
 
 fn save(edit quote: Quote, rates: RateTable, answers: Map<Name, RawJson>, today: Date) {

@@ -118,7 +118,12 @@ fn set_up_customer(name: Str) -> Customer {
 
 test "each route keeps applicants apart" with scenarios {
   set_time_limit(5m)
-  access_test.run(with_server, set_up_customer)
+
+  // A rate table isn't any one applicant's, so each of them may name it.
+  access_test.run(with_server, set_up_customer, [
+    :shared_input("POST /quotes/:id/answers", "rate_table"),
+    :shared_input("POST /quotes/:id/reconfirm", "rate_table"),
+  ])
 }
 
 test "no sequence of requests breaks a rule" (seed: request_search.Seed) with scenarios {

@@ -486,7 +486,7 @@ test "the server agrees with a plain model" (seed: u64) with scenarios {
 // If a change to how steps are drawn loses a case, try other seeds before you doubt the server.
 test "histories can reach each of the cases that matter" with scenarios {
   var met = Set<Text>()
-  for seed in [u64(3), 56, 90] { with_server(() => met.add_all(run_history(seed))) }
+  for seed in [u64(9), 10, 38] { with_server(() => met.add_all(run_history(seed))) }
   expect met.keys().sorted() == [
     "anniversary",
     "answer_goes_stale",

@@ -50,12 +50,18 @@ def table(answer, matches):
     }
 
 
-def complete_quote(applicant, value):
+def complete_quote(applicant, shown, value, same_fact):
+    """`same_fact` is a second answer, which leaves the guarantee standing."""
     path = "/quotes/" + call(applicant, "POST", "/quotes", status=201)["id"]
-    answers = {name(at): value for at in range(100)}
+    names = [name(at) for at in range(100)]
+
+    def post(route, **body):
+        return call(applicant, "POST", f"{path}/{route}", {"rate_table": shown, **body})
+
     for report in [
-        call(applicant, "POST", path + "/answers", {"answers": answers}),
-        call(applicant, "POST", path + "/reconfirm", {"questions": list(answers) * 30}),
+        post("answers", answers=dict.fromkeys(names, value)),
+        post("answers", answers=dict.fromkeys(names, same_fact)),
+        post("reconfirm", questions=names * 30),
         call(applicant, "POST", path + "/guarantee"),
         call(applicant, "GET", path),
     ]:
@@ -72,13 +78,14 @@ def main():
     choices = table({"type": "choice", "options": options}, {"one_of": list(options)})
     published = call(una, "POST", "/rate-tables", choices, 201)["id"]
     assert len(call(una, "GET", f"/rate-tables/{published}")["questions"]) == 100
-    complete_quote(ann, name(199))
+    complete_quote(ann, published, name(199), name(199))
 
     bands = [{"from": at, "to": at, "factor": 1.0001} for at in range(200)]
     events = table({"type": "events", "months": 1200, "bands": bands}, {"range": {"from": 0}})
-    call(una, "POST", "/rate-tables", events, 201)
+    published = call(una, "POST", "/rate-tables", events, 201)["id"]
+    lists = [["2020-02-29"] * 49 + [too_old] for too_old in ["1900-01-01", "1900-01-02"]]
     with ThreadPoolExecutor(4) as pool:
-        list(pool.map(lambda _: complete_quote(ann, ["2020-02-29"] * 50), range(99)))
+        list(pool.map(lambda _: complete_quote(ann, published, *lists), range(99)))
 
     call(ann, "POST", "/quotes", status=409)
     assert len(call(ann, "GET", "/quotes")["quotes"]) == 100

@@ -34,10 +34,10 @@ None.
 - Any change to a fact that was relied on ends a guarantee that holds, even within one band.
   Changing it back doesn't restore it. The next one is automatic, and at that day's rates.
 - While a guarantee holds, a list of events is compared with the list that it was given for, by the
-  months of its own table. An added event ends it, unless that was already too old to count on the day
-  of issue, and two on one date are two. Leaving one out ends it only if that still counts today, and
-  putting it back is no change.
-- For a guarantee that an earlier release stored, the list that it had saved stands in for the original.
+  months of its own table. An added event ends it, unless that was already too old to count on the
+  day of issue, and two on one date are two. Leaving one out ends it only if that still counts
+  today, and putting back one that was harmlessly left out is no change.
+- For a guarantee from before originals were kept, the list that was last saved then stands in.
 - Once a guarantee has expired, no answer ends or replaces it, changed or not. The report shows it
   as expired, and the price by today's table, until the applicant asks for another.
 - If a request names the table that was shown, its questions are compared before any answer is read,

@@ -60,13 +60,13 @@ Reading or posting to a quote returns its report:
 | `next_change` | The date (`on`) when the price could next change, and each reason's `cause`: `guarantee_expires`, `new_rates`, `answer_goes_stale`, `anniversary` or `event_drops_out` |
 | `changed_by_time` | Each age or count of claims that has changed since the last save |
 
-When you save or reconfirm, send the `rate_table` of the report that the applicant was shown. If that
-table lacks a question that you name, or gives it another `prompt` or `takes` than the quote now does,
-nothing is saved. The reply is 409 `question_changed`, with that answer's `field`, so read the quote
-and put the question again. An id that no table has gets 400 `unknown_rate_table`.
+When you save or reconfirm, send the `rate_table` of the report that the applicant was shown. If
+that table lacks a question that you name, or gives it another `prompt` or `takes` than the quote
+now does, nothing is saved. The reply is 409 `question_changed`, with that answer's `field`, so read
+the quote and put the question again. An id that no table has gets 400 `unknown_rate_table`.
 
-The field is optional, but **without it an answer is taken to be for the question as it's put when the
-answer arrives,** which may not be the one that was shown.
+The field is optional, but **without it an answer is taken to be for the question as it's put when
+the answer arrives,** which may not be the one that was shown.
 
 ## Rate tables
 
@@ -99,15 +99,21 @@ which work out ages, relevance and prices apart from the code.
   and within the table's limits (4).
 - That table is the latest to have started, and of two for one date the one with the later id. A
   withdrawn one is passed over. While a guarantee holds, its own table puts the questions.
+  `rate_table` is the id of the one that does.
 - Left alone, a price stays the same until `next_change`, whichever tables are scheduled, and that
   date is in the future (5).
 - The reply or refusal to reading or posting to a quote doesn't depend on anyone else's quotes, and a
   stored quote can be opened only for its owner (7).
 
 **Proved of a request** that saves answers, reconfirms them or asks for a guarantee:
-- A guarantee stays exactly as it was, unless a fact that it relied on changes, or it has expired and
-  the applicant asks for another. A list of claims has changed only if those that still count
-  differ, and any such change ends it (1).
+- A guarantee that holds stays exactly as it was unless a fact that it relied on changes, and any
+  such change ends it (1, 9). A different list of claims is a change exactly when, compared with the
+  list that the guarantee was given for, it adds one that wasn't too old on the day of issue, or
+  leaves out one that still counts (10).
+- One that has expired stays exactly as it was until the applicant asks for another (8).
+- If the request says which table was shown, it's accepted only if that table exists, and gives each
+  question that it names the same prompt and `takes` as the quote does (11). The step that checks
+  this refuses nothing else.
 - Reconfirming leaves a guarantee exactly as it was, even one that has expired (2).
 - A quote that's left with no guarantee gets one exactly when it has a price. That's for the day's
   price, from the table in force, for that table's number of days. It relies on the answers that went
@@ -124,23 +130,28 @@ which work out ages, relevance and prices apart from the code.
 - Only its owner changes a quote (7). Only underwriters change the tables, and no table is removed,
   rewritten, backdated or withdrawn once its date has come (6).
 - A guarantee isn't altered or dropped while its facts stand, unless the whole quote is deleted. One
-  that has expired can be replaced by a write that leaves the answers alone (1, 2).
-- A new guarantee has today's date, table, price and length, and none outlives a changed fact.
+  that has expired can only give way to a new one, in a write that leaves the answers alone (1, 2).
+- A new guarantee has today's date, table, price and length. It relies on exactly the answers that
+  went into that price, and keeps the lists among them.
+- A write that changes such a fact, or removes its answer, can't keep a guarantee that holds. It can
+  only leave none, or the one that the new answers would be given today (9, 10).
 
-The limit of 100 quotes is only checked on each write. The check on a write takes a guarantee's word
-for which answers it relied on, and doesn't count a removed answer as changed. Today's routes get
-both right, by the claims about a request, but a new route would need its own.
+The limit of 100 quotes is only checked on each write. The check on a write can't see the request,
+so it doesn't know whether a renewal was asked for, or which table was shown (8, 11). Today's routes
+get both right, by the claims about a request, but a new route would have to use the same code.
 
 **Where the proofs stop.** They cover calls that don't panic, and take the store's word for what its
 tables do and for later ids sorting later. They trust sign-in to find the right user and role, and
 each handler to pass on the request's own caller, id, body and date. They trust the server's clock:
-if it's set back, an expired guarantee holds again, and a table that had started can be withdrawn.
-And they take each answer to be for the question as it's put when the answer arrives, which may not
-be what the applicant was shown (see NOTES.md).
+if it's set back, an expired guarantee holds again, even if its facts have changed since it expired,
+and a table that had started can be withdrawn. And they take the client's word for which table was
+shown. An answer that's already saved carries over to a question that's later reworded.
 
 **Only tested:**
 - Reading answers and tables from JSON, and writing a report as JSON.
 - The rest of a report: `guarantee`, `changed_by_time`, and each entry's answer, dates and format.
+- The status, code and `field` of a refusal, and which comes first if there are several.
+- That a guarantee from an earlier release takes the saved lists as its originals.
 - That something does happen on the date of `next_change`, and its reasons. The price may well stay
   the same, as after a birthday within a band.
 - That asking for a guarantee is accepted once the last has expired and there's a price, and that
@@ -150,5 +161,6 @@ be what the applicant was shown (see NOTES.md).
 - That what was saved stays saved (7), with racing callers, crashes and disk faults.
 
 The whole server is also compared with a plain model, on generated tables and histories. Those change
-questions and life spans, chain follow-ups, reach the premium's limits, withdraw tables and look
-ahead. A script runs it at the largest sizes that the limits allow.
+questions and life spans, chain follow-ups, reach the premium's limits, withdraw tables, name old
+ones, own up to claims late and look ahead. A script runs it at the largest sizes that the limits
+allow.

@@ -11,16 +11,22 @@ None.
 4. No price is worked out from a stale or missing answer.
 5. If nobody does anything, my price doesn't change before the date that I was given.
 6. Only underwriters set rates, and they can't rewrite or backdate them.
-7. Nobody else can see or change my quote, and what I was told is saved stays saved.
+7. Nobody else can see or change my quote, and what I was told is saved stays saved. If I buy it,
+   underwriters see the answers that are in my policy.
 8. Once my guarantee has expired, I get another only by asking.
 9. No guarantee goes on holding once an answer that went into its price is changed or removed.
 10. My guarantee ends when I own up to a claim that it should have counted, and never because I left
     out or put back one that had dropped out.
 11. If I say which table I was shown, my answer is never saved or reconfirmed for a question that's
     put differently.
+12. I'm sold a policy only at the price that I agreed to, which is my quote's price that day, and
+    never while there's something to ask me.
+13. What I bought never changes or disappears, except to be marked cancelled by me in time, and a
+    quote never has two uncancelled policies.
+14. Only I and the underwriters can see my policy.
 
 ## Other rules
-- Days are UTC days. `stale_on` and `expires_on` are the first day that isn't covered.
+- Days are UTC days. `stale_on`, `expires_on` and `ends_on` are the first day that isn't covered.
 - A date in an answer can't be in the future.
 - Someone born on February 29 is a year older on March 1, and claims drop out in the same way.
 - A quote's first guarantee begins with the first save that leaves it with a price.
@@ -29,7 +35,7 @@ None.
 - A guarantee stands when an answer goes stale, which is asked again, and when today's price is
   lower. The applicant can start another quote.
 - A question that a birthday makes relevant is asked at once. The guarantee didn't rely on it, and
-  stands even if the answer would be declined.
+  stands even if the answer would be declined, though the quote can't then be bought.
 - While a guarantee holds, the quote keeps the questions and life spans of the table that priced it.
 - Any change to a fact that was relied on ends a guarantee that holds, even within one band.
   Changing it back doesn't restore it. The next one is automatic, and at that day's rates.
@@ -59,5 +65,18 @@ None.
   how a mistake is corrected. A quote can't be started until one is in force.
 - The operator appoints an underwriter by starting the server with a new name. No route removes one,
   other than their deleting their own account, or cancels the guarantees from a mistaken table.
-- An applicant has at most 100 quotes. An answer has at most 50 dates or 200 bytes of text. A table
-  has at most 100 questions, each with 200 options or bands, in 2 MB.
+- A sale is judged by the day of purchase, whenever cover starts. Under a guarantee, an answer that
+  it didn't rely on matters only if its table declines it. Its factor can't take the price over the
+  maximum, and nothing that time has done to a relied-on fact stops the sale.
+- An `amount` that no price could be, such as 0 or a fraction of a cent, is a bad field. A bad field
+  gets 400 before any 409, even on a quote that's sold.
+- Buying and cancelling leave the quote's answers, guarantee and `saved_on` alone.
+- A quote stays sold until its policy is cancelled, even after `ends_on`.
+- A policy can be cancelled for 14 days, counting the day of purchase, even once its cover has
+  started or its quote has been deleted.
+- A policy belongs to an account and not to a name. It stays on record when the quote or the account
+  is deleted, with the name and the answers, and then only underwriters can read a deleted
+  account's.
+- An applicant has at most 100 quotes, and 100 policies counting cancelled ones. An answer has at
+  most 50 dates or 200 bytes of text. A table has at most 100 questions, each with 200 options or
+  bands, in 2 MB.

@@ -47,7 +47,7 @@ pub fn rate(rates: RateTable, answers: Answers, day: Date) -> Rating {
 }
 
 // Returns none if this fact is declined.
-fn factor_for(kind: Kind, fact: Fact) -> Factor? {
+pub fn factor_for(kind: Kind, fact: Fact) -> Factor? {
   match (kind, fact) {
     (:choice(choice), :option(name)) => choice.options[name]
     (:number(banded) | :years_since(banded), :amount(amount)) => band_factor(banded.bands, amount)

@@ -1,0 +1,86 @@
+// Decides whether a quote can be bought today, and what its policy then says.
+import error
+import json { Json }
+import time { Date }
+import ./answer { Answer }
+import ./calendar
+import ./policy { Policy }
+import ./pricing { Rating }
+import ./quote { Quote }
+import ./rate_table { Name, Premium, RateTable }
+import ./review { Answers }
+import ./schedule { Schedule }
+
+const max_days_ahead = 30
+
+// `amount` is the price that the applicant agreed to.
+pub data Order { amount: Premium, starts_on: Date }
+pub Order is Json
+
+pub fn Order.starts_in_range(self, today: Date) -> Bool {
+  0 <= time.days_between(today, @starts_on) <= max_days_ahead
+}
+
+pub fn sell(
+  tables: Schedule,
+  quote_id: Str,
+  quote: Quote,
+  applicant: Str,
+  order: Order,
+  today: Date,
+) -> Policy {
+  (rates_id, rates) = schedule.rates_for(tables, quote, today)
+  amount = match price_to_buy(quote, rates, today) {
+    :needs_answers => fail error.conflict("there are questions to answer", code: "needs_answers")
+    :declined => fail error.conflict("the quote is declined", code: "declined")
+    :priced(price) => price
+  }
+
+  if order.amount != amount {
+    fail error.conflict("that isn't the quote's price today", code: "price_changed")
+  }
+
+  Policy {
+    quote: quote_id,
+    applicant,
+    amount,
+    price_was: if quote.guarantee_on(today) is none { :current } else { :guaranteed },
+    rate_table: rates_id,
+    bought_on: today,
+    starts_on: order.starts_on,
+    ends_on: calendar.months_after(order.starts_on, 12)
+      else panic("the clock is near the year 10000"),
+    answers: answers_sold_on(quote, rates, today),
+  }
+}
+
+// A guarantee settles the price, but not the questions that have come up since it was given.
+fn price_to_buy(quote: Quote, rates: RateTable, today: Date) -> Rating {
+  held = quote.guarantee_on(today) else return pricing.rate(rates, quote.answers, today)
+  statuses = review.statuses(rates.questions, quote.answers, today)
+  if statuses.any(status => status.must_ask()) { return :needs_answers }
+
+  for at, question in rates.questions {
+    if statuses[at] is :stands(fact)
+        and not held.relied_on.has(question.id)
+        and pricing.factor_for(question.answer, fact) is none {
+      return :declined
+    }
+  }
+
+  :priced(held.price)
+}
+
+// The answers that stand, and any others that went into a guaranteed price.
+fn answers_sold_on(quote: Quote, rates: RateTable, today: Date) -> Answers {
+  var answers = Map<Name, Answer>()
+  for at, status in review.statuses(rates.questions, quote.answers, today) {
+    id = rates.questions[at].id
+    is_relied_on = quote.guarantee_on(today) is some(held) and held.relied_on.has(id)
+    if status is :stands(_) or is_relied_on {
+      answers[id] = quote.answers.get(id) else panic("an answer that was used is never removed")
+    }
+  }
+
+  answers
+}

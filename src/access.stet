@@ -4,6 +4,7 @@ import error
 import server/http
 import server/private_rows { Private, Reader }
 import server/saved_state { Tx }
+import ./policy { Policy }
 import ./quote { Quote }
 import ./state { State }
 
@@ -45,4 +46,20 @@ pub fn find_quote(state: State, viewer: Viewer, id: Str) -> Quote {
 
   stored = error.found(state.quotes.get(viewer.key(id)))
   error.found(read_quote(viewer, stored))
+}
+
+// The uncancelled policy of one of the viewer's quotes, with its id.
+pub fn policy_for(state: State, viewer: Viewer, quote_id: Str) -> (Text, Policy)? {
+  (id, stored) = try state.policies.find(it => it.uncancelled, viewer.key(quote_id))
+  (id, stored.read(viewer.reader) else panic("it's indexed under its owner"))
+}
+
+// Also fails, with 409, if the quote has a policy that isn't cancelled.
+pub fn find_unsold_quote(state: State, viewer: Viewer, id: Str) -> Quote {
+  quote = find_quote(state, viewer, id)
+  if policy_for(state, viewer, id) is not none {
+    fail error.conflict("the quote has been bought", code: "already_sold")
+  }
+
+  quote
 }

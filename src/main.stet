@@ -13,6 +13,7 @@ import server/saved_state
 import ./access
 import ./accounts
 import ./desk
+import ./policy_routes
 import ./privacy
 import ./quote
 import ./quote_routes
@@ -28,6 +29,7 @@ claim never uses quote.Quote.drop_expired_guarantee except [desk.renew]
 fn add_routes(edit router: http.Router<Text>) {
   accounts.add_routes(edit router)
   quote_routes.add_routes(edit router)
+  policy_routes.add_routes(edit router)
   rate_routes.add_routes(edit router)
   router.health("/healthz", () => true)
 }

@@ -108,6 +108,9 @@ fn set_up_customer(name: Str) -> Customer {
   quote = start_quote(owner)
   expect quote.save(usual_answers.replace("ANN 1", name)).status() == 200
   expect quote.reconfirm(["claims"]).status() == 200
+  bought = start_quote(owner)
+  expect bought.save(usual_answers.replace("ANN 1", name)).status() == 200
+  expect bought.buy("1296.00").status() == 201
   Customer {
     people: [owner],
     staff: [staff],

@@ -6,7 +6,9 @@ import time { Date }
 import server/scenarios { Reply, day, move_clock }
 import ./helpers { date }
 import ./model_rates { Item, Rates, Sort, Topic, dollars, draw_rates }
-import ./scenes { Visit, asked, price, refusal, sign_up, start_quote, underwriter, with_server }
+import ./scenes {
+  Visit, asked, price, refusal, rows, sign_up, start_quote, underwriter, with_server,
+}
 
 type Sent = word(Text) | number(Int) | date(Date) | dates(List<Date>) | text(Text)
 
@@ -392,13 +394,6 @@ fn take_step(edit model: Model, edit quote: Visit, edit rng: random.Rng) {
       compare(edit model, quote.client.get("{quote.path}?on={on}"), on)
     }
   }
-}
-
-// One line for each item of a list in the reply, made of these fields.
-fn rows(reply: Reply, list: Str, fields: [Str]) -> List<Text> {
-  List.filled_by(reply.int_at("{list}.size"), at => {
-    fields.map(field => reply.json_at("{list}.{at}.{field}").replace("\"", "")).join(" ")
-  })
 }
 
 fn compare(edit model: Model, reply: Reply, on: Date) {

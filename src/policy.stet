@@ -1,5 +1,7 @@
 // What an applicant bought.
 import time { Date }
+import server/private_rows { Private }
+import server/store
 import ./rate_table { Premium }
 import ./review { Answers }
 
@@ -19,3 +21,18 @@ pub data Policy {
   cancelled_on: Date? = none,
   answers: Answers,
 }
+
+// `uncancelled` is by buyer and quote. It's all that marks a quote as sold, so buying and
+// cancelling never have to edit one.
+pub data PolicyIndexes { buyer: store.Index<Text>, uncancelled: store.Index<(Text, Text)> }
+
+pub PolicyIndexes is store.Indexes<Text, Private<Policy>> {
+  fn add_keys(edit self, _id: Text, stored: Private<Policy>) {
+    @buyer.add(stored.owner)
+    policy = stored.read_for_index(@uncancelled)
+    if policy.cancelled_on is none { @uncancelled.add_unique((stored.owner, policy.quote)) }
+  }
+}
+
+// By id. The owner of each is the id of its buyer's account, which nobody who joins later can get.
+pub type Policies = store.Table<Text, Private<Policy>, store.InMemory, PolicyIndexes>

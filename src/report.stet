@@ -3,10 +3,11 @@ import json { Json, RawJson }
 import time { Date }
 import ./answer_json
 import ./forecast { NextChange }
+import ./policy { Policy }
 import ./pricing
 import ./quote { Guarantee, Quote }
 import ./rate_table { Kind, Months, Name, Premium, Question, RateTable }
-import ./review { Status }
+import ./review { Answers, Status }
 import ./terms
 
 // `rate_table` is the id of the table that puts its questions.
@@ -106,10 +107,10 @@ pub fn on_day(
 
     match status {
       :irrelevant => {}
-      :unanswered => ask.push(entry(quote, question, :unanswered))
-      :question_changed => ask.push(entry(quote, question, :question_changed))
-      :stale(_) => ask.push(entry(quote, question, :stale))
-      :stands(_) => standing.push(entry(quote, question, none))
+      :unanswered => ask.push(entry(quote.answers, question, :unanswered))
+      :question_changed => ask.push(entry(quote.answers, question, :question_changed))
+      :stale(_) => ask.push(entry(quote.answers, question, :stale))
+      :stands(_) => standing.push(entry(quote.answers, question, none))
     }
   }
 
@@ -154,8 +155,15 @@ fn drift(quote: Quote, question: Question, day: Date) -> Drift? {
   if was == now { none } else { Drift { question: question.id, was, now } }
 }
 
-fn entry(quote: Quote, question: Question, reason: AskReason?) -> Entry {
-  saved = quote.answers.get(question.id)
+// A policy's answers, in the order of `rates`, which is the table that it was sold under.
+pub fn answers_in(policy: Policy, rates: RateTable) -> List<Entry> {
+  rates.questions
+    .filter(question => policy.answers.has(question.id))
+    .map(question => entry(policy.answers, question, none))
+}
+
+fn entry(answers: Answers, question: Question, reason: AskReason?) -> Entry {
+  saved = answers.get(question.id)
   Entry {
     question: question.id,
     reason,

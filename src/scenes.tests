@@ -65,6 +65,19 @@ pub fn Visit.reconfirm(self, questions: [Str]) -> Reply {
 
 pub fn Visit.renew(self) -> Reply { @client.post("{@path}/guarantee", "") }
 
+// Cover starts today, unless this says when.
+pub fn Visit.buy(self, amount: Str, starts_on: Str? = none) -> Reply {
+  start = starts_on.map(on => date(on)) else time.date(Clock.now())
+  @client.post("{@path}/buy", "\{\"amount\":{amount},\"starts_on\":\"{start}\"}")
+}
+
+// One line for each item of a list in the reply, made of these fields.
+pub fn rows(reply: Reply, list: Str, fields: [Str]) -> List<Text> {
+  List.filled_by(reply.int_at("{list}.size"), at => {
+    fields.map(field => reply.json_at("{list}.{at}.{field}").replace("\"", "")).join(" ")
+  })
+}
+
 // The questions that a reply asks, each with its reason, as in "claims stale".
 pub fn asked(reply: Reply) -> List<Text> {
   List.filled_by(reply.int_at("ask.size"), at => {
@@ -87,3 +100,6 @@ pub fn promise(reply: Reply) -> Text {
 pub fn refusal(reply: Reply) -> Text {
   "{reply.status()} {reply.text_at("error")} {reply.text_at("field")}"
 }
+
+// The same for a refusal that's about no one field, as in "409 already_sold".
+pub fn verdict(reply: Reply) -> Text { "{reply.status()} {reply.text_at("error")}" }

@@ -114,8 +114,13 @@ pub fn rates_for(schedule: Schedule, quote: Quote, day: Date) -> (Text, RateTabl
       else fail error.conflict("no rate table is in force yet", code: "no_rates")
   }
 
+  (id, rates_of(schedule, id))
+}
+
+// The id has to be a published table's, as a guarantee's and a policy's are.
+pub fn rates_of(schedule: Schedule, id: Str) -> RateTable {
   row = schedule.get(id) else panic("a published table is never removed")
-  (id, row.rates)
+  row.rates
 }
 
 // Until another table starts, the one that's in force stays in force, and no other is.

@@ -5,25 +5,30 @@ import server/saved_state { Tx }
 import server/store
 import ./access
 import ./guarantee_rules { honors_guarantee, is_kept_or_fair }
+import ./policy { Policies }
 import ./quote { Quote }
 import ./schedule { Schedule }
 
 pub const underwriter_role = 1
 const max_quotes_each = 100
+pub const max_policies_each = 100
 
 pub type State {
   // By applicant and id.
   pub quotes: store.Table<(Text, Text), Private<Quote>> = store.Table(),
   pub schedule: Schedule = store.Table(),
+  pub policies: Policies = store.Table(),
 }
 
 pub State is store.Tables
 
 pub const database = saved_state.Database<State>.new()
 
-// Deletes a removed member's quotes. The library calls it as that member.
+// Deletes a removed member's quotes. Their policies stay on record. The library calls it as that
+// member.
 pub fn State.remove_member(edit self, edit tx: Tx, _member_id: Str) {
-  State { quotes: _, schedule: _ } = self  // A new table won't compile until it's listed here.
+  // A new table won't compile until it's listed here.
+  State { quotes: _, schedule: _, policies: _ } = self
   _ = @quotes.remove_range(:under(tx.user_id))
 }
 
@@ -33,7 +38,8 @@ pub State is saved_state.Stored {
   // This runs after every change, whichever route made it. If a rule is broken, nothing is saved.
   // No route can break one that has a `proved require`.
   fn rules(before: State, after: State, edit tx: Tx) {
-    State { quotes, schedule: tables } = after  // A new table won't compile until it's listed here.
+    // A new table won't compile until it's listed here.
+    State { quotes, schedule: tables, policies } = after
     today = time.date(tx.now)
 
     only_own = quotes.all_changes(before.quotes, ((owner, _), _, _) => owner == tx.user_id)
@@ -89,5 +95,10 @@ pub State is saved_state.Stored {
 
     kept_history_stands = tx.keeps_rule("rates aren't rewritten or backdated", history_stands)
     proved require kept_history_stands
+
+    tx.guard_rule(
+      "an applicant's policies are within their quota",
+      policies.count_by(it => it.buyer, tx.user_id) <= max_policies_each,
+    )
   }
 }

@@ -1,0 +1,152 @@
+import tasks
+import server/scenarios { Reply, TestClient, kill, start }
+import ./scenes {
+  Visit, asked, older_answers, price, promise, publish_sample, rows, sign_up, start_quote, verdict,
+  with_server,
+}
+
+// With the sample table, it's guaranteed at 720.00 for 30 days.
+fn completed(client: TestClient, born: Str = "1990-01-01") -> Visit {
+  quote = start_quote(client)
+  expect quote.save(older_answers.replace("1990-01-01", born)).status() == 200
+  quote
+}
+
+// What was sold, as in "201 guaranteed 720.00".
+fn sale_of(reply: Reply) -> Text {
+  "{reply.status()} {reply.text_at("price_was")} {reply.json_at("amount")}"
+}
+
+test "a quote is bought once, and only at its price" with scenarios {
+  with_server(() => {
+    rates_id = publish_sample()
+    quote = completed(sign_up("ann")).back_on("2027-03-10")
+    report = quote.show()
+    for amount in ["719.99", "720.01"] { expect verdict(quote.buy(amount)) == "409 price_changed" }
+    for on in ["2027-03-09", "2027-04-10"] {
+      refused = quote.buy("720.00", on)
+      expect refused.status() == 400 and refused.text_at("field") == "starts_on"
+    }
+
+    bought = quote.buy("720.00", "2027-04-09")
+    expect bought.status() == 201
+    expect bought.body
+      == "\{\"id\":{bought.json_at("id")},\"quote\":{report.json_at("id")},"
+        + `"applicant":"ann","amount":720.00,"price_was":"guaranteed",`
+        + "\"rate_table\":\"{rates_id}\","
+        + `"bought_on":"2027-03-10","starts_on":"2027-04-09","ends_on":"2028-04-09",`
+        + "\"cancelled_on\":null,\"answers\":{report.json_at("standing")}}"
+    expect rows(bought, "answers", ["question", "confirmed_on"])
+      == ["born 2027-03-01", "claims 2027-03-01", "use 2027-03-01", "plate 2027-03-01"]
+
+    kill()
+    start([])
+    for amount in ["720.00", "1"] { expect verdict(quote.buy(amount)) == "409 already_sold" }
+    expect quote.buy("720.00", "2027-03-09").status() == 400
+  })
+}
+
+test "a purchase with a missing or bad field is refused" with scenarios {
+  with_server(() => {
+    _ = publish_sample()
+    quote = completed(sign_up("ann"))
+    for body in [`{}`, `{"amount":720.00}`, `{"starts_on":"2027-03-01"}`] {
+      expect quote.client.post("{quote.path}/buy", body).status() == 400
+    }
+
+    for amount in ["null", "0", "-720.00", "720.001", "1e30", "true"] {
+      expect quote.buy(amount).status() == 400
+    }
+
+    expect sale_of(quote.buy("720")) == "201 guaranteed 720.00"
+  })
+}
+
+test "a quote is sold at its guaranteed price until that expires, and then at today's"
+    with scenarios {
+  with_server(() => {
+    first = publish_sample()
+    second = publish_sample([("2027-03-01", "2027-03-10"), ("800.00", "900.00")])
+    ann = sign_up("ann")
+    var early = completed(ann), late = completed(ann)
+
+    early = early.back_on("2027-03-21")
+    expect verdict(early.buy(each("720.00", "810.00"))) == "409 needs_answers"
+    for quote in [early, late] { expect quote.reconfirm(["claims"]).status() == 200 }
+    guaranteed = early.buy("720.00")
+    expect sale_of(guaranteed) == "201 guaranteed 720.00"
+    expect guaranteed.text_at("rate_table") == first
+
+    late = late.back_on("2027-03-31")
+    expect verdict(late.buy("720.00")) == "409 price_changed"
+    current = late.buy("810.00")
+    expect sale_of(current) == "201 current 810.00" and current.text_at("rate_table") == second
+    expect promise(late.show()) == "720.00 from 2027-03-01 until 2027-03-31"
+  })
+}
+
+test "a question that a birthday brings has to be answered, and not be declined" with scenarios {
+  with_server(() => {
+    _ = publish_sample()
+    ann = sign_up("ann")
+    (first, second) = (completed(ann, "1957-03-10"), completed(ann, "1957-03-10"))
+    expect first.back_on("2027-03-09").buy("720.00", "2027-03-15").status() == 201
+
+    quote = second.back_on("2027-03-12")
+    expect verdict(quote.buy("720.00")) == "409 needs_answers"
+    _ = quote.save(`{"fit_to_drive":"no"}`)
+    for amount in ["720.00", "1"] { expect verdict(quote.buy(amount)) == "409 declined" }
+    expect price(quote.show()) == "guaranteed 720.00"
+    _ = quote.save(`{"fit_to_drive":"yes"}`)
+    expect sale_of(quote.buy("720.00")) == "201 guaranteed 720.00"
+
+    third = completed(ann, "1957-03-10")
+    expect price(third.save(`{"fit_to_drive":"yes"}`)) == "guaranteed 936.00"
+    _ = third.save(`{"use":"racing"}`)
+    expect verdict(third.buy("936.00")) == "409 declined"
+  })
+}
+
+test "a guarantee is sold whatever time has done to its facts, with all that it relied on"
+    with scenarios {
+  with_server(() => {
+    _ = publish_sample([
+      (",\n        \{\"from\": 70, \"factor\": 1.3}", ""),
+      (`{"range": {"from": 70}}`, `{"range": {"from": 60, "to": 69}}`),
+    ])
+
+    var quote = completed(sign_up("ann"), "1957-03-10")
+    expect price(quote.save(`{"fit_to_drive":"yes"}`)) == "guaranteed 720.00"
+
+    quote = quote.back_on("2027-03-12")
+    expect not quote.show().json_at("standing").contains("fit_to_drive")
+    expect price(completed(quote.client, "1957-03-10").show()) == "declined null"
+    bought = quote.buy("720.00")
+    expect sale_of(bought) == "201 guaranteed 720.00"
+    expect rows(bought, "answers", ["question"])
+      == ["born", "fit_to_drive", "claims", "use", "plate"]
+  })
+}
+
+test "buying a quote that has never had a guarantee doesn't give it one" with scenarios {
+  with_server(() => {
+    _ = publish_sample([("9000.00", "700.00")])
+    quote = completed(sign_up("ann"))
+    expect verdict(quote.buy("720.00")) == "409 declined"
+    _ = publish_sample()
+    expect sale_of(quote.buy("720.00")) == "201 current 720.00"
+    expect quote.show().json_at("guarantee") == "null"
+  })
+}
+
+test "of ten purchases at once, one is sold" with scenarios {
+  with_server(() => {
+    _ = publish_sample()
+    quote = start_quote(sign_up("ann")).back_on("2028-02-20")
+    _ = quote.save(older_answers)
+    replies = simulate(only: [], () => tasks.map_index(10, _ => quote.buy("720.00", "2028-02-29")))
+    expect replies.filter(it => it.status() == 201).map(it => it.text_at("ends_on"))
+      == ["2029-03-01"]
+    expect replies.count(it => it.status() != 201 and verdict(it) == "409 already_sold") == 9
+  })
+}

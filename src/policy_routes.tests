@@ -93,6 +93,7 @@ test "a question that a birthday brings has to be answered, and not be declined"
     expect first.back_on("2027-03-09").buy("720.00", "2027-03-15").status() == 201
 
     quote = second.back_on("2027-03-12")
+    expect asked(first.show()) == [] and first.show().json_at("changed_by_time") == "[]"
     expect verdict(quote.buy("720.00")) == "409 needs_answers"
     _ = quote.save(`{"fit_to_drive":"no"}`)
     for amount in ["720.00", "1"] { expect verdict(quote.buy(amount)) == "409 declined" }
@@ -125,6 +126,7 @@ test "a guarantee is sold whatever time has done to its facts, with all that it 
     expect sale_of(bought) == "201 guaranteed 720.00"
     expect rows(bought, "answers", ["question"])
       == ["born", "fit_to_drive", "claims", "use", "plate"]
+    expect quote.show().json_at("standing") == bought.json_at("answers")
   })
 }
 
@@ -148,5 +150,65 @@ test "of ten purchases at once, one is sold" with scenarios {
     expect replies.filter(it => it.status() == 201).map(it => it.text_at("ends_on"))
       == ["2029-03-01"]
     expect replies.count(it => it.status() != 201 and verdict(it) == "409 already_sold") == 9
+  })
+}
+
+test "a sold quote shows its policy on any day, whatever the rates" with scenarios {
+  with_server(() => {
+    first = publish_sample()
+    _ = publish_sample([("2027-03-01", "2027-03-05"), (`"plate"`, `"vin"`)])
+    quote = completed(sign_up("ann")).back_on("2027-03-10")
+    before = quote.show()
+    expect before.json_at("policy") == "null"
+    bought = quote.buy("720.00", "2027-04-09")
+
+    kill()
+    start([])
+    for on in ["2027-03-10", "2027-06-01", "2028-04-09", "9999-12-31"] {
+      report = quote.client.get("{quote.path}?on={on}")
+      expect report.text_at("on") == on and report.text_at("policy") == bought.text_at("id")
+      expect price(report) == "sold 720.00" and report.text_at("rate_table") == first
+      expect report.json_at("standing") == bought.json_at("answers")
+      expect asked(report) == [] and report.json_at("changed_by_time") == "[]"
+      expect report.json_at("next_change") == "null"
+      expect report.json_at("guarantee") == before.json_at("guarantee")
+    }
+  })
+}
+
+test "a sold quote can't be changed, whatever else is wrong with the request" with scenarios {
+  with_server(() => {
+    _ = publish_sample()
+    var quote = completed(sign_up("ann"))
+    _ = quote.buy("720.00")
+    quote = quote.back_on(each("2027-03-01", "2027-03-31"))
+    sold = quote.show()
+    for reply in [
+      quote.save(`{"use":"business"}`),
+      quote.save(`{}`),
+      quote.save(`{"use":"flying","pets":2}`),
+      quote.having_seen("nothing").save(`{"use":"private"}`),
+      quote.reconfirm(["claims"]),
+      quote.having_seen("nothing").reconfirm(["pets"]),
+      quote.renew(),
+    ] {
+      expect verdict(reply) == "409 already_sold"
+    }
+
+    expect quote.show().body == sold.body
+  })
+}
+
+test "when a changed fact races with a purchase, only one of them is accepted" with scenarios {
+  with_server(() => {
+    _ = publish_sample()
+    quote = completed(sign_up("ann"))
+    replies = simulate(only: [], () => tasks.map_index(2, at => match at {
+      0 => quote.buy("720.00")
+      else => quote.save(`{"claims":["2027-01-01"]}`)
+    }))
+
+    outcome = (replies[0].status(), replies[1].status(), price(quote.show()))
+    expect outcome == (201, 409, "sold 720.00") or outcome == (409, 200, "guaranteed 1000.00")
   })
 }

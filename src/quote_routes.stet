@@ -65,7 +65,11 @@ fn show(caller: SignedIn<Text>, request: Request, id: Str, wanted: Wanted) -> Re
 }
 
 pub fn report_on(state: State, viewer: Viewer, id: Str, day: Date) -> Report {
-  desk.assess(state.schedule, id, access.find_quote(state, viewer, id), day)
+  quote = access.find_quote(state, viewer, id)
+  (policy_id, policy) =
+    access.policy_for(state, viewer, id) else return desk.assess(state.schedule, id, quote, day)
+  rates = schedule.rates_of(state.schedule, policy.rate_table)
+  report.once_sold(id, quote, policy_id, policy, rates, day)
 }
 
 fn delete(caller: SignedIn<Text>, request: Request, id: Str) -> Response {
@@ -145,7 +149,7 @@ pub fn change_stored(
     desk.is_as_shown(change, state.schedule, rates)
   }
 
-  var quote = access.find_quote(state, viewer, id)
+  var quote = access.find_unsold_quote(state, viewer, id)
   desk.apply(edit quote, state.schedule, change, today)
   state.quotes.put(viewer.key(id), Private(viewer.applicant(), quote))
   desk.assess(state.schedule, id, quote, today)

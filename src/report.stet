@@ -10,11 +10,13 @@ import ./rate_table { Kind, Months, Name, Premium, Question, RateTable }
 import ./review { Answers, Status }
 import ./terms
 
-// `rate_table` is the id of the table that puts its questions.
+// `rate_table` is the id of the table that puts its questions, and `policy` is that of the policy
+// that it's been sold as, unless that's cancelled.
 pub data Report {
   id: Text,
   on: Date,
   rate_table: Text,
+  policy: Text?,
   price: Price,
   guarantee: Promise?,
   next_change: NextChange?,
@@ -25,7 +27,7 @@ pub data Report {
 
 pub Report is Json { writes_null = true }
 
-pub type PriceStatus = guaranteed | current | needs_answers | declined
+pub type PriceStatus = guaranteed | current | needs_answers | declined | sold
 pub data Price { status: PriceStatus, amount: Premium? = none }
 pub Price is Json { writes_null = true }
 
@@ -118,12 +120,36 @@ pub fn on_day(
     id,
     on: day,
     rate_table: rates_id,
+    policy: none,
     price: price_on(quote, rates, day),
     guarantee: quote.guarantee.map(held => promise_of(held)),
     next_change: forecast.next_change(quote, rates, new_rates_on, day),
     ask,
     standing,
     changed_by_time,
+  }
+}
+
+// Time does nothing to a quote that's sold. `rates` is its policy's table.
+pub fn once_sold(
+  id: Str,
+  quote: Quote,
+  policy_id: Str,
+  policy: Policy,
+  rates: RateTable,
+  day: Date,
+) -> Report {
+  Report {
+    id,
+    on: day,
+    rate_table: policy.rate_table,
+    policy: policy_id,
+    price: Price { status: :sold, amount: policy.amount },
+    guarantee: quote.guarantee.map(held => promise_of(held)),
+    next_change: none,
+    ask: [],
+    standing: answers_in(policy, rates),
+    changed_by_time: [],
   }
 }
 

@@ -1,27 +1,33 @@
-// Who may do what. Handlers look inside quotes only through these functions, and don't test the
-// caller themselves. An applicant may do anything with their own quotes, and nobody else sees them.
+// Who may do what. Handlers look inside quotes and policies only through these functions, and don't
+// test the caller themselves. Only its applicant sees a quote, but underwriters see every policy.
 import error
 import server/http
 import server/private_rows { Private, Reader }
 import server/saved_state { Tx }
+import server/store { Page }
 import ./policy { Policy }
 import ./quote { Quote }
-import ./state { State }
+import ./state { State, underwriter_role }
 
-// Who is asking. The field is private, so that handlers can't read a row themselves.
-pub check Viewer { reader: Reader }
+// Who is asking. The fields are private, so that handlers can't read a row themselves.
+pub check Viewer { reader: Reader, is_underwriter: Bool }
 
 pub fn viewer_for(caller: http.SignedIn<Text>) -> Viewer {
   claim result.reader.owner == caller.id
+  claim result.is_underwriter == (caller.role >= underwriter_role)
 
-  Viewer { reader: private_rows.read_as(caller.id) }
+  Viewer {
+    reader: private_rows.read_as(caller.id),
+    is_underwriter: caller.role >= underwriter_role,
+  }
 }
 
 // Who a change is for, which a handler can't set.
 pub fn writer_for(tx: Tx) -> Viewer {
   claim result.reader.owner == tx.user_id
+  claim result.is_underwriter == (tx.role >= underwriter_role)
 
-  Viewer { reader: private_rows.read_as(tx.user_id) }
+  Viewer { reader: private_rows.read_as(tx.user_id), is_underwriter: tx.role >= underwriter_role }
 }
 
 pub fn Viewer.applicant(self) -> Str { @reader.owner }
@@ -46,6 +52,38 @@ pub fn find_quote(state: State, viewer: Viewer, id: Str) -> Quote {
 
   stored = error.found(state.quotes.get(viewer.key(id)))
   error.found(read_quote(viewer, stored))
+}
+
+// Returns none if the viewer may not see this policy.
+pub fn read_policy(viewer: Viewer, stored: Private<Policy>) -> Policy? {
+  claim (result is not none) == (stored.owner == viewer.reader.owner or viewer.is_underwriter)
+
+  if viewer.is_underwriter { return stored.read(private_rows.read_as(stored.owner)) }
+  stored.read(viewer.reader)
+}
+
+// A policy that the viewer may not see gets 404, as if it didn't exist.
+pub fn find_policy(state: State, viewer: Viewer, id: Str) -> Policy {
+  error.found(read_policy(viewer, error.found(state.policies.get(id))))
+}
+
+// One page of the policies that the viewer may see, newest first.
+pub fn list_policies<T: Owned>(
+  state: State,
+  viewer: Viewer,
+  from: Str,
+  limit: Int,
+  to_item: fn(Str, Policy) -> T,
+) -> Page<T> {
+  if viewer.is_underwriter {
+    return state.policies.all()
+      .reversed()
+      .page(from, limit, (id, stored) => { some(to_item(id, try read_policy(viewer, stored))) })
+  }
+
+  own = state.policies.all_with_key(it => it.buyer, viewer.applicant())
+  own.reversed()
+    .page(from, limit, (id, stored) => { some(to_item(id, try read_policy(viewer, stored))) })
 }
 
 // The uncancelled policy of one of the viewer's quotes, with its id.

@@ -20,8 +20,13 @@ import ./quote_routes
 import ./rate_routes
 import ./state { database, underwriter_role }
 
-// A saved quote can only be read for its owner. That takes this claim and those in access.stet.
-claim never uses private_rows.read_as except [access.viewer_for, access.writer_for]
+// A saved quote can only be read for its owner, and a policy for its buyer or an underwriter. That
+// takes this claim and those in access.stet.
+claim never uses private_rows.read_as except [
+  access.viewer_for,
+  access.writer_for,
+  access.read_policy,
+]
 
 // Only asking for a new guarantee clears away one that has expired.
 claim never uses quote.Quote.drop_expired_guarantee except [desk.renew]

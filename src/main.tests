@@ -156,6 +156,17 @@ test "nobody else, even an underwriter, can tell what Ann answered" with scenari
   })
 }
 
+test "no other applicant can tell that Ann has bought a policy" with scenarios {
+  set_time_limit(5m)
+  two_worlds.run(with_server, worlds => {
+    (ann, bo) = (set_up_customer("ann").people[0], set_up_customer("bo").people[0])
+    quote = start_quote(ann)
+    _ = quote.save(usual_answers)
+    _ = worlds.secretly(owner: ann, outsiders: [bo, anonymous()], () => quote.buy("1296.00"))
+    worlds.also_get(["/policies?limit=1"])
+  })
+}
+
 test "an old session needs the password to delete the account" with scenarios {
   with_server(() => {
     ann = sign_up("ann")

@@ -7,6 +7,7 @@ import server/http { Request, Response, SignedIn }
 import server/private_rows { Private }
 import server/verbs { Verbs }
 import ./access { Viewer }
+import ./paging { Paging }
 import ./policy { Policy, PriceWas }
 import ./rate_table { Premium }
 import ./report { Entry }
@@ -14,7 +15,11 @@ import ./sale { Order }
 import ./schedule { Schedule }
 import ./state { database, max_policies_each, State }
 
-pub fn add_routes(edit router: http.Router<Text>) { router.write("POST /quotes/:id/buy", buy) }
+pub fn add_routes(edit router: http.Router<Text>) {
+  router.write("POST /quotes/:id/buy", buy)
+  router.read("GET /policies", list)
+  router.read("GET /policies/:id", show)
+}
 
 data Summary {
   id: Text,
@@ -53,6 +58,23 @@ fn details(tables: Schedule, id: Str, policy: Policy) -> Details {
     summary: Flat(summary(id, policy)),
     answers: report.answers_in(policy, schedule.rates_of(tables, policy.rate_table)),
   }
+}
+
+data Listing { policies: List<Summary>, next: Text? }
+Listing is Json { writes_null = true }
+
+fn list(caller: SignedIn<Text>, request: Request, wanted: Paging) -> Listing {
+  database.read(request, state => {
+    viewer = access.viewer_for(caller)
+    page = access.list_policies(state, viewer, wanted.from, wanted.limit, summary)
+    Listing { policies: page.items, next: page.next }
+  })
+}
+
+fn show(caller: SignedIn<Text>, request: Request, id: Str) -> Details {
+  database.read(request, state => {
+    details(state.schedule, id, access.find_policy(state, access.viewer_for(caller), id))
+  })
 }
 
 fn buy(caller: SignedIn<Text>, request: Request, id: Str, order: Order) -> Response {

@@ -1,8 +1,8 @@
 import tasks
-import server/scenarios { Reply, TestClient, kill, start }
+import server/scenarios { Reply, TestClient, anonymous, kill, start, wait }
 import ./scenes {
-  Visit, asked, older_answers, price, promise, publish_sample, rows, sign_up, start_quote, verdict,
-  with_server,
+  Visit, asked, older_answers, price, promise, publish_sample, rows, sign_up, start_quote,
+  underwriter, verdict, with_server,
 }
 
 // With the sample table, it's guaranteed at 720.00 for 30 days.
@@ -16,6 +16,10 @@ fn completed(client: TestClient, born: Str = "1990-01-01") -> Visit {
 fn sale_of(reply: Reply) -> Text {
   "{reply.status()} {reply.text_at("price_was")} {reply.json_at("amount")}"
 }
+
+fn path_of(bought: Reply) -> Text { "/policies/{bought.text_at("id")}" }
+
+fn ids_in(page: Reply) -> List<Text> { rows(page, "policies", ["id"]) }
 
 test "a quote is bought once, and only at its price" with scenarios {
   with_server(() => {
@@ -150,6 +154,7 @@ test "of ten purchases at once, one is sold" with scenarios {
     expect replies.filter(it => it.status() == 201).map(it => it.text_at("ends_on"))
       == ["2029-03-01"]
     expect replies.count(it => it.status() != 201 and verdict(it) == "409 already_sold") == 9
+    expect quote.client.get("/policies").int_at("policies.size") == 1
   })
 }
 
@@ -210,5 +215,62 @@ test "when a changed fact races with a purchase, only one of them is accepted" w
 
     outcome = (replies[0].status(), replies[1].status(), price(quote.show()))
     expect outcome == (201, 409, "sold 720.00") or outcome == (409, 200, "guaranteed 1000.00")
+  })
+}
+
+test "only its buyer and the underwriters see a policy" with scenarios {
+  with_server(() => {
+    _ = publish_sample()
+    (ann, bob, una) = (sign_up("ann"), sign_up("bob"), underwriter())
+    quote = completed(ann)
+    (anns, bobs) = (quote.buy("720.00"), completed(bob).buy("720.00"))
+    for reader in [ann, una] { expect reader.get(path_of(anns)).body == anns.body }
+    expect bob.get(path_of(anns)).status() == 404 and una.get("/policies/none").status() == 404
+    expect anonymous().get(path_of(anns)).status() == 401
+    expect una.get(quote.path).status() == 404
+
+    without_answers = bobs.body.replace(",\"answers\":{bobs.json_at("answers")}", "")
+    expect bob.get("/policies").body == "\{\"policies\":[{without_answers}],\"next\":null}"
+
+    newest = una.get("/policies?limit=1")
+    expect ids_in(newest) == [bobs.text_at("id")]
+    rest = "/policies?limit=1&from={newest.text_at("next")}"
+    expect ids_in(una.get(rest)) == [anns.text_at("id")] and una.get(rest).json_at("next") == "null"
+    expect not bob.get(rest).contains(anns.text_at("id"))
+  })
+}
+
+test "an applicant's policies are paged, newest first" with scenarios {
+  with_server(() => {
+    _ = publish_sample()
+    (ann, bob) = (sign_up("ann"), sign_up("bob"))
+    ids = [ann, bob, ann, ann].map(buyer => completed(buyer).buy("720.00").text_at("id"))
+    first = ann.get("/policies?limit=2")
+    expect ids_in(first) == [ids[3], ids[2]]
+    second = ann.get("/policies?limit=2&from={first.text_at("next")}")
+    expect ids_in(second) == [ids[0]] and second.json_at("next") == "null"
+    for limit in [0, 201] { expect ann.get("/policies?limit={limit}").status() == 400 }
+  })
+}
+
+test "a policy outlasts its quote and its account, and doesn't pass to a namesake" with scenarios {
+  with_server(() => {
+    _ = publish_sample()
+    ann = sign_up("ann")
+    (quote, kept) = (completed(ann), completed(ann))
+    bought = [quote.buy("720.00"), kept.buy("720.00")]
+    expect ann.delete(quote.path).status() == 204 and quote.show().status() == 404
+    expect ann.get(path_of(bought[0])).body == bought[0].body
+
+    expect ann.delete("/me").status() == 204
+    wait(1h)
+    kill()
+    start([])
+    namesake = sign_up("ann")
+    expect ids_in(namesake.get("/policies")) == []
+    for policy in bought {
+      expect underwriter().get(path_of(policy)).body == policy.body
+      expect policy.text_at("applicant") == "ann" and namesake.get(path_of(policy)).status() == 404
+    }
   })
 }

@@ -4,6 +4,7 @@ import json { Json }
 import time { Date }
 import server/http { Created, Reply, Request, Response, Staff }
 import server/verbs { Verbs }
+import ./paging { Paging }
 import ./rate_table { RateTable }
 import ./schedule { Published }
 import ./state { database }
@@ -24,13 +25,10 @@ fn summary(id: Str, row: Published) -> Summary {
   Summary { id, effective_from: row.rates.effective_from, withdrawn: row.is_withdrawn }
 }
 
-type PageSize = Int where 1 <= it <= 200
-data Wanted is http.Query { from: Text = "", limit: PageSize = 50 }
-
 data Listing { in_force: Text?, rate_tables: List<Summary>, next: Text? }
 Listing is Json { writes_null = true }
 
-fn list(_: Staff<Text>, request: Request, wanted: Wanted) -> Listing {
+fn list(_: Staff<Text>, request: Request, wanted: Paging) -> Listing {
   today = time.date(Clock.now())
   database.read(request, state => {
     page =

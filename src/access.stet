@@ -67,6 +67,14 @@ pub fn find_policy(state: State, viewer: Viewer, id: Str) -> Policy {
   error.found(read_policy(viewer, error.found(state.policies.get(id))))
 }
 
+// Also fails, with 403, if the viewer may see it but didn't buy it.
+pub fn find_own_policy(state: State, viewer: Viewer, id: Str) -> Policy {
+  stored = error.found(state.policies.get(id))
+  policy = error.found(read_policy(viewer, stored))
+  if stored.owner != viewer.applicant() { fail error.forbidden() }
+  policy
+}
+
 // One page of the policies that the viewer may see, newest first.
 pub fn list_policies<T: Owned>(
   state: State,

@@ -7,7 +7,8 @@ import server/scenarios { TestClient, anonymous, as_user, day, kill, move_clock,
 import server/two_worlds
 import ./helpers { sample_with }
 import ./scenes {
-  log_in, price, publish_sample, sign_up, start_quote, usual_answers, underwriter, with_server,
+  cancel_as, log_in, price, publish_sample, sign_up, start_quote, usual_answers, underwriter,
+  with_server,
 }
 
 test "a quote is started once for each idempotency key, and survives a crash" with scenarios {
@@ -110,6 +111,7 @@ fn set_up_customer(name: Str) -> Customer {
   expect quote.reconfirm(["claims"]).status() == 200
   bought = start_quote(owner)
   expect bought.save(usual_answers.replace("ANN 1", name)).status() == 200
+  expect cancel_as(owner, bought.buy("1296.00")).status() == 200
   expect bought.buy("1296.00").status() == 201
   Customer {
     people: [owner],

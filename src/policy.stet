@@ -1,9 +1,13 @@
 // What an applicant bought.
+import error
 import time { Date }
 import server/private_rows { Private }
 import server/store
 import ./rate_table { Premium }
 import ./review { Answers }
+
+// The day of purchase is the first of these.
+const days_to_cancel = 14
 
 pub type PriceWas = guaranteed | current
 
@@ -20,6 +24,16 @@ pub data Policy {
   ends_on: Date,
   cancelled_on: Date? = none,
   answers: Answers,
+}
+
+// Cancelling it again changes nothing, on any day.
+pub fn Policy.cancel(edit self, today: Date) {
+  if @cancelled_on is not none { return }
+  if time.days_between(@bought_on, today) >= days_to_cancel {
+    fail error.conflict("the time to change your mind has passed", code: "too_late")
+  }
+
+  @cancelled_on = today
 }
 
 // `uncancelled` is by buyer and quote. It's all that marks a quote as sold, so buying and

@@ -19,6 +19,7 @@ pub fn add_routes(edit router: http.Router<Text>) {
   router.write("POST /quotes/:id/buy", buy)
   router.read("GET /policies", list)
   router.read("GET /policies/:id", show)
+  router.write("POST /policies/:id/cancel", cancel)
 }
 
 data Summary {
@@ -106,5 +107,19 @@ pub fn buy_stored(
   }
 
   state.policies.insert(policy_id, Private(viewer.applicant(), policy))
+  policy
+}
+
+fn cancel(caller: SignedIn<Text>, request: Request, id: Str) -> Response {
+  database.write(request, caller, (state, tx) => {
+    policy = cancel_stored(edit state, access.writer_for(tx), id, time.date(tx.now))
+    http.json_of(200, details(state.schedule, id, policy))
+  })
+}
+
+pub fn cancel_stored(edit state: State, viewer: Viewer, id: Str, today: Date) -> Policy {
+  var policy = access.find_own_policy(state, viewer, id)
+  policy.cancel(today)
+  state.policies.put(id, Private(viewer.applicant(), policy))
   policy
 }

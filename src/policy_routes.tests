@@ -1,8 +1,8 @@
 import tasks
 import server/scenarios { Reply, TestClient, anonymous, kill, start, wait }
 import ./scenes {
-  Visit, asked, older_answers, price, promise, publish_sample, rows, sign_up, start_quote,
-  underwriter, verdict, with_server,
+  Visit, asked, cancel_as, older_answers, price, promise, publish_sample, rows, sign_up,
+  start_quote, underwriter, verdict, with_server,
 }
 
 // With the sample table, it's guaranteed at 720.00 for 30 days.
@@ -228,6 +228,8 @@ test "only its buyer and the underwriters see a policy" with scenarios {
     expect bob.get(path_of(anns)).status() == 404 and una.get("/policies/none").status() == 404
     expect anonymous().get(path_of(anns)).status() == 401
     expect una.get(quote.path).status() == 404
+    expect cancel_as(bob, anns).status() == 404 and cancel_as(una, anns).status() == 403
+    expect ann.get(path_of(anns)).body == anns.body
 
     without_answers = bobs.body.replace(",\"answers\":{bobs.json_at("answers")}", "")
     expect bob.get("/policies").body == "\{\"policies\":[{without_answers}],\"next\":null}"
@@ -271,6 +273,116 @@ test "a policy outlasts its quote and its account, and doesn't pass to a namesak
     for policy in bought {
       expect underwriter().get(path_of(policy)).body == policy.body
       expect policy.text_at("applicant") == "ann" and namesake.get(path_of(policy)).status() == 404
+      expect cancel_as(namesake, policy).status() == 404
     }
+  })
+}
+
+test "a policy can be cancelled for 14 days, and its quote then bought again" with scenarios {
+  with_server(() => {
+    _ = publish_sample()
+    ann = sign_up("ann")
+    (other, quote, never_sold) = (completed(ann), completed(ann), completed(ann))
+    early = other.back_on("2027-03-17").buy("720.00")
+    bought = quote.back_on("2027-03-18").buy("720.00")
+
+    var back = quote.back_on("2027-03-31")
+    expect verdict(cancel_as(back.client, early)) == "409 too_late"
+    expect back.client.get(path_of(early)).body == early.body
+    cancelled = cancel_as(back.client, bought)
+    expect cancelled.status() == 200
+    expect cancelled.body
+      == bought.body.replace(`"cancelled_on":null`, `"cancelled_on":"2027-03-31"`)
+
+    (report, twin) = (back.show(), never_sold.logged_in_again().show())
+    expect report.body == twin.body.replace(twin.text_at("id"), report.text_at("id"))
+    expect report.json_at("policy") == "null"
+    expect promise(report) == "720.00 from 2027-03-01 until 2027-03-31"
+    expect price(report) == "needs_answers null" and asked(report) == ["claims stale"]
+    expect price(back.reconfirm(["claims"])) == "current 720.00"
+    again = back.buy("720.00")
+    expect sale_of(again) == "201 current 720.00" and again.text_at("id") != bought.text_at("id")
+
+    back = back.back_on("2027-04-20")
+    repeated = cancel_as(back.client, bought)
+    expect repeated.status() == 200 and repeated.body == cancelled.body
+    expect back.show().text_at("policy") == again.text_at("id")
+    expect cancel_as(underwriter(), bought).status() == 403
+  })
+}
+
+test "a buyer can cancel once the quote is deleted, even if they're an underwriter" with scenarios {
+  with_server(() => {
+    _ = publish_sample()
+    quote = completed(if each(true, false) { sign_up("ann") } else { underwriter() })
+    bought = quote.buy("720.00")
+    expect quote.client.delete(quote.path).status() == 204
+    expect cancel_as(quote.client, bought).text_at("cancelled_on") == "2027-03-01"
+  })
+}
+
+test "a cancelled policy keeps its answers when the quote's are changed" with scenarios {
+  with_server(() => {
+    _ = publish_sample()
+    quote = completed(sign_up("ann"))
+    cancelled = cancel_as(quote.client, quote.buy("720.00"))
+    _ = publish_sample([("the car used for", "it used for"), (`"life_days": 20`, `"life_days": 5`)])
+    expect price(quote.save(`{"claims":["2027-01-01"],"plate":"B 2"}`)) == "guaranteed 1000.00"
+    expect quote.client.get(path_of(cancelled)).body == cancelled.body
+  })
+}
+
+test "an applicant has at most 100 policies, counting cancelled ones" with scenarios {
+  with_server(() => {
+    _ = publish_sample()
+    quote = completed(sign_up("ann"))
+    for _ in 0..100 {
+      expect cancel_as(quote.client, quote.buy("720.00")).status() == 200
+    }
+
+    expect verdict(quote.buy("720.00")) == "409 too_many_policies"
+    expect verdict(quote.buy("700.00")) == "409 price_changed"
+    expect price(quote.show()) == "guaranteed 720.00"
+    expect promise(quote.show()) == "720.00 from 2027-03-01 until 2027-03-31"
+    expect completed(sign_up("bob")).buy("720.00").status() == 201
+  })
+}
+
+test "when cancelling races with buying again, at most one policy is left uncancelled"
+    with scenarios {
+  with_server(() => {
+    _ = publish_sample()
+    quote = completed(sign_up("ann"))
+    bought = quote.buy("720.00")
+    replies = simulate(only: [], () => tasks.map_index(4, at => match at {
+      0 | 2 => cancel_as(quote.client, bought)
+      else => quote.buy("720.00")
+    }))
+
+    sales = replies.count(reply => reply.status() == 201)
+    expect replies.count(reply => reply.status() == 200) == 2 and sales <= 1
+    expect rows(quote.client.get("/policies"), "policies", ["cancelled_on"])
+      == List.filled<Text>(sales, "null") + ["2027-03-01"]
+  })
+}
+
+// This runs many times, with a crash, a power loss, a full disk or a failed sync at each write.
+test "whatever fails, an acknowledged purchase or cancellation is kept" with scenarios {
+  with_server(() => {
+    _ = publish_sample()
+    ann = sign_up("ann")
+    quotes = [completed(ann), completed(ann)]
+    bought = quotes[1].buy("720.00")
+    replies = simulate(() => tasks.map_index(2, at => match at {
+      0 => quotes[0].buy("720.00")
+      else => cancel_as(ann, bought)
+    }))
+
+    for reply in replies {
+      if reply.end is :status(200 | 201) { expect ann.get(path_of(reply)).body == reply.body }
+    }
+
+    uncancelled = rows(ann.get("/policies"), "policies", ["cancelled_on"]).count(on => on == "null")
+    expect quotes.count(quote => price(quote.show()) == "sold 720.00") == uncancelled
   })
 }

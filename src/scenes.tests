@@ -71,6 +71,11 @@ pub fn Visit.buy(self, amount: Str, starts_on: Str? = none) -> Reply {
   @client.post("{@path}/buy", "\{\"amount\":{amount},\"starts_on\":\"{start}\"}")
 }
 
+// `bought` is the reply to a purchase.
+pub fn cancel_as(client: TestClient, bought: Reply) -> Reply {
+  client.post("/policies/{bought.text_at("id")}/cancel", "")
+}
+
 // One line for each item of a list in the reply, made of these fields.
 pub fn rows(reply: Reply, list: Str, fields: [Str]) -> List<Text> {
   List.filled_by(reply.int_at("{list}.size"), at => {

@@ -7,7 +7,7 @@ import server/scenarios { Reply, day, move_clock }
 import ./helpers { date }
 import ./model_rates { Item, Rates, Sort, Topic, dollars, draw_rates }
 import ./scenes {
-  Visit, asked, price, refusal, rows, sign_up, start_quote, underwriter, with_server,
+  Visit, asked, price, refusal, rows, sign_up, start_quote, underwriter, verdict, with_server,
 }
 
 type Sent = word(Text) | number(Int) | date(Date) | dates(List<Date>) | text(Text)
@@ -25,12 +25,23 @@ data Promised {
   said: Map<Topic, Said>,
 }
 
+// `answers` has a line for each, as `Model.line` writes it.
+data Bought {
+  id: Text,
+  cents: Int,
+  table_at: Int,
+  on: Date,
+  answers: List<Text>,
+  cancelled_on: Date? = none,
+}
+
 type Model {
   today: Date,
   saved_on: Date,
   tables: List<Filed> = [],
   said: Map<Topic, Said> = Map(),
   promised: Promised? = none,
+  policies: List<Bought> = [],
   met: Set<Text> = Set(),  // The cases that this history has reached.
 }
 
@@ -224,6 +235,35 @@ fn Model.promise_if_due(edit self) {
   }
 }
 
+fn Model.sold(self) -> Bought? { @policies.first_where(it => it.cancelled_on is none) }
+
+// The amount that today's report shows, unless it's sold.
+fn Model.cents_to_pay(self) -> Int? {
+  if @holding(@today) is some(it) { it.cents } else { @cents(@today) }
+}
+
+fn Model.refusal_to_sell(self, agreed: Int) -> Text? {
+  if @sold() is not none { return "already_sold" }
+  if not @to_ask(@today).is_empty() { return "needs_answers" }
+  cents = @cents_to_pay() else return "declined"
+  if @holding(@today) is some(it) {
+    unrelied = @relevant(@today).filter(item => not it.relied_on.has(item.topic))
+    if unrelied.any(item => @factor(item, @today) == 0) { return "declined" }
+  }
+
+  if agreed != cents { return "price_changed" }
+  if @policies.size >= 100 { "too_many_policies" } else { none }
+}
+
+const line_fields: [Str] = ["question", "answer", "confirmed_on", "stale_on"]
+
+// Those fields of a saved answer's entry.
+fn Model.line(self, item: Item) -> Text {
+  said = @said[item.topic]
+  shown = if said.sent is :dates(dates) { Sent.dates(dates.sorted()) } else { said.sent }
+  "{item.topic.name} {shown.json().replace("\"", "")} {said.on} {later(said.on, item.life)}"
+}
+
 fn Sent.json(self) -> Text {
   match self {
     :word(text) | :text(text) => json.quote(text)
@@ -299,11 +339,19 @@ fn Model.draw_shown(edit self, edit rng: random.Rng, quote: Visit, items: [Item]
   (quote.having_seen(@tables[at].id), changed)
 }
 
+fn is_refused_as_sold(edit model: Model, reply: Reply) -> Bool {
+  if model.sold() is none { return false }
+  expect verdict(reply) == "409 already_sold"
+  model.met.add("changed once sold")
+  true
+}
+
 fn say_both(edit model: Model, edit rng: random.Rng, quote: Visit, items: [Item]) {
   answers = items.map(item => (item, model.draw_answer(edit rng, item)))
   fields = answers.map(((item, sent)) => "\"{item.topic.name}\":{sent.json()}")
   (sender, changed) = model.draw_shown(edit rng, quote, items)
   reply = sender.save("\{{fields.join(",")}}")
+  if is_refused_as_sold(edit model, reply) { return }
   if changed is some(at) {
     expect refusal(reply) == "409 question_changed answers.{items[at].topic.name}"
     return
@@ -317,6 +365,7 @@ fn say_both(edit model: Model, edit rng: random.Rng, quote: Visit, items: [Item]
 fn reconfirm_both(edit model: Model, edit rng: random.Rng, quote: Visit, items: [Item]) {
   (sender, changed) = model.draw_shown(edit rng, quote, items)
   reply = sender.reconfirm(items.map(item => item.topic.name))
+  if is_refused_as_sold(edit model, reply) { return }
   if changed is some(at) {
     expect refusal(reply) == "409 question_changed questions[{at}]"
     return
@@ -337,14 +386,80 @@ fn reconfirm_both(edit model: Model, edit rng: random.Rng, quote: Visit, items: 
 }
 
 fn renew_both(edit model: Model, quote: Visit) {
+  reply = quote.renew()
+  if is_refused_as_sold(edit model, reply) { return }
   is_held = model.holding(model.today) is not none
   has_price = is_held or model.cents(model.today) is not none
-  expect quote.renew().status() == if has_price { 200 } else { 409 }
+  expect reply.status() == if has_price { 200 } else { 409 }
   if has_price and not is_held {
     if model.promised is not none { model.met.add("renewed") }
     model.promised = none
     model.promise_if_due()
   }
+}
+
+fn buy_both(edit model: Model, edit rng: random.Rng, quote: Visit) {
+  (today, held) = (model.today, model.holding(model.today))
+  cents = (model.cents_to_pay() else 72_000) + [0, 0, 0, 0, 1, -1][rng.below(6)]
+  days_ahead = rng.below(33) - 1
+  reply = quote.buy(dollars(cents), "{later(today, days_ahead)}")
+  if not 0 <= days_ahead <= 30 {
+    expect refusal(reply) == "400 bad_request starts_on"
+    return
+  }
+
+  kind = if held is none { "current" } else { "guaranteed" }
+  if model.refusal_to_sell(cents) is some(code) {
+    expect verdict(reply) == "409 {code}"
+    model.met.add(if code == "declined" { "{kind} declined" } else { code })
+    return
+  }
+
+  relevant = model.relevant(today)
+  items = model.rates(today).items.filter(item => {
+    relevant.has(item) or held is some(it) and it.relied_on.has(item.topic)
+  })
+
+  bought = Bought {
+    id: reply.text_at("id"),
+    cents,
+    table_at: model.table_at(today),
+    on: today,
+    answers: items.map(item => model.line(item)),
+  }
+
+  expect reply.status() == 201 and reply.text_at("price_was") == kind
+  compare_policy(model, reply, bought)
+  model.met.add("sold as {kind}")
+  model.policies.push(bought)
+}
+
+fn cancel_both(edit model: Model, quote: Visit, at: Int) {
+  reply = quote.client.post("/policies/{model.policies[at].id}/cancel", "")
+  if model.policies[at].cancelled_on is none {
+    if later(model.policies[at].on, 13) < model.today {
+      expect verdict(reply) == "409 too_late"
+      model.met.add("too_late")
+      return
+    }
+
+    if model.policies[at].on < model.today { model.met.add("cancelled on a later day") }
+    model.policies[at].cancelled_on = model.today
+  }
+
+  compare_policy(model, reply, model.policies[at])
+}
+
+// Sometimes tries to buy the quote, or to cancel one of its last two policies.
+fn shop(edit model: Model, edit rng: random.Rng, quote: Visit) {
+  match rng.below(8) {
+    0 | 1 => buy_both(edit model, edit rng, quote)
+    2 if not model.policies.is_empty() =>
+      cancel_both(edit model, quote, max(model.policies.size - 1 - rng.below(2), 0))
+    else => return
+  }
+
+  compare(edit model, quote.show(), model.today)
 }
 
 fn publish_both(edit model: Model, edit rng: random.Rng, notice: Int) {
@@ -396,7 +511,33 @@ fn take_step(edit model: Model, edit quote: Visit, edit rng: random.Rng) {
   }
 }
 
+fn compare_policy(model: Model, reply: Reply, bought: Bought) {
+  expect reply.text_at("id") == bought.id and reply.json_at("amount") == dollars(bought.cents)
+  expect reply.text_at("rate_table") == model.tables[bought.table_at].id
+  expect reply.text_at("bought_on") == "{bought.on}"
+  expect reply.json_at("cancelled_on") == json.encode(bought.cancelled_on)
+  expect rows(reply, "answers", line_fields) == bought.answers
+}
+
 fn compare(edit model: Model, reply: Reply, on: Date) {
+  expect reply.json_at("guarantee")
+    == if model.promised is some(it) {
+      "\{\"amount\":{dollars(it.cents)},\"issued_on\":\"{it.from}\",\"expires_on\":\"{it.until}\","
+        + "\"relied_on\":{json.encode(it.relied_on.map(topic => topic.name))}}"
+    } else {
+      "null"
+    }
+
+  bought = model.sold() else return compare_unsold(edit model, reply, on)
+  expect reply.text_at("policy") == bought.id and price(reply) == "sold {dollars(bought.cents)}"
+  expect reply.text_at("rate_table") == model.tables[bought.table_at].id
+  expect rows(reply, "standing", line_fields) == bought.answers
+  expect asked(reply) == [] and reply.json_at("changed_by_time") == "[]"
+  expect reply.json_at("next_change") == "null"
+}
+
+fn compare_unsold(edit model: Model, reply: Reply, on: Date) {
+  expect reply.json_at("policy") == "null"
   expect reply.text_at("rate_table") == model.tables[model.table_at(on)].id
   expect price(reply) == model.price(on)
   expect asked(reply) == model.to_ask(on).map(item => {
@@ -412,25 +553,13 @@ fn compare(edit model: Model, reply: Reply, on: Date) {
   })
 
   relevant = model.relevant(on)
-  expect rows(reply, "standing", ["question", "answer", "confirmed_on", "stale_on"])
-    == relevant.filter(item => model.is_fresh(item, on)).map(item => {
-      said = model.said[item.topic]
-      shown = if said.sent is :dates(dates) { Sent.dates(dates.sorted()) } else { said.sent }
-      "{item.topic.name} {shown.json().replace("\"", "")} {said.on} {later(said.on, item.life)}"
-    })
+  expect rows(reply, "standing", line_fields)
+    == relevant.filter(item => model.is_fresh(item, on)).map(item => model.line(item))
 
   expect rows(reply, "changed_by_time", ["question", "was", "now"]) == relevant.filter_map(item => {
     (was, now) = (try model.amount(item, model.saved_on), try model.amount(item, on))
     if was == now { none } else { "{item.topic.name} {was} {now}" }
   })
-
-  expect reply.json_at("guarantee")
-    == if model.promised is some(it) {
-      "\{\"amount\":{dollars(it.cents)},\"issued_on\":\"{it.from}\",\"expires_on\":\"{it.until}\","
-        + "\"relied_on\":{json.encode(it.relied_on.map(topic => topic.name))}}"
-    } else {
-      "null"
-    }
 
   // The date is the first on which anything happens.
   if reply.json_at("next_change") == "null" {
@@ -465,9 +594,16 @@ fn run_history(seed: u64) -> Set<Text> {
   var model = Model { today, saved_on: today }, rng = random.new(seed)
   publish_both(edit model, edit rng, 0)
   var quote = start_quote(sign_up("ann"))
-  for _ in 0..150 {
+  var shopping = random.new(~seed)
+  for step in 0..200 {
     take_step(edit model, edit quote, edit rng)
     compare(edit model, quote.show(), model.today)
+    shop(edit model, edit shopping, quote)
+
+    // A policy that's kept for 14 days ends all change to its quote, so early ones go back at once.
+    if step < 150 and model.sold() is not none {
+      cancel_both(edit model, quote, model.policies.size - 1)
+    }
   }
 
   model.met
@@ -481,19 +617,26 @@ test "the server agrees with a plain model" (seed: u64) with scenarios {
 // If a change to how steps are drawn loses a case, try other seeds before you doubt the server.
 test "histories can reach each of the cases that matter" with scenarios {
   var met = Set<Text>()
-  for seed in [u64(9), 10, 38] { with_server(() => met.add_all(run_history(seed))) }
+  for seed in [u64(9), 10, 34, 38] { with_server(() => met.add_all(run_history(seed))) }
   expect met.keys().sorted() == [
+    "already_sold",
     "anniversary",
     "answer_goes_stale",
+    "cancelled on a later day",
     "chain",
     "changed once expired",
+    "changed once sold",
+    "current declined",
     "ended",
     "event_drops_out",
     "guarantee_expires",
+    "guaranteed declined",
     "maximum",
     "minimum",
+    "needs_answers",
     "new_rates",
     "owned up late",
+    "price_changed",
     "put back",
     "question changed",
     "reconfirmed once expired",
@@ -502,6 +645,9 @@ test "histories can reach each of the cases that matter" with scenarios {
     "same claims",
     "shown alike",
     "shown differently",
+    "sold as current",
+    "sold as guaranteed",
+    "too_late",
     "withdrawn",
   ]
 }

@@ -26,10 +26,14 @@ pub data Policy {
   answers: Answers,
 }
 
+pub fn Policy.can_cancel(self, today: Date) -> Bool {
+  @cancelled_on is none and time.days_between(@bought_on, today) < days_to_cancel
+}
+
 // Cancelling it again changes nothing, on any day.
 pub fn Policy.cancel(edit self, today: Date) {
   if @cancelled_on is not none { return }
-  if time.days_between(@bought_on, today) >= days_to_cancel {
+  if not @can_cancel(today) {
     fail error.conflict("the time to change your mind has passed", code: "too_late")
   }
 

@@ -6,6 +6,7 @@ import server/store
 import ./access
 import ./guarantee_rules { honors_guarantee, is_kept_or_fair }
 import ./policy { Policies }
+import ./policy_rules { is_fair_sale, is_kept_or_cancelled }
 import ./quote { Quote }
 import ./schedule { Schedule }
 
@@ -95,6 +96,35 @@ pub State is saved_state.Stored {
 
     kept_history_stands = tx.keeps_rule("rates aren't rewritten or backdated", history_stands)
     proved require kept_history_stands
+
+    by_buyer = policies.all_old_rows(before.policies, row => row.owner == tx.user_id)
+      and policies.all_new_values(before.policies, row => row.owner, id => id == tx.user_id)
+    tx.guard_rule("only its buyer makes or changes a policy", by_buyer)
+
+    sales_are_fair = policies.all_changes(before.policies, (_, was, now) => {
+      if was is not none { return true }
+      policy = access.read_policy(viewer, now else return true) else return false
+      stored = quotes.get(viewer.key(policy.quote)) else return false
+      quote = access.read_quote(viewer, stored) else return false
+      is_fair_sale(policy, quote, tables, today)
+        and policies.count_by(it => it.uncancelled, viewer.key(policy.quote)) == 1
+    })
+
+    tx.guard_rule("a policy is sold for an unsold quote, on today's terms", sales_are_fair)
+
+    policies_stand = policies.all_changes(before.policies, (_, was, now) => {
+      old_policy = access.read_policy(viewer, was else return true) else return false
+      policy = access.read_policy(viewer, now else return false) else return false
+      is_kept_or_cancelled(old_policy, policy, today)
+    })
+
+    tx.guard_rule("a policy never changes, except to be cancelled in time", policies_stand)
+
+    sold_quotes_stand = quotes.all_changes(before.quotes, (key, was, now) => {
+      was is none or now is none or policies.count_by(it => it.uncancelled, key) == 0
+    })
+
+    tx.guard_rule("a sold quote can be deleted, but not changed", sold_quotes_stand)
 
     tx.guard_rule(
       "an applicant's policies are within their quota",

@@ -3,8 +3,10 @@
 import time
 import ./answer { Value }
 import ./helpers { date, sample, usual_values }
+import ./policy { Policy }
 import ./quote { Guarantee }
 import ./rate_table { Name, RateTable }
+import ./sale { Order }
 import ./schedule { Published }
 
 // Returns whether the rules let `user_id` make this edit, starting from a State in which Ann has
@@ -241,4 +243,97 @@ test "a guarantee keeps the lists that it was given for, and no write alters the
   if each(true, false) { lists["claims"] = [date("2024-03-15"), date("2027-02-01")] }
   now = quote.with_guarantee(original(), Guarantee { ..given, lists })
   expect not may_replace(each(none, some(original())), now, "2027-03-01")
+}
+
+// Ann's quote "q", sold at its guaranteed price on 2027-03-10.
+fn bought() -> Policy {
+  today = date("2027-03-10")
+  order = Order { amount: 720.00, starts_on: today }
+  sale.sell(with_tables().schedule, "q", at_720(), "ann", order, today) catch _ {
+    panic("it can be sold")
+  }
+}
+
+fn cancelled(day: Str) -> Policy { Policy { ..bought(), cancelled_on: date(day) } }
+
+// Returns whether the rules allow this edit on this day, when Ann has that quote and these
+// policies, whose ids count from 0. Una is an underwriter.
+fn may_edit(user_id: Str, day: Str, policies: [Policy], make_edit: fn(edit State)) -> Bool {
+  var before = with_tables()
+  before.quotes.put(("ann", "q"), Private("ann", at_720()))
+  for at, policy in policies { before.policies.put("{at}", Private("ann", policy)) }
+  role = if user_id == "una" { underwriter_role } else { 0 }
+  var after = copy before, tx = saved_state.fake_tx(user_id, date(day).start_of_day(), role: role)
+  make_edit(edit after)
+  saved_state.run_rules(before, after, edit tx)
+  tx.broken_rule is none
+}
+
+fn may_sell(policy: Policy, day: Str = "2027-03-10", earlier: [Policy] = []) -> Bool {
+  may_edit("ann", day, earlier, state => state.policies.put("new", Private("ann", policy)))
+}
+
+fn may_become(was: Policy, now: Policy, day: Str) -> Bool {
+  may_edit("ann", day, [was], state => state.policies.put("0", Private("ann", now)))
+}
+
+test "only its buyer makes or changes a policy" {
+  (day, other) = ("2027-03-10", each("bo", "una"))
+  row = Private(each("ann", other), cancelled(day))
+  expect not may_edit(other, day, [bought()], state => state.policies.put("0", row))
+  expect not may_edit(other, day, [], state => state.policies.put("0", Private("ann", bought())))
+  expect not may_edit("ann", day, [bought()], state => {
+    state.policies.put("0", Private(other, bought()))
+  })
+}
+
+test "a policy is sold on today's terms" {
+  expect may_sell(bought())
+  for wrong in [
+    Policy { ..bought(), quote: "other" },
+    Policy { ..bought(), amount: 719.99 },
+    Policy { ..bought(), price_was: :current },
+    Policy { ..bought(), rate_table: "second" },
+    Policy { ..bought(), bought_on: date("2027-03-11") },
+    Policy { ..bought(), starts_on: date("2027-03-09"), ends_on: date("2028-03-09") },
+    Policy { ..bought(), ends_on: date("2028-03-11") },
+    Policy { ..bought(), answers: at_720().answers },
+    cancelled("2027-03-10"),
+  ] {
+    expect not may_sell(wrong)
+  }
+
+  // Her claims go stale on 2027-03-21.
+  later = Policy { ..bought(), starts_on: date("2027-03-25"), ends_on: date("2028-03-25") }
+  expect may_sell(Policy { ..later, bought_on: date("2027-03-20") }, "2027-03-20")
+  expect not may_sell(Policy { ..later, bought_on: date("2027-03-21") }, "2027-03-21")
+}
+
+test "a quote never has two uncancelled policies, nor an applicant over 100 in all" {
+  day = "2027-03-10"
+  expect not may_sell(bought(), day, [bought()])
+  expect may_sell(bought(), day, List.filled(99, cancelled(day)))
+  expect not may_sell(bought(), day, List.filled(100, cancelled(day)))
+}
+
+test "a policy never changes, except to be cancelled in time" {
+  day = "2027-03-23"
+  expect may_become(bought(), cancelled(day), day)
+  expect not may_become(bought(), cancelled("2027-03-24"), "2027-03-24")
+  expect not may_become(bought(), cancelled(day), "2027-03-24")
+  expect not may_become(bought(), Policy { ..cancelled(day), amount: 1.00 }, day)
+  expect not may_become(bought(), Policy { ..bought(), answers: Map() }, day)
+  expect not may_become(cancelled("2027-03-11"), each(bought(), cancelled(day)), day)
+
+  kept = each(bought(), cancelled(day))
+  expect not may_edit("ann", day, [kept], state => state.policies.remove("0"))
+}
+
+test "a sold quote can be deleted, but not changed" {
+  day = "2027-03-10"
+  key: (Text, Text) = ("ann", "q")
+  changed = Private("ann", quote.without_answer(at_720(), "plate"))
+  expect not may_edit("ann", day, [bought()], state => state.quotes.put(key, changed))
+  expect may_edit("ann", day, [cancelled(day)], state => state.quotes.put(key, changed))
+  expect may_edit("ann", day, [bought()], state => state.quotes.remove(key))
 }

@@ -35,6 +35,10 @@ def name(number):
     return f"{number:040}"
 
 
+def today():
+    return str(datetime.datetime.now(datetime.timezone.utc).date())
+
+
 def table(answer, matches):
     """Has 100 questions, each of which follows up the one before."""
     questions = [
@@ -44,7 +48,7 @@ def table(answer, matches):
     for at in range(1, 100):
         questions[at]["only_if"] = {"question": name(at - 1), "matches": matches}
     return {
-        "effective_from": str(datetime.datetime.now(datetime.timezone.utc).date()),
+        "effective_from": today(),
         "base_premium": 1000, "min_premium": 0.01, "max_premium": 1000000,
         "guarantee_days": 36500, "questions": questions,
     }
@@ -68,6 +72,16 @@ def complete_quote(applicant, shown, value, same_fact):
         assert report["price"] == {"status": "guaranteed", "amount": 1010.05}  # 1000 × 1.0001^100
         assert len(report["standing"]) == 100
     assert len(call(applicant, "GET", path + "?on=9999-12-31")["ask"]) == 100
+    return path
+
+
+def buy_and_cancel(applicant, path):
+    order = {"amount": 1010.05, "starts_on": today()}
+    policy = call(applicant, "POST", path + "/buy", order, 201)
+    assert len(policy["answers"]) == 100
+    assert call(applicant, "GET", f"/policies/{policy['id']}") == policy
+    assert call(applicant, "GET", path)["standing"] == policy["answers"]
+    assert call(applicant, "POST", f"/policies/{policy['id']}/cancel")["cancelled_on"]
 
 
 def main():
@@ -78,18 +92,30 @@ def main():
     choices = table({"type": "choice", "options": options}, {"one_of": list(options)})
     published = call(una, "POST", "/rate-tables", choices, 201)["id"]
     assert len(call(una, "GET", f"/rate-tables/{published}")["questions"]) == 100
-    complete_quote(ann, published, name(199), name(199))
+    buy_and_cancel(ann, complete_quote(ann, published, name(199), name(199)))
 
     bands = [{"from": at, "to": at, "factor": 1.0001} for at in range(200)]
     events = table({"type": "events", "months": 1200, "bands": bands}, {"range": {"from": 0}})
     published = call(una, "POST", "/rate-tables", events, 201)["id"]
     lists = [["2020-02-29"] * 49 + [too_old] for too_old in ["1900-01-01", "1900-01-02"]]
     with ThreadPoolExecutor(4) as pool:
-        list(pool.map(lambda _: complete_quote(ann, published, *lists), range(99)))
+        paths = list(pool.map(lambda _: complete_quote(ann, published, *lists), range(99)))
+        list(pool.map(lambda path: buy_and_cancel(ann, path), paths))
+
+    refused = call(ann, "POST", paths[0] + "/buy", {"amount": 1010.05, "starts_on": today()}, 409)
+    assert refused["error"] == "too_many_policies"
+    assert len(call(ann, "GET", "/policies?limit=200")["policies"]) == 100
+
+    # A second applicant's policies fill the longest page.
+    bob = call(None, "POST", "/join", {"name": "bob", "password": PASSWORD})["token"]
+    path = complete_quote(bob, published, *lists)
+    for _ in range(100):
+        buy_and_cancel(bob, path)
 
     call(ann, "POST", "/quotes", status=409)
     assert len(call(ann, "GET", "/quotes")["quotes"]) == 100
     call(ann, "DELETE", "/me", {"password": PASSWORD}, 204)
+    assert len(call(una, "GET", "/policies?limit=200")["policies"]) == 200
     print({route: f"{seconds * 1000:.0f} ms" for route, seconds in slowest.items()})
 
 

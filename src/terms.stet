@@ -5,6 +5,7 @@
 import big
 import time { Date }
 import ./answer { Answer, Value }
+import ./policy { Policy }
 import ./quote { Guarantee, Quote }
 import ./rate_table { Band, Kind, Name, Premium, Question, RateTable, Test }
 import ./report { AskReason, Price }
@@ -314,4 +315,85 @@ pub spec fn has_todays_offer(quote: Quote, tables: Schedule, today: Date) -> Boo
       none => premium_on(row.rates, quote.answers, today) is none
     }
   }
+}
+
+// Whether the table declines a relevant answer that the guarantee didn't rely on.
+pub spec fn declines_another_answer(
+  held: Guarantee,
+  questions: [Question],
+  answers: Answers,
+  day: Date,
+) -> Bool {
+  any at in 0..questions.size {
+    applies(questions, at, answers, day)
+      and not held.relied_on.has(questions[at].id)
+      and factor_of(questions[at], answers, day) == 0
+  }
+}
+
+// What the quote can be bought for in cents, or none if it can't be.
+pub spec fn cents_to_buy(quote: Quote, rates: RateTable, day: Date) -> Int? {
+  if needs_answers(rates.questions, quote.answers, day) { return none }
+  if quote.guarantee is some(held) and day < held.expires_on {
+    if declines_another_answer(held, rates.questions, quote.answers, day) { return none }
+    return held.price.units
+  }
+
+  premium_on(rates, quote.answers, day)
+}
+
+// Whether the answer at this position stands, or a guarantee that holds relied on it.
+pub spec fn goes_in_policy(questions: [Question], at: Int, quote: Quote, day: Date) -> Bool {
+  stands(questions, at, quote.answers, day)
+    or quote.guarantee is some(held)
+      and day < held.expires_on
+      and questions.get(at) is some(question)
+      and held.relied_on.has(question.id)
+}
+
+// Whether `kept` has those answers, just as they were saved, and no others.
+pub spec fn has_answers_sold_on(
+  kept: Answers,
+  questions: [Question],
+  quote: Quote,
+  day: Date,
+) -> Bool {
+  (every at in 0..questions.size {
+    if goes_in_policy(questions, at, quote, day) { kept.has(questions[at].id) }
+  })
+    and every id, answer in kept {
+      quote.answers.get(id) == some(answer) and any at in 0..questions.size {
+        questions[at].id == id and goes_in_policy(questions, at, quote, day)
+      }
+    }
+}
+
+pub spec fn is_a_year_after(end: Date, start: Date) -> Bool {
+  end.year == start.year + 1
+    and if start.month == 2 and start.day == 29 {
+      end.month == 3 and end.day == 1
+    } else {
+      end.month == start.month and end.day == start.day
+    }
+}
+
+// Whether this is what the quote is sold as today, by the table that it's judged by.
+pub spec fn is_sold_as(policy: Policy, quote: Quote, rates: RateTable, today: Date) -> Bool {
+  cents_to_buy(quote, rates, today) is some(cents)
+    and policy.amount.units == cents
+    and (policy.price_was is :guaranteed)
+      == (quote.guarantee is some(held) and today < held.expires_on)
+    and policy.bought_on == today
+    and is_a_year_after(policy.ends_on, policy.starts_on)
+    and policy.cancelled_on is none
+    and has_answers_sold_on(policy.answers, rates.questions, quote, today)
+}
+
+pub spec fn may_start(starts_on: Date, today: Date) -> Bool {
+  time.epoch_day(today) <= time.epoch_day(starts_on) <= time.epoch_day(today) + 30
+}
+
+// The day of purchase is the first of the 14.
+pub spec fn is_in_time_to_cancel(policy: Policy, today: Date) -> Bool {
+  time.epoch_day(today) <= time.epoch_day(policy.bought_on) + 13
 }

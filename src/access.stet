@@ -64,6 +64,10 @@ pub fn read_policy(viewer: Viewer, stored: Private<Policy>) -> Policy? {
 
 // A policy that the viewer may not see gets 404, as if it didn't exist.
 pub fn find_policy(state: State, viewer: Viewer, id: Str) -> Policy {
+  claim succeeds
+    == (state.policies.row(id) is some(stored)
+      and (stored.owner == viewer.reader.owner or viewer.is_underwriter))
+
   error.found(read_policy(viewer, error.found(state.policies.get(id))))
 }
 
@@ -94,8 +98,27 @@ pub fn list_policies<T: Owned>(
     .page(from, limit, (id, stored) => { some(to_item(id, try read_policy(viewer, stored))) })
 }
 
+// Whether the policy with this id is the viewer's, is for that quote, and isn't cancelled.
+pub spec fn is_sold_as(state: State, viewer: Viewer, quote_id: Str, id: Str) -> Bool {
+  state.policies.row(id) is some(stored)
+    and stored.read(viewer.reader) is some(policy)
+    and policy.quote == quote_id
+    and policy.cancelled_on is none
+}
+
+pub spec fn is_unsold(state: State, viewer: Viewer, quote_id: Str) -> Bool {
+  every id: Text { not is_sold_as(state, viewer, quote_id, id) }
+}
+
 // The uncancelled policy of one of the viewer's quotes, with its id.
 pub fn policy_for(state: State, viewer: Viewer, quote_id: Str) -> (Text, Policy)? {
+  claim match result {
+    some((id, policy)) => is_sold_as(state, viewer, quote_id, id)
+      and find_policy(state, viewer, id) returns found
+      and identical(found, policy)
+    none => is_unsold(state, viewer, quote_id)
+  }
+
   (id, stored) = try state.policies.find(it => it.uncancelled, viewer.key(quote_id))
   (id, stored.read(viewer.reader) else panic("it's indexed under its owner"))
 }

@@ -9,11 +9,13 @@ import server/verbs { Verbs }
 import ./access { Viewer }
 import ./paging { Paging }
 import ./policy { Policy, PriceWas }
+import ./policy_rules
 import ./rate_table { Premium }
 import ./report { Entry }
 import ./sale { Order }
 import ./schedule { Schedule }
 import ./state { database, max_policies_each, State }
+import ./terms
 
 pub fn add_routes(edit router: http.Router<Text>) {
   router.write("POST /quotes/:id/buy", buy)
@@ -96,6 +98,49 @@ pub fn buy_stored(
   order: Order,
   today: Date,
 ) -> Policy {
+  // The quote is left alone, and so is every policy that there was.
+  claim identical(state.quotes, old state.quotes) and identical(state.schedule, old state.schedule)
+  claim state.policies.differs_only_at(old state.policies, policy_id)
+  claim if fails { identical(state.policies, old state.policies) }
+
+  // The policy that's returned is the one that's stored, and is what the stored quote is sold as.
+  claim if succeeds {
+    (old state.policies).row(policy_id) is none
+      and identical(state.policies.row(policy_id), some(Private(viewer.applicant(), result)))
+      and access.find_quote(old state, viewer, quote_id) returns quote
+      and sale.sell(state.schedule, quote_id, quote, name, order, today) returns sold
+      and identical(result, sold)
+  }
+
+  // It's then the quote's only uncancelled policy.
+  claim if succeeds {
+    every id: Text {
+      access.is_sold_as(state, viewer, quote_id, id) == (id == policy_id)
+    }
+  }
+
+  // Nothing else stops a sale.
+  claim succeeds
+    == (terms.may_start(order.starts_on, today)
+      and access.find_quote(old state, viewer, quote_id) returns quote
+      and access.is_unsold(old state, viewer, quote_id)
+      and sale.sell(state.schedule, quote_id, quote, name, order, today) returns _
+      and (old state.policies).count_by(it => it.buyer, viewer.applicant()) < 100)
+
+  // So the checks on each write never refuse it.
+  claim if succeeds {
+    state.policies.row(policy_id) is some(row)
+      and access.read_policy(viewer, row) is some(policy)
+      and policy.quote == quote_id
+      and state.quotes.row(viewer.key(quote_id)) is some(stored)
+      and access.read_quote(viewer, stored) is some(quote)
+      and policy_rules.is_fair_sale(policy, quote, state.schedule, today)
+  }
+
+  claim if succeeds {
+    (old state.policies).count_by(it => it.uncancelled, viewer.key(quote_id)) == 0
+  }
+
   if not order.starts_in_range(today) {
     fail error.with_field(error.bad_request("must be from today to 30 days ahead"), "starts_on")
   }
@@ -106,6 +151,7 @@ pub fn buy_stored(
     fail error.conflict("you have too many policies", code: "too_many_policies")
   }
 
+  proof policy_rules.a_sale_is_fair(state.schedule, quote_id, quote, name, order, today)
   state.policies.insert(policy_id, Private(viewer.applicant(), policy))
   policy
 }
@@ -118,6 +164,31 @@ fn cancel(caller: SignedIn<Text>, request: Request, id: Str) -> Response {
 }
 
 pub fn cancel_stored(edit state: State, viewer: Viewer, id: Str, today: Date) -> Policy {
+  // The quote is left alone, so it stands as if this policy had never been sold.
+  claim identical(state.quotes, old state.quotes) and identical(state.schedule, old state.schedule)
+  claim state.policies.differs_only_at(old state.policies, id)
+
+  // Its buyer can cancel it in time, or again on any day, and nobody else can.
+  claim succeeds
+    == ((old state.policies).row(id)?.owner == some(viewer.applicant())
+      and access.find_policy(old state, viewer, id) returns was
+      and (was.cancelled_on is not none or terms.is_in_time_to_cancel(was, today)))
+
+  claim if succeeds {
+    access.find_policy(old state, viewer, id) returns was
+      and identical(result, Policy { ..was, cancelled_on: was.cancelled_on else today })
+      and identical(state.policies.row(id), some(Private(viewer.applicant(), result)))
+  }
+
+  // So the checks on each write never refuse it.
+  claim if succeeds {
+    (old state.policies).row(id) is some(old_row)
+      and access.read_policy(viewer, old_row) is some(was)
+      and state.policies.row(id) is some(row)
+      and access.read_policy(viewer, row) is some(now)
+      and policy_rules.is_kept_or_cancelled(was, now, today)
+  }
+
   var policy = access.find_own_policy(state, viewer, id)
   policy.cancel(today)
   state.policies.put(id, Private(viewer.applicant(), policy))

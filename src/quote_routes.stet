@@ -10,7 +10,7 @@ import ./desk { Change }
 import ./guarantee_rules
 import ./quote { Quote }
 import ./rate_table { Name }
-import ./report { Report }
+import ./report { Price, Report }
 import ./schedule
 import ./state { database, State }
 
@@ -65,6 +65,26 @@ fn show(caller: SignedIn<Text>, request: Request, id: Str, wanted: Wanted) -> Re
 }
 
 pub fn report_on(state: State, viewer: Viewer, id: Str, day: Date) -> Report {
+  // So what `desk.assess` claims holds for a quote that's unsold, or whose policies are cancelled.
+  claim if succeeds and access.is_unsold(state, viewer, id) {
+    access.find_quote(state, viewer, id) returns quote
+      and desk.assess(state.schedule, id, quote, day) returns report
+      and identical(result, report)
+      and result.policy is none
+  }
+
+  // On any day, a sold quote shows its policy's price and table, and asks nothing.
+  claim if succeeds and not access.is_unsold(state, viewer, id) {
+    result.policy is some(policy_id)
+      and access.is_sold_as(state, viewer, id, policy_id)
+      and access.find_policy(state, viewer, policy_id) returns policy
+      and result.price == Price { status: :sold, amount: policy.amount }
+      and result.rate_table == policy.rate_table
+      and result.ask.is_empty()
+      and result.changed_by_time.is_empty()
+      and result.next_change is none
+  }
+
   quote = access.find_quote(state, viewer, id)
   (policy_id, policy) =
     access.policy_for(state, viewer, id) else return desk.assess(state.schedule, id, quote, day)
@@ -114,9 +134,12 @@ pub fn change_stored(
   change: Change,
   today: Date,
 ) -> Report {
+  claim if succeeds { access.is_unsold(old state, viewer, id) }
+
   // These say what the proofs of `State.rules` need, and that reconfirming stores the same
   // guarantee.
   claim identical(state.schedule, old state.schedule)
+  claim identical(state.policies, old state.policies)
   claim state.quotes.differs_only_at(old state.quotes, viewer.key(id))
   claim if succeeds {
     (old state.quotes).row(viewer.key(id)) is some(old_row)

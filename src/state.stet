@@ -99,18 +99,22 @@ pub State is saved_state.Stored {
 
     by_buyer = policies.all_old_rows(before.policies, row => row.owner == tx.user_id)
       and policies.all_new_values(before.policies, row => row.owner, id => id == tx.user_id)
-    tx.guard_rule("only its buyer makes or changes a policy", by_buyer)
+    kept_by_buyer = tx.keeps_rule("only its buyer makes or changes a policy", by_buyer)
+    proved require kept_by_buyer
 
+    // The unique index refuses a write that sells one quote twice over.
     sales_are_fair = policies.all_changes(before.policies, (_, was, now) => {
       if was is not none { return true }
       policy = access.read_policy(viewer, now else return true) else return false
       stored = quotes.get(viewer.key(policy.quote)) else return false
       quote = access.read_quote(viewer, stored) else return false
       is_fair_sale(policy, quote, tables, today)
-        and policies.count_by(it => it.uncancelled, viewer.key(policy.quote)) == 1
+        and before.policies.count_by(it => it.uncancelled, viewer.key(policy.quote)) == 0
     })
 
-    tx.guard_rule("a policy is sold for an unsold quote, on today's terms", sales_are_fair)
+    kept_sales_are_fair =
+      tx.keeps_rule("a policy is sold for an unsold quote, on today's terms", sales_are_fair)
+    proved require kept_sales_are_fair
 
     policies_stand = policies.all_changes(before.policies, (_, was, now) => {
       old_policy = access.read_policy(viewer, was else return true) else return false
@@ -118,13 +122,17 @@ pub State is saved_state.Stored {
       is_kept_or_cancelled(old_policy, policy, today)
     })
 
-    tx.guard_rule("a policy never changes, except to be cancelled in time", policies_stand)
+    kept_policies_stand =
+      tx.keeps_rule("a policy never changes, except to be cancelled in time", policies_stand)
+    proved require kept_policies_stand
 
     sold_quotes_stand = quotes.all_changes(before.quotes, (key, was, now) => {
       was is none or now is none or policies.count_by(it => it.uncancelled, key) == 0
     })
 
-    tx.guard_rule("a sold quote can be deleted, but not changed", sold_quotes_stand)
+    kept_sold_quotes_stand =
+      tx.keeps_rule("a sold quote can be deleted, but not changed", sold_quotes_stand)
+    proved require kept_sold_quotes_stand
 
     tx.guard_rule(
       "an applicant's policies are within their quota",

@@ -312,6 +312,10 @@ test "a policy is sold on today's terms" {
 test "a quote never has two uncancelled policies, nor an applicant over 100 in all" {
   day = "2027-03-10"
   expect not may_sell(bought(), day, [bought()])
+  var policies: policy.Policies = store.Table()
+  policies.put("0", Private("ann", bought()))
+  expect policies.has_conflict("1", Private("ann", bought()))
+
   expect may_sell(bought(), day, List.filled(99, cancelled(day)))
   expect not may_sell(bought(), day, List.filled(100, cancelled(day)))
 }

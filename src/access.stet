@@ -99,7 +99,7 @@ pub fn list_policies<T: Owned>(
 }
 
 // Whether the policy with this id is the viewer's, is for that quote, and isn't cancelled.
-pub spec fn is_sold_as(state: State, viewer: Viewer, quote_id: Str, id: Str) -> Bool {
+pub spec fn is_policy_of(state: State, viewer: Viewer, quote_id: Str, id: Str) -> Bool {
   state.policies.row(id) is some(stored)
     and stored.read(viewer.reader) is some(policy)
     and policy.quote == quote_id
@@ -107,13 +107,13 @@ pub spec fn is_sold_as(state: State, viewer: Viewer, quote_id: Str, id: Str) -> 
 }
 
 pub spec fn is_unsold(state: State, viewer: Viewer, quote_id: Str) -> Bool {
-  every id: Text { not is_sold_as(state, viewer, quote_id, id) }
+  every id: Text { not is_policy_of(state, viewer, quote_id, id) }
 }
 
 // The uncancelled policy of one of the viewer's quotes, with its id.
 pub fn policy_for(state: State, viewer: Viewer, quote_id: Str) -> (Text, Policy)? {
   claim match result {
-    some((id, policy)) => is_sold_as(state, viewer, quote_id, id)
+    some((id, policy)) => is_policy_of(state, viewer, quote_id, id)
       and find_policy(state, viewer, id) returns found
       and identical(found, policy)
     none => is_unsold(state, viewer, quote_id)

@@ -115,7 +115,7 @@ pub fn buy_stored(
   // It's then the quote's only uncancelled policy.
   claim if succeeds {
     every id: Text {
-      access.is_sold_as(state, viewer, quote_id, id) == (id == policy_id)
+      access.is_policy_of(state, viewer, quote_id, id) == (id == policy_id)
     }
   }
 

@@ -66,17 +66,24 @@ fn show(caller: SignedIn<Text>, request: Request, id: Str, wanted: Wanted) -> Re
 
 pub fn report_on(state: State, viewer: Viewer, id: Str, day: Date) -> Report {
   // So what `desk.assess` claims holds for a quote that's unsold, or whose policies are cancelled.
-  claim if succeeds and access.is_unsold(state, viewer, id) {
+  claim if access.find_quote(state, viewer, id) returns quote
+      and access.is_unsold(state, viewer, id)
+      and desk.assess(state.schedule, id, quote, day) returns report {
+    succeeds and identical(result, report) and result.policy is none
+  }
+
+  claim if succeeds {
     access.find_quote(state, viewer, id) returns quote
-      and desk.assess(state.schedule, id, quote, day) returns report
-      and identical(result, report)
-      and result.policy is none
+      and (not access.is_unsold(state, viewer, id)
+        or desk.assess(state.schedule, id, quote, day) returns _)
   }
 
   // On any day, a sold quote shows its policy's price and table, and asks nothing.
-  claim if succeeds and not access.is_unsold(state, viewer, id) {
-    result.policy is some(policy_id)
-      and access.is_sold_as(state, viewer, id, policy_id)
+  claim if access.find_quote(state, viewer, id) returns _
+      and not access.is_unsold(state, viewer, id) {
+    succeeds
+      and result.policy is some(policy_id)
+      and access.is_policy_of(state, viewer, id, policy_id)
       and access.find_policy(state, viewer, policy_id) returns policy
       and result.price == Price { status: :sold, amount: policy.amount }
       and result.rate_table == policy.rate_table

@@ -68,8 +68,9 @@ None.
 - A sale is judged by the day of purchase, whenever cover starts. Under a guarantee, an answer that
   it didn't rely on matters only if its table declines it. Its factor can't take the price over the
   maximum, and nothing that time has done to a relied-on fact stops the sale.
-- An `amount` that no price could be, such as 0 or a fraction of a cent, is a bad field. A bad field
-  gets 400 before any 409, even on a quote that's sold.
+- An `amount` that no price could be, such as 0 or a fraction of a cent, is a bad field. A purchase
+  with a bad field gets 400 before any 409, and so does any body that can't be read, even on a quote
+  that's sold.
 - Buying and cancelling leave the quote's answers, guarantee and `saved_on` alone.
 - A quote stays sold until its policy is cancelled, even after `ends_on`.
 - A policy can be cancelled for 14 days, counting the day of purchase, even once its cover has

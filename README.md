@@ -3,7 +3,8 @@
 An HTTP service that decides how much of a saved car insurance quote still stands. Underwriters
 publish dated rate tables, and applicants save and reconfirm their answers. Whenever someone comes
 back, it tells them the questions to answer again, the price that applies and the next date on which
-that could change. NOTES.md has the rules, and the choices made where SPEC.md is silent.
+that could change. An applicant who likes their price can buy it as a policy. NOTES.md has the
+rules, and the choices made where SPEC.md is silent.
 
 ## Running it
 
@@ -33,29 +34,38 @@ Those two variables create an underwriter's account, once for each name. It list
     curl -s $quote/reconfirm --oauth2-bearer $ann \
       --json '{"rate_table": "'$shown'", "questions": ["claims"]}'
 
+    # Buy it, with cover from today, and read the policy back.
+    policy=$api/policies/$(curl -s $quote/buy --oauth2-bearer $ann \
+      --json '{"amount": 720.00, "starts_on": "'$(date -u +%F)'"}' | field id)
+    curl -s $policy --oauth2-bearer $ann
+
 ## Routes
 
 | Route | What it does |
 |-|-|
-| `POST /join`, `/login`, `/logout`, `DELETE /me` | Accounts. Deleting one deletes its quotes |
+| `POST /join`, `/login`, `/logout`, `DELETE /me` | Accounts. Deleting one deletes its quotes, but not its policies |
 | `POST /quotes` | Starts an empty quote |
-| `GET /quotes`, `DELETE /quotes/:id` | Lists or deletes your quotes |
+| `GET /quotes`, `DELETE /quotes/:id` | Lists or deletes your quotes. A deleted one's policies stay |
 | `GET /quotes/:id` | Reports how it stands today, or with `?on=DATE` on a later day |
 | `POST /quotes/:id/answers` | Saves any number of answers, all or none |
 | `POST /quotes/:id/reconfirm` | Says that some answers are still true, all or none |
 | `POST /quotes/:id/guarantee` | Guarantees today's price, unless a guarantee still holds |
+| `POST /quotes/:id/buy` | Buys it as a policy |
+| `GET /policies`, `GET /policies/:id` | Lists yours, or everyone's for an underwriter, paged as rate tables are, or shows one |
+| `POST /policies/:id/cancel` | Cancels a policy of yours within 14 days, counting the day of purchase |
 | `POST /rate-tables` | Publishes a table. This and the next two rows are for underwriters |
 | `GET /rate-tables`, `GET /rate-tables/:id` | Lists them, newest first (`?limit=`, and `?from=` a reply's `next`), or shows one |
 | `POST /rate-tables/:id/withdraw` | Withdraws a table whose date hasn't come |
 
-Reading or posting to a quote returns its report:
+Reading a quote, or posting anything to it but a purchase, returns its report:
 
 | Field | What it says |
 |-|-|
 | `rate_table` | The id of the table that puts its questions |
+| `policy` | The id of its uncancelled policy, or null |
 | `ask` | The questions to put, each with its `reason`: `unanswered`, `stale` or `question_changed` |
 | `standing` | The relevant answers that still stand, each with the date that it's `stale_on` |
-| `price` | The `amount`, and a `status`: `guaranteed`, `current`, `needs_answers` or `declined` |
+| `price` | The `amount`, and a `status`: `guaranteed`, `current`, `needs_answers`, `declined` or `sold` |
 | `guarantee` | Its `amount`, `issued_on`, `expires_on` and the answers that it `relied_on`, even once expired |
 | `next_change` | The date (`on`) when the price could next change, and each reason's `cause`: `guarantee_expires`, `new_rates`, `answer_goes_stale`, `anniversary` or `event_drops_out` |
 | `changed_by_time` | Each age or count of claims that has changed since the last save |
@@ -67,6 +77,37 @@ the quote and put the question again. An id that no table has gets 400 `unknown_
 
 The field is optional, but **without it an answer is taken to be for the question as it's put when
 the answer arrives,** which may not be the one that was shown.
+
+## Policies
+
+To buy a quote, send the `amount` that the applicant agreed to, and a `starts_on` from today to 30
+days ahead. The first of these that applies gets 409, and nothing is saved:
+
+| Code | When |
+|-|-|
+| `already_sold` | The quote has a policy that isn't cancelled |
+| `needs_answers` | Today's report has something to ask, even under a guarantee |
+| `declined` | The price is declined, or a guarantee holds and its table declines a relevant answer that it didn't rely on |
+| `price_changed` | `amount` isn't the report's price to the cent |
+| `too_many_policies` | The applicant has 100, counting cancelled ones |
+
+Otherwise the reply is 201 with the policy:
+
+| Field | What it says |
+|-|-|
+| `id`, `quote`, `applicant` | Its id, its quote's, and the name of the buyer's account |
+| `amount`, `price_was`, `rate_table` | The price, whether that was `guaranteed` or `current`, and the report's table |
+| `bought_on`, `starts_on`, `ends_on`, `cancelled_on` | `ends_on` is the first day without cover, a year after the start, or March 1 for February 29 |
+| `answers` | The report's `standing`, and any other answer that a guarantee which held had relied on, in the table's order. A list of policies leaves these out |
+
+While a quote is sold, its report has the policy's amount and table on any day, with the policy's
+answers as `standing`, nothing to ask and no next change. Saving, reconfirming and asking for a
+guarantee get 409 `already_sold`. Once the policy is cancelled, the quote stands as if it had never
+been sold, and can be bought again.
+
+Cancelling after the 14 days gets 409 `too_late`, and cancelling again changes nothing. Anyone but
+the buyer and the underwriters gets 404 for a policy, and an underwriter gets 403 for cancelling
+someone else's.
 
 ## Rate tables
 
@@ -86,10 +127,10 @@ answers, so give it a new id if a new prompt changes what it means.
 
 ## What's proved and what's tested
 
-The numbers are those of the rules in NOTES.md. The claims are stated in the terms of src/terms.stet,
-which work out ages, relevance and prices apart from the code.
+The numbers are those of the rules in NOTES.md. The claims are stated in the terms of
+src/terms.stet, which work out ages, relevance and prices apart from the code.
 
-**Proved of a report,** for any tables, answers and day:
+**Proved of the report on an unsold quote,** for any tables, answers and day:
 - Until a guarantee expires, the report gives its price, whatever has been published since and
   however old the answers are (1).
 - `ask` lists exactly the relevant questions that have no fresh answer that fits them, in order and
@@ -102,8 +143,9 @@ which work out ages, relevance and prices apart from the code.
   `rate_table` is the id of the one that does.
 - Left alone, a price stays the same until `next_change`, whichever tables are scheduled, and that
   date is in the future (5).
-- The reply or refusal to reading or posting to a quote doesn't depend on anyone else's quotes, and a
-  stored quote can be opened only for its owner (7).
+- Sold or not, the reply or refusal to reading a quote, saving, reconfirming or asking for a
+  guarantee doesn't depend on anyone else's quotes, and a stored quote can be opened only for its
+  owner (7).
 
 **Proved of a request** that saves answers, reconfirms them or asks for a guarantee:
 - A guarantee that holds stays exactly as it was unless a fact that it relied on changes, and any
@@ -116,8 +158,8 @@ which work out ages, relevance and prices apart from the code.
   this refuses nothing else.
 - Reconfirming leaves a guarantee exactly as it was, even one that has expired (2).
 - A quote that's left with no guarantee gets one exactly when it has a price. That's for the day's
-  price, from the table in force, for that table's number of days. It relies on the answers that went
-  into the price and no others, and those are enough to decide the price.
+  price, from the table in force, for that table's number of days. It relies on the answers that
+  went into the price and no others, and those are enough to decide the price.
 - The answers that it names are dated today, and the others are left alone. The step that saves
   accepts answers whenever each can be read for its question, and keeps what was read. The step that
   reconfirms accepts them whenever each still fits, and changes no value.
@@ -125,6 +167,22 @@ which work out ages, relevance and prices apart from the code.
   question no longer looks back to when it was last confirmed (3). A list is never taken to cover a
   day that its questions didn't (4).
 - Those dates and that guarantee are what's stored, and the reply is the report on the stored quote.
+
+**Proved of buying and cancelling:**
+- A policy is sold for the amount that was sent, which is the price in that day's report, under that
+  report's table, and only if the report asks nothing (12).
+- A purchase is accepted exactly when the start is in range, the quote is the caller's, has a table
+  to be judged by, and none of the five refusals applies. The policy that's stored is then the
+  quote's only uncancelled one (13).
+- It has the right dates, and exactly the answers that stand or that a guarantee which holds relied
+  on, as they were saved.
+- Cancelling is accepted exactly when the buyer does it in time, or does it again. It sets
+  `cancelled_on` to today the first time, and changes nothing else (13).
+- Neither changes any quote, or any other policy. A quote whose policies are all cancelled is
+  reported as an unsold one is.
+- On any day, a sold quote's report has its policy's id, amount and table, with nothing to ask,
+  nothing changed by time and no next change. No save, reconfirmation or renewal of it is accepted.
+- A stored policy can be opened only for its buyer or an underwriter, and can be for either (14).
 
 **Proved of every route, and checked again on each write:**
 - Only its owner changes a quote (7). Only underwriters change the tables, and no table is removed,
@@ -135,32 +193,41 @@ which work out ages, relevance and prices apart from the code.
   went into that price, and keeps the lists among them.
 - A write that changes such a fact, or removes its answer, can't keep a guarantee that holds. It can
   only leave none, or the one that the new answers would be given today (9, 10).
+- A new policy belongs to whoever made the write, and is just what one of their unsold quotes would
+  be sold as today (12). A sold quote can be deleted, but not changed.
+- No policy is removed or altered, except that its buyer may mark it cancelled today, once, and in
+  time (13).
 
-The limit of 100 quotes is only checked on each write. The check on a write can't see the request,
-so it doesn't know whether a renewal was asked for, or which table was shown (8, 11). Today's routes
-get both right, by the claims about a request, but a new route would have to use the same code.
+The limits of 100 quotes and 100 policies are checked on each write, and not proved of every route.
+So is that one write doesn't sell a quote twice over. The check on a write can't see the request, so
+it doesn't know whether a renewal was asked for, which table was shown, or what price was agreed to
+(8, 11, 12). Today's routes get those right, by the claims about a request, but a new route would
+have to use the same code.
 
 **Where the proofs stop.** They cover calls that don't panic, and take the store's word for what its
 tables do and for later ids sorting later. They trust sign-in to find the right user and role, and
 each handler to pass on the request's own caller, id, body and date. They trust the server's clock:
 if it's set back, an expired guarantee holds again, even if its facts have changed since it expired,
-and a table that had started can be withdrawn. And they take the client's word for which table was
-shown. An answer that's already saved carries over to a question that's later reworded.
+a table that had started can be withdrawn, and a policy's 14 days can come round again. And they
+take the client's word for which table was shown. An answer that's already saved carries over to a
+question that's later reworded.
 
 **Only tested:**
-- Reading answers and tables from JSON, and writing a report as JSON.
+- Reading answers and tables from JSON, and writing a report or a policy as JSON.
 - The rest of a report: `guarantee`, `changed_by_time`, and each entry's answer, dates and format.
+- The entries in a policy's `answers` and a sold quote's `standing`, its `applicant`, and the order
+  and pages of the list of policies.
 - The status, code and `field` of a refusal, and which comes first if there are several.
 - That a guarantee from an earlier release takes the saved lists as its originals.
 - That something does happen on the date of `next_change`, and its reasons. The price may well stay
   the same, as after a birthday within a band.
 - That asking for a guarantee is accepted once the last has expired and there's a price, and that
   publishing and withdrawing a table are accepted when they should be.
-- That the other routes, such as the list of quotes, tell nothing of anyone else's, and that only
+- That the other routes, such as buying and the lists, tell nothing of anyone else's, and that only
   underwriters read the tables. Timing isn't covered.
 - That what was saved stays saved (7), with racing callers, crashes and disk faults.
 
-The whole server is also compared with a plain model, on generated tables and histories. Those change
-questions and life spans, chain follow-ups, reach the premium's limits, withdraw tables, name old
-ones, own up to claims late and look ahead. A script runs it at the largest sizes that the limits
-allow.
+The whole server is also compared with a plain model, on generated tables and histories. Those
+change questions and life spans, chain follow-ups, reach the premium's limits, withdraw tables, name
+old ones, own up to claims late, look ahead, buy and cancel. A script runs it at the largest sizes
+that the limits allow.

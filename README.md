@@ -198,11 +198,11 @@ src/terms.stet, which work out ages, relevance and prices apart from the code.
 - No policy is removed or altered, except that its buyer may mark it cancelled today, once, and in
   time (13).
 
-The limits of 100 quotes and 100 policies are checked on each write, and not proved of every route.
-So is that one write doesn't sell a quote twice over. The check on a write can't see the request, so
-it doesn't know whether a renewal was asked for, which table was shown, or what price was agreed to
-(8, 11, 12). Today's routes get those right, by the claims about a request, but a new route would
-have to use the same code.
+Three things are checked on each write, and not proved of every route: the limits of 100 quotes and
+100 policies, and that one write doesn't sell a quote twice over. The check on a write can't see the
+request, so it doesn't know whether a renewal was asked for, which table was shown, or what price
+was agreed to (8, 11, 12). Today's routes get those right, by the claims about a request, but a new
+route would have to use the same code.
 
 **Where the proofs stop.** They cover calls that don't panic, and take the store's word for what its
 tables do and for later ids sorting later. They trust sign-in to find the right user and role, and

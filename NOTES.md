@@ -1,7 +1,10 @@
 # Notes
 
 ## Open questions about the spec
-None.
+- Should `next_change` give a birthday or a dropped claim that keeps its own factor, but changes the
+  price by bringing in or taking away a follow-up question? The ticket on birthdays passes it over,
+  which would break rule 5. So it's given, but only if the price does change that day, and there's
+  no other reason to give that date.
 
 ## What must always hold
 1. My guaranteed price holds to the cent until it expires, unless I change a fact that it relied on.
@@ -24,6 +27,8 @@ None.
 13. What I bought never changes or disappears, except to be marked cancelled by me in time, and a
     quote never has two uncancelled policies.
 14. Only I and the underwriters can see my policy.
+15. Unless my price is guaranteed or my quote is sold, a birthday or a dropped claim that changes one
+    of my factors is never passed over in `next_change`.
 
 ## Other rules
 - Days are UTC days. `stale_on`, `expires_on` and `ends_on` are the first day that isn't covered.
@@ -58,8 +63,11 @@ None.
   those months cover the time since it was last confirmed. Otherwise, or if the list is
   different, it goes back only as far as it was last asked for.
 - Nobody is declined until there's nothing left to ask them.
-- `next_change` counts every birthday, even within a band. A table that's published afterward can
-  change an unguaranteed price sooner.
+- `next_change` passes over a birthday or a dropped claim that leaves its answer's factor alone,
+  unless rule 5 needs it. It counts the answers that are relevant on the report's day, even if they
+  won't be by then. One that becomes relevant later counts when its factor changes, and its going
+  stale counts only if rule 5 needs that.
+- A table that's published after a report can change an unguaranteed price before its `next_change`.
 - Looking ahead uses the tables that are scheduled, so an applicant can see a coming price.
 - A table takes effect today or later. Of two for one date, the later one published wins, which is
   how a mistake is corrected. A quote can't be started until one is in force.

@@ -1,7 +1,7 @@
 // One saved answer, and what it amounts to on a given day.
 import time { Date }
 import ./calendar { is_before, months_after, whole_months }
-import ./rate_table { Amount, Kind, Months, Name, Question }
+import ./rate_table { Amount, Kind, Months, Name, Question, Range }
 import ./terms
 
 // What an applicant said. Dates are kept in order, so that the same ones always compare equal.
@@ -70,12 +70,25 @@ pub fn Answer.fact_on(self, kind: Kind, day: Date) -> Fact? {
   }
 }
 
-// The first day after `day` on which time alone changes the fact, if there is one.
-pub fn Answer.fact_changes_on(self, kind: Kind, day: Date) -> Date? {
+pub fn Answer.is_in(self, range: Range, kind: Kind, day: Date) -> Bool {
+  @fact_on(kind, day) is some(:amount(amount)) and range.has(amount)
+}
+
+// Nobody gets older than this before the calendar ends.
+const max_years = 9999
+
+// The first day after `day` on which time alone could take the fact into or out of one of these
+// ranges. That's any day on which an event drops out, but an age goes straight to the next edge,
+// which may be thousands of years away.
+pub fn Answer.next_crossing(self, kind: Kind, ranges: [Range], day: Date) -> Date? {
   claim is_before(day, result)
 
   match (kind, @value) {
-    (:years_since(_), :date(start)) => months_after(start, (whole_years(start, day) + 1) * 12)
+    (:years_since(_), :date(start)) => {
+      age = whole_years(start, day)
+      edge = try ranges.filter_map(range => range.edge_above(age)).min()
+      if edge > max_years { none } else { months_after(start, edge * 12) }
+    }
     (:events(recent), :dates(events)) => {
       oldest = try events.filter(event => is_recent(event, recent.months, day)).min()
       months_after(oldest, recent.months)
@@ -111,9 +124,17 @@ pub fn Answer.stale_on(self, question: Question) -> Date? {
   @confirmed_on.plus_days(question.life_days)
 }
 
-pub proof fn fact_holds_until_it_changes(saved: Answer, kind: Kind, day: Date, later: Date) {
-  require day <= later, is_before(later, saved.fact_changes_on(kind, day))
-  claim saved.fact_on(kind, later) == saved.fact_on(kind, day)
+pub proof fn stays_until_it_crosses(
+  saved: Answer,
+  kind: Kind,
+  ranges: [Range],
+  day: Date,
+  later: Date,
+) {
+  require day <= later, is_before(later, saved.next_crossing(kind, ranges, day))
+  claim every range in ranges {
+    saved.is_in(range, kind, later) == saved.is_in(range, kind, day)
+  }
 }
 
 pub proof fn stale_from_its_date(saved: Answer, question: Question, day: Date) {

@@ -1,9 +1,10 @@
 // Finds the next date on which a quote's price could change if nobody does anything.
 import time { Date }
-import ./answer
+import ./answer { Answer }
 import ./calendar { is_before }
+import ./pricing
 import ./quote { Quote }
-import ./rate_table { Name, Question, RateTable }
+import ./rate_table { Factor, Kind, Name, Question, Range, RateTable }
 import ./report
 import ./review { Answers }
 import ./terms
@@ -50,19 +51,27 @@ fn changes_to_relevant(questions: [Question], answers: Answers, day: Date) -> Li
   claim every change in result { day < change.on }
   claim every at, status in review.statuses(questions, answers, day) {
     status is :irrelevant
-      or every change in changes_to(questions[at], answers, day) { result.has(change) }
+      or every change in changes_to(questions[at], questions, answers, day) { result.has(change) }
   }
 
   var changes = List<Upcoming>()
   for at, status in review.statuses(questions, answers, day) {
-    if status is not :irrelevant { changes.append(changes_to(questions[at], answers, day)) }
+    if status is not :irrelevant {
+      changes.append(changes_to(questions[at], questions, answers, day))
+    }
   }
 
   changes
 }
 
-// The next day on which a question's answer goes stale, and the next on which its fact changes.
-fn changes_to(question: Question, answers: Answers, day: Date) -> List<Upcoming> {
+// The next day on which a question's answer goes stale, and the next on which its factor changes or
+// a follow-up comes or goes.
+fn changes_to(
+  question: Question,
+  questions: [Question],
+  answers: Answers,
+  day: Date,
+) -> List<Upcoming> {
   var changes = List<Upcoming>()
   saved = answers.get(question.id) else return changes
   if saved.fact_on(question.answer, day) is none { return changes }
@@ -74,12 +83,56 @@ fn changes_to(question: Question, answers: Answers, day: Date) -> List<Upcoming>
     })
   }
 
-  if saved.fact_changes_on(question.answer, day) is some(on) {
+  var days = crossings(saved, question.answer, follow_up_ranges(question, questions), day)
+  if factor_changes_on(saved, question.answer, day) is some(on) { days.push(on) }
+  if days.min() is some(on) {
     cause: Cause = if question.answer is :events(_) { :event_drops_out } else { :anniversary }
     changes.push(Upcoming { on, reason: Reason { cause, question: question.id } })
   }
 
   changes
+}
+
+// The first day after `day` on which the answer gets another factor. Being in no band counts as
+// one.
+fn factor_changes_on(saved: Answer, kind: Kind, day: Date) -> Date? {
+  ranges = kind.bands().map(band => band.range())
+  factor = factor_on(saved, kind, day)
+  var from = day
+  loop {
+    from = try saved.next_crossing(kind, ranges, from)
+    if factor_on(saved, kind, from) != factor { return from }
+  }
+}
+
+fn factor_on(saved: Answer, kind: Kind, day: Date) -> Factor? {
+  pricing.factor_for(kind, try saved.fact_on(kind, day))
+}
+
+// The amounts for which each of this question's follow-ups applies.
+fn follow_up_ranges(question: Question, questions: [Question]) -> List<Range> {
+  questions.filter_map(other => {
+    condition = try other.only_if
+    if condition.question == question.id and condition.matches is :range(range) {
+      range
+    } else {
+      none
+    }
+  })
+}
+
+// Each day after `day` on which the answer enters or leaves one of these ranges.
+fn crossings(saved: Answer, kind: Kind, ranges: [Range], day: Date) -> List<Date> {
+  var days = List<Date>(), from = day
+  while saved.next_crossing(kind, ranges, from) is some(on) {
+    if ranges.any(range => saved.is_in(range, kind, on) != saved.is_in(range, kind, from)) {
+      days.push(on)
+    }
+
+    from = on
+  }
+
+  days
 }
 
 // Left alone under the same table, a quote keeps its price on every day before the date that's
@@ -108,7 +161,7 @@ pub proof fn price_holds_until_next_change(
         or status == review.status_if_relevant(rates.questions[at], quote.answers, later)
     } by {
       if status is not :irrelevant {
-        status_holds_until_a_change(rates.questions[at], quote.answers, day, later)
+        status_holds_until_a_change(rates.questions[at], rates.questions, quote.answers, day, later)
       }
     }
 
@@ -145,13 +198,19 @@ proof fn same_premium(rates: RateTable, answers: Answers, day: Date, later: Date
     == terms.factors(rates.questions, answers, day)
 }
 
-proof fn status_holds_until_a_change(question: Question, answers: Answers, day: Date, later: Date) {
-  require day <= later, every change in changes_to(question, answers, day) { later < change.on }
+proof fn status_holds_until_a_change(
+  question: Question,
+  questions: [Question],
+  answers: Answers,
+  day: Date,
+  later: Date,
+) {
+  require day <= later,
+    every change in changes_to(question, questions, answers, day) { later < change.on }
   claim review.status_if_relevant(question, answers, later)
     == review.status_if_relevant(question, answers, day)
 
   if answers.get(question.id) is some(saved) and saved.fact_on(question.answer, day) is not none {
-    answer.fact_holds_until_it_changes(saved, question.answer, day, later)
     answer.stale_from_its_date(saved, question, day)
   }
 }

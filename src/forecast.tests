@@ -2,8 +2,12 @@ import ./answer { Value }
 import ./helpers { date, sample, usual_values }
 
 // The next change to a quote that was answered on 2027-03-01, and has no guarantee.
-fn next(overrides: [(Name, Value)], day: Str, new_rates_on: Date? = none) -> Text {
-  rates = sample()
+fn next(
+  overrides: [(Name, Value)],
+  day: Str,
+  new_rates_on: Date? = none,
+  rates: RateTable = sample(),
+) -> Text {
   var quote = Quote(date("2027-03-01"))
   for id, value in usual_values(overrides) {
     quote.save(rates.question(id) else panic("there's no such question"), value, date("2027-03-01"))
@@ -15,10 +19,15 @@ fn next(overrides: [(Name, Value)], day: Str, new_rates_on: Date? = none) -> Tex
 }
 
 test "the next change is the earliest of a birthday, a claim dropping out and an answer going stale" {
-  claims: Value = :dates([date("2020-01-01"), date("2024-03-15"), date("2026-01-01")])
+  claims: Value = :dates([date("2020-01-01"), date("2024-03-15")])
   expect next([("claims", claims)], "2027-03-09") == "2027-03-10 anniversary:born"
   expect next([("claims", claims)], "2027-03-10") == "2027-03-15 event_drops_out:claims"
   expect next([("claims", claims)], "2027-03-15") == "2027-03-21 answer_goes_stale:claims"
+}
+
+test "a claim that drops out within a band is passed over" {
+  claims: Value = :dates([date("2020-01-01"), date("2024-03-15"), date("2026-01-01")])
+  expect next([("claims", claims)], "2027-03-10") == "2027-03-21 answer_goes_stale:claims"
 }
 
 test "every reason for that date is given" {
@@ -31,6 +40,14 @@ test "an irrelevant answer going stale isn't a change" {
 }
 
 test "at the end of the calendar, nothing is left to change" {
-  expect next([], "9999-03-09") == "9999-03-10 anniversary:born"
-  expect next([], "9999-03-10") == "never"
+  rates = sample([(`"from": 70, "factor"`, `"from": 70, "to": 7996, "factor"`)])
+  expect next([], "9999-03-09", rates: rates) == "9999-03-10 anniversary:born"
+  expect next([], "9999-03-10", rates: rates) == "never"
+  expect next([], "9999-03-09") == "never"
+}
+
+test "a band that ends after the year 9999 never does" {
+  last = each(7997, 9998, 9999, 1_000_000_000)
+  rates = sample([(`"from": 70, "factor"`, "\"from\": 70, \"to\": {last}, \"factor\"")])
+  expect next([], "2080-01-01", rates: rates) == "never"
 }

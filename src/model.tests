@@ -7,7 +7,8 @@ import server/scenarios { Reply, day, move_clock }
 import ./helpers { date }
 import ./model_rates { Item, Rates, Sort, Topic, dollars, draw_rates }
 import ./scenes {
-  Visit, asked, price, refusal, rows, sign_up, start_quote, underwriter, verdict, with_server,
+  Visit, asked, next_change, price, refusal, rows, sign_up, start_quote, underwriter, verdict,
+  with_server,
 }
 
 type Sent = word(Text) | number(Int) | date(Date) | dates(List<Date>) | text(Text)
@@ -160,22 +161,69 @@ fn Model.price(self, on: Date) -> Text {
   if @to_ask(on).is_empty() { "declined null" } else { "needs_answers null" }
 }
 
-// What happens between two days that could change the price. None of it can be undone by time.
-fn Model.causes(self, on: Date, until: Date) -> List<Text> {
-  if @holding(on) is some(it) {
-    return if it.until <= until { ["guarantee_expires"] } else { [] }
-  }
+// Each day after `on` on which anything at all happens, in order. No drawn band or follow-up tells
+// ages over 100 apart.
+fn Model.eventful_days(self, on: Date) -> List<Date> {
+  var days = @tables.map(filed => filed.rates.from)
+  for item in @rates(on).items {
+    said = @answer(item) else continue
+    days.push(later(said.on, item.life))
+    if said.sent is :date(born) {
+      days.append(List.filled_by(101, age => months_on(born, 12 * age)))
+    }
 
-  var causes = List<Text>()
-  if @table_at(on) != @table_at(until) { causes.push("new_rates") }
-  for item in @relevant(on) {
-    if @is_fresh(item, on) != @is_fresh(item, until) { causes.push("answer_goes_stale") }
-    if @amount(item, on) != @amount(item, until) {
-      causes.push(if item.sort is :events(_, _) { "event_drops_out" } else { "anniversary" })
+    if said.sent is :dates(dates) {
+      days.append(dates.map(made => months_on(made, item.sort.months())))
     }
   }
 
-  causes
+  Set.of(days.filter(next => on < next)).keys().sorted()
+}
+
+// The first day on which that many whole months have passed.
+fn months_on(start: Date, months: Int) -> Date {
+  end = start.plus_months(months) else panic("that's too late")
+  if start.months_until(end) < months { later(end, 1) } else { end }
+}
+
+fn Item.aging(self) -> Text {
+  "{if @sort is :events(_, _) { "event_drops_out" } else { "anniversary" }} {@topic.name}"
+}
+
+fn Model.changes_factor(self, item: Item, eve: Date, next: Date) -> Bool {
+  @answer(item) is not none and @factor(item, eve) != @factor(item, next)
+}
+
+fn Model.moves_follow_up(self, item: Item, eve: Date, next: Date) -> Bool {
+  (some(was), some(now)) = (@amount(item, eve), @amount(item, next)) else return false
+  @rates(eve).items.any(other => {
+    other.gate is :between(topic, from, to)
+      and topic == item.topic
+      and (from <= was <= to) != (from <= now <= to)
+  })
+}
+
+// The date that a report gives, and its reasons.
+fn Model.next_change(self, on: Date) -> (Date, List<Text>)? {
+  if @holding(on) is some(it) { return (it.until, ["guarantee_expires"]) }
+  for next in @eventful_days(on) {
+    eve = later(next, -1)
+    var reasons = List<Text>()
+    if @table_at(eve) != @table_at(next) { reasons.push("new_rates") }
+    for item in @relevant(on) {
+      if @is_fresh(item, eve) != @is_fresh(item, next) {
+        reasons.push("answer_goes_stale {item.topic.name}")
+      }
+
+      if @changes_factor(item, eve, next) or @moves_follow_up(item, eve, next) {
+        reasons.push(item.aging())
+      }
+    }
+
+    if not reasons.is_empty() { return (next, reasons) }
+  }
+
+  none
 }
 
 // What's left of `dates` once one has been crossed off for each of `others`.
@@ -561,16 +609,12 @@ fn compare_unsold(edit model: Model, reply: Reply, on: Date) {
     if was == now { none } else { "{item.topic.name} {was} {now}" }
   })
 
-  // The date is the first on which anything happens.
-  if reply.json_at("next_change") == "null" {
-    expect model.causes(on, date("2999-01-01")) == []
-  } else {
-    next = date(reply.text_at("next_change.on"))
-    expect on < next and model.causes(on, later(next, -1)) == []
-    expect model.price(later(next, -1)) == model.price(on)
-    expect not model.causes(on, next).is_empty()
-    expect rows(reply, "next_change.reasons", ["cause"]) == model.causes(on, next)
-    model.met.extend(model.causes(on, next))
+  expected = model.next_change(on)
+  expect next_change(reply)
+    == (expected.map(((next, reasons)) => "{next} {reasons.join(", ")}") else "null")
+  if expected is some((next, reasons)) {
+    expect on < next and model.price(later(next, -1)) == model.price(on)
+    model.met.extend(reasons.map(reason => Text(reason.cut(' ').0)))
   }
 
   model.note_cases(on)

@@ -2,7 +2,7 @@
 import big { Integer }
 import time { Date }
 import ./answer { Fact }
-import ./rate_table { Band, Dollars, Factor, Kind, Premium, Range, RateTable }
+import ./rate_table { Band, Dollars, Factor, Kind, Premium, RateTable }
 import ./review { Answers, Status }
 import ./terms
 
@@ -60,7 +60,7 @@ pub fn factor_for(kind: Kind, fact: Fact) -> Factor? {
 fn band_factor(bands: [Band], amount: Int) -> Factor? {
   claim (result?.units else 0) == terms.factor_in(bands, amount)
 
-  bands.first_where(band => Range { from: band.from, to: band.to }.has(amount))?.factor
+  bands.first_where(band => band.range().has(amount))?.factor
 }
 
 // Returns none if the premium would be over the table's maximum.

@@ -30,8 +30,16 @@ pub fn Range.has(self, amount: Int) -> Bool {
   @from <= amount and (@to is not some(last) or amount <= last)
 }
 
+// The next larger amount that's inside the range if this one is outside, or the other way round.
+pub fn Range.edge_above(self, amount: Int) -> Int? {
+  if amount < @from { return @from }
+  if @to is some(last) and amount <= last { last + 1 } else { none }
+}
+
 pub data Band { from: Amount = 0, to: Amount? = none, factor: Factor }
   where to is not some(last) or from <= last, "can't end before it begins"
+
+pub fn Band.range(self) -> Range { Range { from: @from, to: @to } }
 
 // An amount that's in no band is declined.
 pub type Bands = List<Band>
@@ -58,6 +66,14 @@ pub type Kind =
   | text                 // It's kept, and never affects the price.
 
 pub Kind is Json { tag = :member("type") }
+
+pub fn Kind.bands(self) -> [Band] {
+  match self {
+    :number(banded) | :years_since(banded) => banded.bands
+    :events(recent) => recent.bands
+    :choice(_) | :text => []
+  }
+}
 
 // A range applies to what's rated: the number, the years, or the count of recent events.
 pub type Test = one_of(List<Name>) | range(Range)

@@ -95,6 +95,17 @@ pub fn price(reply: Reply) -> Text {
   "{reply.text_at("price.status")} {reply.json_at("price.amount")}"
 }
 
+// A reply's next change, as in "2027-04-21 new_rates, anniversary born", or "null".
+pub fn next_change(reply: Reply) -> Text {
+  if reply.json_at("next_change") == "null" { return "null" }
+  reasons = List.filled_by(reply.int_at("next_change.reasons.size"), at => {
+    reason = json.decode<Map<Text, Text>>(reply.json_at("next_change.reasons.{at}"))
+    reason.values().join(" ")
+  })
+
+  "{reply.text_at("next_change.on")} {reasons.join(", ")}"
+}
+
 // A reply's guarantee, as in "720.00 from 2027-03-01 until 2027-03-31".
 pub fn promise(reply: Reply) -> Text {
   (from, until) = (reply.text_at("guarantee.issued_on"), reply.text_at("guarantee.expires_on"))

@@ -1,0 +1,196 @@
+// Which birthdays and dropped claims a report's `next_change` gives, through the whole server.
+import json
+import server/scenarios { Reply }
+import ./scenes {
+  Visit, next_change, price, publish_sample, rows, sign_up, start_quote, with_server,
+}
+
+// Publishes the sample table with every answer lasting 3650 days, and with these edits.
+fn publish_long_lived(edits: [(Str, Str)] = []) {
+  _ = publish_sample(
+    [
+      (`"life_days": 365,`, `"life_days": 3650,`),
+      (`"life_days": 20,`, `"life_days": 3650,`),
+      (`"life_days": 90,`, `"life_days": 3650,`),
+      (`"life_days": 60,`, `"life_days": 3650,`),
+    ] + edits
+  )
+}
+
+const middle_band = `{"from": 25, "to": 69, "factor": 1}`
+
+// When the usual answers go stale under that table.
+const all_stale = "2037-02-26 answer_goes_stale born, answer_goes_stale claims, "
+  + "answer_goes_stale use, answer_goes_stale plate"
+
+// A new applicant's complete quote.
+fn quote_for(name: Str, born: Str = "1990-01-01", claims: [Str] = []) -> Visit {
+  quote = start_quote(sign_up(name))
+  answers =
+    json.object().put("born", born).put("claims", claims).put("use", "private").put("plate", "A 1")
+  expect quote.save(answers.finish()).status() == 200
+  quote
+}
+
+// The report on April 1, when any guarantee has expired.
+fn in_april(quote: Visit) -> Reply { quote.back_on("2027-04-01").show() }
+
+fn reconfirmed_in_april(quote: Visit) -> Reply { quote.back_on("2027-04-01").reconfirm(["claims"]) }
+
+fn ahead(quote: Visit, on: Str) -> Reply {
+  quote.logged_in_again().client.get("{quote.path}?on={on}")
+}
+
+// A report's price and next change.
+fn outlook(reply: Reply) -> Text { "{price(reply)} until {next_change(reply)}" }
+
+test "a birthday within a band is passed over, even on the date that's given" with scenarios {
+  with_server(() => {
+    _ = publish_sample()
+    (ann, bob) = (quote_for("ann", "1990-04-10"), quote_for("bob", "1990-04-21"))
+    for quote in [ann, bob] {
+      expect outlook(reconfirmed_in_april(quote))
+        == "current 720.00 until 2027-04-21 answer_goes_stale claims"
+    }
+
+    expect rows(ahead(ann, "2027-04-12"), "changed_by_time", ["question", "was", "now"])
+      == ["born 36 37"]
+  })
+}
+
+test "a birthday that changes band is given, unless a guarantee holds" with scenarios {
+  with_server(() => {
+    _ = publish_sample()
+    (ann, bob) = (quote_for("ann", "2002-04-10"), quote_for("bob", "2002-04-21"))
+    expect next_change(quote_for("cat", "2002-03-10").show()) == "2027-03-31 guarantee_expires"
+    expect outlook(reconfirmed_in_april(ann)) == "current 1296.00 until 2027-04-10 anniversary born"
+    expect price(ahead(ann, "2027-04-10")) == "current 720.00"
+    expect next_change(reconfirmed_in_april(bob))
+      == "2027-04-21 anniversary born, answer_goes_stale claims"
+  })
+}
+
+test "birthdays are passed over for years, up to the first in another band" with scenarios {
+  with_server(() => {
+    publish_long_lived()
+    (ann, bob) = (quote_for("ann", "2005-06-15"), quote_for("bob", "2004-02-29"))
+    child = quote_for("cat", "2012-06-15")
+    expect next_change(in_april(ann)) == "2030-06-15 anniversary born"
+    expect price(ahead(ann, "2030-06-14")) == "current 1296.00"
+    expect price(ahead(ann, "2030-06-15")) == "current 720.00"
+    expect next_change(in_april(bob)) == "2029-03-01 anniversary born"
+    expect outlook(in_april(child)) == "declined null until 2029-06-15 anniversary born"
+    expect price(ahead(child, "2029-06-15")) == "current 1296.00"
+  })
+}
+
+test "dropped claims are passed over, up to the first day that changes band" with scenarios {
+  with_server(() => {
+    publish_long_lived()
+    ann = quote_for("ann", claims: ["2024-05-01", "2024-09-01"])
+    bob = quote_for("bob", claims: ["2024-05-01", "2024-05-01"])
+    cat = quote_for("cat", claims: ["2024-05-01", "2024-06-01", "2024-07-01", "2024-08-01"])
+    expect outlook(in_april(ann)) == "current 1000.00 until 2027-09-01 event_drops_out claims"
+    expect price(ahead(ann, "2027-09-01")) == "current 720.00"
+    expect next_change(in_april(bob)) == "2027-05-01 event_drops_out claims"
+    expect outlook(in_april(cat)) == "declined null until 2027-06-01 event_drops_out claims"
+    expect price(ahead(cat, "2027-06-01")) == "current 1000.00"
+  })
+}
+
+test "claims that drop out on one day are judged together" with scenarios {
+  with_server(() => {
+    publish_long_lived([
+      (`"to": 2, "factor": 1.25}`, `"to": 1, "factor": 1.25}, {"from": 2, "factor": 0.9}`),
+    ])
+    quote = quote_for("ann", claims: ["2024-05-01", "2024-05-01"])
+    expect next_change(in_april(quote)) == all_stale
+  })
+}
+
+test "two bands with equal factors are no change" with scenarios {
+  with_server(() => {
+    publish_long_lived([
+      (middle_band, `{"from": 25, "to": 39, "factor": 1}, {"from": 40, "to": 69, "factor": 1}`),
+    ])
+    expect next_change(in_april(quote_for("ann"))) == all_stale
+  })
+}
+
+test "two bands with different factors are" with scenarios {
+  with_server(() => {
+    publish_long_lived([
+      (middle_band, `{"from": 25, "to": 39, "factor": 1}, {"from": 40, "to": 69, "factor": 0.95}`),
+    ])
+    quote = quote_for("ann")
+    expect next_change(in_april(quote)) == "2030-01-01 anniversary born"
+    expect price(ahead(quote, "2030-01-01")) == "current 684.00"
+  })
+}
+
+test "the bands are those of the table on the report's day" with scenarios {
+  with_server(() => {
+    publish_long_lived()
+    publish_long_lived([
+      ("2027-03-01", "2027-05-01"),
+      (middle_band, `{"from": 25, "to": 36, "factor": 1}, {"from": 37, "to": 69, "factor": 1.1}`),
+    ])
+
+    quote = quote_for("ann", "1990-06-15")
+    expect next_change(in_april(quote)) == "2027-05-01 new_rates"
+    expect outlook(ahead(quote, "2027-05-01")) == "current 720.00 until 2027-06-15 anniversary born"
+    expect price(ahead(quote, "2027-06-15")) == "current 792.00"
+  })
+}
+
+test "a half-finished quote and a stale answer are judged in the same way" with scenarios {
+  with_server(() => {
+    _ = publish_sample()
+    (ann, bob) = (start_quote(sign_up("ann")), start_quote(sign_up("bob")))
+    _ = ann.save(`{"born":"1990-01-01"}`)
+    _ = bob.save(`{"born":"1950-01-01"}`)
+    expect outlook(in_april(ann)) == "needs_answers null until 2037-02-26 answer_goes_stale born"
+    expect next_change(ahead(ann, "2037-03-01")) == "2060-01-01 anniversary born"
+    expect next_change(ahead(bob, "2037-03-01")) == "null"
+  })
+}
+
+// These have the doctor's question follow up something other than being 70.
+const at_seventy = `{"question": "born", "matches": {"range": {"from": 70}}}`
+const at_forty = `{"question": "born", "matches": {"range": {"from": 40}}}`
+const under_forty = `{"question": "born", "matches": {"range": {"to": 39}}}`
+
+test "a birthday within a band is given if a follow-up takes the price away" with scenarios {
+  with_server(() => {
+    publish_long_lived([(at_seventy, at_forty)])
+    quote = quote_for("ann")
+    expect outlook(in_april(quote)) == "current 720.00 until 2030-01-01 anniversary born"
+    expect price(ahead(quote, "2030-01-01")) == "needs_answers null"
+  })
+}
+
+test "a birthday within a band is given if a follow-up's factor stops applying" with scenarios {
+  with_server(() => {
+    publish_long_lived([(at_seventy, under_forty), (`"yes": 1,`, `"yes": 1.5,`)])
+    quote = quote_for("ann")
+    _ = quote.save(`{"fit_to_drive":"yes"}`)
+    expect outlook(in_april(quote)) == "current 1080.00 until 2030-01-01 anniversary born"
+    expect price(ahead(quote, "2030-01-01")) == "current 720.00"
+  })
+}
+
+test "a claim that drops out within a band is given if a follow-up changes the price"
+    with scenarios {
+  with_server(() => {
+    publish_long_lived([
+      (
+        `{"question": "use", "matches": {"one_of": ["business"]}}`,
+        `{"question": "claims", "matches": {"range": {"from": 2}}}`,
+      ),
+    ])
+
+    quote = quote_for("ann", claims: ["2024-05-01", "2024-09-01"])
+    expect outlook(in_april(quote)) == "needs_answers null until 2027-05-01 event_drops_out claims"
+    expect price(ahead(quote, "2027-05-01")) == "current 1000.00"
+  })
+}

@@ -40,6 +40,24 @@ pub fn next_change(quote: Quote, rates: RateTable, new_rates_on: Date?, day: Dat
     changes.insert(0, Upcoming { on, reason: Reason { cause: :new_rates } })
   }
 
+  // The price is tried at each turn that comes before all of those. One that leaves it alone is
+  // passed over, but may bring in answers whose factors then count.
+  turns = rates.questions.map(question => turns_of(question, rates.questions, quote.answers, day))
+  var from = day
+  while next_turn(turns, rates.questions, quote.answers, from) is some(turn)
+      and changes.all(change => turn.on < change.on) {
+    if pricing.rate(rates, quote.answers, turn.on) != pricing.rate(rates, quote.answers, day) {
+      return turn
+    }
+
+    changes.append(changes_to_newly_relevant(rates.questions, quote.answers, from, turn.on))
+    from = turn.on
+  }
+
+  earliest(changes)
+}
+
+fn earliest(changes: [Upcoming]) -> NextChange? {
   first = (try changes.min_by(change => change.on)).on
   NextChange {
     on: first,
@@ -47,66 +65,91 @@ pub fn next_change(quote: Quote, rates: RateTable, new_rates_on: Date?, day: Dat
   }
 }
 
+// The next day on which each relevant answer goes stale, and the next on which its factor changes.
 fn changes_to_relevant(questions: [Question], answers: Answers, day: Date) -> List<Upcoming> {
-  claim every change in result { day < change.on }
-  claim every at, status in review.statuses(questions, answers, day) {
-    status is :irrelevant
-      or every change in changes_to(questions[at], questions, answers, day) { result.has(change) }
-  }
-
   var changes = List<Upcoming>()
   for at, status in review.statuses(questions, answers, day) {
-    if status is not :irrelevant {
-      changes.append(changes_to(questions[at], questions, answers, day))
-    }
+    if status is :irrelevant { continue }
+    if going_stale(questions[at], answers, day) is some(change) { changes.push(change) }
+    if factor_change(questions[at], answers, day) is some(change) { changes.push(change) }
   }
 
   changes
 }
 
-// The next day on which a question's answer goes stale, and the next on which its factor changes or
-// a follow-up comes or goes.
-fn changes_to(
-  question: Question,
+// The next change to the factor of each answer that's relevant on `day`, and wasn't on `earlier`.
+fn changes_to_newly_relevant(
   questions: [Question],
   answers: Answers,
+  earlier: Date,
   day: Date,
 ) -> List<Upcoming> {
+  was = review.statuses(questions, answers, earlier)
   var changes = List<Upcoming>()
-  saved = answers.get(question.id) else return changes
-  if saved.fact_on(question.answer, day) is none { return changes }
-
-  if saved.stale_on(question) is some(on) and day < on {
-    changes.push(Upcoming {
-      on,
-      reason: Reason { cause: :answer_goes_stale, question: question.id },
-    })
-  }
-
-  var days = crossings(saved, question.answer, follow_up_ranges(question, questions), day)
-  if factor_changes_on(saved, question.answer, day) is some(on) { days.push(on) }
-  if days.min() is some(on) {
-    cause: Cause = if question.answer is :events(_) { :event_drops_out } else { :anniversary }
-    changes.push(Upcoming { on, reason: Reason { cause, question: question.id } })
+  for at, status in review.statuses(questions, answers, day) {
+    if status is :irrelevant or was[at] is not :irrelevant { continue }
+    if factor_change(questions[at], answers, day) is some(change) { changes.push(change) }
   }
 
   changes
+}
+
+fn going_stale(question: Question, answers: Answers, day: Date) -> Upcoming? {
+  saved = try answers.get(question.id)
+  if saved.fact_on(question.answer, day) is none { return none }
+  on = try saved.stale_on(question)
+  if on <= day { return none }
+  Upcoming { on, reason: Reason { cause: :answer_goes_stale, question: question.id } }
+}
+
+// A birthday, or a day on which an event drops out.
+fn aging(question: Question, on: Date) -> Upcoming {
+  cause: Cause = if question.answer is :events(_) { :event_drops_out } else { :anniversary }
+  Upcoming { on, reason: Reason { cause, question: question.id } }
 }
 
 // The first day after `day` on which the answer gets another factor. Being in no band counts as
 // one.
-fn factor_changes_on(saved: Answer, kind: Kind, day: Date) -> Date? {
-  ranges = kind.bands().map(band => band.range())
-  factor = factor_on(saved, kind, day)
+fn factor_change(question: Question, answers: Answers, day: Date) -> Upcoming? {
+  saved = try answers.get(question.id)
+  ranges = question.answer.bands().map(band => band.range())
+  factor = factor_on(saved, question.answer, day)
   var from = day
   loop {
-    from = try saved.next_crossing(kind, ranges, from)
-    if factor_on(saved, kind, from) != factor { return from }
+    from = try saved.next_crossing(question.answer, ranges, from)
+    if factor_on(saved, question.answer, from) != factor { return aging(question, from) }
   }
 }
 
 fn factor_on(saved: Answer, kind: Kind, day: Date) -> Factor? {
   pricing.factor_for(kind, try saved.fact_on(kind, day))
+}
+
+// A turn is a day on which an answer could change the price and yet keep its factor, as it goes
+// stale or one of its follow-ups comes or goes. This lists all those after `day`.
+fn turns_of(
+  question: Question,
+  questions: [Question],
+  answers: Answers,
+  day: Date,
+) -> List<Upcoming> {
+  var turns = List<Upcoming>()
+  saved = answers.get(question.id) else return turns
+  if going_stale(question, answers, day) is some(turn) { turns.push(turn) }
+
+  ranges = follow_up_ranges(question, questions)
+  var from = day
+  while saved.next_crossing(question.answer, ranges, from) is some(on) {
+    if ranges.any(
+      range => saved.is_in(range, question.answer, on) != saved.is_in(range, question.answer, from)
+    ) {
+      turns.push(aging(question, on))
+    }
+
+    from = on
+  }
+
+  turns
 }
 
 // The amounts for which each of this question's follow-ups applies.
@@ -121,18 +164,21 @@ fn follow_up_ranges(question: Question, questions: [Question]) -> List<Range> {
   })
 }
 
-// Each day after `day` on which the answer enters or leaves one of these ranges.
-fn crossings(saved: Answer, kind: Kind, ranges: [Range], day: Date) -> List<Date> {
-  var days = List<Date>(), from = day
-  while saved.next_crossing(kind, ranges, from) is some(on) {
-    if ranges.any(range => saved.is_in(range, kind, on) != saved.is_in(range, kind, from)) {
-      days.push(on)
-    }
+// The first turn after `day` of the answers that are then relevant. `turns` has each question's.
+fn next_turn(
+  turns: [List<Upcoming>],
+  questions: [Question],
+  answers: Answers,
+  day: Date,
+) -> NextChange? {
+  require turns.size == questions.size
 
-    from = on
+  var upcoming = List<Upcoming>()
+  for at, status in review.statuses(questions, answers, day) {
+    if status is not :irrelevant { upcoming.append(turns[at].filter(turn => day < turn.on)) }
   }
 
-  days
+  earliest(upcoming)
 }
 
 // Left alone under the same table, a quote keeps its price on every day before the date that's
@@ -206,7 +252,7 @@ proof fn status_holds_until_a_change(
   later: Date,
 ) {
   require day <= later,
-    every change in changes_to(question, questions, answers, day) { later < change.on }
+    every change in turns_of(question, questions, answers, day) { later < change.on }
   claim review.status_if_relevant(question, answers, later)
     == review.status_if_relevant(question, answers, day)
 

@@ -190,6 +190,12 @@ fn Item.aging(self) -> Text {
   "{if @sort is :events(_, _) { "event_drops_out" } else { "anniversary" }} {@topic.name}"
 }
 
+fn Item.staling(self) -> Text { "answer_goes_stale {@topic.name}" }
+
+fn Model.goes_stale(self, item: Item, eve: Date, next: Date) -> Bool {
+  @is_fresh(item, eve) != @is_fresh(item, next)
+}
+
 fn Model.changes_factor(self, item: Item, eve: Date, next: Date) -> Bool {
   @answer(item) is not none and @factor(item, eve) != @factor(item, next)
 }
@@ -206,21 +212,29 @@ fn Model.moves_follow_up(self, item: Item, eve: Date, next: Date) -> Bool {
 // The date that a report gives, and its reasons.
 fn Model.next_change(self, on: Date) -> (Date, List<Text>)? {
   if @holding(on) is some(it) { return (it.until, ["guarantee_expires"]) }
+  at_first = @relevant(on)
+  var counted = copy at_first
   for next in @eventful_days(on) {
     eve = later(next, -1)
+    for item in @relevant(eve) { _ = counted.push_unique(item) }
+
     var reasons = List<Text>()
     if @table_at(eve) != @table_at(next) { reasons.push("new_rates") }
-    for item in @relevant(on) {
-      if @is_fresh(item, eve) != @is_fresh(item, next) {
-        reasons.push("answer_goes_stale {item.topic.name}")
-      }
-
-      if @changes_factor(item, eve, next) or @moves_follow_up(item, eve, next) {
-        reasons.push(item.aging())
-      }
+    for item in counted {
+      if at_first.has(item) and @goes_stale(item, eve, next) { reasons.push(item.staling()) }
+      if @changes_factor(item, eve, next) { reasons.push(item.aging()) }
     }
 
     if not reasons.is_empty() { return (next, reasons) }
+    if @price(next) == @price(on) { continue }
+
+    // The price mustn't change before the date that's given, so this day can't be passed over.
+    for item in @relevant(eve) {
+      if @goes_stale(item, eve, next) { reasons.push(item.staling()) }
+      if @moves_follow_up(item, eve, next) { reasons.push(item.aging()) }
+    }
+
+    return (next, reasons)
   }
 
   none

@@ -194,3 +194,59 @@ test "a claim that drops out within a band is given if a follow-up changes the p
     expect price(ahead(quote, "2027-05-01")) == "current 1000.00"
   })
 }
+
+test "a follow-up that leaves the price alone doesn't get its birthday given" with scenarios {
+  with_server(() => {
+    publish_long_lived([(at_seventy, at_forty)])
+    (answered, unfinished) = (quote_for("ann"), start_quote(sign_up("bob")))
+    _ = answered.save(`{"fit_to_drive":"yes"}`)
+    _ = unfinished.save(`{"born":"1990-01-01"}`)
+    expect outlook(in_april(answered)) == "current 720.00 until {all_stale}"
+    expect price(ahead(answered, "2037-02-25")) == "current 720.00"
+    expect next_change(in_april(unfinished)) == "2037-02-26 answer_goes_stale born"
+  })
+}
+
+test "nor does one whose date is given for another reason" with scenarios {
+  with_server(() => {
+    publish_long_lived([(at_seventy, at_forty)])
+    publish_long_lived([("2027-03-01", "2030-01-01")])
+    expect next_change(in_april(quote_for("ann"))) == "2030-01-01 new_rates"
+  })
+}
+
+test "an answer that came in unannounced is given when it goes stale" with scenarios {
+  with_server(() => {
+    publish_long_lived([
+      (at_seventy, at_forty),
+      (`drive?", "life_days": 3650`, `drive?", "life_days": 1500`),
+    ])
+    quote = quote_for("ann")
+    _ = quote.save(`{"fit_to_drive":"yes"}`)
+    expect next_change(in_april(quote)) == "2031-04-09 answer_goes_stale fit_to_drive"
+    expect price(ahead(quote, "2031-04-08")) == "current 720.00"
+    expect price(ahead(quote, "2031-04-09")) == "needs_answers null"
+  })
+}
+
+test "and when its own factor changes, from the one that it came in with" with scenarios {
+  with_server(() => {
+    bands = `[{"to": 1, "factor": 2}, {"from": 2, "to": 5, "factor": 1}, {"from": 6, "factor": 2}]`
+    publish_long_lived([
+      (at_seventy, at_forty),
+      (`"choice", "options": {"yes": 1, "no": null}`, "\"years_since\", \"bands\": {bands}"),
+    ])
+
+    (complete, unfinished) = (quote_for("ann"), start_quote(sign_up("bob")))
+    for quote in [complete, unfinished] {
+      _ = quote.save(`{"born":"1990-01-01","fit_to_drive":"2026-07-01"}`)
+    }
+
+    for quote in [complete, unfinished] {
+      expect next_change(in_april(quote)) == "2032-07-01 anniversary fit_to_drive"
+    }
+
+    expect price(ahead(complete, "2032-06-30")) == "current 720.00"
+    expect price(ahead(complete, "2032-07-01")) == "current 1440.00"
+  })
+}

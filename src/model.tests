@@ -5,7 +5,7 @@ import random
 import time { Date }
 import server/scenarios { Reply, day, move_clock }
 import ./helpers { date }
-import ./model_rates { Item, Rates, Sort, Topic, dollars, draw_rates }
+import ./model_rates { Item, Rates, Sort, Topic, dollars, draw_aging_rates, draw_rates }
 import ./scenes {
   Visit, asked, next_change, price, refusal, rows, sign_up, start_quote, underwriter, verdict,
   with_server,
@@ -707,5 +707,63 @@ test "histories can reach each of the cases that matter" with scenarios {
     "sold as guaranteed",
     "too_late",
     "withdrawn",
+  ]
+}
+
+// Answers most of a table's questions with dates that often coincide, and then reads the quote on
+// every eventful day. Returns what follow-ups did to its price.
+fn watch_quote_age(edit rng: random.Rng, name: Str) -> Set<Text> {
+  today = date("2027-03-01")
+  rates = draw_aging_rates(edit rng, today)
+  id = underwriter().post("/rate-tables", rates.json()).text_at("id")
+  var model = Model { today, saved_on: today, tables: [Filed { id, rates }] }
+  quote = start_quote(sign_up(name))
+  for item in rates.items {
+    if rng.below(10) == 0 { continue }
+    dates = List.filled_by(1 + rng.below(5), _ => months_on(today, -5 * rng.below(10)))
+    sent: Sent = if item.sort is :events(_, _) { :dates(dates) } else { :date(dates[0]) }
+    _ = quote.save("\{\"{item.topic.name}\":{sent.json()}}")
+    model.say(item, sent)
+    model.promise_if_due()
+  }
+
+  var met = Set<Text>()
+  for on in [later(today, 3)] + model.eventful_days(today).first_items(20) {
+    compare(edit model, quote.client.get("{quote.path}?on={on}"), on)
+    eve = later(on, -1)
+    relevant = model.relevant(eve)
+    if relevant != model.relevant(on)
+        and not relevant.any(
+          item => model.changes_factor(item, eve, on) or model.goes_stale(item, eve, on)
+        ) {
+      met.add(
+        "{model.price(eve).cut(' ').0} {if model.price(eve) == model.price(on) { "kept" } else { "changed" }}"
+      )
+    }
+  }
+
+  met
+}
+
+test "the next change agrees with the model as ages and events move follow-ups" (seed: u64)
+    with scenarios {
+  set_time_limit(5m)
+  var rng = random.new(seed)
+  with_server(() => for at in 0..4 { _ = watch_quote_age(edit rng, "user{at}") })
+}
+
+test "those tables reach follow-ups that change each kind of price, and that don't" with scenarios {
+  var met = Set<Text>(), rng = random.new(1)
+  for _ in 0..10 {
+    with_server(() => for at in 0..4 { met.add_all(watch_quote_age(edit rng, "user{at}")) })
+  }
+
+  expect met.keys().sorted() == [
+    "current changed",
+    "current kept",
+    "declined changed",
+    "declined kept",
+    "needs_answers changed",
+    "needs_answers kept",
   ]
 }

@@ -102,6 +102,38 @@ pub fn draw_rates(edit rng: random.Rng, from: Date) -> Rates {
   }
 }
 
+// Narrow bands, some with gaps between them, and mostly with a factor of 1.
+fn draw_tiers(edit rng: random.Rng) -> List<Tier> {
+  var tiers = List<Tier>(), from = mostly(edit rng, 0, [0, 1])
+  for _ in 0..3 {
+    to = from + rng.below(4)
+    tiers.push(tier(from, to, mostly(edit rng, 10_000, [12_000])))
+    from = to + mostly(edit rng, 1, [1, 2])
+  }
+
+  tiers
+}
+
+// A table in which every question is of an age or of events, and most follow up an earlier one.
+pub fn draw_aging_rates(edit rng: random.Rng, from: Date) -> Rates {
+  var items = List<Item>()
+  for at in 0..2 + rng.below(4) {
+    tiers = draw_tiers(edit rng)
+    sort: Sort = if rng.below(2) == 0 { :years_since(tiers) } else { :events(60, tiers) }
+    low = rng.below(4)
+    gate: Gate = if at == 0 or rng.below(5) == 0 {
+      :always
+    } else {
+      :between(Topic.all[rng.below(at)], low, low + rng.below(4))
+    }
+
+    items.push(Item { topic: Topic.all[at], life: mostly(edit rng, 3650, [700, 1400]), sort, gate })
+  }
+
+  min_cents = mostly(edit rng, 30_000, [100_000])
+  Rates { from, base_cents: 80_000, min_cents, max_cents: 120_000, guarantee_days: 3, items }
+}
+
 pub fn dollars(cents: Int) -> Text { "{cents / 100}.{(cents % 100).zero_pad(2)}" }
 
 fn ratio(factor: Int) -> Text {

@@ -84,6 +84,33 @@ def buy_and_cancel(applicant, path):
     assert call(applicant, "POST", f"/policies/{policy['id']}/cancel")["cancelled_on"]
 
 
+def pass_over_everything(una, applicant, answer, matches, value):
+    """The chain of follow-ups comes in one by one, and goes again from its far end.
+
+    The quote is declined throughout, so its price is tried at each of those turns.
+    """
+    rates = {**table(answer, None), "max_premium": 1}
+    for at in range(1, 100):
+        rates["questions"][at]["only_if"]["matches"] = matches(at)
+    call(una, "POST", "/rate-tables", rates, 201)
+    path = "/quotes/" + call(applicant, "POST", "/quotes", status=201)["id"]
+    answers = {name(at): value(at) for at in range(100)}
+    for report in [
+        call(applicant, "POST", path + "/answers", {"answers": answers}),
+        call(applicant, "POST", path + "/reconfirm", {"questions": list(answers)}),
+        call(applicant, "GET", path),
+    ]:
+        assert report["price"]["status"] == "declined"
+        stale_on = report["standing"][0]["stale_on"]
+        reason = {"cause": "answer_goes_stale", "question": name(0)}
+        assert report["next_change"] == {"on": stale_on, "reasons": [reason]}
+    assert call(applicant, "GET", f"{path}?on={stale_on}")["next_change"] is None
+
+
+def days_ago(days):
+    return str(datetime.date.fromisoformat(today()) - datetime.timedelta(days))
+
+
 def main():
     una = call(None, "POST", "/login", {"name": "una", "password": PASSWORD})["token"]
     ann = call(None, "POST", "/join", {"name": "ann", "password": PASSWORD})["token"]
@@ -116,6 +143,19 @@ def main():
     assert len(call(ann, "GET", "/quotes")["quotes"]) == 100
     call(ann, "DELETE", "/me", {"password": PASSWORD}, 204)
     assert len(call(una, "GET", "/policies?limit=200")["policies"]) == 200
+
+    # These bands have one factor, and the ages run to the end of the calendar.
+    ages = [{"from": 50 * at, "to": 50 * at + 49, "factor": 1.0001} for at in range(200)]
+    pass_over_everything(
+        una, bob, {"type": "years_since", "bands": ages},
+        lambda at: {"range": {"from": 1, "to": max(99 - at, 1)}},
+        lambda at: days_ago(200 - at),
+    )
+    pass_over_everything(
+        una, bob, {"type": "events", "months": 1200, "bands": bands},
+        lambda at: {"range": {"from": 1, "to": 49}},
+        lambda at: [days_ago(days) for days in [30000 - at, *range(1000, 1048), 200 + at]],
+    )
     print({route: f"{seconds * 1000:.0f} ms" for route, seconds in slowest.items()})
 
 

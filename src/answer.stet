@@ -82,6 +82,11 @@ const max_years = 9999
 // which may be thousands of years away.
 pub fn Answer.next_crossing(self, kind: Kind, ranges: [Range], day: Date) -> Date? {
   claim is_before(day, result)
+  claim every later: Date {
+    if day <= later and is_before(later, result) {
+      every range in ranges { @is_in(range, kind, later) == @is_in(range, kind, day) }
+    }
+  }
 
   match (kind, @value) {
     (:years_since(_), :date(start)) => {
@@ -122,21 +127,4 @@ pub fn Answer.is_stale(self, question: Question, day: Date) -> Bool {
 // The first day on which it's stale, or none if that's past the end of the calendar.
 pub fn Answer.stale_on(self, question: Question) -> Date? {
   @confirmed_on.plus_days(question.life_days)
-}
-
-pub proof fn stays_until_it_crosses(
-  saved: Answer,
-  kind: Kind,
-  ranges: [Range],
-  day: Date,
-  later: Date,
-) {
-  require day <= later, is_before(later, saved.next_crossing(kind, ranges, day))
-  claim every range in ranges {
-    saved.is_in(range, kind, later) == saved.is_in(range, kind, day)
-  }
-}
-
-pub proof fn stale_from_its_date(saved: Answer, question: Question, day: Date) {
-  claim saved.is_stale(question, day) == not is_before(day, saved.stale_on(question))
 }

@@ -264,6 +264,23 @@ pub fn assess(tables: Schedule, id: Str, quote: Quote, day: Date) -> Report {
   claim if succeeds { is_before(day, result.next_change?.on) }
   claim if succeeds { terms.is_judged_by(quote, tables, result.rate_table, day) }
 
+  // Before the next change, a guarantee still holds, or else the same table gives the same price.
+  claim if succeeds and quote.guarantee_on(day) is some(held) {
+    result.next_change?.on == some(held.expires_on)
+  }
+
+  claim if succeeds and quote.guarantee_on(day) is none {
+    tables.row(result.rate_table) is some(row)
+      and terms.is_right_price(result.price, row.rates, quote.answers, day)
+      and every later: Date {
+        if day <= later and is_before(later, result.next_change?.on) {
+          terms.has_same_price(row.rates, quote.answers, day, later) and every other: Text {
+            schedule.start_of(tables, other) is not some(start) or start <= day or later < start
+          }
+        }
+      }
+  }
+
   // So what `on_day` claims of the questions holds for the table that the quote is judged by.
   claim if schedule.rates_for(tables, quote, day) returns (rates_id, rates) {
     succeeds
@@ -300,16 +317,9 @@ pub proof fn price_holds_until_the_date_given(
   if assess(tables, id, quote, day) returns told
       and is_before(later, told.next_change?.on)
       and assess(tables, id, quote, later) returns shown
-      and schedule.rates_for(tables, quote, day) returns (rates_id, rates)
-      and schedule.next_start(tables, day) returns new_rates_on
-      and schedule.rates_for(tables, quote, later) returns (later_id, later_rates) {
-    if quote.guarantee_on(day) is none {
-      forecast.price_holds_until_next_change(quote, rates, new_rates_on, day, later)
-
-      // That date is no later than the next table's, so both days are judged by the same one.
-      schedule.stays_in_force(tables, rates_id, day, later)
-      prove later_id == rates_id and identical(later_rates, rates)
-      prove terms.is_right_price(shown.price, rates, quote.answers, later)
-    }
+      and quote.guarantee_on(day) is none {
+    // That date is no later than the next table's, so both days are judged by the same one.
+    schedule.stays_in_force(tables, told.rate_table, day, later)
+    prove shown.rate_table == told.rate_table
   }
 }

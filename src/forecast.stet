@@ -1,4 +1,6 @@
 // Finds the next date on which a quote's price could change if nobody does anything.
+part forecast_proofs
+
 import time { Date }
 import ./answer { Answer }
 import ./calendar { is_before }
@@ -31,6 +33,43 @@ pub fn next_change(quote: Quote, rates: RateTable, new_rates_on: Date?, day: Dat
     }
   }
 
+  // Left alone, the quote has the same price on every day before that date.
+  claim if quote.guarantee_on(day) is none {
+    every later: Date {
+      if day <= later and is_before(later, result?.on) {
+        terms.has_same_price(rates, quote.answers, day, later)
+      }
+    }
+  }
+
+  // Once an answer is relevant, a change to its factor is never passed over, or left out of the
+  // reasons.
+  claim if quote.guarantee_on(day) is none {
+    every since: Date {
+      every at, question in rates.questions {
+        if day <= since and terms.applies(rates.questions, at, quote.answers, since) {
+          every later: Date {
+            if since <= later
+                and is_before(since, result?.on)
+                and terms.changes_factor(question, quote.answers, since, later) {
+              result is some(next)
+                and (next.on < later
+                  or next.on == later
+                    and any reason in next.reasons { terms.is_aging_of(reason, question) })
+            }
+          }
+        }
+      }
+    }
+  }
+
+  // No other birthday or dropped event is given, unless the price does change on that date.
+  claim if result is some(next) and terms.has_same_price(rates, quote.answers, day, next.on) {
+    every reason in next.reasons {
+      is_warranted(reason, next.on, rates.questions, quote.answers, day)
+    }
+  }
+
   if quote.guarantee_on(day) is some(held) {
     return NextChange { on: held.expires_on, reasons: [Reason { cause: :guarantee_expires }] }
   }
@@ -40,24 +79,50 @@ pub fn next_change(quote: Quote, rates: RateTable, new_rates_on: Date?, day: Dat
     changes.insert(0, Upcoming { on, reason: Reason { cause: :new_rates } })
   }
 
+  spec at_first = changes
+
   // The price is tried at each turn that comes before all of those. One that leaves it alone is
   // passed over, but may bring in answers whose factors then count.
   turns = rates.questions.map(question => turns_of(question, rates.questions, quote.answers, day))
   var from = day
   while next_turn(turns, rates.questions, quote.answers, from) is some(turn)
       and changes.all(change => turn.on < change.on) {
+    invariant day <= from
+    invariant every change in changes {
+      (day < change.on or not is_before(day, new_rates_on))
+        and is_warranted(change.reason, change.on, rates.questions, quote.answers, day)
+    }
+
+    invariant every change in at_first { changes.has(change) }
+    invariant is_settled(changes, rates, quote.answers, day, from)
+
+    proof settles_until(changes, turns, rates, quote.answers, day, from, turn.on)
     if pricing.rate(rates, quote.answers, turn.on) != pricing.rate(rates, quote.answers, day) {
       return turn
     }
 
+    spec before = changes
     changes.append(changes_to_newly_relevant(rates.questions, quote.answers, from, turn.on))
+    proof settles_a_turn(before, changes, rates, quote.answers, day, from, turn.on)
     from = turn.on
   }
 
+  proof settles_until(changes, turns, rates, quote.answers, day, from, earliest(changes)?.on)
   earliest(changes)
 }
 
 fn earliest(changes: [Upcoming]) -> NextChange? {
+  claim every change in changes {
+    result is some(next)
+      and (next.on < change.on or next.on == change.on and next.reasons.has(change.reason))
+  }
+
+  claim if result is some(next) {
+    (any change in changes { change.on == next.on }) and every reason in next.reasons {
+      any change in changes { change.on == next.on and change.reason == reason }
+    }
+  }
+
   first = (try changes.min_by(change => change.on)).on
   NextChange {
     on: first,
@@ -67,6 +132,17 @@ fn earliest(changes: [Upcoming]) -> NextChange? {
 
 // The next day on which each relevant answer goes stale, and the next on which its factor changes.
 fn changes_to_relevant(questions: [Question], answers: Answers, day: Date) -> List<Upcoming> {
+  claim every change in result {
+    day < change.on and is_warranted(change.reason, change.on, questions, answers, day)
+  }
+
+  claim every at, question in questions {
+    if terms.applies(questions, at, answers, day) {
+      foresees(result, question, answers, day)
+        and (going_stale(question, answers, day) is not some(change) or result.has(change))
+    }
+  }
+
   var changes = List<Upcoming>()
   for at, status in review.statuses(questions, answers, day) {
     if status is :irrelevant { continue }
@@ -84,6 +160,17 @@ fn changes_to_newly_relevant(
   earlier: Date,
   day: Date,
 ) -> List<Upcoming> {
+  claim every change in result {
+    day < change.on and is_warranted(change.reason, change.on, questions, answers, day)
+  }
+
+  claim every at, question in questions {
+    if terms.applies(questions, at, answers, day)
+        and not terms.applies(questions, at, answers, earlier) {
+      foresees(result, question, answers, day)
+    }
+  }
+
   was = review.statuses(questions, answers, earlier)
   var changes = List<Upcoming>()
   for at, status in review.statuses(questions, answers, day) {
@@ -95,6 +182,17 @@ fn changes_to_newly_relevant(
 }
 
 fn going_stale(question: Question, answers: Answers, day: Date) -> Upcoming? {
+  claim if result is some(change) {
+    day < change.on and change.reason.cause is :answer_goes_stale
+  }
+
+  claim every later: Date {
+    if day <= later {
+      terms.has_fresh_answer(question, answers, later)
+        == (terms.has_fresh_answer(question, answers, day) and is_before(later, result?.on))
+    }
+  }
+
   saved = try answers.get(question.id)
   if saved.fact_on(question.answer, day) is none { return none }
   on = try saved.stale_on(question)
@@ -111,11 +209,27 @@ fn aging(question: Question, on: Date) -> Upcoming {
 // The first day after `day` on which the answer gets another factor. Being in no band counts as
 // one.
 fn factor_change(question: Question, answers: Answers, day: Date) -> Upcoming? {
+  claim if result is some(change) {
+    day < change.on
+      and terms.is_aging_of(change.reason, question)
+      and terms.changes_factor(question, answers, day, change.on)
+  }
+
+  claim every later: Date {
+    if day <= later and is_before(later, result?.on) {
+      not terms.changes_factor(question, answers, day, later)
+    }
+  }
+
   saved = try answers.get(question.id)
   ranges = question.answer.bands().map(band => band.range())
   factor = factor_on(saved, question.answer, day)
   var from = day
   loop {
+    invariant day <= from and every later: Date {
+      if day <= later <= from { not terms.changes_factor(question, answers, day, later) }
+    }
+
     from = try saved.next_crossing(question.answer, ranges, from)
     if factor_on(saved, question.answer, from) != factor { return aging(question, from) }
   }
@@ -133,27 +247,59 @@ fn turns_of(
   answers: Answers,
   day: Date,
 ) -> List<Upcoming> {
+  claim has_every_turn(result, question, questions, answers, day)
+
   var turns = List<Upcoming>()
   saved = answers.get(question.id) else return turns
   if going_stale(question, answers, day) is some(turn) { turns.push(turn) }
-
-  ranges = follow_up_ranges(question, questions)
-  var from = day
-  while saved.next_crossing(question.answer, ranges, from) is some(on) {
-    if ranges.any(
-      range => saved.is_in(range, question.answer, on) != saved.is_in(range, question.answer, from)
-    ) {
-      turns.push(aging(question, on))
-    }
-
-    from = on
+  for on in crossings(saved, question.answer, follow_up_ranges(question, questions), day) {
+    turns.push(aging(question, on))
   }
 
   turns
 }
 
+// Each day after `day` on which the answer enters or leaves one of these ranges.
+fn crossings(saved: Answer, kind: Kind, ranges: [Range], day: Date) -> List<Date> {
+  claim every start: Date {
+    every end: Date {
+      if day <= start <= end and crosses(saved, kind, ranges, start, end) {
+        any on in result { start < on <= end }
+      }
+    }
+  }
+
+  var days = List<Date>(), from = day
+  while saved.next_crossing(kind, ranges, from) is some(next) {
+    invariant day <= from and every start: Date {
+      every end: Date {
+        if day <= start <= end <= from and crosses(saved, kind, ranges, start, end) {
+          any on in days { start < on <= end }
+        }
+      }
+    }
+
+    if crosses(saved, kind, ranges, from, next) { days.push(next) }
+    from = next
+  }
+
+  days
+}
+
+fn crosses(saved: Answer, kind: Kind, ranges: [Range], day: Date, later: Date) -> Bool {
+  ranges.any(range => saved.is_in(range, kind, later) != saved.is_in(range, kind, day))
+}
+
 // The amounts for which each of this question's follow-ups applies.
 fn follow_up_ranges(question: Question, questions: [Question]) -> List<Range> {
+  claim every other in questions {
+    if other.only_if is some(condition)
+        and condition.question == question.id
+        and condition.matches is :range(range) {
+      result.has(range)
+    }
+  }
+
   questions.filter_map(other => {
     condition = try other.only_if
     if condition.question == question.id and condition.matches is :range(range) {
@@ -172,9 +318,18 @@ fn next_turn(
   day: Date,
 ) -> NextChange? {
   require turns.size == questions.size
+  claim is_before(day, result?.on)
+  claim has_no_turn(turns, questions, answers, day, result?.on)
 
   var upcoming = List<Upcoming>()
   for at, status in review.statuses(questions, answers, day) {
+    invariant every turn in upcoming { day < turn.on }
+    invariant every done in 0..at {
+      if terms.applies(questions, done, answers, day) {
+        every turn in turns[done] { turn.on <= day or upcoming.has(turn) }
+      }
+    }
+
     if status is not :irrelevant { upcoming.append(turns[at].filter(turn => day < turn.on)) }
   }
 
@@ -199,64 +354,5 @@ pub proof fn price_holds_until_next_change(
     terms.premium_on(rates, quote.answers, later) == terms.premium_on(rates, quote.answers, day)
       and terms.needs_answers(rates.questions, quote.answers, later)
         == terms.needs_answers(rates.questions, quote.answers, day)
-  }
-
-  if quote.guarantee_on(day) is none {
-    prove every at, status in review.statuses(rates.questions, quote.answers, day) {
-      status is :irrelevant
-        or status == review.status_if_relevant(rates.questions[at], quote.answers, later)
-    } by {
-      if status is not :irrelevant {
-        status_holds_until_a_change(rates.questions[at], rates.questions, quote.answers, day, later)
-      }
-    }
-
-    review.same_statuses(rates.questions, quote.answers, day, later, rates.questions.size)
-    same_premium(rates, quote.answers, day, later)
-  }
-}
-
-proof fn same_premium(rates: RateTable, answers: Answers, day: Date, later: Date) {
-  require review.statuses(rates.questions, answers, later)
-    == review.statuses(rates.questions, answers, day)
-  claim terms.needs_answers(rates.questions, answers, later)
-    == terms.needs_answers(rates.questions, answers, day)
-  claim terms.premium_on(rates, answers, later) == terms.premium_on(rates, answers, day)
-
-  prove every at in 0..rates.questions.size {
-    terms.applies(rates.questions, at, answers, later)
-      == terms.applies(rates.questions, at, answers, day)
-  }
-
-  prove every at in 0..rates.questions.size {
-    terms.is_due(rates.questions, at, answers, later)
-      == terms.is_due(rates.questions, at, answers, day)
-  }
-
-  prove every at in 0..rates.questions.size {
-    if terms.applies(rates.questions, at, answers, day) {
-      terms.factor_of(rates.questions[at], answers, later)
-        == terms.factor_of(rates.questions[at], answers, day)
-    }
-  }
-
-  prove terms.factors(rates.questions, answers, later)
-    == terms.factors(rates.questions, answers, day)
-}
-
-proof fn status_holds_until_a_change(
-  question: Question,
-  questions: [Question],
-  answers: Answers,
-  day: Date,
-  later: Date,
-) {
-  require day <= later,
-    every change in turns_of(question, questions, answers, day) { later < change.on }
-  claim review.status_if_relevant(question, answers, later)
-    == review.status_if_relevant(question, answers, day)
-
-  if answers.get(question.id) is some(saved) and saved.fact_on(question.answer, day) is not none {
-    answer.stale_from_its_date(saved, question, day)
   }
 }

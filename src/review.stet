@@ -75,21 +75,3 @@ pub fn statuses(questions: [Question], answers: Answers, day: Date) -> List<Stat
 
   found
 }
-
-// If time does nothing to the relevant answers, it can't make another question relevant either.
-pub proof fn same_statuses(
-  questions: [Question],
-  answers: Answers,
-  day: Date,
-  later: Date,
-  count: Int,
-) {
-  require 0 <= count <= questions.size
-  require every at, status in statuses(questions, answers, day) {
-    status is :irrelevant or status == status_if_relevant(questions[at], answers, later)
-  }
-
-  claim statuses(questions, answers, later)[..count] == statuses(questions, answers, day)[..count]
-
-  if count > 0 { same_statuses(questions, answers, day, later, count - 1) }
-}

@@ -5,6 +5,7 @@
 import big
 import time { Date }
 import ./answer { Answer, Value }
+import ./forecast { Reason }
 import ./policy { Policy }
 import ./quote { Guarantee, Quote }
 import ./rate_table { Band, Kind, Name, Premium, Question, RateTable, Test }
@@ -198,6 +199,46 @@ pub spec fn premium_on(rates: RateTable, answers: Answers, day: Date) -> Int? {
   if has_declined_answer(rates.questions, answers, day) { return none }
   cents = cents_for(rates.base_premium, factors(rates.questions, answers, day))
   if cents > rates.max_premium.units { none } else { max(cents, rates.min_premium.units) }
+}
+
+// Whether the premium is the same on both days, or else the reason why there's none.
+pub spec fn has_same_price(rates: RateTable, answers: Answers, day: Date, later: Date) -> Bool {
+  premium_on(rates, answers, later) == premium_on(rates, answers, day)
+    and needs_answers(rates.questions, answers, later)
+      == needs_answers(rates.questions, answers, day)
+}
+
+// Whether this answer has a different factor on the two days. Being declined counts as one.
+pub spec fn changes_factor(question: Question, answers: Answers, day: Date, later: Date) -> Bool {
+  factor_of(question, answers, later) != factor_of(question, answers, day)
+}
+
+// Whether, on both days, this answer is equally fresh and meets the same follow-ups' conditions.
+pub spec fn asks_the_same(
+  question: Question,
+  questions: [Question],
+  answers: Answers,
+  day: Date,
+  later: Date,
+) -> Bool {
+  has_fresh_answer(question, answers, later) == has_fresh_answer(question, answers, day)
+    and every other in questions {
+      if other.only_if is some(condition) and condition.question == question.id {
+        meets(condition.matches, question, answers, later)
+          == meets(condition.matches, question, answers, day)
+      }
+    }
+}
+
+// Whether this is the reason for a birthday of this question's answer, or an event dropping out of
+// it.
+pub spec fn is_aging_of(reason: Reason, question: Question) -> Bool {
+  reason.question == some(question.id)
+    and if question.answer is :events(_) {
+      reason.cause is :event_drops_out
+    } else {
+      reason.cause is :anniversary
+    }
 }
 
 // What's shown when no guarantee holds.

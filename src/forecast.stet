@@ -79,8 +79,6 @@ pub fn next_change(quote: Quote, rates: RateTable, new_rates_on: Date?, day: Dat
     changes.insert(0, Upcoming { on, reason: Reason { cause: :new_rates } })
   }
 
-  spec at_first = changes
-
   // The price is tried at each turn that comes before all of those. One that leaves it alone is
   // passed over, but may bring in answers whose factors then count.
   turns = rates.questions.map(question => turns_of(question, rates.questions, quote.answers, day))
@@ -93,7 +91,7 @@ pub fn next_change(quote: Quote, rates: RateTable, new_rates_on: Date?, day: Dat
         and is_warranted(change.reason, change.on, rates.questions, quote.answers, day)
     }
 
-    invariant every change in at_first { changes.has(change) }
+    // So far the price hasn't changed, and no relevant answer's next factor has been missed.
     invariant is_settled(changes, rates, quote.answers, day, from)
 
     proof settles_until(changes, turns, rates, quote.answers, day, from, turn.on)

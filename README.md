@@ -70,6 +70,17 @@ Reading a quote, or posting anything to it but a purchase, returns its report:
 | `next_change` | The date (`on`) when the price could next change, and each reason's `cause`: `guarantee_expires`, `new_rates`, `answer_goes_stale`, `anniversary` or `event_drops_out` |
 | `changed_by_time` | Each age or count of claims that has changed since the last save |
 
+`next_change` gives a birthday (`anniversary`) or a dropped claim (`event_drops_out`) when that
+changes its answer's factor in the report's table, whatever the price's status and even if the answer
+is stale. Bands with equal factors are no change, being in no band counts as a factor of its own, and
+events that drop out on one day are judged together. The others are passed over, and are left out of
+`reasons` even on the date that's given. If nothing is left to come by the end of 9999, it's null.
+While a guarantee holds, it's the day that expires.
+
+There's one exception, so that a price never changes before the date that was given. A birthday or a
+dropped claim that keeps its factor can still bring in or take away a follow-up question. It's given
+if that changes the price's amount or status, and there's no other reason to give that date.
+
 When you save or reconfirm, send the `rate_table` of the report that the applicant was shown. If
 that table lacks a question that you name, or gives it another `prompt` or `takes` than the quote
 now does, nothing is saved. The reply is 409 `question_changed`, with that answer's `field`, so read
@@ -143,6 +154,9 @@ src/terms.stet, which work out ages, relevance and prices apart from the code.
   `rate_table` is the id of the one that does.
 - Left alone, a price stays the same until `next_change`, whichever tables are scheduled, and that
   date is in the future (5).
+- With no guarantee that holds, a change to the factor of an answer that's relevant, or has become so
+  by then, never comes before `next_change`, and is among its reasons if it's on that date (15). No
+  other birthday or dropped claim is given, unless that table's price changes on that date.
 - Sold or not, the reply or refusal to reading a quote, saving, reconfirming or asking for a
   guarantee doesn't depend on anyone else's quotes, and a stored quote can be opened only for its
   owner (7).
@@ -219,8 +233,9 @@ question that's later reworded.
   and pages of the list of policies.
 - The status, code and `field` of a refusal, and which comes first if there are several.
 - That a guarantee from an earlier release takes the saved lists as its originals.
-- That something does happen on the date of `next_change`, and its reasons. The price may well stay
-  the same, as after a birthday within a band.
+- The rest of `next_change`'s reasons: that there is one, that the other causes are right, and which
+  are given when a follow-up changes the price. The price may stay the same on that date, as when
+  it's at the minimum or there's still something to ask.
 - That asking for a guarantee is accepted once the last has expired and there's a price, and that
   publishing and withdrawing a table are accepted when they should be.
 - That the other routes, such as buying and the lists, tell nothing of anyone else's, and that only
@@ -229,5 +244,6 @@ question that's later reworded.
 
 The whole server is also compared with a plain model, on generated tables and histories. Those
 change questions and life spans, chain follow-ups, reach the premium's limits, withdraw tables, name
-old ones, own up to claims late, look ahead, buy and cancel. A script runs it at the largest sizes
+old ones, own up to claims late, look ahead, buy and cancel. Other tables have only ages and events,
+whose follow-ups come and go as the quote is read years ahead. A script runs it at the largest sizes
 that the limits allow.

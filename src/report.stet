@@ -102,6 +102,17 @@ pub fn on_day(
 
   var ask = List<Entry>(), standing = List<Entry>(), changed_by_time = List<Drift>()
   for at, status in review.statuses(rates.questions, quote.answers, day) {
+    // The prover can find these by itself, but only in its longer search.
+    invariant ask.map(entry => (entry.question, entry.reason))
+      == range_list(0, at)
+        .filter(done => terms.is_due(rates.questions, done, quote.answers, day))
+        .map(done => terms.asking(rates.questions[done], quote.answers))
+
+    invariant standing.map(entry => entry.question)
+      == range_list(0, at)
+        .filter(done => terms.stands(rates.questions, done, quote.answers, day))
+        .map(done => rates.questions[done].id)
+
     question = rates.questions[at]
     if status is not :irrelevant and drift(quote, question, day) is some(change) {
       changed_by_time.push(change)

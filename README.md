@@ -138,49 +138,56 @@ answers, so give it a new id if a new prompt changes what it means.
 
 ## What's proved and what's tested
 
-The numbers are those of the rules in NOTES.md. The claims are stated in the terms of
-src/terms.stet, which work out ages, relevance and prices apart from the code.
+The numbers in brackets are those of the rules in NOTES.md. The proofs compare the code with
+src/terms.stet, which works out ages, relevance and prices separately.
 
 **Proved of the report on an unsold quote,** for any tables, answers and day:
 - Until a guarantee expires, the report gives its price, whatever has been published since and
   however old the answers are (1).
 - `ask` lists exactly the relevant questions that have no fresh answer that fits them, in order and
   each with the right reason. `standing` lists the other relevant ones (3).
-- With no guarantee that holds, there's a price exactly when nothing is left to ask and nothing is
-  declined. It's the base times the right factor of each relevant answer and no other, rounded once
-  and within the table's limits (4).
-- That table is the latest to have started, and of two for one date the one with the later id. A
-  withdrawn one is passed over. While a guarantee holds, its own table puts the questions.
-  `rate_table` is the id of the one that does.
-- Left alone, a price stays the same until `next_change`, whichever tables are scheduled, and that
-  date is in the future (5).
-- With no guarantee that holds, a change to the factor of an answer that's relevant, or has become so
-  by then, never comes before `next_change`, and is among its reasons if it's on that date (15). No
-  other birthday or dropped claim is given, unless that table's price changes on that date.
+- With no guarantee that holds, the price is the base times the right factor of each relevant answer,
+  rounded once and raised to the minimum. There's none exactly when something is left to ask, an
+  answer is declined or the price would be over the maximum (4).
+- While a guarantee holds, its own table puts the questions. Otherwise it's the latest table to have
+  started that isn't withdrawn, and of two for one date the later one published. `rate_table` is its
+  id.
+- `next_change` is in the future, and the price stays the same until then, so long as nobody changes
+  the quote or the tables (5). A table that's published later can change an unguaranteed price
+  sooner.
+- With no guarantee that holds, `next_change` never passes over a birthday or a dropped claim that
+  changes a factor, or leaves it out of `reasons` on its date (15). That covers the answers that are
+  relevant on the report's day, and any that become so before the date that's given.
+- If the report's table gives the same price on that date, `reasons` has no other birthday or dropped
+  claim.
 - Sold or not, the reply or refusal to reading a quote, saving, reconfirming or asking for a
   guarantee doesn't depend on anyone else's quotes, and a stored quote can be opened only for its
   owner (7).
 
 **Proved of a request** that saves answers, reconfirms them or asks for a guarantee:
 - A guarantee that holds stays exactly as it was unless a fact that it relied on changes, and any
-  such change ends it (1, 9). A different list of claims is a change exactly when, compared with the
-  list that the guarantee was given for, it adds one that wasn't too old on the day of issue, or
-  leaves out one that still counts (10).
-- One that has expired stays exactly as it was until the applicant asks for another (8).
+  such change ends it (1, 9).
+- A different list of claims is compared with the list that the guarantee was given for. It's a
+  change exactly when it adds a claim that wasn't too old on the day of issue, or leaves out one that
+  still counts (10).
+- An expired guarantee stays exactly as it was until the applicant asks for another (8).
 - If the request says which table was shown, it's accepted only if that table exists, and gives each
-  question that it names the same prompt and `takes` as the quote does (11). The step that checks
-  this refuses nothing else.
+  question that it names the same prompt and `takes` as the quote does (11).
 - Reconfirming leaves a guarantee exactly as it was, even one that has expired (2).
 - A quote that's left with no guarantee gets one exactly when it has a price. That's for the day's
   price, from the table in force, for that table's number of days. It relies on the answers that
   went into the price and no others, and those are enough to decide the price.
-- The answers that it names are dated today, and the others are left alone. The step that saves
-  accepts answers whenever each can be read for its question, and keeps what was read. The step that
-  reconfirms accepts them whenever each still fits, and changes no value.
-- Repeating an answer doesn't get it asked again by any table, unless it's a list of events whose
-  question no longer looks back to when it was last confirmed (3). A list is never taken to cover a
-  day that its questions didn't (4).
+- The answers that the request names are dated today, and the others are left alone.
 - Those dates and that guarantee are what's stored, and the reply is the report on the stored quote.
+
+**Proved of one step in such a request.** That these hold of the whole request, from what's sent to
+what's stored, is only tested.
+- The check on which table was shown refuses only an unknown table or a question that differs.
+- Answers are accepted whenever each can be read for its question, and are saved as they were read.
+- Reconfirming is accepted whenever each answer still fits its question, and changes none of them.
+- An answer that's sent again or reconfirmed still fits every table that it did (3). The exception is
+  a list of claims whose question no longer looks back to the day that it was last confirmed.
+- A list of claims is never taken to cover a day that the applicant wasn't asked about (4).
 
 **Proved of buying and cancelling:**
 - A policy is sold for the amount that was sent, which is the price in that day's report, under that
@@ -188,25 +195,26 @@ src/terms.stet, which work out ages, relevance and prices apart from the code.
 - A purchase is accepted exactly when the start is in range, the quote is the caller's, has a table
   to be judged by, and none of the five refusals applies. The policy that's stored is then the
   quote's only uncancelled one (13).
-- It has the right dates, and exactly the answers that stand or that a guarantee which holds relied
-  on, as they were saved.
+- A policy has the right dates, and exactly the answers that stand or that a guarantee which holds
+  relied on, as they were saved.
 - Cancelling is accepted exactly when the buyer does it in time, or does it again. It sets
   `cancelled_on` to today the first time, and changes nothing else (13).
 - Neither changes any quote, or any other policy. A quote whose policies are all cancelled is
   reported as an unsold one is.
 - On any day, a sold quote's report has its policy's id, amount and table, with nothing to ask,
   nothing changed by time and no next change. No save, reconfirmation or renewal of it is accepted.
-- A stored policy can be opened only for its buyer or an underwriter, and can be for either (14).
+- A stored policy can be opened for its buyer or an underwriter, and for nobody else (14).
 
 **Proved of every route, and checked again on each write:**
-- Only its owner changes a quote (7). Only underwriters change the tables, and no table is removed,
-  rewritten, backdated or withdrawn once its date has come (6).
+- Only its owner changes a quote (7).
+- Only underwriters change the tables. No table is ever removed, rewritten or backdated, and none is
+  withdrawn once its date has come (6).
 - A guarantee isn't altered or dropped while its facts stand, unless the whole quote is deleted. One
   that has expired can only give way to a new one, in a write that leaves the answers alone (1, 2).
 - A new guarantee has today's date, table, price and length. It relies on exactly the answers that
   went into that price, and keeps the lists among them.
-- A write that changes such a fact, or removes its answer, can't keep a guarantee that holds. It can
-  only leave none, or the one that the new answers would be given today (9, 10).
+- While a guarantee holds, a write that changes or removes a fact that it relied on ends it. The
+  quote then has none, or the one that its new answers would be given today (9, 10).
 - A new policy belongs to whoever made the write, and is just what one of their unsold quotes would
   be sold as today (12). A sold quote can be deleted, but not changed.
 - No policy is removed or altered, except that its buyer may mark it cancelled today, once, and in
@@ -220,11 +228,13 @@ route would have to use the same code.
 
 **Where the proofs stop.** They cover calls that don't panic, and take the store's word for what its
 tables do and for later ids sorting later. They trust sign-in to find the right user and role, and
-each handler to pass on the request's own caller, id, body and date. They trust the server's clock:
-if it's set back, an expired guarantee holds again, even if its facts have changed since it expired,
-a table that had started can be withdrawn, and a policy's 14 days can come round again. And they
-take the client's word for which table was shown. An answer that's already saved carries over to a
-question that's later reworded.
+each handler to pass on the request's own caller, id, body and date. They also trust:
+- The server's clock. If it's set back, an expired guarantee holds again and can be bought, even if
+  its facts have changed since. A table that had started can be withdrawn, and a policy's 14 days can
+  come round again.
+- The client, to say which table was shown.
+- Underwriters, to give a question a new id when its meaning changes. Otherwise a saved answer
+  carries over to the new wording, and a policy shows it under that.
 
 **Only tested:**
 - Reading answers and tables from JSON, and writing a report or a policy as JSON.
@@ -233,9 +243,9 @@ question that's later reworded.
   and pages of the list of policies.
 - The status, code and `field` of a refusal, and which comes first if there are several.
 - That a guarantee from an earlier release takes the saved lists as its originals.
-- The rest of `next_change`'s reasons: that there is one, that the other causes are right, and which
-  are given when a follow-up changes the price. The price may stay the same on that date, as when
-  it's at the minimum or there's still something to ask.
+- The rest of `next_change`: that it has a reason, that the other causes are right, and which other
+  birthdays and dropped claims are listed on a date when the price does change. The price may also
+  stay the same on the date that's given, as when it's at the minimum or there's something to ask.
 - That asking for a guarantee is accepted once the last has expired and there's a price, and that
   publishing and withdrawing a table are accepted when they should be.
 - That the other routes, such as buying and the lists, tell nothing of anyone else's, and that only

@@ -1,7 +1,8 @@
 // Requests that say which table the applicant was shown.
-import server/scenarios
+import server/scenarios { kill, start }
 import ./scenes {
-  asked, older_answers, price, promise, publish_sample, refusal, sign_up, start_quote, with_server,
+  Visit, asked, older_answers, price, promise, publish_sample, refusal, rows, sign_up, start_quote,
+  verdict, with_server,
 }
 
 test "an answer isn't saved for a question that has changed since it was shown" with scenarios {
@@ -97,5 +98,92 @@ test "a question is put differently only if a report would show it differently" 
     first = publish_sample()
     _ = publish_sample([(before, after)])
     expect start_quote(sign_up("ann")).having_seen(first).save(answers).status() == status
+  })
+}
+
+// Publishes the sample table, and one from March 10 with these edits. Returns their ids.
+fn publish_with_successor(edits: [(Str, Str)]) -> (Text, Text) {
+  (publish_sample(), publish_sample([("2027-03-01", "2027-03-10")] + edits))
+}
+
+fn guaranteed_for(name: Str, answers: Str, amount: Str) -> Visit {
+  quote = start_quote(sign_up(name))
+  expect price(quote.save(answers)) == "guaranteed {amount}"
+  quote
+}
+
+test "an answer that ends a guarantee is asked again if today's table has another option"
+    with scenarios {
+  with_server(() => {
+    (first, second) =
+      publish_with_successor([(`"racing": null`, `"racing": null, "commuting": 1.4`)])
+    business = older_answers.replace(`"private"`, `"business","business_miles":1`)
+    (ann, bob) =
+      (guaranteed_for("ann", business, "828.00"), guaranteed_for("bob", business, "828.00"))
+
+    quote = ann.back_on("2027-03-12")
+    ended = quote.having_seen(first).save(`{"use":"private"}`)
+    expect ended.status() == 200 and ended.text_at("rate_table") == second
+    expect ended.json_at("guarantee") == "null" and price(ended) == "needs_answers null"
+    expect asked(ended) == ["use question_changed"] and ended.text_at("ask.0.answer") == "private"
+    expect ended.json_at("ask.0.takes.options") == `["private","business","racing","commuting"]`
+
+    kill()
+    start([])
+    expect quote.show().body == ended.body
+    expect verdict(quote.buy("720.00")) == "409 needs_answers"
+    expect verdict(quote.having_seen(second).reconfirm(["use"])) == "409 nothing_to_reconfirm"
+    expect promise(quote.having_seen(second).save(`{"use":"commuting"}`))
+      == "1008.00 from 2027-03-12 until 2027-04-11"
+
+    // He doesn't say which table he was shown.
+    expect price(bob.save(`{"use":"private"}`)) == "guaranteed 720.00"
+  })
+}
+
+test "of the answers sent as a guarantee ends, only those put differently are asked again"
+    with scenarios {
+  with_server(() => {
+    (first, second) = publish_with_successor([("miles a year", "miles a month")])
+    ann = guaranteed_for("ann", older_answers, "720.00")
+    bob = guaranteed_for("bob", older_answers, "720.00")
+
+    quote = ann.back_on("2027-03-12")
+    ended = quote.having_seen(first).save(`{"use":"business","business_miles":6000}`)
+    expect ended.status() == 200 and ended.json_at("guarantee") == "null"
+    expect rows(ended, "standing", ["question"]) == ["born", "claims", "use", "plate"]
+    expect asked(ended) == ["business_miles question_changed"]
+    expect price(quote.having_seen(second).save(`{"business_miles":500}`)) == "guaranteed 828.00"
+
+    younger = bob.having_seen(first).save(`{"born":"2005-01-01"}`)
+    expect price(younger) == "guaranteed 1296.00" and younger.text_at("rate_table") == second
+  })
+}
+
+test "such an answer is asked once it's relevant, under any table, until it's sent again"
+    with scenarios {
+  with_server(() => {
+    (first, _) = publish_with_successor([("miles a year", "miles a month")])
+    _ = publish_sample([("2027-03-01", "2027-03-15")])
+    var quote = guaranteed_for("ann", older_answers, "720.00").back_on("2027-03-12")
+    ended = quote.having_seen(first).save(`{"born":"2005-01-01","business_miles":6000}`)
+    expect price(ended) == "guaranteed 1296.00" and asked(ended) == []
+
+    quote = quote.back_on(each("2027-03-14", "2027-03-15"))
+    expect asked(quote.save(`{"use":"business"}`)) == ["business_miles question_changed"]
+    expect verdict(quote.reconfirm(["business_miles"])) == "409 nothing_to_reconfirm"
+    expect price(quote.save(`{"business_miles":6000}`)) == "guaranteed 1680.43"
+  })
+}
+
+test "an answer carries over if its guarantee goes on, or today's table lacks its question"
+    with scenarios {
+  with_server(() => {
+    (first, _) = publish_with_successor([("the car used for", "it used for"), (`"plate"`, `"vin"`)])
+    _ = publish_sample([("2027-03-01", "2027-03-15")])
+    quote = guaranteed_for("ann", older_answers, "720.00").back_on("2027-03-12").having_seen(first)
+    expect price(quote.save(`{"use":"private"}`)) == "guaranteed 720.00"
+    expect asked(quote.save(`{"born":"2005-01-01","plate":"B 2"}`)) == ["vin unanswered"]
+    expect price(quote.back_on("2027-03-15").show()) == "current 1296.00"
   })
 }

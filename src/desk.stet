@@ -8,7 +8,7 @@ import ./calendar { is_before }
 import ./forecast
 import ./guarantee_rules
 import ./quote { Quote }
-import ./rate_table { Name, Question, RateTable }
+import ./rate_table { Kind, Name, Question, RateTable }
 import ./report { Price, Report }
 import ./review { Answers }
 import ./schedule { Schedule }
@@ -29,6 +29,22 @@ pub spec fn is_as_shown(change: Change, tables: Schedule, rates: RateTable) -> B
     :reconfirm(names, some(shown)) => tables.row(shown) is some(row)
       and every id in names { terms.is_put_alike(id, row.rates, rates) }
     else => true
+  }
+}
+
+// If a save says which table was shown, and `rates` puts one of its questions differently, that
+// answer fits no question of any table. So no price can be worked out from it.
+pub spec fn prices_nothing_unseen(
+  change: Change,
+  answers: Answers,
+  tables: Schedule,
+  rates: RateTable,
+) -> Bool {
+  :save(sent, some(shown)) = change else return true
+  tables.row(shown) is some(row) and every id, _ in sent {
+    if rates.question(id) is not none and not terms.is_put_alike(id, row.rates, rates) {
+      answers.get(id) is some(saved) and every kind: Kind { not terms.fits(saved, kind) }
+    }
   }
 }
 
@@ -89,6 +105,11 @@ pub fn apply(edit quote: Quote, tables: Schedule, change: Change, today: Date) {
   // No answer is saved or reconfirmed for a question that's put differently than it was shown.
   claim if succeeds and schedule.rates_for(tables, old quote, today) returns (_, rates) {
     is_as_shown(change, tables, rates)
+  }
+
+  // Nor is one priced for such a question, by the table that the request leaves the quote with.
+  claim if succeeds and schedule.rates_for(tables, quote, today) returns (_, rates) {
+    prices_nothing_unseen(change, quote.answers, tables, rates)
   }
 
   // So the checks on each write never refuse it.

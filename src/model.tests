@@ -13,8 +13,8 @@ import ./scenes {
 
 type Sent = word(Text) | number(Int) | date(Date) | dates(List<Date>) | text(Text)
 
-// `months` is how far back the question looked.
-data Said { sent: Sent, on: Date, months: Int }
+// `months` is how far back the question looked. `is_void` marks one that no longer fits any table.
+data Said { sent: Sent, on: Date, months: Int, is_void: Bool = false }
 data Filed { id: Text, rates: Rates, is_withdrawn: Bool = false }
 
 data Promised {
@@ -66,7 +66,7 @@ fn Model.answer(self, item: Item) -> Said? {
     else => false
   }
 
-  if fits { said } else { none }
+  if fits and not said.is_void { said } else { none }
 }
 
 fn Model.amount(self, item: Item, on: Date) -> Int? {
@@ -420,6 +420,18 @@ fn say_both(edit model: Model, edit rng: random.Rng, quote: Visit, items: [Item]
   }
 
   for (item, sent) in answers { model.say(item, sent) }
+
+  // If that ended a guarantee, today's table may put these questions differently.
+  if sender.shown is not none {
+    for item in items {
+      if model.rates(model.today).item(item.topic) is some(now)
+          and now.wording() != item.wording() {
+        model.said[item.topic].is_void = true
+        model.met.add("ended under another wording")
+      }
+    }
+  }
+
   model.promise_if_due()
   compare(edit model, reply, model.today)
 }
@@ -708,6 +720,46 @@ test "histories can reach each of the cases that matter" with scenarios {
     "too_late",
     "withdrawn",
   ]
+}
+
+// Guarantees a quote, starts another table, sends some answers, and goes on from there. Whole
+// histories seldom end a guarantee just when today's table differs.
+fn change_under_new_rates(edit rng: random.Rng) -> Set<Text> {
+  today = date("2027-03-01")
+  var model = Model { today, saved_on: today }
+  publish_both(edit model, edit rng, 0)
+  var quote = start_quote(sign_up("ann"))
+  for _ in 0..4 {
+    for _ in 0..3 { say_both(edit model, edit rng, quote, model.to_ask(today)) }
+    publish_both(edit model, edit rng, 0)
+    say_both(edit model, edit rng, quote, model.rates(today).items.filter(_ => rng.below(2) == 0))
+  }
+
+  for _ in 0..10 {
+    take_step(edit model, edit quote, edit rng)
+    compare(edit model, quote.show(), model.today)
+  }
+
+  model.met
+}
+
+test "the server agrees with the model when a guarantee ends under new rates" (seed: u64)
+    with scenarios {
+  set_time_limit(5m)
+  var rng = random.new(seed)
+  with_server(() => _ = change_under_new_rates(edit rng))
+}
+
+test "those guarantees often end on an answer to a question that's now put differently"
+    with scenarios {
+  var reached = 0, rng = random.new(1)
+  for _ in 0..20 {
+    with_server(() => {
+      if change_under_new_rates(edit rng).has("ended under another wording") { reached += 1 }
+    })
+  }
+
+  expect reached >= 5
 }
 
 // Answers most of a table's questions with dates that often coincide, and then reads the quote on

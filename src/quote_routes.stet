@@ -179,6 +179,12 @@ pub fn change_stored(
     desk.is_as_shown(change, state.schedule, rates)
   }
 
+  claim if succeeds
+      and access.find_quote(state, viewer, id) returns now
+      and schedule.rates_for(state.schedule, now, today) returns (_, rates) {
+    desk.prices_nothing_unseen(change, now.answers, state.schedule, rates)
+  }
+
   var quote = access.find_unsold_quote(state, viewer, id)
   desk.apply(edit quote, state.schedule, change, today)
   state.quotes.put(viewer.key(id), Private(viewer.applicant(), quote))

@@ -9,8 +9,8 @@
 ## What must always hold
 1. My guaranteed price holds to the cent until it expires, unless I change a fact that it relied on.
 2. Reconfirming an answer never extends my guarantee.
-3. I'm asked only relevant questions, and only if my answer is stale or I haven't answered them as
-   they're now put.
+3. I'm asked only relevant questions, and only if my answer is stale, I haven't answered them as
+   they're now put, or rule 16 set my answer aside.
 4. No price is worked out from a stale or missing answer.
 5. If nobody does anything, my price doesn't change before the date that I was given.
 6. Only underwriters set rates, and they can't rewrite or backdate them.
@@ -29,6 +29,9 @@
 14. Only I and the underwriters can see my policy.
 15. Unless my price is guaranteed or my quote is sold, a birthday or a dropped claim that changes one
     of my factors is never passed over in `next_change`.
+16. If I say which table I was shown, an answer that I send as my guarantee ends is never priced for
+    a question that's put differently. That's judged by the day's table, and it's set aside until I
+    send it again.
 
 ## Other rules
 - Days are UTC days. `stale_on`, `expires_on` and `ends_on` are the first day that isn't covered.
@@ -54,6 +57,8 @@
 - If a request names the table that was shown, its questions are compared before any answer is read,
   and the first that differs is reported. A question differs if either table lacks it, or if its
   options are in another order. The table may be withdrawn, or not yet in force.
+- Rule 16 covers each answer in the request, even one that's unchanged or irrelevant. One whose
+  question today's table lacks carries over to later tables, as any saved answer does.
 - Sending an answer again reconfirms it.
 - An answer to an irrelevant question is kept, and is used if that becomes relevant.
 - A stale answer keeps its follow-up questions relevant.

@@ -86,6 +86,10 @@ that table lacks a question that you name, or gives it another `prompt` or `take
 now does, nothing is saved. The reply is 409 `question_changed`, with that answer's `field`, so read
 the quote and put the question again. An id that no table has gets 400 `unknown_rate_table`.
 
+A save that ends a guarantee moves the quote to today's table, and is accepted even if that puts one
+of its questions differently than was shown. But that answer then fits no table until it's sent
+again. Whenever it's relevant it's in `ask` as `question_changed`, and it can't be reconfirmed.
+
 The field is optional, but **without it an answer is taken to be for the question as it's put when
 the answer arrives,** which may not be the one that was shown.
 
@@ -173,6 +177,9 @@ src/terms.stet, which works out ages, relevance and prices separately.
 - An expired guarantee stays exactly as it was until the applicant asks for another (8).
 - If the request says which table was shown, it's accepted only if that table exists, and gives each
   question that it names the same prompt and `takes` as the quote does (11).
+- If it says so, and the table that it leaves the quote with puts one of those questions differently,
+  the saved answer fits no question of any table (16). No other answer that it saves is set aside.
+  One that's set aside stays so through any request that doesn't name it.
 - Reconfirming leaves a guarantee exactly as it was, even one that has expired (2).
 - A quote that's left with no guarantee gets one exactly when it has a price. That's for the day's
   price, from the table in force, for that table's number of days. It relies on the answers that
@@ -186,7 +193,8 @@ what's stored, is only tested.
 - Answers are accepted whenever each can be read for its question, and are saved as they were read.
 - Reconfirming is accepted whenever each answer still fits its question, and changes none of them.
 - An answer that's sent again or reconfirmed still fits every table that it did (3). The exception is
-  a list of claims whose question no longer looks back to the day that it was last confirmed.
+  a list of claims whose question no longer looks back to the day that it was last confirmed. A
+  later step may set the answer aside (16).
 - A list of claims is never taken to cover a day that the applicant wasn't asked about (4).
 
 **Proved of buying and cancelling:**
@@ -223,7 +231,7 @@ what's stored, is only tested.
 Three things are checked on each write, and not proved of every route: the limits of 100 quotes and
 100 policies, and that one write doesn't sell a quote twice over. The check on a write can't see the
 request, so it doesn't know whether a renewal was asked for, which table was shown, or what price
-was agreed to (8, 11, 12). Today's routes get those right, by the claims about a request, but a new
+was agreed to (8, 11, 12, 16). Today's routes get those right, by the claims about a request, but a new
 route would have to use the same code.
 
 **Where the proofs stop.** They cover calls that don't panic, and take the store's word for what its

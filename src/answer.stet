@@ -8,8 +8,14 @@ import ./terms
 pub type Value = option(Name) | number(Amount) | date(Date) | dates(List<Date>) | text(Text)
 
 // `months_asked` is how far back the applicant was asked to list events. A later table that looks
-// further back can't use the answer.
-pub data Answer { value: Value, confirmed_on: Date, months_asked: Months? = none }
+// further back can't use the answer. No table can use one that `must_resend`, since it was about to
+// be priced for a question other than the one that was shown.
+pub data Answer {
+  value: Value,
+  confirmed_on: Date,
+  months_asked: Months? = none,
+  must_resend: Bool = false,
+}
 
 // `replaced` is the answer that was saved before, if there was one.
 pub fn Answer.given(
@@ -59,6 +65,7 @@ pub fn Answer.fact_on(self, kind: Kind, day: Date) -> Fact? {
     }
   }
 
+  if @must_resend { return none }
   match (kind, @value) {
     (:choice(choice), :option(name)) if choice.options.has(name) => :option(name)
     (:number(_), :number(amount)) => :amount(amount)

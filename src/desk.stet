@@ -3,6 +3,7 @@
 import error
 import json { RawJson }
 import time { Date }
+import ./answer { Answer }
 import ./answer_json
 import ./calendar { is_before }
 import ./forecast
@@ -112,13 +113,27 @@ pub fn apply(edit quote: Quote, tables: Schedule, change: Change, today: Date) {
     prices_nothing_unseen(change, quote.answers, tables, rates)
   }
 
+  // No other answer that it saves has to be sent again.
+  claim if succeeds and schedule.rates_for(tables, quote, today) returns (_, rates) {
+    every id: Name {
+      if change is :save(answers, shown)
+          and answers.has(id)
+          and quote.answers.get(id)?.must_resend == some(true) {
+        shown is some(shown_id)
+          and tables.row(shown_id) is some(row)
+          and rates.question(id) is not none
+          and not terms.is_put_alike(id, row.rates, rates)
+      }
+    }
+  }
+
   // So the checks on each write never refuse it.
   claim if succeeds {
     guarantee_rules.honors_guarantee(old quote, quote, tables, today)
       and guarantee_rules.is_kept_or_fair(old quote, quote, tables, today)
   }
 
-  (_, rates) = schedule.rates_for(tables, quote, today)
+  (rates_id, rates) = schedule.rates_for(tables, quote, today)
   check_shown(change, tables, rates)
   match change {
     :save(answers, _) => save(edit quote, rates, answers, today)
@@ -127,8 +142,34 @@ pub fn apply(edit quote: Quote, tables: Schedule, change: Change, today: Date) {
   }
 
   // If that ended a guarantee, the quote is now judged by today's table.
-  (rates_id, new_rates) = schedule.rates_for(tables, quote, today)
-  quote.offer_guarantee(rates_id, new_rates, today)
+  (new_id, new_rates) = schedule.rates_for(tables, quote, today)
+  if new_id != rates_id and change is :save(answers, some(_)) {
+    set_aside_unseen(edit quote, answers.keys(), rates, new_rates)
+  }
+
+  quote.offer_guarantee(new_id, new_rates, today)
+}
+
+// These answers were given to the questions as `seen` puts them. Each that `rates` puts differently
+// has to be sent again.
+fn set_aside_unseen(edit quote: Quote, names: [Name], seen: RateTable, rates: RateTable) {
+  claim identical(quote.guarantee, old quote.guarantee)
+  claim every id: Name {
+    if names.has(id)
+        and rates.question(id) is not none
+        and not terms.is_put_alike(id, seen, rates) {
+      (old quote.answers).get(id) is some(saved)
+        and quote.answers.get(id) == some(Answer { ..saved, must_resend: true })
+    } else {
+      quote.answers.get(id) == (old quote.answers).get(id)
+    }
+  }
+
+  for name in names {
+    if rates.question(name) is not none and not report.is_put_alike(name, seen, rates) {
+      quote.require_resending(name)
+    }
+  }
 }
 
 // This comes before any answer is read, since one to an old question may not fit the new one.
@@ -184,7 +225,10 @@ fn save(edit quote: Quote, rates: RateTable, answers: Map<Name, RawJson>, today:
     every name, raw in answers {
       if rates.question(name) is some(question)
           and answer_json.read(question.answer, raw, today) returns value {
-        quote.answers.get(name) is some(kept) and kept.value == value and kept.confirmed_on == today
+        quote.answers.get(name) is some(kept)
+          and kept.value == value
+          and kept.confirmed_on == today
+          and not kept.must_resend
       }
     }
   }

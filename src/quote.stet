@@ -129,6 +129,7 @@ pub fn Quote.save(edit self, question: Question, take value: Value, today: Date)
   claim @answers.get(question.id) is some(kept)
     and kept.value == old value
     and kept.confirmed_on == today
+    and not kept.must_resend
   claim question.answer is not :events(recent)
     or @answers.get(question.id)?.months_asked is some(asked) and asked >= recent.months
   claim every id: Name {
@@ -186,6 +187,12 @@ pub fn Quote.reconfirm(edit self, question: Question, today: Date) -> Bool {
   @answers[question.id] = Answer.given(question, copy saved.value, today, saved)
   @saved_on = today
   true
+}
+
+// Keeps a saved answer from fitting any question, until it's sent again.
+pub fn Quote.require_resending(edit self, id: Name) {
+  edit saved = @answers.get(id) else panic("only a saved answer can be sent again")
+  saved.must_resend = true
 }
 
 // Makes way for a new guarantee.

@@ -180,7 +180,8 @@ pub fn change_stored(
   }
 
   claim if succeeds
-      and access.find_quote(state, viewer, id) returns now
+      and state.quotes.row(viewer.key(id)) is some(row)
+      and access.read_quote(viewer, row) is some(now)
       and schedule.rates_for(state.schedule, now, today) returns (_, rates) {
     desk.prices_nothing_unseen(change, now.answers, state.schedule, rates)
   }

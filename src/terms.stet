@@ -27,7 +27,7 @@ pub spec fn counts_on(event: Date, months: Int, day: Date) -> Bool {
 
 // Whether this answers the question as it's now put.
 pub spec fn fits(saved: Answer, kind: Kind) -> Bool {
-  match kind {
+  not saved.must_resend and match kind {
     :choice(choice) => saved.value is :option(name) and choice.options.has(name)
     :number(_) => saved.value is :number(_)
     :years_since(_) => saved.value is :date(_)

@@ -1,6 +1,9 @@
+import tasks
 import server/scenarios { anonymous, day, move_clock }
 import ./helpers { sample, sample_json, sample_with }
-import ./scenes { publish_sample, sign_up, underwriter, with_server }
+import ./scenes {
+  older_answers, price, publish_sample, sign_up, start_quote, underwriter, verdict, with_server,
+}
 
 fn in_force() -> Text { underwriter().get("/rate-tables").text_at("in_force") }
 
@@ -51,5 +54,53 @@ test "a table can be withdrawn until its date comes" with scenarios {
     move_clock(day)
     expect in_force() == current
     expect una.post("/rate-tables/{later}/withdraw", "").status() == 204
+  })
+}
+
+fn withdrawal(id: Str) -> scenarios.Reply { underwriter().post("/rate-tables/{id}/withdraw", "") }
+
+// After the sample table, publishes two mistaken ones for April 1, and then their correction.
+fn publish_mistakes() -> (Text, Text, Text) {
+  _ = publish_sample()
+  mistake = [("2027-03-01", "2027-04-01"), ("800.00", "8.00"), ("300.00", "3.00")]
+  correction = [("2027-03-01", "2027-04-01"), ("800.00", "850.00")]
+  (publish_sample(mistake), publish_sample(mistake), publish_sample(correction))
+}
+
+fn price_in_april() -> Text {
+  price(start_quote(sign_up("ann")).back_on("2027-04-01").save(older_answers))
+}
+
+test "a correction can't be withdrawn while a table that it replaced would start" with scenarios {
+  with_server(() => {
+    (_, second, correction) = publish_mistakes()
+    listed = underwriter().get("/rate-tables").body
+    refused = withdrawal(correction)
+    expect refused.status() == 409 and refused.text_at("error") == "replaces_another"
+    expect refused.contains("withdraw the earlier ones first")
+    expect underwriter().get("/rate-tables").body == listed
+
+    for _ in 0..2 { expect withdrawal(second).status() == 204 }
+    expect verdict(withdrawal(correction)) == "409 replaces_another"
+    expect price_in_april() == "guaranteed 765.00"
+    expect verdict(withdrawal(correction)) == "409 too_late"
+  })
+}
+
+test "a correction can be withdrawn once the tables that it replaced have been" with scenarios {
+  with_server(() => {
+    (first, second, correction) = publish_mistakes()
+    for id in [second, first, correction] { expect withdrawal(id).status() == 204 }
+    expect price_in_april() == "guaranteed 720.00"
+  })
+}
+
+test "when withdrawals race, the mistaken table never starts" with scenarios {
+  with_server(() => {
+    (_, second, correction) = publish_mistakes()
+    (una, paths) = (underwriter(), [second, correction].map(id => "/rate-tables/{id}/withdraw"))
+    replies = simulate(only: [], () => tasks.map_index(2, at => una.post(paths[at], "")))
+    expect replies.map(reply => reply.status()) == [204, 409]
+    expect price_in_april() == "guaranteed 765.00"
   })
 }

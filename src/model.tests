@@ -544,13 +544,23 @@ fn publish_both(edit model: Model, edit rng: random.Rng, notice: Int) {
 
 fn withdraw_both(edit model: Model, at: Int) {
   filed = model.tables[at]
-  is_in_time = filed.is_withdrawn or model.today < filed.rates.from
-  status = underwriter().post("/rate-tables/{filed.id}/withdraw", "").status()
-  expect status == if is_in_time { 204 } else { 409 }
-  if is_in_time {
-    model.tables[at].is_withdrawn = true
-    model.met.add("withdrawn")
+  reply = underwriter().post("/rate-tables/{filed.id}/withdraw", "")
+  if model.refusal_to_withdraw(at) is some(code) {
+    expect verdict(reply) == "409 {code}"
+    return
   }
+
+  expect reply.status() == 204
+  model.tables[at].is_withdrawn = true
+  model.met.add("withdrawn")
+}
+
+fn Model.refusal_to_withdraw(self, at: Int) -> Text? {
+  filed = @tables[at]
+  if filed.is_withdrawn { return none }
+  if filed.rates.from <= @today { return "too_late" }
+  rivals = @tables.map(other => not other.is_withdrawn and other.rates.from == filed.rates.from)
+  if rivals[..at].has(true) and not rivals[at + 1..].has(true) { "replaces_another" } else { none }
 }
 
 // Steps are drawn evenly, and mostly keep the quote priced. Generated values lean toward the first
@@ -760,6 +770,28 @@ test "those guarantees often end on an answer to a question that's now put diffe
   }
 
   expect reached >= 5
+}
+
+// Whole histories seldom have several tables for one date.
+test "the server agrees with the model as tables for a few dates come and go" (seed: u64)
+    with scenarios {
+  set_time_limit(5m)
+  today = date("2027-03-01")
+  var model = Model { today, saved_on: today }, rng = random.new(seed)
+  with_server(() => {
+    publish_both(edit model, edit rng, 0)
+    quote = start_quote(sign_up("ann"))
+    for _ in 0..30 {
+      if rng.below(3) == 0 {
+        publish_both(edit model, edit rng, rng.below(3))
+      } else {
+        withdraw_both(edit model, rng.below(model.tables.size))
+      }
+
+      on = later(today, rng.below(3))
+      compare(edit model, quote.client.get("{quote.path}?on={on}"), on)
+    }
+  })
 }
 
 // Answers most of a table's questions with dates that often coincide, and then reads the quote on

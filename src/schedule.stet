@@ -37,6 +37,12 @@ pub spec fn is_in_force(schedule: Schedule, id: Str, day: Date) -> Bool {
   }
 }
 
+// Whether a table for the same date was published after this one, and neither is withdrawn.
+pub spec fn is_replaced(schedule: Schedule, id: Str) -> Bool {
+  start_of(schedule, id) is some(start)
+    and any other: Text { start_of(schedule, other) == some(start) and id < other }
+}
+
 pub fn id_in_force(schedule: Schedule, day: Date) -> Text? {
   claim match result {
     some(id) => is_in_force(schedule, id, day)
@@ -63,6 +69,15 @@ fn last_started_by(schedule: Schedule, day_number: Int) -> Text? {
   }
 
   schedule.all_by(it => it.start).through(day_number).reversed().limit(1).keys().first()
+}
+
+// Whether the table that `now` has in force on this day is one that had been replaced in `was`.
+pub fn brings_back(was: Schedule, now: Schedule, day: Date) -> Bool {
+  claim result == any id: Text { is_in_force(now, id, day) and is_replaced(was, id) }
+
+  id = id_in_force(now, day) else return false
+  row = was.get(id) else return false
+  not row.is_withdrawn and id_in_force(was, row.rates.effective_from) != some(id)
 }
 
 // The first date after `day` on which a table takes effect.

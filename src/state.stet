@@ -97,6 +97,14 @@ pub State is saved_state.Stored {
     kept_history_stands = tx.keeps_rule("rates aren't rewritten or backdated", history_stands)
     proved require kept_history_stands
 
+    none_brought_back = tables.all_old_rows(before.schedule, row => {
+      not schedule.brings_back(before.schedule, tables, row.rates.effective_from)
+    })
+
+    kept_none_brought_back =
+      tx.keeps_rule("a withdrawal never brings back a table that was replaced", none_brought_back)
+    proved require kept_none_brought_back
+
     by_buyer = policies.all_old_rows(before.policies, row => row.owner == tx.user_id)
       and policies.all_new_values(before.policies, row => row.owner, id => id == tx.user_id)
     kept_by_buyer = tx.keeps_rule("only its buyer makes or changes a policy", by_buyer)

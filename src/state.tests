@@ -77,6 +77,24 @@ test "rates aren't rewritten or backdated" {
   expect not may_change_table(1, "2027-02-28", row, Published { rates: sample([("800", "900")]) })
 }
 
+// Returns whether one write may withdraw these of three tables for one date, "a", "b" and "c".
+fn may_withdraw(ids: [Str]) -> Bool {
+  var before = State {}
+  for id in ["a", "b", "c"] { before.schedule.put(id, Published { rates: sample() }) }
+  var after = copy before, tx = saved_state.fake_tx("una", Moment.epoch(), role: underwriter_role)
+  for id in ids {
+    after.schedule.put(id, Published { rates: sample(), is_withdrawn: true })
+  }
+
+  saved_state.run_rules(before, after, edit tx)
+  tx.broken_rule is none
+}
+
+test "a withdrawal never brings back a table that was replaced" {
+  expect may_withdraw(["a"]) and may_withdraw(["b"]) and may_withdraw(["a", "b", "c"])
+  expect not may_withdraw(["c"]) and not may_withdraw([each("a", "b"), "c"])
+}
+
 // The sample table, which starts on 2027-03-01, and dearer rates from 2027-03-10.
 fn with_tables() -> State {
   var state = State {}

@@ -32,6 +32,7 @@
 16. If I say which table I was shown, an answer that I send as my guarantee ends is never priced for
     a question that's put differently. That's judged by the day's table, and it's set aside until I
     send it again.
+17. A withdrawal never brings back a table that another for its date had replaced.
 
 ## Other rules
 - Days are UTC days. `stale_on`, `expires_on` and `ends_on` are the first day that isn't covered.

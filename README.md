@@ -55,7 +55,7 @@ Those two variables create an underwriter's account, once for each name. It list
 | `POST /policies/:id/cancel` | Cancels a policy of yours within 14 days, counting the day of purchase |
 | `POST /rate-tables` | Publishes a table. This and the next two rows are for underwriters |
 | `GET /rate-tables`, `GET /rate-tables/:id` | Lists them, newest first (`?limit=`, and `?from=` a reply's `next`), or shows one |
-| `POST /rate-tables/:id/withdraw` | Withdraws a table whose date hasn't come |
+| `POST /rate-tables/:id/withdraw` | Withdraws a table whose date hasn't come, unless that would bring back one that it replaced |
 
 Reading a quote, or posting anything to it but a purchase, returns its report:
 
@@ -131,6 +131,10 @@ relevant answer, rounded once, with half a cent going up. It's raised to `min_pr
 over `max_premium`. Each question has a life span in `life_days`, and may apply `only_if` an earlier
 one's answer is `one_of` some options or in a `range`. A question that keeps its id keeps its saved
 answers, so give it a new id if a new prompt changes what it means.
+
+Of two tables for one date, the later one published replaces the other. Withdrawing a table gets 409
+`too_late` once its date has come. Before that it gets 409 `replaces_another` if an earlier one for
+its date would take its place, so withdraw the earlier ones first.
 
 | Type | The applicant sends | Its factor comes from |
 |-|-|-|
@@ -217,6 +221,9 @@ what's stored, is only tested.
 - Only its owner changes a quote (7).
 - Only underwriters change the tables. No table is ever removed, rewritten or backdated, and none is
   withdrawn once its date has come (6).
+- Once a table is withdrawn, the one in force on its date isn't one that had been replaced (17).
+  Today's route keeps to that by checking each withdrawal's result. It's proved to refuse one before
+  its date only if the table is the last of several for that date.
 - A guarantee isn't altered or dropped while its facts stand, unless the whole quote is deleted. One
   that has expired can only give way to a new one, in a write that leaves the answers alone (1, 2).
 - A new guarantee has today's date, table, price and length. It relies on exactly the answers that
@@ -255,7 +262,7 @@ each handler to pass on the request's own caller, id, body and date. They also t
   birthdays and dropped claims are listed on a date when the price does change. The price may also
   stay the same on the date that's given, as when it's at the minimum or there's something to ask.
 - That asking for a guarantee is accepted once the last has expired and there's a price, and that
-  publishing and withdrawing a table are accepted when they should be.
+  publishing a table, or withdrawing one again, is accepted when it should be.
 - That the other routes, such as buying and the lists, tell nothing of anyone else's, and that only
   underwriters read the tables. Timing isn't covered.
 - That what was saved stays saved (7), with racing callers, crashes and disk faults.

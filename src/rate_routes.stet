@@ -57,12 +57,7 @@ fn publish(caller: Staff<Text>, request: Request, rates: RateTable) -> Response 
 
 fn withdraw(caller: Staff<Text>, request: Request, id: Str) -> Response {
   database.write(request, caller, (state, tx) => {
-    row = error.found(state.schedule.get(id))
-    if not row.is_withdrawn and row.rates.effective_from <= time.date(tx.now) {
-      fail error.conflict("its date has come, so publish a new table instead", code: "too_late")
-    }
-
-    state.schedule.put(id, Published { ..row, is_withdrawn: true })
+    schedule.withdraw(edit state.schedule, id, time.date(tx.now))
     http.empty(204)
   })
 }

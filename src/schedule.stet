@@ -71,6 +71,47 @@ fn last_started_by(schedule: Schedule, day_number: Int) -> Text? {
   schedule.all_by(it => it.start).through(day_number).reversed().limit(1).keys().first()
 }
 
+// If this fails, the schedule may have been changed, and mustn't be stored.
+pub fn withdraw(edit schedule: Schedule, id: Str, today: Date) {
+  claim schedule.differs_only_at(old schedule, id)
+  claim if succeeds {
+    (old schedule).row(id) is some(row)
+      and (row.is_withdrawn or today < row.rates.effective_from)
+      and identical(schedule.row(id), some(Published { ..row, is_withdrawn: true }))
+  }
+
+  // Before its date, it's refused only if it's the last for that date, and isn't the only one.
+  claim if start_of(old schedule, id) is some(start) and today < start {
+    fails
+      == (not is_replaced(old schedule, id)
+        and any other: Text { other != id and start_of(old schedule, other) == some(start) })
+  }
+
+  // No table that had been replaced is in force afterwards, on any day.
+  claim if succeeds {
+    every day: Date {
+      every other: Text {
+        not (is_in_force(schedule, other, day) and is_replaced(old schedule, other))
+      }
+    }
+  }
+
+  row = error.found(schedule.get(id))
+  start = row.rates.effective_from
+  if not row.is_withdrawn and start <= today {
+    fail error.conflict("its date has come, so publish a new table instead", code: "too_late")
+  }
+
+  before = copy schedule
+  schedule.put(id, Published { ..row, is_withdrawn: true })
+  if brings_back(before, schedule, start) {
+    fail error.conflict(
+      "it replaces another table for its date, so withdraw the earlier ones first",
+      code: "replaces_another",
+    )
+  }
+}
+
 // Whether the table that `now` has in force on this day is one that had been replaced in `was`.
 pub fn brings_back(was: Schedule, now: Schedule, day: Date) -> Bool {
   claim result == any id: Text { is_in_force(now, id, day) and is_replaced(was, id) }

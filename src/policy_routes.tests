@@ -1,7 +1,7 @@
 import tasks
 import server/scenarios { Reply, TestClient, anonymous, kill, start, wait }
 import ./scenes {
-  Visit, asked, cancel_as, older_answers, price, promise, publish_sample, rows, sign_up,
+  Visit, asked, cancel_as, leave_as, older_answers, price, promise, publish_sample, rows, sign_up,
   start_quote, underwriter, verdict, with_server,
 }
 
@@ -275,6 +275,68 @@ test "a policy outlasts its quote and its account, and doesn't pass to a namesak
       expect policy.text_at("applicant") == "ann" and namesake.get(path_of(policy)).status() == 404
       expect cancel_as(namesake, policy).status() == 404
     }
+  })
+}
+
+test "an account can't be deleted until its policy is cancelled or over" with scenarios {
+  with_server(() => {
+    _ = publish_sample()
+    ann = sign_up("ann")
+    (quote, bobs) = (completed(ann), completed(sign_up("bob")))
+    bought = quote.buy("720.00", "2027-03-20")
+    expect bobs.buy("720.00", "2027-03-20").status() == 201
+
+    refused = ann.delete("/me")
+    expect refused.status() == 409 and refused.text_at("error") == "has_policy"
+    expect price(quote.show()) == "sold 720.00" and ann.get(path_of(bought)).body == bought.body
+    expect ann.delete(quote.path).status() == 204
+    expect verdict(ann.delete("/me")) == "409 has_policy"
+    cancelled = cancel_as(ann, bought)
+    expect ann.delete("/me").status() == 204 and ann.get("/policies").status() == 401
+    expect underwriter().get(path_of(bought)).body == cancelled.body
+
+    expect verdict(bobs.back_on("2028-03-19").client.delete("/me")) == "409 has_policy"
+    expect bobs.back_on("2028-03-20").client.delete("/me").status() == 204
+  })
+}
+
+test "the password is asked for before a policy stops a deletion" with scenarios {
+  with_server(() => {
+    _ = publish_sample()
+    ann = sign_up("ann")
+    _ = completed(ann).buy("720.00")
+    wait(1h)
+    expect ann.delete("/me").status() == 403
+    expect verdict(ann.call("DELETE", "/me", `{"password":"a wrong guess"}`)) == "403 bad_password"
+    expect verdict(ann.call("DELETE", "/me", `{"password":"ann password"}`)) == "409 has_policy"
+  })
+}
+
+test "an underwriter's account is kept by their own policies, and nobody else's" with scenarios {
+  with_server(() => {
+    _ = publish_sample()
+    _ = completed(sign_up("ann")).buy("720.00")
+    bought = completed(underwriter()).buy("720.00")
+    expect leave_as("una").status() == 409
+    _ = cancel_as(underwriter(), bought)
+    expect leave_as("una").status() == 204
+  })
+}
+
+test "when a purchase races with deleting its account, just one is accepted" with scenarios {
+  with_server(() => {
+    _ = publish_sample()
+    quote = completed(sign_up("ann"))
+    wait(each(0s, 1h))  // An old session's password takes time to check.
+    replies = simulate(only: [], () => tasks.map_index(2, at => match at {
+      0 => quote.client.call("DELETE", "/me", `{"password":"ann password"}`)
+      else => quote.buy("720.00")
+    }))
+
+    policies = underwriter().get("/policies").int_at("policies.size")
+    outcome = (replies[0].status(), replies[1].status(), policies)
+    expect outcome is (409, 201, 1) | (204, 401 | 403, 0)
+    expect quote.show().status() == if policies == 1 { 200 } else { 401 }
   })
 }
 

@@ -76,6 +76,9 @@ pub fn cancel_as(client: TestClient, bought: Reply) -> Reply {
   client.post("/policies/{bought.text_at("id")}/cancel", "")
 }
 
+// Deletes the account, from a new session so that it needs no password.
+pub fn leave_as(name: Str) -> Reply { log_in(name).delete("/me") }
+
 // One line for each item of a list in the reply, made of these fields.
 pub fn rows(reply: Reply, list: Str, fields: [Str]) -> List<Text> {
   List.filled_by(reply.int_at("{list}.size"), at => {

@@ -1,6 +1,7 @@
 // Who may do what. Handlers look inside quotes and policies only through these functions, and don't
 // test the caller themselves. Only its applicant sees a quote, but underwriters see every policy.
 import error
+import time { Date }
 import server/http
 import server/private_rows { Private, Reader }
 import server/saved_state { Tx }
@@ -121,6 +122,21 @@ pub fn policy_for(state: State, viewer: Viewer, quote_id: Str) -> (Text, Policy)
 
   (id, stored) = try state.policies.find(it => it.uncancelled, viewer.key(quote_id))
   (id, stored.read(viewer.reader) else panic("it's indexed under its owner"))
+}
+
+// Whether the viewer bought a policy that's neither cancelled nor over, even if it hasn't begun.
+pub fn has_live_policy(state: State, viewer: Viewer, today: Date) -> Bool {
+  claim result == any id: Text {
+    state.policies.row(id) is some(stored)
+      and stored.read(viewer.reader) is some(policy)
+      and policy.cancelled_on is none
+      and today < policy.ends_on
+  }
+
+  state.policies.all_with_key(it => it.buyer, viewer.applicant()).values().any(stored => {
+    policy = stored.read(viewer.reader) else panic("it's indexed under its owner")
+    policy.cancelled_on is none and today < policy.ends_on
+  })
 }
 
 // Also fails, with 409, if the quote has a policy that isn't cancelled.

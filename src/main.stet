@@ -31,6 +31,11 @@ claim never uses private_rows.read_as except [
 // Only asking for a new guarantee clears away one that has expired.
 claim never uses quote.Quote.drop_expired_guarantee except [desk.renew]
 
+// An account is removed only by a write that has found it to have no live policy.
+claim before members.remove_account(_, id, _, _) inside saved_state.Database.write {
+  any access.has_live_policy(_, viewer, _) returned false { viewer.applicant() == id }
+}
+
 fn add_routes(edit router: http.Router<Text>) {
   accounts.add_routes(edit router)
   quote_routes.add_routes(edit router)

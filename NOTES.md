@@ -33,6 +33,7 @@
     a question that's put differently. That's judged by the day's table, and it's set aside until I
     send it again.
 17. A withdrawal never brings back a table that another for its date had replaced.
+18. My account can't be deleted until my policies are cancelled or over.
 
 ## Other rules
 - Days are UTC days. `stale_on`, `expires_on` and `ends_on` are the first day that isn't covered.

@@ -43,7 +43,7 @@ Those two variables create an underwriter's account, once for each name. It list
 
 | Route | What it does |
 |-|-|
-| `POST /join`, `/login`, `/logout`, `DELETE /me` | Accounts. Deleting one deletes its quotes, but not its policies |
+| `POST /join`, `/login`, `/logout`, `DELETE /me` | Accounts. Deleting one deletes its quotes, but not its policies, which have to be cancelled or over |
 | `POST /quotes` | Starts an empty quote |
 | `GET /quotes`, `DELETE /quotes/:id` | Lists or deletes your quotes. A deleted one's policies stay |
 | `GET /quotes/:id` | Reports how it stands today, or with `?on=DATE` on a later day |
@@ -123,6 +123,9 @@ been sold, and can be bought again.
 Cancelling after the 14 days gets 409 `too_late`, and cancelling again changes nothing. Anyone but
 the buyer and the underwriters gets 404 for a policy, and an underwriter gets 403 for cancelling
 someone else's.
+
+Deleting an account gets 409 `has_policy`, and changes nothing, while it has an uncancelled policy
+whose `ends_on` is after today, even if the quote is deleted. Any password is checked first.
 
 ## Rate tables
 
@@ -216,6 +219,8 @@ what's stored, is only tested.
 - On any day, a sold quote's report has its policy's id, amount and table, with nothing to ask,
   nothing changed by time and no next change. No save, reconfirmation or renewal of it is accepted.
 - A stored policy can be opened for its buyer or an underwriter, and for nobody else (14).
+- Whatever the route, an account is removed only by a write that has looked at its policies, and
+  found each one cancelled or over (18). The route is trusted to look at that write's data and date.
 
 **Proved of every route, and checked again on each write:**
 - Only its owner changes a quote (7).
@@ -246,7 +251,7 @@ tables do and for later ids sorting later. They trust sign-in to find the right 
 each handler to pass on the request's own caller, id, body and date. They also trust:
 - The server's clock. If it's set back, an expired guarantee holds again and can be bought, even if
   its facts have changed since. A table that had started can be withdrawn, and a policy's 14 days can
-  come round again.
+  come round again, as can its cover once the account is deleted.
 - The client, to say which table was shown.
 - Underwriters, to give a question a new id when its meaning changes. Otherwise a saved answer
   carries over to the new wording, and a policy shows it under that.
@@ -263,6 +268,8 @@ each handler to pass on the request's own caller, id, body and date. They also t
   stay the same on the date that's given, as when it's at the minimum or there's something to ask.
 - That asking for a guarantee is accepted once the last has expired and there's a price, and that
   publishing a table, or withdrawing one again, is accepted when it should be.
+- That deleting an account is accepted when it should be, and that a purchase which races with it
+  can't leave a policy behind (18).
 - That the other routes, such as buying and the lists, tell nothing of anyone else's, and that only
   underwriters read the tables. Timing isn't covered.
 - That what was saved stays saved (7), with racing callers, crashes and disk faults.

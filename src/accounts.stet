@@ -1,8 +1,11 @@
 // Signing up, logging in and leaving.
+import error
+import time
 import server/account
 import server/http { Anyone, NoLimit, Request, Response, SignedIn }
 import server/members
 import server/verbs { Verbs }
+import ./access
 import ./state { database, State }
 
 pub fn add_routes(edit router: http.Router<Text>) {
@@ -34,5 +37,15 @@ fn log_out(caller: SignedIn<Text>, request: Request) -> Response {
 // Ten minutes after logging in, a member has to send their password to do this.
 fn leave(caller: SignedIn<Text>, request: Request) -> Response {
   password = account.password_if_sent(request)
-  members.delete_account(request, caller, password, database, password_grace: 600s)
+  members.confirm_caller(request, caller, password, database, grace: 600s)
+
+  // The check is in the same change as the removal, so no purchase can come between them.
+  database.write(request, caller, (state, tx) => {
+    if access.has_live_policy(state, access.writer_for(tx), time.date(tx.now)) {
+      fail error.conflict("you have a policy that isn't cancelled or over", code: "has_policy")
+    }
+
+    members.remove_account(edit tx, copy tx.user_id, members.as_self(), database)
+    http.empty(204)
+  })
 }

@@ -113,6 +113,9 @@ fn set_up_customer(name: Str) -> Customer {
   expect bought.save(usual_answers.replace("ANN 1", name)).status() == 200
   expect cancel_as(owner, bought.buy("1296.00")).status() == 200
   expect bought.buy("1296.00").status() == 201
+
+  // That policy keeps the owner from deleting their account, so someone without one does.
+  expect sign_up("{name}_gone").delete("/me").status() == 204
   Customer {
     people: [owner],
     staff: [staff],

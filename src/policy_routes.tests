@@ -264,7 +264,7 @@ test "a policy outlasts its quote and its account, and doesn't pass to a namesak
     expect ann.delete(quote.path).status() == 204 and quote.show().status() == 404
     expect ann.get(path_of(bought[0])).body == bought[0].body
 
-    expect ann.delete("/me").status() == 204
+    expect kept.back_on("2028-03-01").client.delete("/me").status() == 204
     wait(1h)
     kill()
     start([])

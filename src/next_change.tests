@@ -2,7 +2,7 @@
 import json
 import server/scenarios { Reply }
 import ./scenes {
-  Visit, next_change, price, publish_sample, rows, sign_up, start_quote, with_server,
+  Visit, asked, next_change, price, publish_sample, rows, sign_up, start_quote, with_server,
 }
 
 // Publishes the sample table with every answer lasting 3650 days, and with these edits.
@@ -207,11 +207,14 @@ test "a follow-up that leaves the price alone doesn't get its birthday given" wi
   })
 }
 
-test "nor does one whose date is given for another reason" with scenarios {
+test "beside new rates, a birthday is judged by the report's table" with scenarios {
   with_server(() => {
     publish_long_lived([(at_seventy, at_forty)])
     publish_long_lived([("2027-03-01", "2030-01-01")])
-    expect next_change(in_april(quote_for("ann"))) == "2030-01-01 new_rates"
+    (unanswered, answered) = (quote_for("ann"), quote_for("bob"))
+    _ = answered.save(`{"fit_to_drive":"yes"}`)
+    expect next_change(in_april(unanswered)) == "2030-01-01 new_rates, anniversary born"
+    expect next_change(in_april(answered)) == "2030-01-01 new_rates"
   })
 }
 
@@ -248,5 +251,84 @@ test "and when its own factor changes, from the one that it came in with" with s
 
     expect price(ahead(complete, "2032-06-30")) == "current 720.00"
     expect price(ahead(complete, "2032-07-01")) == "current 1440.00"
+  })
+}
+
+// These make follow-ups of the doctor's question and the one on business miles.
+fn within(question: Str, range: Str) -> Text {
+  "\{\"question\": \"{question}\", \"matches\": \{\"range\": {range}}}"
+}
+
+const for_business = `{"question": "use", "matches": {"one_of": ["business"]}}`
+
+// On May 1 she turns 37, which brings in the doctor's question, and goes from two claims to one.
+fn turning_37(miles_for_claims: Str, edits: [(Str, Str)] = []) -> Visit {
+  (from_37, by_claims) = (within("born", `{"from": 37}`), within("claims", miles_for_claims))
+  publish_long_lived([(at_seventy, from_37[..]), (for_business, by_claims[..])] + edits)
+  quote_for("ann", "1990-05-01", ["2024-05-01", "2024-09-01"])
+}
+
+test "a birthday that shares its date is given only if it plays a part" with scenarios {
+  with_server(() => {
+    (yes, reasons, amount) = each(
+      (`"yes": 1,`, "event_drops_out claims", "1000.00"),
+      (`"yes": 1.2,`, "anniversary born, event_drops_out claims", "1200.00"),
+    )
+
+    quote = turning_37(`{"from": 2}`, [(`"yes": 1,`, yes)])
+    _ = quote.save(`{"fit_to_drive":"yes","business_miles":6000}`)
+    expect outlook(in_april(quote)) == "current 1127.50 until 2027-05-01 {reasons}"
+    expect price(ahead(quote, "2027-05-01")) == "current {amount}"
+  })
+}
+
+test "when either of two would be enough, both are given" with scenarios {
+  with_server(() => {
+    quote = turning_37(`{"from": 0, "to": 1}`)
+    expect outlook(in_april(quote))
+      == "current 1000.00 until 2027-05-01 anniversary born, event_drops_out claims"
+    expect asked(ahead(quote, "2027-05-01"))
+      == ["fit_to_drive unanswered", "business_miles unanswered"]
+  })
+}
+
+// On 2031-01-01 her doctor's answer goes stale and she turns 41, which brings in her miles.
+fn turning_41(doctor_for_ages: Str, miles: Int) -> Visit {
+  (by_age, from_41) = (within("born", doctor_for_ages), within("born", `{"from": 41}`))
+  publish_long_lived([
+    (at_seventy, by_age),
+    (for_business, from_41),
+    (`drive?", "life_days": 3650`, `drive?", "life_days": 1402`),
+  ])
+
+  quote = quote_for("ann")
+  _ = quote.save("\{\"fit_to_drive\":\"yes\",\"business_miles\":{miles}}")
+  quote
+}
+
+test "a birthday isn't blamed for a price that a stale answer takes away" with scenarios {
+  with_server(() => {
+    quote = turning_41(`{"from": 40}`, 1)
+    for report in [in_april(quote), ahead(quote, "2030-12-31")] {
+      expect next_change(report) == "2031-01-01 answer_goes_stale fit_to_drive"
+    }
+
+    expect price(ahead(quote, "2031-01-01")) == "needs_answers null"
+  })
+}
+
+test "an answer that's never asked again isn't blamed for going stale" with scenarios {
+  with_server(() => {
+    quote = turning_41(`{"from": 40, "to": 40}`, 6000)
+    expect outlook(in_april(quote)) == "current 720.00 until 2031-01-01 anniversary born"
+    expect price(ahead(quote, "2031-01-01")) == "current 811.80"
+  })
+}
+
+test "a birthday that raises the price is given beside another reason" with scenarios {
+  with_server(() => {
+    quote = turning_41(`{"from": 40, "to": 40}`, 6000)
+    expect next_change(ahead(quote, "2030-12-31"))
+      == "2031-01-01 answer_goes_stale fit_to_drive, anniversary born"
   })
 }

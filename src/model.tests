@@ -5,7 +5,9 @@ import random
 import time { Date }
 import server/scenarios { Reply, day, move_clock }
 import ./helpers { date }
-import ./model_rates { Item, Rates, Sort, Topic, dollars, draw_aging_rates, draw_rates }
+import ./model_rates {
+  Item, Rates, Sort, Topic, dollars, draw_aging_rates, draw_crowded_rates, draw_rates,
+}
 import ./scenes {
   Visit, asked, cancel_as, leave_as, log_in, next_change, older_answers, publish_sample, price,
   refusal, rows, sign_up, start_quote, underwriter, verdict, with_server,
@@ -43,7 +45,9 @@ type Model {
   said: Map<Topic, Said> = Map(),
   promised: Promised? = none,
   policies: List<Bought> = [],
+  delayed: Text? = none,  // A reason that's supposed to come a day late, to see if it matters.
   met: Set<Text> = Set(),  // The cases that this history has reached.
+  shared_dates: Set<Text> = Set(),  // The same for next changes on which several things fall.
 }
 
 fn later(start: Date, days: Int) -> Date { start.plus_days(days) else panic("that's too late") }
@@ -69,7 +73,8 @@ fn Model.answer(self, item: Item) -> Said? {
   if fits and not said.is_void { said } else { none }
 }
 
-fn Model.amount(self, item: Item, on: Date) -> Int? {
+fn Model.amount(self, item: Item, today: Date) -> Int? {
+  on = if @delayed is some(reason) and reason == item.aging() { later(today, -1) } else { today }
   match (try @answer(item)).sent {
     :number(number) => number
     :date(born) => born.months_until(on) / 12
@@ -78,7 +83,8 @@ fn Model.amount(self, item: Item, on: Date) -> Int? {
   }
 }
 
-fn Model.is_fresh(self, item: Item, on: Date) -> Bool {
+fn Model.is_fresh(self, item: Item, today: Date) -> Bool {
+  on = if @delayed is some(reason) and reason == item.staling() { later(today, -1) } else { today }
   @answer(item) is some(said) and on < later(said.on, item.life)
 }
 
@@ -209,8 +215,19 @@ fn Model.moves_follow_up(self, item: Item, eve: Date, next: Date) -> Bool {
   })
 }
 
+// Each thing without which `next` would have another price, if that isn't the price of the day
+// before. All are judged by the table of the report's day, `on`.
+fn Model.deciding(self, on: Date, next: Date) -> List<Text> {
+  alone = Model { ..self, tables: [@tables[@table_at(on)]] }
+  eve = later(next, -1)
+  if alone.price(next) == alone.price(eve) { return [] }
+  alone.relevant(eve)
+    .flat_map(item => [item.staling(), item.aging()])
+    .filter(reason => Model { ..alone, delayed: reason }.price(next) != alone.price(next))
+}
+
 // The date that a report gives, and its reasons.
-fn Model.next_change(self, on: Date) -> (Date, List<Text>)? {
+fn Model.next_change(edit self, on: Date) -> (Date, List<Text>)? {
   if @holding(on) is some(it) { return (it.until, ["guarantee_expires"]) }
   at_first = @relevant(on)
   var counted = copy at_first
@@ -225,16 +242,26 @@ fn Model.next_change(self, on: Date) -> (Date, List<Text>)? {
       if @changes_factor(item, eve, next) { reasons.push(item.aging()) }
     }
 
-    if not reasons.is_empty() { return (next, reasons) }
-    if @price(next) == @price(on) { continue }
+    if reasons.is_empty() and @price(next) == @price(on) { continue }
 
-    // The price mustn't change before the date that's given, so this day can't be passed over.
+    var turns = List<Text>()
     for item in @relevant(eve) {
-      if @goes_stale(item, eve, next) { reasons.push(item.staling()) }
-      if @moves_follow_up(item, eve, next) { reasons.push(item.aging()) }
+      if @goes_stale(item, eve, next) { turns.push(item.staling()) }
+      if @moves_follow_up(item, eve, next) { turns.push(item.aging()) }
     }
 
-    return (next, reasons)
+    deciding = @deciding(on, next).filter(reason => not reasons.has(reason))
+    if reasons.is_empty() and deciding.is_empty() {
+      @shared_dates.add("either would do")
+      return (next, turns)
+    }
+
+    if reasons.is_empty() and deciding != turns { @shared_dates.add("one plays no part") }
+    if not reasons.is_empty() and not deciding.is_empty() {
+      @shared_dates.add("beside {reasons[0].cut(' ').0}")
+    }
+
+    return (next, reasons + deciding)
   }
 
   none
@@ -849,6 +876,61 @@ test "those tables reach follow-ups that change each kind of price, and that don
     "declined kept",
     "needs_answers changed",
     "needs_answers kept",
+  ]
+}
+
+// Every birthday, dropped event, stale answer and new table falls on a March 1, or on the leap day
+// before it. Returns how they shared their dates.
+fn watch_crowded_dates(edit rng: random.Rng) -> Set<Text> {
+  today = date("2027-03-01")
+  var model = Model { today, saved_on: today }
+  for from in [today, months_on(today, 12 * (1 + rng.below(6)))] {
+    rates = draw_crowded_rates(edit rng, from)
+    model.tables.push(Filed {
+      id: underwriter().post("/rate-tables", rates.json()).text_at("id"),
+      rates,
+    })
+  }
+
+  quote = start_quote(sign_up("ann"))
+  past = ["2027-03-01", "2026-03-01", "2025-03-01", "2024-03-01", "2024-02-29"].map(on => date(on))
+  for item in model.tables[0].rates.items.filter(_ => rng.below(10) > 0) {
+    dates = List.filled_by(1 + rng.below(4), _ => past[rng.below(past.size)])
+    sent: Sent = if item.sort is :events(_, _) { :dates(dates) } else { :date(dates[0]) }
+    _ = quote.save("\{\"{item.topic.name}\":{sent.json()}}")
+    model.say(item, sent)
+    model.promise_if_due()
+  }
+
+  for years in 0..6 {
+    on = later(months_on(today, 12 * years), 3)
+    compare(edit model, quote.client.get("{quote.path}?on={on}"), on)
+  }
+
+  model.shared_dates
+}
+
+test "the next change agrees with the model when several things share its date" (seed: u64)
+    with scenarios {
+  set_time_limit(5m)
+  var rng = random.new(seed)
+  for _ in 0..3 { with_server(() => _ = watch_crowded_dates(edit rng)) }
+}
+
+test "those dates are shared in each way that matters" with scenarios {
+  set_time_limit(5m)
+  var met = Set<Text>(), rng = random.new(1)
+  for _ in 0..100 {
+    with_server(() => met.add_all(watch_crowded_dates(edit rng)))
+  }
+
+  expect met.keys().sorted() == [
+    "beside anniversary",
+    "beside answer_goes_stale",
+    "beside event_drops_out",
+    "beside new_rates",
+    "either would do",
+    "one plays no part",
   ]
 }
 

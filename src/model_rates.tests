@@ -134,6 +134,27 @@ pub fn draw_aging_rates(edit rng: random.Rng, from: Date) -> Rates {
   Rates { from, base_cents: 80_000, min_cents, max_cents: 120_000, guarantee_days: 3, items }
 }
 
+// The same, but few ages or counts change a factor, and an answer from 2027-03-01 goes stale on a
+// later March 1.
+pub fn draw_crowded_rates(edit rng: random.Rng, from: Date) -> Rates {
+  var items = List<Item>()
+  for at in 0..4 + rng.below(4) {
+    (edge, factor) = (1 + rng.below(3), [10_000, 10_000, 11_000][rng.below(3)])
+    tiers = [tier(0, edge, factor), tier(edge + 1, 99, mostly(edit rng, factor, [factor, 12_000]))]
+    sort: Sort = if rng.below(2) == 0 { :years_since(tiers) } else { :events(60, tiers) }
+    low = rng.below(5)
+    gate: Gate = if at < 2 {
+      :always
+    } else {
+      :between(Topic.all[mostly(edit rng, rng.below(2), [at - 1])], low, low + rng.below(3))
+    }
+
+    items.push(Item { topic: Topic.all[at], life: mostly(edit rng, 3653, [731, 1096]), sort, gate })
+  }
+
+  Rates { from, base_cents: 80_000, min_cents: 30_000, max_cents: 100_000, guarantee_days: 3, items }
+}
+
 pub fn dollars(cents: Int) -> Text { "{cents / 100}.{(cents % 100).zero_pad(2)}" }
 
 fn ratio(factor: Int) -> Text {

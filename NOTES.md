@@ -1,10 +1,7 @@
 # Notes
 
 ## Open questions about the spec
-- Should `next_change` give a birthday or a dropped claim that keeps its own factor, but changes the
-  price by bringing in or taking away a follow-up question? The ticket on birthdays passes it over,
-  which would break rule 5. So it's given, but only if the price does change that day, and there's
-  no other reason to give that date.
+None. REVIEWS.md has the reviewers' questions for the owner.
 
 ## What must always hold
 1. My guaranteed price holds to the cent until it expires, unless I change a fact that it relied on.
@@ -70,10 +67,9 @@
   those months cover the time since it was last confirmed. Otherwise, or if the list is
   different, it goes back only as far as it was last asked for.
 - Nobody is declined until there's nothing left to ask them.
-- `next_change` passes over a birthday or a dropped claim that leaves its answer's factor alone,
-  unless rule 5 needs it. It counts the answers that are relevant on the report's day, even if they
-  won't be by then. One that becomes relevant later counts when its factor changes, and its going
-  stale counts only if rule 5 needs that.
+- `next_change` counts the answers that are relevant on the report's day, even if they won't be by
+  then. One that becomes relevant later counts when its factor changes. Any other birthday, dropped
+  claim or going stale counts only if it helps to change the price, as README.md says.
 - A table that's published after a report can change an unguaranteed price before its `next_change`.
 - Looking ahead uses the tables that are scheduled, so an applicant can see a coming price.
 - A table takes effect today or later. Of two for one date, the later one published wins, which is

@@ -73,13 +73,21 @@ Reading a quote, or posting anything to it but a purchase, returns its report:
 `next_change` gives a birthday (`anniversary`) or a dropped claim (`event_drops_out`) when that
 changes its answer's factor in the report's table, whatever the price's status and even if the answer
 is stale. Bands with equal factors are no change, being in no band counts as a factor of its own, and
-events that drop out on one day are judged together. The others are passed over, and are left out of
-`reasons` even on the date that's given. If nothing is left to come by the end of 9999, it's null.
-While a guarantee holds, it's the day that expires.
+events that drop out on one day are judged together. It also gives new rates, and the going stale of
+an answer that's relevant on the report's day. If nothing is left to come by the end of 9999, it's
+null. While a guarantee holds, it's the day that expires.
 
-There's one exception, so that a price never changes before the date that was given. A birthday or a
-dropped claim that keeps its factor can still bring in or take away a follow-up question. It's given
-if that changes the price's amount or status, and there's no other reason to give that date.
+Any other birthday or dropped claim can still change the price, by bringing in or taking away a
+follow-up question, and so can a follow-up's going stale. Such a date is never passed over. One of
+these is in `reasons`, after any of those above, exactly when all of this holds, judging the price's
+amount and status by the report's table:
+- Its answer is relevant on the day before.
+- The price changes on that date.
+- That date's price would differ if this one thing didn't happen, and all the rest did.
+
+That has one limit. If it leaves no reason at all, as when either of two would be enough, `reasons`
+has every answer that was relevant the day before and that then goes stale, or enters or leaves a
+follow-up's range. Some of those may play no part.
 
 When you save or reconfirm, send the `rate_table` of the report that the applicant was shown. If
 that table lacks a question that you name, or gives it another `prompt` or `takes` than the quote
@@ -264,8 +272,9 @@ each handler to pass on the request's own caller, id, body and date. They also t
 - The status, code and `field` of a refusal, and which comes first if there are several.
 - That a guarantee from an earlier release takes the saved lists as its originals.
 - The rest of `next_change`: that it has a reason, that the other causes are right, and which other
-  birthdays and dropped claims are listed on a date when the price does change. The price may also
-  stay the same on the date that's given, as when it's at the minimum or there's something to ask.
+  birthdays, dropped claims and stale answers are listed on a date when the price does change. The
+  price may also stay the same on the date that's given, as when it's at the minimum or there's
+  something to ask.
 - That asking for a guarantee is accepted once the last has expired and there's a price, and that
   publishing a table, or withdrawing one again, is accepted when it should be.
 - That deleting an account is accepted when it should be, and that a purchase which races with it
@@ -277,5 +286,6 @@ each handler to pass on the request's own caller, id, body and date. They also t
 The whole server is also compared with a plain model, on generated tables and histories. Those
 change questions and life spans, chain follow-ups, reach the premium's limits, withdraw tables, name
 old ones, own up to claims late, look ahead, buy and cancel. Other tables have only ages and events,
-whose follow-ups come and go as the quote is read years ahead. A script runs it at the largest sizes
-that the limits allow.
+whose follow-ups come and go as the quote is read years ahead, often several on one date. Shorter
+histories end guarantees under new rates, withdraw tables that share a date, and delete accounts. A
+script runs it at the largest sizes that the limits allow.

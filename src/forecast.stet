@@ -4,7 +4,7 @@ part forecast_proofs
 import time { Date }
 import ./answer { Answer }
 import ./calendar { is_before }
-import ./pricing
+import ./pricing { Rating }
 import ./quote { Quote }
 import ./rate_table { Factor, Kind, Name, Question, Range, RateTable }
 import ./report
@@ -96,7 +96,9 @@ pub fn next_change(quote: Quote, rates: RateTable, new_rates_on: Date?, day: Dat
 
     proof settles_until(changes, turns, rates, quote.answers, day, from, turn.on)
     if pricing.rate(rates, quote.answers, turn.on) != pricing.rate(rates, quote.answers, day) {
-      return turn
+      // If no one thing decides the price, as when either of two would do, all of them are given.
+      reasons = deciding(turn, rates, quote.answers, from)
+      return if reasons.is_empty() { turn } else { NextChange { on: turn.on, reasons } }
     }
 
     spec before = changes
@@ -106,7 +108,54 @@ pub fn next_change(quote: Quote, rates: RateTable, new_rates_on: Date?, day: Dat
   }
 
   proof settles_until(changes, turns, rates, quote.answers, day, from, earliest(changes)?.on)
-  earliest(changes)
+  var next = try earliest(changes)
+
+  // A turn that shares that date is given too, if it helps to change the price.
+  if next_turn(turns, rates.questions, quote.answers, from) is some(turn)
+      and turn.on == next.on
+      and pricing.rate(rates, quote.answers, turn.on) != pricing.rate(rates, quote.answers, day) {
+    next.add_reasons(deciding(turn, rates, quote.answers, from))
+  }
+
+  prove every change in changes {
+    next.on < change.on or next.on == change.on and next.reasons.has(change.reason)
+  }
+
+  next
+}
+
+fn NextChange.add_reasons(edit self, reasons: [Reason]) {
+  claim @on == old @on and every reason in old @reasons { @reasons.has(reason) }
+
+  for reason in reasons { _ = @reasons.push_unique(reason) }
+}
+
+// Those of a turn's reasons without which its date would have another price. Nothing that matters
+// to the price happens between `from` and that date.
+fn deciding(turn: NextChange, rates: RateTable, answers: Answers, from: Date) -> List<Reason> {
+  rating = pricing.rate(rates, answers, turn.on)
+  turn.reasons.filter(reason => rate_without(reason, rates, answers, from, turn.on) != rating)
+}
+
+// The price on `day` if this one thing hadn't happened since `from`, and all the rest had.
+fn rate_without(
+  reason: Reason,
+  rates: RateTable,
+  answers: Answers,
+  from: Date,
+  day: Date,
+) -> Rating {
+  statuses = review.statuses_by(rates.questions, question => {
+    if reason.question != some(question.id) {
+      review.status_if_relevant(question, answers, day)
+    } else if reason.cause is :answer_goes_stale {
+      review.status_as_of(question, answers, fact_on: day, fresh_on: from)
+    } else {
+      review.status_as_of(question, answers, fact_on: from, fresh_on: day)
+    }
+  })
+
+  pricing.rate_statuses(rates, statuses)
 }
 
 fn earliest(changes: [Upcoming]) -> NextChange? {

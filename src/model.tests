@@ -883,44 +883,50 @@ test "those tables reach follow-ups that change each kind of price, and that don
 // before it. Returns how they shared their dates.
 fn watch_crowded_dates(edit rng: random.Rng) -> Set<Text> {
   today = date("2027-03-01")
-  var model = Model { today, saved_on: today }
-  for from in [today, months_on(today, 12 * (1 + rng.below(6)))] {
-    rates = draw_crowded_rates(edit rng, from)
-    model.tables.push(Filed {
-      id: underwriter().post("/rate-tables", rates.json()).text_at("id"),
-      rates,
-    })
-  }
+  (una, ann, rates) = (underwriter(), sign_up("ann"), draw_crowded_rates(edit rng, today))
+  dearer = Rates { ..rates, from: months_on(today, 12 * (1 + rng.below(6))), base_cents: 81_000 }
+  tables = [rates, dearer].map(it => {
+    Filed { id: una.post("/rate-tables", it.json()).text_at("id"), rates: it }
+  })
 
-  quote = start_quote(sign_up("ann"))
   past = ["2027-03-01", "2026-03-01", "2025-03-01", "2024-03-01", "2024-02-29"].map(on => date(on))
-  for item in model.tables[0].rates.items.filter(_ => rng.below(10) > 0) {
-    dates = List.filled_by(1 + rng.below(4), _ => past[rng.below(past.size)])
-    sent: Sent = if item.sort is :events(_, _) { :dates(dates) } else { :date(dates[0]) }
-    _ = quote.save("\{\"{item.topic.name}\":{sent.json()}}")
-    model.say(item, sent)
+  var met = Set<Text>()
+  for _ in 0..5 {
+    var model = Model { today, saved_on: today, tables }, fields = List<Text>()
+    answers_ahead = rng.below(2) == 0
+    for item in rates.items {
+      if not answers_ahead and not model.is_relevant(rates, item, today) { continue }
+      dates = List.filled_by(1 + rng.below(4), _ => past[rng.below(past.size)])
+      sent: Sent = if item.sort is :events(_, _) { :dates(dates) } else { :date(dates[0]) }
+      fields.push("\"{item.topic.name}\":{sent.json()}")
+      model.say(item, sent)
+    }
+
+    quote = start_quote(ann)
+    _ = quote.save("\{{fields.join(",")}}")
     model.promise_if_due()
+    for years in 0..4 {
+      on = later(months_on(today, 12 * years), 3)
+      compare(edit model, ann.get("{quote.path}?on={on}"), on)
+    }
+
+    met.add_all(model.shared_dates)
   }
 
-  for years in 0..6 {
-    on = later(months_on(today, 12 * years), 3)
-    compare(edit model, quote.client.get("{quote.path}?on={on}"), on)
-  }
-
-  model.shared_dates
+  met
 }
 
 test "the next change agrees with the model when several things share its date" (seed: u64)
     with scenarios {
   set_time_limit(5m)
   var rng = random.new(seed)
-  for _ in 0..3 { with_server(() => _ = watch_crowded_dates(edit rng)) }
+  with_server(() => _ = watch_crowded_dates(edit rng))
 }
 
 test "those dates are shared in each way that matters" with scenarios {
   set_time_limit(5m)
   var met = Set<Text>(), rng = random.new(1)
-  for _ in 0..100 {
+  for _ in 0..20 {
     with_server(() => met.add_all(watch_crowded_dates(edit rng)))
   }
 

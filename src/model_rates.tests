@@ -138,21 +138,29 @@ pub fn draw_aging_rates(edit rng: random.Rng, from: Date) -> Rates {
 // later March 1.
 pub fn draw_crowded_rates(edit rng: random.Rng, from: Date) -> Rates {
   var items = List<Item>()
-  for at in 0..4 + rng.below(4) {
+  for at in 0..Topic.all.size {
     (edge, factor) = (1 + rng.below(3), [10_000, 10_000, 11_000][rng.below(3)])
-    tiers = [tier(0, edge, factor), tier(edge + 1, 99, mostly(edit rng, factor, [factor, 12_000]))]
+    tiers = [tier(0, edge, factor), tier(edge + 1, 99, mostly(edit rng, factor, [10_500]))]
     sort: Sort = if rng.below(2) == 0 { :years_since(tiers) } else { :events(60, tiers) }
-    low = rng.below(5)
-    gate: Gate = if at < 2 {
+    low = 1 + rng.below(4)
+    gate: Gate = if at < 3 {
       :always
     } else {
-      :between(Topic.all[mostly(edit rng, rng.below(2), [at - 1])], low, low + rng.below(3))
+      :between(Topic.all[mostly(edit rng, rng.below(3), [at - 1])], low, low + rng.below(2))
     }
 
-    items.push(Item { topic: Topic.all[at], life: mostly(edit rng, 3653, [731, 1096]), sort, gate })
+    life = mostly(edit rng, 3653, [731, 1096, 3653])
+    items.push(Item { topic: Topic.all[at], life, sort, gate })
   }
 
-  Rates { from, base_cents: 80_000, min_cents: 30_000, max_cents: 100_000, guarantee_days: 3, items }
+  Rates {
+    from,
+    base_cents: 80_000,
+    min_cents: 30_000,
+    max_cents: 120_000,
+    guarantee_days: 3,
+    items,
+  }
 }
 
 pub fn dollars(cents: Int) -> Text { "{cents / 100}.{(cents % 100).zero_pad(2)}" }

@@ -2,7 +2,7 @@
 import big { Integer }
 import time { Date }
 import ./answer { Fact }
-import ./rate_table { Band, Dollars, Factor, Kind, Premium, RateTable }
+import ./rate_table { Band, Dollars, Factor, Kind, Premium, Question, RateTable }
 import ./review { Answers, Status }
 import ./terms
 
@@ -17,33 +17,71 @@ pub fn rate(rates: RateTable, answers: Answers, day: Date) -> Rating {
   }
 
   statuses = review.statuses(rates.questions, answers, day)
+  if not statuses.any(status => status.must_ask()) {
+    prove every at, status in statuses {
+      if status is :stands(fact) {
+        units_for(rates.questions[at].answer, fact)
+          == terms.factor_of(rates.questions[at], answers, day)
+      }
+    }
+
+    prove standing_units(rates.questions, statuses, statuses.size)
+      == terms.factors(rates.questions, answers, day)
+  }
+
+  rate_statuses(rates, statuses)
+}
+
+// `statuses` has one for each of the table's questions.
+pub fn rate_statuses(rates: RateTable, statuses: [Status]) -> Rating {
+  require statuses.size == rates.questions.size
+  spec exact =
+    terms.cents_for(rates.base_premium, standing_units(rates.questions, statuses, statuses.size))
+  spec has_declined = any at, status in statuses {
+    status is :stands(fact) and units_for(rates.questions[at].answer, fact) == 0
+  }
+
+  claim if any status in statuses { status.must_ask() } {
+    result is :needs_answers
+  } else if has_declined or exact > rates.max_premium.units {
+    result is :declined
+  } else {
+    result is :priced(price) and price.units == max(exact, rates.min_premium.units)
+  }
+
   if statuses.any(status => status.must_ask()) { return :needs_answers }
 
   var factors = List<Factor>()
   for at, status in statuses {
-    invariant factors.map(factor => factor.units)
-      == range_list(0, at)
-        .filter(done => terms.applies(rates.questions, done, answers, day))
-        .map(done => terms.factor_of(rates.questions[done], answers, day))
-
-    invariant every done in 0..at {
-      if terms.applies(rates.questions, done, answers, day) {
-        terms.factor_of(rates.questions[done], answers, day) != 0
-      }
-    }
+    invariant factors.map(factor => factor.units) == standing_units(rates.questions, statuses, at)
 
     if status is :stands(fact) {
-      prove (factor_for(rates.questions[at].answer, fact)?.units else 0)
-        == terms.factor_of(rates.questions[at], answers, day)
       factors.push(factor_for(rates.questions[at].answer, fact) else return :declined)
     }
   }
 
-  spec units = terms.factors(rates.questions, answers, day)
-  prove factors.map(factor => factor.units) == units
-  prove not terms.has_declined_answer(rates.questions, answers, day)
-  prove not terms.needs_answers(rates.questions, answers, day)
   :priced(premium(rates, factors) else return :declined)
+}
+
+// The factor of each answer that stands among the first `count`, or 0 for one that's declined.
+spec fn standing_units(questions: [Question], statuses: [Status], count: Int) -> [Int] {
+  range_list(0, count)
+    .filter(at => statuses[at] is :stands(_))
+    .map(at => if statuses[at] is :stands(fact) {
+      units_for(questions[at].answer, fact)
+    } else {
+      0
+    })
+}
+
+spec fn units_for(kind: Kind, fact: Fact) -> Int {
+  match (kind, fact) {
+    (:choice(choice), :option(name)) if choice.options.get(name) is some(some(factor)) =>
+      factor.units
+    (_, :amount(amount)) => terms.factor_in(kind.bands(), amount)
+    (:text, :unrated) => 10_000
+    else => 0
+  }
 }
 
 // Returns none if this fact is declined.

@@ -35,9 +35,14 @@ fn is_relevant(question: Question, questions: [Question], earlier: [Status]) -> 
 }
 
 pub fn status_if_relevant(question: Question, answers: Answers, day: Date) -> Status {
+  status_as_of(question, answers, fact_on: day, fresh_on: day)
+}
+
+// The same, with the answer's fact and its freshness each taken from a day of its own.
+pub fn status_as_of(question: Question, answers: Answers, fact_on: Date, fresh_on: Date) -> Status {
   answer = answers.get(question.id) else return :unanswered
-  fact = answer.fact_on(question.answer, day) else return :question_changed
-  if answer.is_stale(question, day) { :stale(fact) } else { :stands(fact) }
+  fact = answer.fact_on(question.answer, fact_on) else return :question_changed
+  if answer.is_stale(question, fresh_on) { :stale(fact) } else { :stands(fact) }
 }
 
 // Returns the status of each question, in order.
@@ -62,10 +67,15 @@ pub fn statuses(questions: [Question], answers: Answers, day: Date) -> List<Stat
     result[at] is :irrelevant or result[at] == status_if_relevant(question, answers, day)
   }
 
+  statuses_by(questions, question => status_if_relevant(question, answers, day))
+}
+
+// `status_of` gives the status of each question that turns out to be relevant.
+pub fn statuses_by(questions: [Question], status_of: fn(Question) -> Status) -> List<Status> {
   var found = List<Status>()
   for question in questions {
     status: Status = if is_relevant(question, questions, found) {
-      status_if_relevant(question, answers, day)
+      status_of(question)
     } else {
       :irrelevant
     }

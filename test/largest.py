@@ -107,6 +107,39 @@ def pass_over_everything(una, applicant, answer, matches, value):
     assert call(applicant, "GET", f"{path}?on={stale_on}")["next_change"] is None
 
 
+def blame_everything(una, applicant, events):
+    """Fifty lists lose an event on one day, and each brings in a follow-up that moves the price."""
+    rates = {**table(events, None), "guarantee_days": 1}
+    for at, question in enumerate(rates["questions"]):
+        follows = {"question": name(at - 50), "matches": {"range": {"to": 49}}}
+        question["only_if"] = follows if at >= 50 else None
+    call(una, "POST", "/rate-tables", rates, 201)
+    path = "/quotes/" + call(applicant, "POST", "/quotes", status=201)["id"]
+    answers = {name(at): ["2000-01-01"] + [today()] * 49 for at in range(100)}
+    call(applicant, "POST", path + "/answers", {"answers": answers})
+    reasons = [{"cause": "event_drops_out", "question": name(at)} for at in range(50)]
+    report = call(applicant, "GET", path + "?on=2099-01-01")
+    assert report["next_change"] == {"on": "2100-01-01", "reasons": reasons}
+
+
+def end_under_other_questions(una, applicant, choices):
+    """Today's table differs from the guarantee's only in the last option of every question."""
+    shown = call(una, "POST", "/rate-tables", choices, 201)["id"]
+    path = complete_quote(applicant, shown, name(0), name(0))
+    call(una, "POST", "/rate-tables", json.loads(json.dumps(choices).replace(name(199), "x")), 201)
+    answers = {name(at): name(1) for at in range(100)}
+    report = call(applicant, "POST", path + "/answers", {"rate_table": shown, "answers": answers})
+    assert [entry["reason"] for entry in report["ask"]] == ["question_changed"]
+
+
+def withdraw_in_order(una, rates):
+    later = {**rates, "effective_from": "9999-01-01"}
+    ids = [call(una, "POST", "/rate-tables", later, 201)["id"] for _ in range(3)]
+    call(una, "POST", f"/rate-tables/{ids[-1]}/withdraw", status=409)
+    for published in ids:
+        call(una, "POST", f"/rate-tables/{published}/withdraw", status=204)
+
+
 def days_ago(days):
     return str(datetime.date.fromisoformat(today()) - datetime.timedelta(days))
 
@@ -156,6 +189,9 @@ def main():
         lambda at: {"range": {"from": 1, "to": 49}},
         lambda at: [days_ago(days) for days in [30000 - at, *range(1000, 1048), 200 + at]],
     )
+    blame_everything(una, bob, {"type": "events", "months": 1200, "bands": bands})
+    end_under_other_questions(una, bob, choices)
+    withdraw_in_order(una, choices)
     print({route: f"{seconds * 1000:.0f} ms" for route, seconds in slowest.items()})
 
 

@@ -273,6 +273,8 @@ pub proof fn relied_on_decides_the_price(
     or terms.needs_answers(rates.questions, others, day)
 
   spec questions = rates.questions
+
+  // Every answer that went into the price is relied on, so `others` has the same ones.
   prove every at in 0..questions.size {
     if terms.is_rated(questions, at, answers, day) { given.relied_on.has(questions[at].id) }
   }

@@ -1,7 +1,7 @@
 # Notes
 
 ## Open questions about the spec
-None. REVIEWS.md has the reviewers' questions for the owner.
+None.
 
 ## What must always hold
 1. My guaranteed price holds to the cent until it expires, unless I change a fact that it relied on.

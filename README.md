@@ -192,9 +192,9 @@ src/terms.stet, which works out ages, relevance and prices separately.
 - An expired guarantee stays exactly as it was until the applicant asks for another (8).
 - If the request says which table was shown, it's accepted only if that table exists, and gives each
   question that it names the same prompt and `takes` as the quote does (11).
-- If it says so, and the table that it leaves the quote with puts one of those questions differently,
-  the saved answer fits no question of any table (16). No other answer that it saves is set aside.
-  One that's set aside stays so through any request that doesn't name it.
+- If a save says so, and the table that it leaves the quote with has one of its questions but puts it
+  differently, that answer is set aside, and fits no question of any table (16). No other answer that
+  it saves is. One that's set aside stays so through any request that doesn't name it.
 - Reconfirming leaves a guarantee exactly as it was, even one that has expired (2).
 - A quote that's left with no guarantee gets one exactly when it has a price. That's for the day's
   price, from the table in force, for that table's number of days. It relies on the answers that
@@ -251,8 +251,8 @@ what's stored, is only tested.
 Three things are checked on each write, and not proved of every route: the limits of 100 quotes and
 100 policies, and that one write doesn't sell a quote twice over. The check on a write can't see the
 request, so it doesn't know whether a renewal was asked for, which table was shown, or what price
-was agreed to (8, 11, 12, 16). Today's routes get those right, by the claims about a request, but a new
-route would have to use the same code.
+was agreed to (8, 11, 12, 16). Today's routes get those right, by the claims about a request, but a
+new route would have to use the same code.
 
 **Where the proofs stop.** They cover calls that don't panic, and take the store's word for what its
 tables do and for later ids sorting later. They trust sign-in to find the right user and role, and

@@ -175,7 +175,7 @@ src/terms.stet, which works out ages, relevance and prices separately.
   the quote or the tables (5). A table that's published later can change an unguaranteed price
   sooner.
 - With no guarantee that holds, `next_change` never passes over a birthday or a dropped claim that
-  changes a factor, or leaves it out of `reasons` on its date (15). That covers the answers that are
+  changes a factor, or leaves it out of `reasons` on its date (5). That covers the answers that are
   relevant on the report's day, and any that become so before the date that's given.
 - If the report's table gives the same price on that date, `reasons` has no other birthday or dropped
   claim.
@@ -185,15 +185,15 @@ src/terms.stet, which works out ages, relevance and prices separately.
 
 **Proved of a request** that saves answers, reconfirms them or asks for a guarantee:
 - A guarantee that holds stays exactly as it was unless a fact that it relied on changes, and any
-  such change ends it (1, 9).
+  such change ends it (1).
 - A different list of claims is compared with the list that the guarantee was given for. It's a
   change exactly when it adds a claim that wasn't too old on the day of issue, or leaves out one that
-  still counts (10).
-- An expired guarantee stays exactly as it was until the applicant asks for another (8).
+  still counts (1).
+- An expired guarantee stays exactly as it was until the applicant asks for another (2).
 - If the request says which table was shown, it's accepted only if that table exists, and gives each
-  question that it names the same prompt and `takes` as the quote does (11).
+  question that it names the same prompt and `takes` as the quote does (8).
 - If a save says so, and the table that it leaves the quote with has one of its questions but puts it
-  differently, that answer is set aside, and fits no question of any table (16). No other answer that
+  differently, that answer is set aside, and fits no question of any table (8). No other answer that
   it saves is. One that's set aside stays so through any request that doesn't name it.
 - Reconfirming leaves a guarantee exactly as it was, even one that has expired (2).
 - A quote that's left with no guarantee gets one exactly when it has a price. That's for the day's
@@ -209,32 +209,32 @@ what's stored, is only tested.
 - Reconfirming is accepted whenever each answer still fits its question, and changes none of them.
 - An answer that's sent again or reconfirmed still fits every table that it did (3). The exception is
   a list of claims whose question no longer looks back to the day that it was last confirmed. A
-  later step may set the answer aside (16).
+  later step may set the answer aside (8).
 - A list of claims is never taken to cover a day that the applicant wasn't asked about (4).
 
 **Proved of buying and cancelling:**
 - A policy is sold for the amount that was sent, which is the price in that day's report, under that
-  report's table, and only if the report asks nothing (12).
+  report's table, and only if the report asks nothing (9).
 - A purchase is accepted exactly when the start is in range, the quote is the caller's, has a table
   to be judged by, and none of the five refusals applies. The policy that's stored is then the
-  quote's only uncancelled one (13).
+  quote's only uncancelled one (10).
 - A policy has the right dates, and exactly the answers that stand or that a guarantee which holds
   relied on, as they were saved.
 - Cancelling is accepted exactly when the buyer does it in time, or does it again. It sets
-  `cancelled_on` to today the first time, and changes nothing else (13).
+  `cancelled_on` to today the first time, and changes nothing else (10).
 - Neither changes any quote, or any other policy. A quote whose policies are all cancelled is
   reported as an unsold one is.
 - On any day, a sold quote's report has its policy's id, amount and table, with nothing to ask,
   nothing changed by time and no next change. No save, reconfirmation or renewal of it is accepted.
-- A stored policy can be opened for its buyer or an underwriter, and for nobody else (14).
+- A stored policy can be opened for its buyer or an underwriter, and for nobody else (7).
 - Whatever the route, an account is removed only by a write that has looked at its policies, and
-  found each one cancelled or over (18). The route is trusted to look at that write's data and date.
+  found each one cancelled or over (11). The route is trusted to look at that write's data and date.
 
 **Proved of every route, and checked again on each write:**
 - Only its owner changes a quote (7).
 - Only underwriters change the tables. No table is ever removed, rewritten or backdated, and none is
   withdrawn once its date has come (6).
-- Once a table is withdrawn, the one in force on its date isn't one that had been replaced (17).
+- Once a table is withdrawn, the one in force on its date isn't one that had been replaced (6).
   Today's route keeps to that by checking each withdrawal's result. It's proved to refuse one before
   its date only if the table is the last of several for that date.
 - A guarantee isn't altered or dropped while its facts stand, unless the whole quote is deleted. One
@@ -242,16 +242,16 @@ what's stored, is only tested.
 - A new guarantee has today's date, table, price and length. It relies on exactly the answers that
   went into that price, and keeps the lists among them.
 - While a guarantee holds, a write that changes or removes a fact that it relied on ends it. The
-  quote then has none, or the one that its new answers would be given today (9, 10).
+  quote then has none, or the one that its new answers would be given today (1).
 - A new policy belongs to whoever made the write, and is just what one of their unsold quotes would
-  be sold as today (12). A sold quote can be deleted, but not changed.
+  be sold as today (9). A sold quote can be deleted, but not changed.
 - No policy is removed or altered, except that its buyer may mark it cancelled today, once, and in
-  time (13).
+  time (10).
 
 Three things are checked on each write, and not proved of every route: the limits of 100 quotes and
 100 policies, and that one write doesn't sell a quote twice over. The check on a write can't see the
 request, so it doesn't know whether a renewal was asked for, which table was shown, or what price
-was agreed to (8, 11, 12, 16). Today's routes get those right, by the claims about a request, but a
+was agreed to (2, 8, 9). Today's routes get those right, by the claims about a request, but a
 new route would have to use the same code.
 
 **Where the proofs stop.** They cover calls that don't panic, and take the store's word for what its
@@ -278,7 +278,7 @@ each handler to pass on the request's own caller, id, body and date. They also t
 - That asking for a guarantee is accepted once the last has expired and there's a price, and that
   publishing a table, or withdrawing one again, is accepted when it should be.
 - That deleting an account is accepted when it should be, and that a purchase which races with it
-  can't leave a policy behind (18).
+  can't leave a policy behind (11).
 - That the other routes, such as buying and the lists, tell nothing of anyone else's, and that only
   underwriters read the tables. Timing isn't covered.
 - That what was saved stays saved (7), with racing callers, crashes and disk faults.

@@ -1,8 +1,8 @@
 // Requests that say which table the applicant was shown.
 import server/scenarios { kill, start }
 import ./scenes {
-  Visit, asked, older_answers, price, promise, publish_sample, refusal, rows, sign_up, start_quote,
-  verdict, with_server,
+  asked, complete_quote, older_answers, price, promise, publish_sample, refusal, rows, sign_up,
+  start_quote, verdict, with_server,
 }
 
 test "an answer isn't saved for a question that has changed since it was shown" with scenarios {
@@ -106,20 +106,15 @@ fn publish_with_successor(edits: [(Str, Str)]) -> (Text, Text) {
   (publish_sample(), publish_sample([("2027-03-01", "2027-03-10")] + edits))
 }
 
-fn guaranteed_for(name: Str, answers: Str, amount: Str) -> Visit {
-  quote = start_quote(sign_up(name))
-  expect price(quote.save(answers)) == "guaranteed {amount}"
-  quote
-}
-
 test "an answer that ends a guarantee is asked again if today's table has another option"
     with scenarios {
   with_server(() => {
     (first, second) =
       publish_with_successor([(`"racing": null`, `"racing": null, "commuting": 1.4`)])
-    business = older_answers.replace(`"private"`, `"business","business_miles":1`)
+    business = `{"use":"business","business_miles":1}`
     (ann, bob) =
-      (guaranteed_for("ann", business, "828.00"), guaranteed_for("bob", business, "828.00"))
+      (complete_quote(sign_up("ann"), business), complete_quote(sign_up("bob"), business))
+    for quote in [ann, bob] { expect price(quote.show()) == "guaranteed 828.00" }
 
     quote = ann.back_on("2027-03-12")
     ended = quote.having_seen(first).save(`{"use":"private"}`)
@@ -145,8 +140,8 @@ test "of the answers sent as a guarantee ends, only those put differently are as
     with scenarios {
   with_server(() => {
     (first, second) = publish_with_successor([("miles a year", "miles a month")])
-    ann = guaranteed_for("ann", older_answers, "720.00")
-    bob = guaranteed_for("bob", older_answers, "720.00")
+    (ann, bob) = (complete_quote(sign_up("ann")), complete_quote(sign_up("bob")))
+    for quote in [ann, bob] { expect price(quote.show()) == "guaranteed 720.00" }
 
     quote = ann.back_on("2027-03-12")
     ended = quote.having_seen(first).save(`{"use":"business","business_miles":6000}`)
@@ -165,7 +160,10 @@ test "such an answer is asked once it's relevant, under any table, until it's se
   with_server(() => {
     (first, _) = publish_with_successor([("miles a year", "miles a month")])
     _ = publish_sample([("2027-03-01", "2027-03-15")])
-    var quote = guaranteed_for("ann", older_answers, "720.00").back_on("2027-03-12")
+    var quote = complete_quote(sign_up("ann"))
+    expect price(quote.show()) == "guaranteed 720.00"
+
+    quote = quote.back_on("2027-03-12")
     ended = quote.having_seen(first).save(`{"born":"2005-01-01","business_miles":6000}`)
     expect price(ended) == "guaranteed 1296.00" and asked(ended) == []
 
@@ -181,7 +179,10 @@ test "an answer carries over if its guarantee goes on, or today's table lacks it
   with_server(() => {
     (first, _) = publish_with_successor([("the car used for", "it used for"), (`"plate"`, `"vin"`)])
     _ = publish_sample([("2027-03-01", "2027-03-15")])
-    quote = guaranteed_for("ann", older_answers, "720.00").back_on("2027-03-12").having_seen(first)
+    var quote = complete_quote(sign_up("ann"))
+    expect price(quote.show()) == "guaranteed 720.00"
+
+    quote = quote.back_on("2027-03-12").having_seen(first)
     expect price(quote.save(`{"use":"private"}`)) == "guaranteed 720.00"
     expect asked(quote.save(`{"born":"2005-01-01","plate":"B 2"}`)) == ["vin unanswered"]
     expect price(quote.back_on("2027-03-15").show()) == "current 1296.00"

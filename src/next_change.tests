@@ -1,8 +1,8 @@
 // Which birthdays and dropped claims a report's `next_change` gives, through the whole server.
-import json
 import server/scenarios { Reply }
 import ./scenes {
-  Visit, asked, next_change, price, publish_sample, rows, sign_up, start_quote, with_server,
+  Visit, asked, complete_quote, next_change, price, publish_sample, rows, sign_up, start_quote,
+  with_server,
 }
 
 // Publishes the sample table with every answer lasting 3650 days, and with these edits.
@@ -23,15 +23,6 @@ const middle_band = `{"from": 25, "to": 69, "factor": 1}`
 const all_stale = "2037-02-26 answer_goes_stale born, answer_goes_stale claims, "
   + "answer_goes_stale use, answer_goes_stale plate"
 
-// A new applicant's complete quote.
-fn quote_for(name: Str, born: Str = "1990-01-01", claims: [Str] = []) -> Visit {
-  quote = start_quote(sign_up(name))
-  answers =
-    json.object().put("born", born).put("claims", claims).put("use", "private").put("plate", "A 1")
-  expect quote.save(answers.finish()).status() == 200
-  quote
-}
-
 // The report on April 1, when any guarantee has expired.
 fn in_april(quote: Visit) -> Reply { quote.back_on("2027-04-01").show() }
 
@@ -47,7 +38,8 @@ fn outlook(reply: Reply) -> Text { "{price(reply)} until {next_change(reply)}" }
 test "a birthday within a band is passed over, even on the date that's given" with scenarios {
   with_server(() => {
     _ = publish_sample()
-    (ann, bob) = (quote_for("ann", "1990-04-10"), quote_for("bob", "1990-04-21"))
+    ann = complete_quote(sign_up("ann"), `{"born":"1990-04-10"}`)
+    bob = complete_quote(sign_up("bob"), `{"born":"1990-04-21"}`)
     for quote in [ann, bob] {
       expect outlook(reconfirmed_in_april(quote))
         == "current 720.00 until 2027-04-21 answer_goes_stale claims"
@@ -61,8 +53,10 @@ test "a birthday within a band is passed over, even on the date that's given" wi
 test "a birthday that changes band is given, unless a guarantee holds" with scenarios {
   with_server(() => {
     _ = publish_sample()
-    (ann, bob) = (quote_for("ann", "2002-04-10"), quote_for("bob", "2002-04-21"))
-    expect next_change(quote_for("cat", "2002-03-10").show()) == "2027-03-31 guarantee_expires"
+    ann = complete_quote(sign_up("ann"), `{"born":"2002-04-10"}`)
+    bob = complete_quote(sign_up("bob"), `{"born":"2002-04-21"}`)
+    expect next_change(complete_quote(sign_up("cat"), `{"born":"2002-03-10"}`).show())
+      == "2027-03-31 guarantee_expires"
     expect outlook(reconfirmed_in_april(ann)) == "current 1296.00 until 2027-04-10 anniversary born"
     expect price(ahead(ann, "2027-04-10")) == "current 720.00"
     expect next_change(reconfirmed_in_april(bob))
@@ -73,8 +67,9 @@ test "a birthday that changes band is given, unless a guarantee holds" with scen
 test "birthdays are passed over for years, up to the first in another band" with scenarios {
   with_server(() => {
     publish_long_lived()
-    (ann, bob) = (quote_for("ann", "2005-06-15"), quote_for("bob", "2004-02-29"))
-    child = quote_for("cat", "2012-06-15")
+    ann = complete_quote(sign_up("ann"), `{"born":"2005-06-15"}`)
+    bob = complete_quote(sign_up("bob"), `{"born":"2004-02-29"}`)
+    child = complete_quote(sign_up("cat"), `{"born":"2012-06-15"}`)
     expect next_change(in_april(ann)) == "2030-06-15 anniversary born"
     expect price(ahead(ann, "2030-06-14")) == "current 1296.00"
     expect price(ahead(ann, "2030-06-15")) == "current 720.00"
@@ -87,9 +82,12 @@ test "birthdays are passed over for years, up to the first in another band" with
 test "dropped claims are passed over, up to the first day that changes band" with scenarios {
   with_server(() => {
     publish_long_lived()
-    ann = quote_for("ann", claims: ["2024-05-01", "2024-09-01"])
-    bob = quote_for("bob", claims: ["2024-05-01", "2024-05-01"])
-    cat = quote_for("cat", claims: ["2024-05-01", "2024-06-01", "2024-07-01", "2024-08-01"])
+    ann = complete_quote(sign_up("ann"), `{"claims":["2024-05-01","2024-09-01"]}`)
+    bob = complete_quote(sign_up("bob"), `{"claims":["2024-05-01","2024-05-01"]}`)
+    cat = complete_quote(
+      sign_up("cat"),
+      `{"claims":["2024-05-01","2024-06-01","2024-07-01","2024-08-01"]}`,
+    )
     expect outlook(in_april(ann)) == "current 1000.00 until 2027-09-01 event_drops_out claims"
     expect price(ahead(ann, "2027-09-01")) == "current 720.00"
     expect next_change(in_april(bob)) == "2027-05-01 event_drops_out claims"
@@ -103,7 +101,7 @@ test "claims that drop out on one day are judged together" with scenarios {
     publish_long_lived([
       (`"to": 2, "factor": 1.25}`, `"to": 1, "factor": 1.25}, {"from": 2, "factor": 0.9}`),
     ])
-    quote = quote_for("ann", claims: ["2024-05-01", "2024-05-01"])
+    quote = complete_quote(sign_up("ann"), `{"claims":["2024-05-01","2024-05-01"]}`)
     expect next_change(in_april(quote)) == all_stale
   })
 }
@@ -113,7 +111,7 @@ test "two bands with equal factors are no change" with scenarios {
     publish_long_lived([
       (middle_band, `{"from": 25, "to": 39, "factor": 1}, {"from": 40, "to": 69, "factor": 1}`),
     ])
-    expect next_change(in_april(quote_for("ann"))) == all_stale
+    expect next_change(in_april(complete_quote(sign_up("ann")))) == all_stale
   })
 }
 
@@ -122,7 +120,7 @@ test "two bands with different factors are" with scenarios {
     publish_long_lived([
       (middle_band, `{"from": 25, "to": 39, "factor": 1}, {"from": 40, "to": 69, "factor": 0.95}`),
     ])
-    quote = quote_for("ann")
+    quote = complete_quote(sign_up("ann"))
     expect next_change(in_april(quote)) == "2030-01-01 anniversary born"
     expect price(ahead(quote, "2030-01-01")) == "current 684.00"
   })
@@ -136,7 +134,7 @@ test "the bands are those of the table on the report's day" with scenarios {
       (middle_band, `{"from": 25, "to": 36, "factor": 1}, {"from": 37, "to": 69, "factor": 1.1}`),
     ])
 
-    quote = quote_for("ann", "1990-06-15")
+    quote = complete_quote(sign_up("ann"), `{"born":"1990-06-15"}`)
     expect next_change(in_april(quote)) == "2027-05-01 new_rates"
     expect outlook(ahead(quote, "2027-05-01")) == "current 720.00 until 2027-06-15 anniversary born"
     expect price(ahead(quote, "2027-06-15")) == "current 792.00"
@@ -163,7 +161,7 @@ const under_forty = `{"question": "born", "matches": {"range": {"to": 39}}}`
 test "a birthday within a band is given if a follow-up takes the price away" with scenarios {
   with_server(() => {
     publish_long_lived([(at_seventy, at_forty)])
-    quote = quote_for("ann")
+    quote = complete_quote(sign_up("ann"))
     expect outlook(in_april(quote)) == "current 720.00 until 2030-01-01 anniversary born"
     expect price(ahead(quote, "2030-01-01")) == "needs_answers null"
   })
@@ -172,7 +170,7 @@ test "a birthday within a band is given if a follow-up takes the price away" wit
 test "a birthday within a band is given if a follow-up's factor stops applying" with scenarios {
   with_server(() => {
     publish_long_lived([(at_seventy, under_forty), (`"yes": 1,`, `"yes": 1.5,`)])
-    quote = quote_for("ann")
+    quote = complete_quote(sign_up("ann"))
     _ = quote.save(`{"fit_to_drive":"yes"}`)
     expect outlook(in_april(quote)) == "current 1080.00 until 2030-01-01 anniversary born"
     expect price(ahead(quote, "2030-01-01")) == "current 720.00"
@@ -189,7 +187,7 @@ test "a claim that drops out within a band is given if a follow-up changes the p
       ),
     ])
 
-    quote = quote_for("ann", claims: ["2024-05-01", "2024-09-01"])
+    quote = complete_quote(sign_up("ann"), `{"claims":["2024-05-01","2024-09-01"]}`)
     expect outlook(in_april(quote)) == "needs_answers null until 2027-05-01 event_drops_out claims"
     expect price(ahead(quote, "2027-05-01")) == "current 1000.00"
   })
@@ -198,7 +196,7 @@ test "a claim that drops out within a band is given if a follow-up changes the p
 test "a follow-up that leaves the price alone doesn't get its birthday given" with scenarios {
   with_server(() => {
     publish_long_lived([(at_seventy, at_forty)])
-    (answered, unfinished) = (quote_for("ann"), start_quote(sign_up("bob")))
+    (answered, unfinished) = (complete_quote(sign_up("ann")), start_quote(sign_up("bob")))
     _ = answered.save(`{"fit_to_drive":"yes"}`)
     _ = unfinished.save(`{"born":"1990-01-01"}`)
     expect outlook(in_april(answered)) == "current 720.00 until {all_stale}"
@@ -211,7 +209,7 @@ test "beside new rates, a birthday is judged by the report's table" with scenari
   with_server(() => {
     publish_long_lived([(at_seventy, at_forty)])
     publish_long_lived([("2027-03-01", "2030-01-01")])
-    (unanswered, answered) = (quote_for("ann"), quote_for("bob"))
+    (unanswered, answered) = (complete_quote(sign_up("ann")), complete_quote(sign_up("bob")))
     _ = answered.save(`{"fit_to_drive":"yes"}`)
     expect next_change(in_april(unanswered)) == "2030-01-01 new_rates, anniversary born"
     expect next_change(in_april(answered)) == "2030-01-01 new_rates"
@@ -224,7 +222,7 @@ test "an answer that came in unannounced is given when it goes stale" with scena
       (at_seventy, at_forty),
       (`drive?", "life_days": 3650`, `drive?", "life_days": 1500`),
     ])
-    quote = quote_for("ann")
+    quote = complete_quote(sign_up("ann"))
     _ = quote.save(`{"fit_to_drive":"yes"}`)
     expect next_change(in_april(quote)) == "2031-04-09 answer_goes_stale fit_to_drive"
     expect price(ahead(quote, "2031-04-08")) == "current 720.00"
@@ -240,7 +238,7 @@ test "and when its own factor changes, from the one that it came in with" with s
       (`"choice", "options": {"yes": 1, "no": null}`, "\"years_since\", \"bands\": {bands}"),
     ])
 
-    (complete, unfinished) = (quote_for("ann"), start_quote(sign_up("bob")))
+    (complete, unfinished) = (complete_quote(sign_up("ann")), start_quote(sign_up("bob")))
     for quote in [complete, unfinished] {
       _ = quote.save(`{"born":"1990-01-01","fit_to_drive":"2026-07-01"}`)
     }
@@ -265,7 +263,7 @@ const for_business = `{"question": "use", "matches": {"one_of": ["business"]}}`
 fn turning_37(miles_for_claims: Str, edits: [(Str, Str)] = []) -> Visit {
   (from_37, by_claims) = (within("born", `{"from": 37}`), within("claims", miles_for_claims))
   publish_long_lived([(at_seventy, from_37[..]), (for_business, by_claims[..])] + edits)
-  quote_for("ann", "1990-05-01", ["2024-05-01", "2024-09-01"])
+  complete_quote(sign_up("ann"), `{"born":"1990-05-01","claims":["2024-05-01","2024-09-01"]}`)
 }
 
 test "a birthday that shares its date is given only if it plays a part" with scenarios {
@@ -301,7 +299,7 @@ fn turning_41(doctor_for_ages: Str, miles: Int) -> Visit {
     (`drive?", "life_days": 3650`, `drive?", "life_days": 1402`),
   ])
 
-  quote = quote_for("ann")
+  quote = complete_quote(sign_up("ann"))
   _ = quote.save("\{\"fit_to_drive\":\"yes\",\"business_miles\":{miles}}")
   quote
 }

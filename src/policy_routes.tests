@@ -1,16 +1,11 @@
 import tasks
-import server/scenarios { Reply, TestClient, anonymous, kill, start, wait }
+import server/scenarios { Reply, anonymous, kill, start, wait }
 import ./scenes {
-  Visit, asked, cancel_as, leave_as, older_answers, price, promise, publish_sample, rows, sign_up,
-  start_quote, underwriter, verdict, with_server,
+  asked, cancel_as, complete_quote, leave_as, older_answers, price, promise, publish_sample, rows,
+  sign_up, start_quote, underwriter, verdict, with_server,
 }
 
-// With the sample table, it's guaranteed at 720.00 for 30 days.
-fn completed(client: TestClient, born: Str = "1990-01-01") -> Visit {
-  quote = start_quote(client)
-  expect quote.save(older_answers.replace("1990-01-01", born)).status() == 200
-  quote
-}
+const turning_70 = `{"born":"1957-03-10"}`
 
 // What was sold, as in "201 guaranteed 720.00".
 fn sale_of(reply: Reply) -> Text {
@@ -24,7 +19,7 @@ fn ids_in(page: Reply) -> List<Text> { rows(page, "policies", ["id"]) }
 test "a quote is bought once, and only at its price" with scenarios {
   with_server(() => {
     rates_id = publish_sample()
-    quote = completed(sign_up("ann")).back_on("2027-03-10")
+    quote = complete_quote(sign_up("ann")).back_on("2027-03-10")
     report = quote.show()
     for amount in ["719.99", "720.01"] { expect verdict(quote.buy(amount)) == "409 price_changed" }
     for on in ["2027-03-09", "2027-04-10"] {
@@ -53,7 +48,7 @@ test "a quote is bought once, and only at its price" with scenarios {
 test "a purchase with a missing or bad field is refused" with scenarios {
   with_server(() => {
     _ = publish_sample()
-    quote = completed(sign_up("ann"))
+    quote = complete_quote(sign_up("ann"))
     for body in [`{}`, `{"amount":720.00}`, `{"starts_on":"2027-03-01"}`] {
       expect quote.client.post("{quote.path}/buy", body).status() == 400
     }
@@ -72,7 +67,7 @@ test "a quote is sold at its guaranteed price until that expires, and then at to
     first = publish_sample()
     second = publish_sample([("2027-03-01", "2027-03-10"), ("800.00", "900.00")])
     ann = sign_up("ann")
-    var early = completed(ann), late = completed(ann)
+    var early = complete_quote(ann), late = complete_quote(ann)
 
     early = early.back_on("2027-03-21")
     expect verdict(early.buy(each("720.00", "810.00"))) == "409 needs_answers"
@@ -93,7 +88,7 @@ test "a question that a birthday brings has to be answered, and not be declined"
   with_server(() => {
     _ = publish_sample()
     ann = sign_up("ann")
-    (first, second) = (completed(ann, "1957-03-10"), completed(ann, "1957-03-10"))
+    (first, second) = (complete_quote(ann, turning_70), complete_quote(ann, turning_70))
     expect first.back_on("2027-03-09").buy("720.00", "2027-03-15").status() == 201
 
     quote = second.back_on("2027-03-12")
@@ -105,7 +100,7 @@ test "a question that a birthday brings has to be answered, and not be declined"
     _ = quote.save(`{"fit_to_drive":"yes"}`)
     expect sale_of(quote.buy("720.00")) == "201 guaranteed 720.00"
 
-    third = completed(ann, "1957-03-10")
+    third = complete_quote(ann, turning_70)
     expect price(third.save(`{"fit_to_drive":"yes"}`)) == "guaranteed 936.00"
     _ = third.save(`{"use":"racing"}`)
     expect verdict(third.buy("936.00")) == "409 declined"
@@ -120,12 +115,12 @@ test "a guarantee is sold whatever time has done to its facts, with all that it 
       (`{"range": {"from": 70}}`, `{"range": {"from": 60, "to": 69}}`),
     ])
 
-    var quote = completed(sign_up("ann"), "1957-03-10")
+    var quote = complete_quote(sign_up("ann"), turning_70)
     expect price(quote.save(`{"fit_to_drive":"yes"}`)) == "guaranteed 720.00"
 
     quote = quote.back_on("2027-03-12")
     expect not quote.show().json_at("standing").contains("fit_to_drive")
-    expect price(completed(quote.client, "1957-03-10").show()) == "declined null"
+    expect price(complete_quote(quote.client, turning_70).show()) == "declined null"
     bought = quote.buy("720.00")
     expect sale_of(bought) == "201 guaranteed 720.00"
     expect rows(bought, "answers", ["question"])
@@ -137,7 +132,7 @@ test "a guarantee is sold whatever time has done to its facts, with all that it 
 test "buying a quote that has never had a guarantee doesn't give it one" with scenarios {
   with_server(() => {
     _ = publish_sample([("9000.00", "700.00")])
-    quote = completed(sign_up("ann"))
+    quote = complete_quote(sign_up("ann"))
     expect verdict(quote.buy("720.00")) == "409 declined"
     _ = publish_sample()
     expect sale_of(quote.buy("720.00")) == "201 current 720.00"
@@ -162,7 +157,7 @@ test "a sold quote shows its policy on any day, whatever the rates" with scenari
   with_server(() => {
     first = publish_sample()
     _ = publish_sample([("2027-03-01", "2027-03-05"), (`"plate"`, `"vin"`)])
-    quote = completed(sign_up("ann")).back_on("2027-03-10")
+    quote = complete_quote(sign_up("ann")).back_on("2027-03-10")
     before = quote.show()
     expect before.json_at("policy") == "null"
     bought = quote.buy("720.00", "2027-04-09")
@@ -184,7 +179,7 @@ test "a sold quote shows its policy on any day, whatever the rates" with scenari
 test "a sold quote can't be changed, whatever else is wrong with the request" with scenarios {
   with_server(() => {
     _ = publish_sample()
-    var quote = completed(sign_up("ann"))
+    var quote = complete_quote(sign_up("ann"))
     _ = quote.buy("720.00")
     quote = quote.back_on(each("2027-03-01", "2027-03-31"))
     sold = quote.show()
@@ -207,7 +202,7 @@ test "a sold quote can't be changed, whatever else is wrong with the request" wi
 test "when a changed fact races with a purchase, only one of them is accepted" with scenarios {
   with_server(() => {
     _ = publish_sample()
-    quote = completed(sign_up("ann"))
+    quote = complete_quote(sign_up("ann"))
     replies = simulate(only: [], () => tasks.map_index(2, at => match at {
       0 => quote.buy("720.00")
       else => quote.save(`{"claims":["2027-01-01"]}`)
@@ -222,8 +217,8 @@ test "only its buyer and the underwriters see a policy" with scenarios {
   with_server(() => {
     _ = publish_sample()
     (ann, bob, una) = (sign_up("ann"), sign_up("bob"), underwriter())
-    quote = completed(ann)
-    (anns, bobs) = (quote.buy("720.00"), completed(bob).buy("720.00"))
+    quote = complete_quote(ann)
+    (anns, bobs) = (quote.buy("720.00"), complete_quote(bob).buy("720.00"))
     for reader in [ann, una] { expect reader.get(path_of(anns)).body == anns.body }
     expect bob.get(path_of(anns)).status() == 404 and una.get("/policies/none").status() == 404
     expect anonymous().get(path_of(anns)).status() == 401
@@ -246,7 +241,7 @@ test "an applicant's policies are paged, newest first" with scenarios {
   with_server(() => {
     _ = publish_sample()
     (ann, bob) = (sign_up("ann"), sign_up("bob"))
-    ids = [ann, bob, ann, ann].map(buyer => completed(buyer).buy("720.00").text_at("id"))
+    ids = [ann, bob, ann, ann].map(buyer => complete_quote(buyer).buy("720.00").text_at("id"))
     first = ann.get("/policies?limit=2")
     expect ids_in(first) == [ids[3], ids[2]]
     second = ann.get("/policies?limit=2&from={first.text_at("next")}")
@@ -259,7 +254,7 @@ test "a policy outlasts its quote and its account, and doesn't pass to a namesak
   with_server(() => {
     _ = publish_sample()
     ann = sign_up("ann")
-    (quote, kept) = (completed(ann), completed(ann))
+    (quote, kept) = (complete_quote(ann), complete_quote(ann))
     bought = [quote.buy("720.00"), kept.buy("720.00")]
     expect ann.delete(quote.path).status() == 204 and quote.show().status() == 404
     expect ann.get(path_of(bought[0])).body == bought[0].body
@@ -282,7 +277,7 @@ test "an account can't be deleted until its policy is cancelled or over" with sc
   with_server(() => {
     _ = publish_sample()
     ann = sign_up("ann")
-    (quote, bobs) = (completed(ann), completed(sign_up("bob")))
+    (quote, bobs) = (complete_quote(ann), complete_quote(sign_up("bob")))
     bought = quote.buy("720.00", "2027-03-20")
     expect bobs.buy("720.00", "2027-03-20").status() == 201
 
@@ -304,7 +299,7 @@ test "the password is asked for before a policy stops a deletion" with scenarios
   with_server(() => {
     _ = publish_sample()
     ann = sign_up("ann")
-    _ = completed(ann).buy("720.00")
+    _ = complete_quote(ann).buy("720.00")
     wait(1h)
     expect ann.delete("/me").status() == 403
     expect verdict(ann.call("DELETE", "/me", `{"password":"a wrong guess"}`)) == "403 bad_password"
@@ -315,8 +310,8 @@ test "the password is asked for before a policy stops a deletion" with scenarios
 test "an underwriter's account is kept by their own policies, and nobody else's" with scenarios {
   with_server(() => {
     _ = publish_sample()
-    _ = completed(sign_up("ann")).buy("720.00")
-    bought = completed(underwriter()).buy("720.00")
+    _ = complete_quote(sign_up("ann")).buy("720.00")
+    bought = complete_quote(underwriter()).buy("720.00")
     expect leave_as("una").status() == 409
     _ = cancel_as(underwriter(), bought)
     expect leave_as("una").status() == 204
@@ -326,7 +321,7 @@ test "an underwriter's account is kept by their own policies, and nobody else's"
 test "when a purchase races with deleting its account, just one is accepted" with scenarios {
   with_server(() => {
     _ = publish_sample()
-    quote = completed(sign_up("ann"))
+    quote = complete_quote(sign_up("ann"))
     wait(each(0s, 1h))  // An old session's password takes time to check.
     replies = simulate(only: [], () => tasks.map_index(2, at => match at {
       0 => quote.client.call("DELETE", "/me", `{"password":"ann password"}`)
@@ -344,7 +339,7 @@ test "a policy can be cancelled for 14 days, and its quote then bought again" wi
   with_server(() => {
     _ = publish_sample()
     ann = sign_up("ann")
-    (other, quote, never_sold) = (completed(ann), completed(ann), completed(ann))
+    (other, quote, never_sold) = (complete_quote(ann), complete_quote(ann), complete_quote(ann))
     early = other.back_on("2027-03-17").buy("720.00")
     bought = quote.back_on("2027-03-18").buy("720.00")
 
@@ -376,7 +371,7 @@ test "a policy can be cancelled for 14 days, and its quote then bought again" wi
 test "a buyer can cancel once the quote is deleted, even if they're an underwriter" with scenarios {
   with_server(() => {
     _ = publish_sample()
-    quote = completed(if each(true, false) { sign_up("ann") } else { underwriter() })
+    quote = complete_quote(if each(true, false) { sign_up("ann") } else { underwriter() })
     bought = quote.buy("720.00")
     expect quote.client.delete(quote.path).status() == 204
     expect cancel_as(quote.client, bought).text_at("cancelled_on") == "2027-03-01"
@@ -386,7 +381,7 @@ test "a buyer can cancel once the quote is deleted, even if they're an underwrit
 test "a cancelled policy keeps its answers when the quote's are changed" with scenarios {
   with_server(() => {
     _ = publish_sample()
-    quote = completed(sign_up("ann"))
+    quote = complete_quote(sign_up("ann"))
     cancelled = cancel_as(quote.client, quote.buy("720.00"))
     _ = publish_sample([("the car used for", "it used for"), (`"life_days": 20`, `"life_days": 5`)])
     expect price(quote.save(`{"claims":["2027-01-01"],"plate":"B 2"}`)) == "guaranteed 1000.00"
@@ -397,7 +392,7 @@ test "a cancelled policy keeps its answers when the quote's are changed" with sc
 test "an applicant has at most 100 policies, counting cancelled ones" with scenarios {
   with_server(() => {
     _ = publish_sample()
-    quote = completed(sign_up("ann"))
+    quote = complete_quote(sign_up("ann"))
     for _ in 0..100 {
       expect cancel_as(quote.client, quote.buy("720.00")).status() == 200
     }
@@ -406,7 +401,7 @@ test "an applicant has at most 100 policies, counting cancelled ones" with scena
     expect verdict(quote.buy("700.00")) == "409 price_changed"
     expect price(quote.show()) == "guaranteed 720.00"
     expect promise(quote.show()) == "720.00 from 2027-03-01 until 2027-03-31"
-    expect completed(sign_up("bob")).buy("720.00").status() == 201
+    expect complete_quote(sign_up("bob")).buy("720.00").status() == 201
   })
 }
 
@@ -414,7 +409,7 @@ test "when cancelling races with buying again, at most one policy is left uncanc
     with scenarios {
   with_server(() => {
     _ = publish_sample()
-    quote = completed(sign_up("ann"))
+    quote = complete_quote(sign_up("ann"))
     bought = quote.buy("720.00")
     replies = simulate(only: [], () => tasks.map_index(4, at => match at {
       0 | 2 => cancel_as(quote.client, bought)
@@ -433,7 +428,7 @@ test "whatever fails, an acknowledged purchase or cancellation is kept" with sce
   with_server(() => {
     _ = publish_sample()
     ann = sign_up("ann")
-    quotes = [completed(ann), completed(ann)]
+    quotes = [complete_quote(ann), complete_quote(ann)]
     bought = quotes[1].buy("720.00")
     replies = simulate(() => tasks.map_index(2, at => match at {
       0 => quotes[0].buy("720.00")

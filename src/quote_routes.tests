@@ -1,7 +1,7 @@
 import server/scenarios { day, kill, move_clock, start }
 import ./scenes {
-  asked, older_answers, price, promise, publish_sample, sign_up, start_quote, underwriter,
-  usual_answers, with_server,
+  asked, complete_quote, older_answers, price, promise, publish_sample, sign_up, start_quote,
+  underwriter, usual_answers, with_server,
 }
 
 test "a quote can't be started before there are rates" with scenarios {
@@ -209,8 +209,7 @@ test "answering a changed question after expiry brings no guarantee until one is
 test "a changed fact after expiry moves the price, and leaves the old guarantee" with scenarios {
   with_server(() => {
     _ = publish_sample()
-    quote = start_quote(sign_up("ann"))
-    _ = quote.save(older_answers)
+    quote = complete_quote(sign_up("ann"))
     changed = quote.back_on(each("2027-04-02", "2027-04-05")).save(`{"claims":["2027-04-02"]}`)
     expect price(changed) == "current 1000.00"
     expect promise(changed) == "720.00 from 2027-03-01 until 2027-03-31"

@@ -1,5 +1,5 @@
 // The steps that the tests of the whole server share. Its simulated clock starts on 2027-03-01.
-import json
+import json { RawJson }
 import time
 import server/scenarios { Reply, TestClient, anonymous, as_user, day, move_clock }
 import ./helpers { date, sample_with }
@@ -37,6 +37,15 @@ pub data Visit { client: TestClient, path: Text, shown: Text? = none }
 
 pub fn start_quote(client: TestClient) -> Visit {
   Visit { client, path: "/quotes/{client.post("/quotes", "").text_at("id")}" }
+}
+
+// Starts a quote and saves `older_answers`, with any of these in their place or beside them.
+pub fn complete_quote(client: TestClient, differences: Str = `{}`) -> Visit {
+  var answers = json.decode<Map<Text, RawJson>>(older_answers)
+  for id, answer in json.decode<Map<Text, RawJson>>(differences) { answers[id] = answer }
+  quote = start_quote(client)
+  expect quote.save(json.encode(answers)).status() == 200
+  quote
 }
 
 // A session lasts for 30 days.

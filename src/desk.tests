@@ -50,7 +50,7 @@ test "a guarantee's own table puts the questions to reconfirm, until it expires"
 
     quote = quote.back_on("2027-03-30")
     expect quote.show().text_at("rate_table") == first
-    expect quote.client.get("{quote.path}?on=2027-03-31").text_at("rate_table") == second
+    expect quote.look_ahead("2027-03-31").text_at("rate_table") == second
     expect quote.having_seen(first).reconfirm(["use"]).status() == 200
     expect quote.having_seen(second).reconfirm(["use"]).status() == 409
 

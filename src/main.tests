@@ -8,7 +8,7 @@ import server/two_worlds
 import ./helpers { sample_with }
 import ./scenes {
   cancel_as, log_in, price, publish_sample, sign_up, start_quote, usual_answers, underwriter,
-  with_server,
+  with_server, withdraw_as,
 }
 
 test "a quote is started once for each idempotency key, and survives a crash" with scenarios {
@@ -95,7 +95,7 @@ test "setting the clock back neither loses a guarantee's table nor breaks a quot
     quote = start_quote(sign_up("ann"))
     _ = quote.save(usual_answers)
     move_clock(day * -2)
-    expect underwriter().post("/rate-tables/{later}/withdraw", "").status() == 204
+    expect withdraw_as(underwriter(), later).status() == 204
     expect price(quote.reconfirm(["claims"])) == "guaranteed 1458.00"
   })
 }

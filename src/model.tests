@@ -10,7 +10,7 @@ import ./model_rates {
 }
 import ./scenes {
   Visit, asked, cancel_as, leave_as, log_in, next_change, older_answers, publish_sample, price,
-  refusal, rows, sign_up, start_quote, underwriter, verdict, with_server,
+  refusal, rows, sign_up, start_quote, underwriter, verdict, with_server, withdraw_as,
 }
 
 type Sent = word(Text) | number(Int) | date(Date) | dates(List<Date>) | text(Text)
@@ -571,7 +571,7 @@ fn publish_both(edit model: Model, edit rng: random.Rng, notice: Int) {
 
 fn withdraw_both(edit model: Model, at: Int) {
   filed = model.tables[at]
-  reply = underwriter().post("/rate-tables/{filed.id}/withdraw", "")
+  reply = withdraw_as(underwriter(), filed.id)
   if model.refusal_to_withdraw(at) is some(code) {
     expect verdict(reply) == "409 {code}"
     return
@@ -617,7 +617,7 @@ fn take_step(edit model: Model, edit quote: Visit, edit rng: random.Rng) {
     17 => withdraw_both(edit model, max(model.tables.size - 1 - rng.below(2), 0))
     else => {
       on = later(today, rng.below(50))
-      compare(edit model, quote.client.get("{quote.path}?on={on}"), on)
+      compare(edit model, quote.look_ahead("{on}"), on)
     }
   }
 }
@@ -816,7 +816,7 @@ test "the server agrees with the model as tables for a few dates come and go" (s
       }
 
       on = later(today, rng.below(3))
-      compare(edit model, quote.client.get("{quote.path}?on={on}"), on)
+      compare(edit model, quote.look_ahead("{on}"), on)
     }
   })
 }
@@ -840,7 +840,7 @@ fn watch_quote_age(edit rng: random.Rng, name: Str) -> Set<Text> {
 
   var met = Set<Text>()
   for on in [later(today, 3)] + model.eventful_days(today).first_items(20) {
-    compare(edit model, quote.client.get("{quote.path}?on={on}"), on)
+    compare(edit model, quote.look_ahead("{on}"), on)
     eve = later(on, -1)
     relevant = model.relevant(eve)
     if relevant != model.relevant(on)
@@ -907,7 +907,7 @@ fn watch_crowded_dates(edit rng: random.Rng) -> Set<Text> {
     model.promise_if_due()
     for years in 0..4 {
       on = later(months_on(today, 12 * years), 3)
-      compare(edit model, ann.get("{quote.path}?on={on}"), on)
+      compare(edit model, quote.look_ahead("{on}"), on)
     }
 
     met.add_all(model.shared_dates)

@@ -23,14 +23,8 @@ const middle_band = `{"from": 25, "to": 69, "factor": 1}`
 const all_stale = "2037-02-26 answer_goes_stale born, answer_goes_stale claims, "
   + "answer_goes_stale use, answer_goes_stale plate"
 
-// The report on April 1, when any guarantee has expired.
-fn in_april(quote: Visit) -> Reply { quote.back_on("2027-04-01").show() }
-
-fn reconfirmed_in_april(quote: Visit) -> Reply { quote.back_on("2027-04-01").reconfirm(["claims"]) }
-
-fn ahead(quote: Visit, on: Str) -> Reply {
-  quote.logged_in_again().client.get("{quote.path}?on={on}")
-}
+// The applicant comes back on April 1, when any guarantee has expired.
+fn in_april(quote: Visit) -> Visit { quote.back_on("2027-04-01") }
 
 // A report's price and next change.
 fn outlook(reply: Reply) -> Text { "{price(reply)} until {next_change(reply)}" }
@@ -41,12 +35,13 @@ test "a birthday within a band is passed over, even on the date that's given" wi
     ann = complete_quote(sign_up("ann"), `{"born":"1990-04-10"}`)
     bob = complete_quote(sign_up("bob"), `{"born":"1990-04-21"}`)
     for quote in [ann, bob] {
-      expect outlook(reconfirmed_in_april(quote))
+      expect outlook(in_april(quote).reconfirm(["claims"]))
         == "current 720.00 until 2027-04-21 answer_goes_stale claims"
     }
 
-    expect rows(ahead(ann, "2027-04-12"), "changed_by_time", ["question", "was", "now"])
-      == ["born 36 37"]
+    expect rows(in_april(ann).look_ahead("2027-04-12"), "changed_by_time", [
+      "question", "was", "now",
+    ]) == ["born 36 37"]
   })
 }
 
@@ -57,9 +52,10 @@ test "a birthday that changes band is given, unless a guarantee holds" with scen
     bob = complete_quote(sign_up("bob"), `{"born":"2002-04-21"}`)
     expect next_change(complete_quote(sign_up("cat"), `{"born":"2002-03-10"}`).show())
       == "2027-03-31 guarantee_expires"
-    expect outlook(reconfirmed_in_april(ann)) == "current 1296.00 until 2027-04-10 anniversary born"
-    expect price(ahead(ann, "2027-04-10")) == "current 720.00"
-    expect next_change(reconfirmed_in_april(bob))
+    expect outlook(in_april(ann).reconfirm(["claims"]))
+      == "current 1296.00 until 2027-04-10 anniversary born"
+    expect price(in_april(ann).look_ahead("2027-04-10")) == "current 720.00"
+    expect next_change(in_april(bob).reconfirm(["claims"]))
       == "2027-04-21 anniversary born, answer_goes_stale claims"
   })
 }
@@ -70,12 +66,12 @@ test "birthdays are passed over for years, up to the first in another band" with
     ann = complete_quote(sign_up("ann"), `{"born":"2005-06-15"}`)
     bob = complete_quote(sign_up("bob"), `{"born":"2004-02-29"}`)
     child = complete_quote(sign_up("cat"), `{"born":"2012-06-15"}`)
-    expect next_change(in_april(ann)) == "2030-06-15 anniversary born"
-    expect price(ahead(ann, "2030-06-14")) == "current 1296.00"
-    expect price(ahead(ann, "2030-06-15")) == "current 720.00"
-    expect next_change(in_april(bob)) == "2029-03-01 anniversary born"
-    expect outlook(in_april(child)) == "declined null until 2029-06-15 anniversary born"
-    expect price(ahead(child, "2029-06-15")) == "current 1296.00"
+    expect next_change(in_april(ann).show()) == "2030-06-15 anniversary born"
+    expect price(in_april(ann).look_ahead("2030-06-14")) == "current 1296.00"
+    expect price(in_april(ann).look_ahead("2030-06-15")) == "current 720.00"
+    expect next_change(in_april(bob).show()) == "2029-03-01 anniversary born"
+    expect outlook(in_april(child).show()) == "declined null until 2029-06-15 anniversary born"
+    expect price(in_april(child).look_ahead("2029-06-15")) == "current 1296.00"
   })
 }
 
@@ -88,11 +84,12 @@ test "dropped claims are passed over, up to the first day that changes band" wit
       sign_up("cat"),
       `{"claims":["2024-05-01","2024-06-01","2024-07-01","2024-08-01"]}`,
     )
-    expect outlook(in_april(ann)) == "current 1000.00 until 2027-09-01 event_drops_out claims"
-    expect price(ahead(ann, "2027-09-01")) == "current 720.00"
-    expect next_change(in_april(bob)) == "2027-05-01 event_drops_out claims"
-    expect outlook(in_april(cat)) == "declined null until 2027-06-01 event_drops_out claims"
-    expect price(ahead(cat, "2027-06-01")) == "current 1000.00"
+    expect outlook(in_april(ann).show())
+      == "current 1000.00 until 2027-09-01 event_drops_out claims"
+    expect price(in_april(ann).look_ahead("2027-09-01")) == "current 720.00"
+    expect next_change(in_april(bob).show()) == "2027-05-01 event_drops_out claims"
+    expect outlook(in_april(cat).show()) == "declined null until 2027-06-01 event_drops_out claims"
+    expect price(in_april(cat).look_ahead("2027-06-01")) == "current 1000.00"
   })
 }
 
@@ -102,7 +99,7 @@ test "claims that drop out on one day are judged together" with scenarios {
       (`"to": 2, "factor": 1.25}`, `"to": 1, "factor": 1.25}, {"from": 2, "factor": 0.9}`),
     ])
     quote = complete_quote(sign_up("ann"), `{"claims":["2024-05-01","2024-05-01"]}`)
-    expect next_change(in_april(quote)) == all_stale
+    expect next_change(in_april(quote).show()) == all_stale
   })
 }
 
@@ -111,7 +108,7 @@ test "two bands with equal factors are no change" with scenarios {
     publish_long_lived([
       (middle_band, `{"from": 25, "to": 39, "factor": 1}, {"from": 40, "to": 69, "factor": 1}`),
     ])
-    expect next_change(in_april(complete_quote(sign_up("ann")))) == all_stale
+    expect next_change(in_april(complete_quote(sign_up("ann"))).show()) == all_stale
   })
 }
 
@@ -121,8 +118,8 @@ test "two bands with different factors are" with scenarios {
       (middle_band, `{"from": 25, "to": 39, "factor": 1}, {"from": 40, "to": 69, "factor": 0.95}`),
     ])
     quote = complete_quote(sign_up("ann"))
-    expect next_change(in_april(quote)) == "2030-01-01 anniversary born"
-    expect price(ahead(quote, "2030-01-01")) == "current 684.00"
+    expect next_change(in_april(quote).show()) == "2030-01-01 anniversary born"
+    expect price(in_april(quote).look_ahead("2030-01-01")) == "current 684.00"
   })
 }
 
@@ -135,9 +132,10 @@ test "the bands are those of the table on the report's day" with scenarios {
     ])
 
     quote = complete_quote(sign_up("ann"), `{"born":"1990-06-15"}`)
-    expect next_change(in_april(quote)) == "2027-05-01 new_rates"
-    expect outlook(ahead(quote, "2027-05-01")) == "current 720.00 until 2027-06-15 anniversary born"
-    expect price(ahead(quote, "2027-06-15")) == "current 792.00"
+    expect next_change(in_april(quote).show()) == "2027-05-01 new_rates"
+    expect outlook(in_april(quote).look_ahead("2027-05-01"))
+      == "current 720.00 until 2027-06-15 anniversary born"
+    expect price(in_april(quote).look_ahead("2027-06-15")) == "current 792.00"
   })
 }
 
@@ -147,9 +145,10 @@ test "a half-finished quote and a stale answer are judged in the same way" with 
     (ann, bob) = (start_quote(sign_up("ann")), start_quote(sign_up("bob")))
     _ = ann.save(`{"born":"1990-01-01"}`)
     _ = bob.save(`{"born":"1950-01-01"}`)
-    expect outlook(in_april(ann)) == "needs_answers null until 2037-02-26 answer_goes_stale born"
-    expect next_change(ahead(ann, "2037-03-01")) == "2060-01-01 anniversary born"
-    expect next_change(ahead(bob, "2037-03-01")) == "null"
+    expect outlook(in_april(ann).show())
+      == "needs_answers null until 2037-02-26 answer_goes_stale born"
+    expect next_change(in_april(ann).look_ahead("2037-03-01")) == "2060-01-01 anniversary born"
+    expect next_change(in_april(bob).look_ahead("2037-03-01")) == "null"
   })
 }
 
@@ -162,8 +161,8 @@ test "a birthday within a band is given if a follow-up takes the price away" wit
   with_server(() => {
     publish_long_lived([(at_seventy, at_forty)])
     quote = complete_quote(sign_up("ann"))
-    expect outlook(in_april(quote)) == "current 720.00 until 2030-01-01 anniversary born"
-    expect price(ahead(quote, "2030-01-01")) == "needs_answers null"
+    expect outlook(in_april(quote).show()) == "current 720.00 until 2030-01-01 anniversary born"
+    expect price(in_april(quote).look_ahead("2030-01-01")) == "needs_answers null"
   })
 }
 
@@ -172,8 +171,8 @@ test "a birthday within a band is given if a follow-up's factor stops applying" 
     publish_long_lived([(at_seventy, under_forty), (`"yes": 1,`, `"yes": 1.5,`)])
     quote = complete_quote(sign_up("ann"))
     _ = quote.save(`{"fit_to_drive":"yes"}`)
-    expect outlook(in_april(quote)) == "current 1080.00 until 2030-01-01 anniversary born"
-    expect price(ahead(quote, "2030-01-01")) == "current 720.00"
+    expect outlook(in_april(quote).show()) == "current 1080.00 until 2030-01-01 anniversary born"
+    expect price(in_april(quote).look_ahead("2030-01-01")) == "current 720.00"
   })
 }
 
@@ -188,8 +187,9 @@ test "a claim that drops out within a band is given if a follow-up changes the p
     ])
 
     quote = complete_quote(sign_up("ann"), `{"claims":["2024-05-01","2024-09-01"]}`)
-    expect outlook(in_april(quote)) == "needs_answers null until 2027-05-01 event_drops_out claims"
-    expect price(ahead(quote, "2027-05-01")) == "current 1000.00"
+    expect outlook(in_april(quote).show())
+      == "needs_answers null until 2027-05-01 event_drops_out claims"
+    expect price(in_april(quote).look_ahead("2027-05-01")) == "current 1000.00"
   })
 }
 
@@ -199,9 +199,9 @@ test "a follow-up that leaves the price alone doesn't get its birthday given" wi
     (answered, unfinished) = (complete_quote(sign_up("ann")), start_quote(sign_up("bob")))
     _ = answered.save(`{"fit_to_drive":"yes"}`)
     _ = unfinished.save(`{"born":"1990-01-01"}`)
-    expect outlook(in_april(answered)) == "current 720.00 until {all_stale}"
-    expect price(ahead(answered, "2037-02-25")) == "current 720.00"
-    expect next_change(in_april(unfinished)) == "2037-02-26 answer_goes_stale born"
+    expect outlook(in_april(answered).show()) == "current 720.00 until {all_stale}"
+    expect price(in_april(answered).look_ahead("2037-02-25")) == "current 720.00"
+    expect next_change(in_april(unfinished).show()) == "2037-02-26 answer_goes_stale born"
   })
 }
 
@@ -211,8 +211,8 @@ test "beside new rates, a birthday is judged by the report's table" with scenari
     publish_long_lived([("2027-03-01", "2030-01-01")])
     (unanswered, answered) = (complete_quote(sign_up("ann")), complete_quote(sign_up("bob")))
     _ = answered.save(`{"fit_to_drive":"yes"}`)
-    expect next_change(in_april(unanswered)) == "2030-01-01 new_rates, anniversary born"
-    expect next_change(in_april(answered)) == "2030-01-01 new_rates"
+    expect next_change(in_april(unanswered).show()) == "2030-01-01 new_rates, anniversary born"
+    expect next_change(in_april(answered).show()) == "2030-01-01 new_rates"
   })
 }
 
@@ -224,9 +224,9 @@ test "an answer that came in unannounced is given when it goes stale" with scena
     ])
     quote = complete_quote(sign_up("ann"))
     _ = quote.save(`{"fit_to_drive":"yes"}`)
-    expect next_change(in_april(quote)) == "2031-04-09 answer_goes_stale fit_to_drive"
-    expect price(ahead(quote, "2031-04-08")) == "current 720.00"
-    expect price(ahead(quote, "2031-04-09")) == "needs_answers null"
+    expect next_change(in_april(quote).show()) == "2031-04-09 answer_goes_stale fit_to_drive"
+    expect price(in_april(quote).look_ahead("2031-04-08")) == "current 720.00"
+    expect price(in_april(quote).look_ahead("2031-04-09")) == "needs_answers null"
   })
 }
 
@@ -244,11 +244,11 @@ test "and when its own factor changes, from the one that it came in with" with s
     }
 
     for quote in [complete, unfinished] {
-      expect next_change(in_april(quote)) == "2032-07-01 anniversary fit_to_drive"
+      expect next_change(in_april(quote).show()) == "2032-07-01 anniversary fit_to_drive"
     }
 
-    expect price(ahead(complete, "2032-06-30")) == "current 720.00"
-    expect price(ahead(complete, "2032-07-01")) == "current 1440.00"
+    expect price(in_april(complete).look_ahead("2032-06-30")) == "current 720.00"
+    expect price(in_april(complete).look_ahead("2032-07-01")) == "current 1440.00"
   })
 }
 
@@ -275,17 +275,17 @@ test "a birthday that shares its date is given only if it plays a part" with sce
 
     quote = turning_37(`{"from": 2}`, [(`"yes": 1,`, yes)])
     _ = quote.save(`{"fit_to_drive":"yes","business_miles":6000}`)
-    expect outlook(in_april(quote)) == "current 1127.50 until 2027-05-01 {reasons}"
-    expect price(ahead(quote, "2027-05-01")) == "current {amount}"
+    expect outlook(in_april(quote).show()) == "current 1127.50 until 2027-05-01 {reasons}"
+    expect price(in_april(quote).look_ahead("2027-05-01")) == "current {amount}"
   })
 }
 
 test "when either of two would be enough, both are given" with scenarios {
   with_server(() => {
     quote = turning_37(`{"from": 0, "to": 1}`)
-    expect outlook(in_april(quote))
+    expect outlook(in_april(quote).show())
       == "current 1000.00 until 2027-05-01 anniversary born, event_drops_out claims"
-    expect asked(ahead(quote, "2027-05-01"))
+    expect asked(in_april(quote).look_ahead("2027-05-01"))
       == ["fit_to_drive unanswered", "business_miles unanswered"]
   })
 }
@@ -307,26 +307,26 @@ fn turning_41(doctor_for_ages: Str, miles: Int) -> Visit {
 test "a birthday isn't blamed for a price that a stale answer takes away" with scenarios {
   with_server(() => {
     quote = turning_41(`{"from": 40}`, 1)
-    for report in [in_april(quote), ahead(quote, "2030-12-31")] {
+    for report in [in_april(quote).show(), in_april(quote).look_ahead("2030-12-31")] {
       expect next_change(report) == "2031-01-01 answer_goes_stale fit_to_drive"
     }
 
-    expect price(ahead(quote, "2031-01-01")) == "needs_answers null"
+    expect price(in_april(quote).look_ahead("2031-01-01")) == "needs_answers null"
   })
 }
 
 test "an answer that's never asked again isn't blamed for going stale" with scenarios {
   with_server(() => {
     quote = turning_41(`{"from": 40, "to": 40}`, 6000)
-    expect outlook(in_april(quote)) == "current 720.00 until 2031-01-01 anniversary born"
-    expect price(ahead(quote, "2031-01-01")) == "current 811.80"
+    expect outlook(in_april(quote).show()) == "current 720.00 until 2031-01-01 anniversary born"
+    expect price(in_april(quote).look_ahead("2031-01-01")) == "current 811.80"
   })
 }
 
 test "a birthday that raises the price is given beside another reason" with scenarios {
   with_server(() => {
     quote = turning_41(`{"from": 40, "to": 40}`, 6000)
-    expect next_change(ahead(quote, "2030-12-31"))
+    expect next_change(quote.look_ahead("2030-12-31"))
       == "2031-01-01 answer_goes_stale fit_to_drive, anniversary born"
   })
 }

@@ -165,7 +165,7 @@ test "a sold quote shows its policy on any day, whatever the rates" with scenari
     kill()
     start([])
     for on in ["2027-03-10", "2027-06-01", "2028-04-09", "9999-12-31"] {
-      report = quote.client.get("{quote.path}?on={on}")
+      report = quote.look_ahead(on)
       expect report.text_at("on") == on and report.text_at("policy") == bought.text_at("id")
       expect price(report) == "sold 720.00" and report.text_at("rate_table") == first
       expect report.json_at("standing") == bought.json_at("answers")

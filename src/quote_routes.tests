@@ -1,7 +1,7 @@
 import server/scenarios { day, kill, move_clock, start }
 import ./scenes {
   asked, complete_quote, older_answers, price, promise, publish_sample, sign_up, start_quote,
-  underwriter, usual_answers, with_server,
+  underwriter, usual_answers, with_server, withdraw_as,
 }
 
 test "a quote can't be started before there are rates" with scenarios {
@@ -268,7 +268,7 @@ test "the next change is the guarantee's expiry, and after that whatever comes f
     _ = publish_sample([("2027-03-01", "2027-03-05")])
     _ = publish_sample([("2027-03-01", "2027-03-16"), ("800.00", "900.00")])
     withdrawn = publish_sample([("2027-03-01", "2027-03-14")])
-    _ = underwriter().post("/rate-tables/{withdrawn}/withdraw", "")
+    _ = withdraw_as(underwriter(), withdrawn)
     quote = start_quote(sign_up("ann"))
     expect quote.save(usual_answers).json_at("next_change")
       == `{"on":"2027-03-13","reasons":[{"cause":"guarantee_expires"}]}`
@@ -302,10 +302,10 @@ test "looking ahead shows what that day will bring, and saves nothing" with scen
     _ = publish_sample()
     quote = start_quote(sign_up("ann"))
     saved = quote.save(usual_answers)
-    ahead = quote.client.get("{quote.path}?on=2027-04-01")
+    ahead = quote.look_ahead("2027-04-01")
     expect asked(ahead) == ["claims stale"] and quote.show().body == saved.body
-    expect quote.client.get("{quote.path}?on=2027-02-28").text_at("field") == "on"
-    expect quote.client.get("{quote.path}?on=9999-12-31").json_at("next_change") == "null"
+    expect quote.look_ahead("2027-02-28").text_at("field") == "on"
+    expect quote.look_ahead("9999-12-31").json_at("next_change") == "null"
 
     move_clock(day * 31)
     expect quote.logged_in_again().show().body == ahead.body

@@ -3,6 +3,7 @@ import server/scenarios { anonymous, day, move_clock }
 import ./helpers { sample, sample_json, sample_with }
 import ./scenes {
   older_answers, price, publish_sample, sign_up, start_quote, underwriter, verdict, with_server,
+  withdraw_as,
 }
 
 fn in_force() -> Text { underwriter().get("/rate-tables").text_at("in_force") }
@@ -49,15 +50,13 @@ test "a table can be withdrawn until its date comes" with scenarios {
   with_server(() => {
     una = underwriter()
     (current, later) = (publish_sample(), publish_sample([("2027-03-01", "2027-03-02")]))
-    expect una.post("/rate-tables/{current}/withdraw", "").text_at("error") == "too_late"
-    expect una.post("/rate-tables/{later}/withdraw", "").status() == 204
+    expect withdraw_as(una, current).text_at("error") == "too_late"
+    expect withdraw_as(una, later).status() == 204
     move_clock(day)
     expect in_force() == current
-    expect una.post("/rate-tables/{later}/withdraw", "").status() == 204
+    expect withdraw_as(una, later).status() == 204
   })
 }
-
-fn withdrawal(id: Str) -> scenarios.Reply { underwriter().post("/rate-tables/{id}/withdraw", "") }
 
 // After the sample table, publishes two mistaken ones for April 1, and then their correction.
 fn publish_mistakes() -> (Text, Text, Text) {
@@ -74,23 +73,24 @@ fn price_in_april() -> Text {
 test "a correction can't be withdrawn while a table that it replaced would start" with scenarios {
   with_server(() => {
     (_, second, correction) = publish_mistakes()
-    listed = underwriter().get("/rate-tables").body
-    refused = withdrawal(correction)
+    una = underwriter()
+    listed = una.get("/rate-tables").body
+    refused = withdraw_as(una, correction)
     expect refused.status() == 409 and refused.text_at("error") == "replaces_another"
     expect refused.contains("withdraw the earlier ones first")
-    expect underwriter().get("/rate-tables").body == listed
+    expect una.get("/rate-tables").body == listed
 
-    for _ in 0..2 { expect withdrawal(second).status() == 204 }
-    expect verdict(withdrawal(correction)) == "409 replaces_another"
+    for _ in 0..2 { expect withdraw_as(una, second).status() == 204 }
+    expect verdict(withdraw_as(una, correction)) == "409 replaces_another"
     expect price_in_april() == "guaranteed 765.00"
-    expect verdict(withdrawal(correction)) == "409 too_late"
+    expect verdict(withdraw_as(underwriter(), correction)) == "409 too_late"
   })
 }
 
 test "a correction can be withdrawn once the tables that it replaced have been" with scenarios {
   with_server(() => {
     (first, second, correction) = publish_mistakes()
-    for id in [second, first, correction] { expect withdrawal(id).status() == 204 }
+    for id in [second, first, correction] { expect withdraw_as(underwriter(), id).status() == 204 }
     expect price_in_april() == "guaranteed 720.00"
   })
 }
@@ -98,8 +98,8 @@ test "a correction can be withdrawn once the tables that it replaced have been" 
 test "when withdrawals race, the mistaken table never starts" with scenarios {
   with_server(() => {
     (_, second, correction) = publish_mistakes()
-    (una, paths) = (underwriter(), [second, correction].map(id => "/rate-tables/{id}/withdraw"))
-    replies = simulate(only: [], () => tasks.map_index(2, at => una.post(paths[at], "")))
+    (una, ids) = (underwriter(), [second, correction])
+    replies = simulate(only: [], () => tasks.map_index(2, at => withdraw_as(una, ids[at])))
     expect replies.map(reply => reply.status()) == [204, 409]
     expect price_in_april() == "guaranteed 765.00"
   })

@@ -26,6 +26,10 @@ pub fn publish_sample(edits: [(Str, Str)] = []) -> Text {
   underwriter().post("/rate-tables", sample_with(edits)).text_at("id")
 }
 
+pub fn withdraw_as(client: TestClient, rates_id: Str) -> Reply {
+  client.post("/rate-tables/{rates_id}/withdraw", "")
+}
+
 // Answers that complete the sample table, for a 24-year-old who turns 25 on 2027-03-10.
 pub const usual_answers = `{"born":"2002-03-10","claims":[],"use":"private","plate":"ANN 1"}`
 
@@ -60,6 +64,9 @@ pub fn Visit.back_on(self, on: Str) -> Visit {
 pub fn Visit.having_seen(self, rates_id: Str) -> Visit { Visit { ..self, shown: rates_id } }
 
 pub fn Visit.show(self) -> Reply { @client.get(@path) }
+
+// The report on a later day, without moving the clock.
+pub fn Visit.look_ahead(self, on: Str) -> Reply { @client.get("{@path}?on={on}") }
 
 fn Visit.send(self, route: Str, field: Str, value: Str) -> Reply {
   rate_table = if @shown is some(id) { ",\"rate_table\":{json.quote(id)}" } else { "" }

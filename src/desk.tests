@@ -2,7 +2,7 @@
 import server/scenarios { kill, start }
 import ./scenes {
   asked, complete_quote, older_answers, price, promise, publish_sample, refusal, rows, sign_up,
-  start_quote, verdict, with_server,
+  start_quote, with_server,
 }
 
 test "an answer isn't saved for a question that has changed since it was shown" with scenarios {
@@ -126,8 +126,9 @@ test "an answer that ends a guarantee is asked again if today's table has anothe
     kill()
     start([])
     expect quote.show().body == ended.body
-    expect verdict(quote.buy("720.00")) == "409 needs_answers"
-    expect verdict(quote.having_seen(second).reconfirm(["use"])) == "409 nothing_to_reconfirm"
+    expect refusal(quote.buy("720.00")) == "409 needs_answers"
+    expect refusal(quote.having_seen(second).reconfirm(["use"]))
+      == "409 nothing_to_reconfirm questions[0]"
     expect promise(quote.having_seen(second).save(`{"use":"commuting"}`))
       == "1008.00 from 2027-03-12 until 2027-04-11"
 
@@ -169,7 +170,7 @@ test "such an answer is asked once it's relevant, under any table, until it's se
 
     quote = quote.back_on(each("2027-03-14", "2027-03-15"))
     expect asked(quote.save(`{"use":"business"}`)) == ["business_miles question_changed"]
-    expect verdict(quote.reconfirm(["business_miles"])) == "409 nothing_to_reconfirm"
+    expect refusal(quote.reconfirm(["business_miles"])) == "409 nothing_to_reconfirm questions[0]"
     expect price(quote.save(`{"business_miles":6000}`)) == "guaranteed 1680.43"
   })
 }

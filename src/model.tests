@@ -10,7 +10,7 @@ import ./model_rates {
 }
 import ./scenes {
   Visit, asked, cancel_as, leave_as, log_in, next_change, older_answers, publish_sample, price,
-  refusal, rows, sign_up, start_quote, underwriter, verdict, with_server, withdraw_as,
+  refusal, rows, sign_up, start_quote, underwriter, with_server, withdraw_as,
 }
 
 type Sent = word(Text) | number(Int) | date(Date) | dates(List<Date>) | text(Text)
@@ -430,7 +430,7 @@ fn Model.draw_shown(edit self, edit rng: random.Rng, quote: Visit, items: [Item]
 
 fn is_refused_as_sold(edit model: Model, reply: Reply) -> Bool {
   if model.sold() is none { return false }
-  expect verdict(reply) == "409 already_sold"
+  expect refusal(reply) == "409 already_sold"
   model.met.add("changed once sold")
   true
 }
@@ -511,7 +511,7 @@ fn buy_both(edit model: Model, edit rng: random.Rng, quote: Visit) {
 
   kind = if held is none { "current" } else { "guaranteed" }
   if model.refusal_to_sell(cents) is some(code) {
-    expect verdict(reply) == "409 {code}"
+    expect refusal(reply) == "409 {code}"
     model.met.add(if code == "declined" { "{kind} declined" } else { code })
     return
   }
@@ -539,7 +539,7 @@ fn cancel_both(edit model: Model, quote: Visit, at: Int) {
   reply = quote.client.post("/policies/{model.policies[at].id}/cancel", "")
   if model.policies[at].cancelled_on is none {
     if later(model.policies[at].on, 13) < model.today {
-      expect verdict(reply) == "409 too_late"
+      expect refusal(reply) == "409 too_late"
       model.met.add("too_late")
       return
     }
@@ -573,7 +573,7 @@ fn withdraw_both(edit model: Model, at: Int) {
   filed = model.tables[at]
   reply = withdraw_as(underwriter(), filed.id)
   if model.refusal_to_withdraw(at) is some(code) {
-    expect verdict(reply) == "409 {code}"
+    expect refusal(reply) == "409 {code}"
     return
   }
 

@@ -2,7 +2,7 @@ import tasks
 import server/scenarios { Reply, anonymous, kill, start, wait }
 import ./scenes {
   asked, cancel_as, complete_quote, leave_as, older_answers, price, promise, publish_sample, rows,
-  sign_up, start_quote, underwriter, verdict, with_server,
+  sign_up, start_quote, underwriter, refusal, with_server,
 }
 
 const turning_70 = `{"born":"1957-03-10"}`
@@ -21,7 +21,7 @@ test "a quote is bought once, and only at its price" with scenarios {
     rates_id = publish_sample()
     quote = complete_quote(sign_up("ann")).back_on("2027-03-10")
     report = quote.show()
-    for amount in ["719.99", "720.01"] { expect verdict(quote.buy(amount)) == "409 price_changed" }
+    for amount in ["719.99", "720.01"] { expect refusal(quote.buy(amount)) == "409 price_changed" }
     for on in ["2027-03-09", "2027-04-10"] {
       refused = quote.buy("720.00", on)
       expect refused.status() == 400 and refused.text_at("field") == "starts_on"
@@ -40,7 +40,7 @@ test "a quote is bought once, and only at its price" with scenarios {
 
     kill()
     start([])
-    for amount in ["720.00", "1"] { expect verdict(quote.buy(amount)) == "409 already_sold" }
+    for amount in ["720.00", "1"] { expect refusal(quote.buy(amount)) == "409 already_sold" }
     expect quote.buy("720.00", "2027-03-09").status() == 400
   })
 }
@@ -70,14 +70,14 @@ test "a quote is sold at its guaranteed price until that expires, and then at to
     var early = complete_quote(ann), late = complete_quote(ann)
 
     early = early.back_on("2027-03-21")
-    expect verdict(early.buy(each("720.00", "810.00"))) == "409 needs_answers"
+    expect refusal(early.buy(each("720.00", "810.00"))) == "409 needs_answers"
     for quote in [early, late] { expect quote.reconfirm(["claims"]).status() == 200 }
     guaranteed = early.buy("720.00")
     expect sale_of(guaranteed) == "201 guaranteed 720.00"
     expect guaranteed.text_at("rate_table") == first
 
     late = late.back_on("2027-03-31")
-    expect verdict(late.buy("720.00")) == "409 price_changed"
+    expect refusal(late.buy("720.00")) == "409 price_changed"
     current = late.buy("810.00")
     expect sale_of(current) == "201 current 810.00" and current.text_at("rate_table") == second
     expect promise(late.show()) == "720.00 from 2027-03-01 until 2027-03-31"
@@ -93,9 +93,9 @@ test "a question that a birthday brings has to be answered, and not be declined"
 
     quote = second.back_on("2027-03-12")
     expect asked(first.show()) == [] and first.show().json_at("changed_by_time") == "[]"
-    expect verdict(quote.buy("720.00")) == "409 needs_answers"
+    expect refusal(quote.buy("720.00")) == "409 needs_answers"
     _ = quote.save(`{"fit_to_drive":"no"}`)
-    for amount in ["720.00", "1"] { expect verdict(quote.buy(amount)) == "409 declined" }
+    for amount in ["720.00", "1"] { expect refusal(quote.buy(amount)) == "409 declined" }
     expect price(quote.show()) == "guaranteed 720.00"
     _ = quote.save(`{"fit_to_drive":"yes"}`)
     expect sale_of(quote.buy("720.00")) == "201 guaranteed 720.00"
@@ -103,7 +103,7 @@ test "a question that a birthday brings has to be answered, and not be declined"
     third = complete_quote(ann, turning_70)
     expect price(third.save(`{"fit_to_drive":"yes"}`)) == "guaranteed 936.00"
     _ = third.save(`{"use":"racing"}`)
-    expect verdict(third.buy("936.00")) == "409 declined"
+    expect refusal(third.buy("936.00")) == "409 declined"
   })
 }
 
@@ -133,7 +133,7 @@ test "buying a quote that has never had a guarantee doesn't give it one" with sc
   with_server(() => {
     _ = publish_sample([("9000.00", "700.00")])
     quote = complete_quote(sign_up("ann"))
-    expect verdict(quote.buy("720.00")) == "409 declined"
+    expect refusal(quote.buy("720.00")) == "409 declined"
     _ = publish_sample()
     expect sale_of(quote.buy("720.00")) == "201 current 720.00"
     expect quote.show().json_at("guarantee") == "null"
@@ -148,7 +148,7 @@ test "of ten purchases at once, one is sold" with scenarios {
     replies = simulate(only: [], () => tasks.map_index(10, _ => quote.buy("720.00", "2028-02-29")))
     expect replies.filter(it => it.status() == 201).map(it => it.text_at("ends_on"))
       == ["2029-03-01"]
-    expect replies.count(it => it.status() != 201 and verdict(it) == "409 already_sold") == 9
+    expect replies.count(it => it.status() != 201 and refusal(it) == "409 already_sold") == 9
     expect quote.client.get("/policies").int_at("policies.size") == 1
   })
 }
@@ -192,7 +192,7 @@ test "a sold quote can't be changed, whatever else is wrong with the request" wi
       quote.having_seen("nothing").reconfirm(["pets"]),
       quote.renew(),
     ] {
-      expect verdict(reply) == "409 already_sold"
+      expect refusal(reply) == "409 already_sold"
     }
 
     expect quote.show().body == sold.body
@@ -285,12 +285,12 @@ test "an account can't be deleted until its policy is cancelled or over" with sc
     expect refused.status() == 409 and refused.text_at("error") == "has_policy"
     expect price(quote.show()) == "sold 720.00" and ann.get(path_of(bought)).body == bought.body
     expect ann.delete(quote.path).status() == 204
-    expect verdict(ann.delete("/me")) == "409 has_policy"
+    expect refusal(ann.delete("/me")) == "409 has_policy"
     cancelled = cancel_as(ann, bought)
     expect ann.delete("/me").status() == 204 and ann.get("/policies").status() == 401
     expect underwriter().get(path_of(bought)).body == cancelled.body
 
-    expect verdict(bobs.back_on("2028-03-19").client.delete("/me")) == "409 has_policy"
+    expect refusal(bobs.back_on("2028-03-19").client.delete("/me")) == "409 has_policy"
     expect bobs.back_on("2028-03-20").client.delete("/me").status() == 204
   })
 }
@@ -302,8 +302,8 @@ test "the password is asked for before a policy stops a deletion" with scenarios
     _ = complete_quote(ann).buy("720.00")
     wait(1h)
     expect ann.delete("/me").status() == 403
-    expect verdict(ann.call("DELETE", "/me", `{"password":"a wrong guess"}`)) == "403 bad_password"
-    expect verdict(ann.call("DELETE", "/me", `{"password":"ann password"}`)) == "409 has_policy"
+    expect refusal(ann.call("DELETE", "/me", `{"password":"a wrong guess"}`)) == "403 bad_password"
+    expect refusal(ann.call("DELETE", "/me", `{"password":"ann password"}`)) == "409 has_policy"
   })
 }
 
@@ -344,7 +344,7 @@ test "a policy can be cancelled for 14 days, and its quote then bought again" wi
     bought = quote.back_on("2027-03-18").buy("720.00")
 
     var back = quote.back_on("2027-03-31")
-    expect verdict(cancel_as(back.client, early)) == "409 too_late"
+    expect refusal(cancel_as(back.client, early)) == "409 too_late"
     expect back.client.get(path_of(early)).body == early.body
     cancelled = cancel_as(back.client, bought)
     expect cancelled.status() == 200
@@ -397,8 +397,8 @@ test "an applicant has at most 100 policies, counting cancelled ones" with scena
       expect cancel_as(quote.client, quote.buy("720.00")).status() == 200
     }
 
-    expect verdict(quote.buy("720.00")) == "409 too_many_policies"
-    expect verdict(quote.buy("700.00")) == "409 price_changed"
+    expect refusal(quote.buy("720.00")) == "409 too_many_policies"
+    expect refusal(quote.buy("700.00")) == "409 price_changed"
     expect price(quote.show()) == "guaranteed 720.00"
     expect promise(quote.show()) == "720.00 from 2027-03-01 until 2027-03-31"
     expect complete_quote(sign_up("bob")).buy("720.00").status() == 201

@@ -2,7 +2,7 @@ import tasks
 import server/scenarios { anonymous, day, move_clock }
 import ./helpers { sample, sample_json, sample_with }
 import ./scenes {
-  older_answers, price, publish_sample, sign_up, start_quote, underwriter, verdict, with_server,
+  older_answers, price, publish_sample, sign_up, start_quote, underwriter, refusal, with_server,
   withdraw_as,
 }
 
@@ -81,9 +81,9 @@ test "a correction can't be withdrawn while a table that it replaced would start
     expect una.get("/rate-tables").body == listed
 
     for _ in 0..2 { expect withdraw_as(una, second).status() == 204 }
-    expect verdict(withdraw_as(una, correction)) == "409 replaces_another"
+    expect refusal(withdraw_as(una, correction)) == "409 replaces_another"
     expect price_in_april() == "guaranteed 765.00"
-    expect verdict(withdraw_as(underwriter(), correction)) == "409 too_late"
+    expect refusal(withdraw_as(underwriter(), correction)) == "409 too_late"
   })
 }
 

@@ -131,10 +131,9 @@ pub fn promise(reply: Reply) -> Text {
   "{reply.json_at("guarantee.amount")} from {from} until {until}"
 }
 
-// Why a request was refused, as in "400 bad_answer answers.use".
+// Why a request was refused, with the field at fault if there is one, as in "409 already_sold" or
+// "400 bad_answer answers.use".
 pub fn refusal(reply: Reply) -> Text {
-  "{reply.status()} {reply.text_at("error")} {reply.text_at("field")}"
+  why = "{reply.status()} {reply.text_at("error")}"
+  if json.parse(reply.body).at("field").opt_text() is some(field) { "{why} {field}" } else { why }
 }
-
-// The same for a refusal that's about no one field, as in "409 already_sold".
-pub fn verdict(reply: Reply) -> Text { "{reply.status()} {reply.text_at("error")}" }

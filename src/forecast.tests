@@ -1,5 +1,5 @@
 import ./answer { Value }
-import ./helpers { date, sample, usual_values }
+import ./helpers { answered_quote, date, sample }
 
 // The next change to a quote that was answered on 2027-03-01, and has no guarantee.
 fn next(
@@ -8,11 +8,7 @@ fn next(
   new_rates_on: Date? = none,
   rates: RateTable = sample(),
 ) -> Text {
-  var quote = Quote(date("2027-03-01"))
-  for id, value in usual_values(overrides) {
-    quote.save(rates.question(id) else panic("there's no such question"), value, date("2027-03-01"))
-  }
-
+  quote = answered_quote(overrides, rates: rates)
   change = next_change(quote, rates, new_rates_on, date(day)) else return "never"
   reasons = change.reasons.map(reason => "{reason.cause.name}:{reason.question else ""}")
   "{change.on} {reasons.join(" ")}"

@@ -1,7 +1,8 @@
 // What several test files share.
 import json
 import time { Date }
-import ./answer { Answer, Value }
+import ./answer { Value }
+import ./quote { Quote }
 import ./rate_table { Name, RateTable }
 
 pub const sample_json: Str = embed "../samples/rates.json"
@@ -23,25 +24,25 @@ pub fn sample(edits: [(Str, Str)] = []) -> RateTable {
   json.decode_strict<RateTable>(sample_with(edits)) catch _ { panic("the table isn't valid") }
 }
 
-// Answers that complete the sample table, for a 24-year-old who turns 25 on 2027-03-10.
-pub fn usual_values(overrides: [(Name, Value)] = []) -> Map<Name, Value> {
-  var values = Map<Name, Value>()
-  values["born"] = :date(date("2002-03-10"))
-  values["claims"] = :dates([])
-  values["use"] = :option("private")
-  values["plate"] = :text("ANN 1")
-  for (id, value) in overrides { values[id] = value }
-  values
+pub fn say(edit quote: Quote, id: Str, value: Value, day: Str, rates: RateTable = sample()) {
+  quote.save(rates.question(id) else panic("there's no such question"), value, date(day))
 }
 
-// Those values as answers to the sample table, given on 2027-03-01.
-pub fn answered(values: Map<Name, Value>) -> Map<Name, Answer> {
-  rates = sample()
-  var answers = Map<Name, Answer>()
-  for id, value in values {
-    question = rates.question(id) else panic("the sample has no such question")
-    answers[id] = Answer.given(question, value, date("2027-03-01"))
-  }
+// A quote that has no guarantee, and completes the sample table for a 24-year-old who turns 25 on
+// 2027-03-10. `differences` replace those answers or add to them, and the last for a question wins.
+pub fn answered_quote(
+  differences: [(Name, Value)] = [],
+  day: Str = "2027-03-01",
+  rates: RateTable = sample(),
+) -> Quote {
+  usual: List<(Name, Value)> = [
+    ("born", :date(date("2002-03-10"))),
+    ("claims", :dates([])),
+    ("use", :option("private")),
+    ("plate", :text("ANN 1")),
+  ]
 
-  answers
+  var quote = Quote(date(day))
+  for (id, value) in usual + differences { say(edit quote, id, value, day, rates) }
+  quote
 }

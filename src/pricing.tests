@@ -1,9 +1,9 @@
 import ./answer { Value }
-import ./helpers { answered, date, sample, usual_values }
+import ./helpers { answered_quote, date, sample }
 import ./rate_table { Name }
 
 fn rating(overrides: [(Name, Value)], day: Str = "2027-03-01") -> Rating {
-  rate(sample(), answered(usual_values(overrides)), date(day))
+  rate(sample(), answered_quote(overrides).answers, date(day))
 }
 
 test "the base is multiplied by the factor of each relevant answer" {

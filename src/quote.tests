@@ -1,24 +1,15 @@
-import ./helpers { date, sample, usual_values }
-
-fn Quote.say(edit self, id: Str, value: Value, day: Str) {
-  rates = sample()
-  @save(rates.question(id) else panic("there's no such question"), value, date(day))
-}
+import ./helpers { answered_quote, date, sample, say }
 
 // A quote that's guaranteed from 2027-03-01, with one claim that drops out on 2027-03-15.
 fn guaranteed() -> Quote {
-  var quote = Quote(date("2027-03-01"))
-  for id, value in usual_values([("claims", :dates([date("2024-03-15")]))]) {
-    quote.say(id, value, "2027-03-01")
-  }
-
+  var quote = answered_quote([("claims", :dates([date("2024-03-15")]))])
   quote.offer_guarantee("t1", sample(), date("2027-03-01"))
   quote
 }
 
 fn survives(id: Str, value: Value, day: Str) -> Bool {
   var quote = guaranteed()
-  quote.say(id, value, day)
+  say(edit quote, id, value, day)
   quote.guarantee == guaranteed().guarantee
 }
 
@@ -62,10 +53,10 @@ test "leaving out a claim isn't a change once it has dropped out" {
 
 test "a claim that was left out can be put back, even after an upgrade or with the clock set back" {
   var quote = if each(true, false) { guaranteed() } else { upgraded() }
-  quote.say("claims", :dates([]), "2027-03-15")
+  say(edit quote, "claims", :dates([]), "2027-03-15")
   day = each("2027-03-16", "2027-03-14")
-  quote.say("claims", :dates([]), day)
-  quote.say("claims", :dates([date("2024-03-15")]), day)
+  say(edit quote, "claims", :dates([]), day)
+  say(edit quote, "claims", :dates([date("2024-03-15")]), day)
   expect quote.guarantee == guaranteed().guarantee
 }
 
@@ -77,11 +68,11 @@ test "one claim that has dropped out can't be swapped for another" {
 test "the order of claims isn't a change, but a second claim on the same date is" {
   (first, second) = (date("2025-01-01"), date("2026-01-01"))
   var quote = guaranteed()
-  quote.say("claims", :dates([first, second]), "2027-03-01")
+  say(edit quote, "claims", :dates([first, second]), "2027-03-01")
   quote.offer_guarantee("t1", sample(), date("2027-03-01"))
-  quote.say("claims", :dates([second, first]), "2027-03-02")
+  say(edit quote, "claims", :dates([second, first]), "2027-03-02")
   expect quote.guarantee is not none
-  quote.say("claims", :dates([first, second, second]), "2027-03-02")
+  say(edit quote, "claims", :dates([first, second, second]), "2027-03-02")
   expect quote.guarantee is none
 }
 

@@ -1,17 +1,12 @@
 import server/store
 import ./answer { Value }
-import ./helpers { date, sample, usual_values }
+import ./helpers { answered_quote, date, sample }
 import ./schedule { Published }
 
 // Someone who turns 70 on 2027-03-10, and is guaranteed 720.00 on 2027-03-01.
 fn turning_70(rates: RateTable, overrides: [(Name, Value)] = []) -> Quote {
-  var quote = Quote(date("2027-03-01"))
   born: List<(Name, Value)> = [("born", :date(date("1957-03-10")))]
-  for id, value in usual_values(born + overrides) {
-    question = rates.question(id) else panic("there's no such question")
-    quote.save(question, value, date("2027-03-01"))
-  }
-
+  var quote = answered_quote(born + overrides, rates: rates)
   quote.offer_guarantee("a", rates, date("2027-03-01"))
   quote
 }

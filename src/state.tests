@@ -2,7 +2,7 @@
 // would notice if a rule were weakened or removed.
 import time
 import ./answer { Value }
-import ./helpers { date, sample, usual_values }
+import ./helpers { answered_quote, date, sample, say }
 import ./policy { Policy }
 import ./quote { Guarantee }
 import ./rate_table { Name, RateTable }
@@ -106,18 +106,13 @@ fn with_tables() -> State {
 fn dearer() -> RateTable { sample([("2027-03-01", "2027-03-10"), ("800.00", "900.00")]) }
 
 // Ann's quote, answered on this day. Her one claim drops out on 2027-03-15.
-fn completed(overrides: [(Name, Value)], day: Str) -> Quote {
-  rates = sample()
-  var quote = Quote(date(day))
+fn anns_quote(overrides: [(Name, Value)], day: Str) -> Quote {
   usual: List<(Name, Value)> = [
     ("claims", :dates([date("2024-03-15")])),
     ("business_miles", :number(1)),
   ]
-  for id, value in usual_values(usual + overrides) {
-    quote.save(rates.question(id) else panic("there's no such question"), value, date(day))
-  }
 
-  quote
+  answered_quote(usual + overrides, day)
 }
 
 fn guaranteed(
@@ -132,7 +127,7 @@ fn guaranteed(
 
 // It expires on 2027-03-31.
 fn original() -> Quote {
-  guaranteed(completed([], "2027-03-01"), "2027-03-01", "first", sample())
+  guaranteed(anns_quote([], "2027-03-01"), "2027-03-01", "first", sample())
 }
 
 // Returns whether the rules let Ann's quote go from `was` to `now` on this day.
@@ -147,8 +142,8 @@ fn may_replace(was: Quote?, now: Quote, day: Str) -> Bool {
 
 // Returns whether the original guarantee may end on this day, as she sends these answers.
 fn may_end(overrides: [(Name, Value)], day: Str) -> Bool {
-  dropped = may_replace(original(), completed(overrides, day), day)
-  expect may_replace(original(), guaranteed(completed(overrides, day), day), day) == dropped
+  dropped = may_replace(original(), anns_quote(overrides, day), day)
+  expect may_replace(original(), guaranteed(anns_quote(overrides, day), day), day) == dropped
   dropped
 }
 
@@ -164,7 +159,7 @@ test "a guarantee that has expired isn't dropped, or replaced by a write that ch
   expect not may_end([("use", :option("business"))], day)
 
   var changed = original()
-  changed.save(sample().questions[3], :option("business"), date(day))
+  say(edit changed, "use", :option("business"), day)
   expect changed.guarantee == original().guarantee and may_replace(original(), changed, day)
 
   var cleared = original()
@@ -180,7 +175,7 @@ test "a claim that has dropped out is no reason to end a guarantee" {
 
 test "a guarantee doesn't outlive a claim that it should have counted" {
   day = "2027-03-20"
-  owned_up = completed([("claims", :dates([date("2024-03-02"), date("2024-03-15")]))], day)
+  owned_up = anns_quote([("claims", :dates([date("2024-03-02"), date("2024-03-15")]))], day)
   expect not may_replace(original(), quote.with_guarantee(owned_up, original().guarantee), day)
   expect may_replace(original(), owned_up, day)
 }
@@ -200,7 +195,7 @@ test "a guarantee is renewed only once it has expired, and not while reconfirmin
 
 test "a new guarantee is on today's terms" {
   day = "2027-03-10"
-  quote = completed([], day)
+  quote = anns_quote([], day)
   was: Quote? = each(none, some(quote))
   expect may_replace(was, guaranteed(quote, day), day)
   expect not may_replace(was, guaranteed(quote, day, "first", sample()), day)
@@ -214,14 +209,14 @@ test "a new guarantee is on today's terms" {
 
   // This one has the right price and expiry, but is dated a day early.
   early =
-    guaranteed(completed([], day), day, "second", RateTable { ..dearer(), guarantee_days: 31 })
+    guaranteed(anns_quote([], day), day, "second", RateTable { ..dearer(), guarantee_days: 31 })
   expect not may_replace(was, early, "2027-03-11")
 }
 
 test "a guarantee doesn't outlive its facts" {
   // It was given for the same price, on the same day, but to someone with another birthday.
   other = guaranteed(
-    completed([("born", :date(date("2002-03-11")))], "2027-03-01"),
+    anns_quote([("born", :date(date("2002-03-11")))], "2027-03-01"),
     "2027-03-01",
     "first",
     sample(),
@@ -233,7 +228,7 @@ test "a guarantee doesn't outlive its facts" {
 
 // It's guaranteed at 720.00 on 2027-03-01.
 fn at_720() -> Quote {
-  answered = completed([("born", :date(date("1990-01-01"))), ("claims", :dates([]))], "2027-03-01")
+  answered = anns_quote([("born", :date(date("1990-01-01"))), ("claims", :dates([]))], "2027-03-01")
   guaranteed(answered, "2027-03-01", "first", sample())
 }
 

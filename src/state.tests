@@ -1,6 +1,5 @@
 // These tests break each rule in `State.rules` on purpose. The routes never do, so nothing else
 // would notice if a rule were weakened or removed.
-import time
 import ./answer { Value }
 import ./helpers { answered_quote, date, sample, say }
 import ./policy { Policy }
@@ -9,37 +8,60 @@ import ./rate_table { Name, RateTable }
 import ./sale { Order }
 import ./schedule { Published }
 
-// Returns whether the rules let `user_id` make this edit, starting from a State in which Ann has
-// one quote.
-fn is_allowed(user_id: Str, make_edit: fn(edit State)) -> Bool {
-  var before = State {}
-  add_quote(edit before, "ann", 0)
-  var after = copy before, tx = saved_state.fake_tx(user_id, Moment.epoch())
+// Returns whether the rules let this user make this edit to `before`, on this day. Una is an
+// underwriter.
+fn may_edit(before: State, user_id: Str, day: Str, make_edit: fn(edit State)) -> Bool {
+  role = if user_id == "una" { underwriter_role } else { 0 }
+  var after = copy before, tx = saved_state.fake_tx(user_id, date(day).start_of_day(), role: role)
   make_edit(edit after)
   saved_state.run_rules(before, after, edit tx)
   tx.broken_rule is none
 }
 
-fn blank_quote() -> Quote { Quote(time.date(Moment.epoch())) }
+const any_day = "2027-03-01"
+
+fn blank_quote() -> Quote { Quote(date(any_day)) }
 
 fn add_quote(edit state: State, owner: Str, number: Int) {
   state.quotes.put((owner, "{number}"), Private(owner, blank_quote()))
 }
 
+// Ann has one blank quote, "0".
+fn with_a_quote() -> State {
+  var state = State {}
+  add_quote(edit state, "ann", 0)
+  state
+}
+
 test "an applicant can change only their own quotes" {
-  expect is_allowed("ann", state => state.quotes.remove(("ann", "0")))
-  expect not is_allowed("bo", state => state.quotes.remove(("ann", "0")))
-  expect not is_allowed("bo", state => add_quote(edit state, "ann", 1))
+  expect may_edit(with_a_quote(), "ann", any_day, state => state.quotes.remove(("ann", "0")))
+  expect not may_edit(with_a_quote(), "bo", any_day, state => state.quotes.remove(("ann", "0")))
+  expect not may_edit(with_a_quote(), "bo", any_day, state => add_quote(edit state, "ann", 1))
 }
 
 test "a quote belongs to the applicant who saved it" {
   quote = Private("ann", blank_quote())
-  expect not is_allowed("bo", state => state.quotes.insert(("bo", "1"), quote))
+  expect not may_edit(
+    with_a_quote(),
+    "bo",
+    any_day,
+    state => state.quotes.insert(("bo", "1"), quote),
+  )
 }
 
 test "an applicant has at most 100 quotes" {
-  expect is_allowed("ann", state => for i in 1..100 { add_quote(edit state, "ann", i) })
-  expect not is_allowed("ann", state => for i in 1..101 { add_quote(edit state, "ann", i) })
+  expect may_edit(
+    with_a_quote(),
+    "ann",
+    any_day,
+    state => for i in 1..100 { add_quote(edit state, "ann", i) },
+  )
+  expect not may_edit(
+    with_a_quote(),
+    "ann",
+    any_day,
+    state => for i in 1..101 { add_quote(edit state, "ann", i) },
+  )
 }
 
 test "a removed member's quotes are deleted, and nobody else's are" {
@@ -49,45 +71,43 @@ test "a removed member's quotes are deleted, and nobody else's are" {
   expect state.quotes.size() == 1 and state.quotes.has(("bo", "0"))
 }
 
-// Returns whether the rules let someone with this role change the table that starts on 2027-03-01
-// from `was` to `now`, on this day.
-fn may_change_table(role: Int, day: Str, was: Published?, now: Published?) -> Bool {
+// Returns whether the rules let this user change the table that starts on 2027-03-01 from `was` to
+// `now`, on this day.
+fn may_change_table(user_id: Str, day: Str, was: Published?, now: Published?) -> Bool {
   var before = State {}
   if was is some(row) { before.schedule.put("t", row) }
-  var after = copy before
-  if now is some(row) { after.schedule.put("t", row) } else { after.schedule.remove("t") }
-  var tx = saved_state.fake_tx("una", date(day).start_of_day(), role: role)
-  saved_state.run_rules(before, after, edit tx)
-  tx.broken_rule is none
+  may_edit(before, user_id, day, state => {
+    if now is some(row) { state.schedule.put("t", row) } else { state.schedule.remove("t") }
+  })
 }
 
 test "only underwriters set rates" {
   row = Published { rates: sample() }
-  expect may_change_table(1, "2027-03-01", none, row)
-  expect not may_change_table(0, "2027-03-01", none, row)
+  expect may_change_table("una", "2027-03-01", none, row)
+  expect not may_change_table("ann", "2027-03-01", none, row)
 }
 
 test "rates aren't rewritten or backdated" {
   row = Published { rates: sample() }
   withdrawn = Published { ..row, is_withdrawn: true }
-  expect not may_change_table(1, "2027-03-02", none, row)
-  expect may_change_table(1, "2027-02-28", row, withdrawn)
-  expect not may_change_table(1, "2027-03-01", row, withdrawn)
-  expect not may_change_table(1, "2027-02-28", row, none)
-  expect not may_change_table(1, "2027-02-28", row, Published { rates: sample([("800", "900")]) })
+  expect not may_change_table("una", "2027-03-02", none, row)
+  expect may_change_table("una", "2027-02-28", row, withdrawn)
+  expect not may_change_table("una", "2027-03-01", row, withdrawn)
+  expect not may_change_table("una", "2027-02-28", row, none)
+  expect not may_change_table("una", "2027-02-28", row, Published {
+    rates: sample([("800", "900")]),
+  })
 }
 
 // Returns whether one write may withdraw these of three tables for one date, "a", "b" and "c".
 fn may_withdraw(ids: [Str]) -> Bool {
   var before = State {}
   for id in ["a", "b", "c"] { before.schedule.put(id, Published { rates: sample() }) }
-  var after = copy before, tx = saved_state.fake_tx("una", Moment.epoch(), role: underwriter_role)
-  for id in ids {
-    after.schedule.put(id, Published { rates: sample(), is_withdrawn: true })
-  }
-
-  saved_state.run_rules(before, after, edit tx)
-  tx.broken_rule is none
+  may_edit(before, "una", "2027-02-28", state => {
+    for id in ids {
+      state.schedule.put(id, Published { rates: sample(), is_withdrawn: true })
+    }
+  })
 }
 
 test "a withdrawal never brings back a table that was replaced" {
@@ -134,10 +154,7 @@ fn original() -> Quote {
 fn may_replace(was: Quote?, now: Quote, day: Str) -> Bool {
   var before = with_tables()
   if was is some(quote) { before.quotes.put(("ann", "q"), Private("ann", quote)) }
-  var after = copy before, tx = saved_state.fake_tx("ann", date(day).start_of_day())
-  after.quotes.put(("ann", "q"), Private("ann", now))
-  saved_state.run_rules(before, after, edit tx)
-  tx.broken_rule is none
+  may_edit(before, "ann", day, state => state.quotes.put(("ann", "q"), Private("ann", now)))
 }
 
 // Returns whether the original guarantee may end on this day, as she sends these answers.
@@ -269,35 +286,35 @@ fn bought() -> Policy {
 
 fn cancelled(day: Str) -> Policy { Policy { ..bought(), cancelled_on: date(day) } }
 
-// Returns whether the rules allow this edit on this day, when Ann has that quote and these
-// policies, whose ids count from 0. Una is an underwriter.
-fn may_edit(user_id: Str, day: Str, policies: [Policy], make_edit: fn(edit State)) -> Bool {
-  var before = with_tables()
-  before.quotes.put(("ann", "q"), Private("ann", at_720()))
-  for at, policy in policies { before.policies.put("{at}", Private("ann", policy)) }
-  role = if user_id == "una" { underwriter_role } else { 0 }
-  var after = copy before, tx = saved_state.fake_tx(user_id, date(day).start_of_day(), role: role)
-  make_edit(edit after)
-  saved_state.run_rules(before, after, edit tx)
-  tx.broken_rule is none
+// Ann has that quote and these policies, whose ids count from 0.
+fn with_policies(policies: [Policy]) -> State {
+  var state = with_tables()
+  state.quotes.put(("ann", "q"), Private("ann", at_720()))
+  for at, policy in policies { state.policies.put("{at}", Private("ann", policy)) }
+  state
 }
 
 fn may_sell(policy: Policy, day: Str = "2027-03-10", earlier: [Policy] = []) -> Bool {
-  may_edit("ann", day, earlier, state => state.policies.put("new", Private("ann", policy)))
+  row = Private("ann", policy)
+  may_edit(with_policies(earlier), "ann", day, state => state.policies.put("new", row))
 }
 
 fn may_become(was: Policy, now: Policy, day: Str) -> Bool {
-  may_edit("ann", day, [was], state => state.policies.put("0", Private("ann", now)))
+  may_edit(with_policies([was]), "ann", day, state => state.policies.put("0", Private("ann", now)))
 }
 
 test "only its buyer makes or changes a policy" {
   (day, other) = ("2027-03-10", each("bo", "una"))
+  (unsold, sold) = (with_policies([]), with_policies([bought()]))
   row = Private(each("ann", other), cancelled(day))
-  expect not may_edit(other, day, [bought()], state => state.policies.put("0", row))
-  expect not may_edit(other, day, [], state => state.policies.put("0", Private("ann", bought())))
-  expect not may_edit("ann", day, [bought()], state => {
-    state.policies.put("0", Private(other, bought()))
-  })
+  expect not may_edit(sold, other, day, state => state.policies.put("0", row))
+  expect not may_edit(
+    unsold,
+    other,
+    day,
+    state => state.policies.put("0", Private("ann", bought())),
+  )
+  expect not may_edit(sold, "ann", day, state => state.policies.put("0", Private(other, bought())))
 }
 
 test "a policy is sold on today's terms" {
@@ -343,14 +360,15 @@ test "a policy never changes, except to be cancelled in time" {
   expect not may_become(cancelled("2027-03-11"), each(bought(), cancelled(day)), day)
 
   kept = each(bought(), cancelled(day))
-  expect not may_edit("ann", day, [kept], state => state.policies.remove("0"))
+  expect not may_edit(with_policies([kept]), "ann", day, state => state.policies.remove("0"))
 }
 
 test "a sold quote can be deleted, but not changed" {
   day = "2027-03-10"
   key: (Text, Text) = ("ann", "q")
   changed = Private("ann", quote.without_answer(at_720(), "plate"))
-  expect not may_edit("ann", day, [bought()], state => state.quotes.put(key, changed))
-  expect may_edit("ann", day, [cancelled(day)], state => state.quotes.put(key, changed))
-  expect may_edit("ann", day, [bought()], state => state.quotes.remove(key))
+  (sold, unsold) = (with_policies([bought()]), with_policies([cancelled(day)]))
+  expect not may_edit(sold, "ann", day, state => state.quotes.put(key, changed))
+  expect may_edit(unsold, "ann", day, state => state.quotes.put(key, changed))
+  expect may_edit(sold, "ann", day, state => state.quotes.remove(key))
 }

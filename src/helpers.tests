@@ -9,6 +9,14 @@ pub const sample_json: Str = embed "../samples/rates.json"
 
 pub fn date(text: Str) -> Date { Date.parse(text) else panic("that isn't a date") }
 
+pub fn later(start: Date, days: Int) -> Date { start.plus_days(days) else panic("that's too late") }
+
+// The first day on which that many whole months have passed.
+pub fn months_on(start: Date, months: Int) -> Date {
+  end = start.plus_months(months) else panic("that's too late")
+  if start.months_until(end) < months { later(end, 1) } else { end }
+}
+
 // The sample table's JSON, with each of these texts replaced.
 pub fn sample_with(edits: [(Str, Str)]) -> Text {
   var text: Text = sample_json

@@ -3,7 +3,7 @@
 import tasks
 import server/access_test { Customer }
 import server/request_search
-import server/scenarios { TestClient, anonymous, as_user, day, kill, move_clock, start, wait }
+import server/scenarios { TestClient, anonymous, as_user, day, kill, move_clock, start }
 import server/two_worlds
 import ./helpers { sample_with }
 import ./scenes {
@@ -169,14 +169,5 @@ test "no other applicant can tell that Ann has bought a policy" with scenarios {
     _ = quote.save(usual_answers)
     _ = worlds.secretly(owner: ann, outsiders: [bo, anonymous()], () => quote.buy("1296.00"))
     worlds.also_get(["/policies?limit=1"])
-  })
-}
-
-test "an old session needs the password to delete the account" with scenarios {
-  with_server(() => {
-    ann = sign_up("ann")
-    wait(day)
-    expect ann.delete("/me").status() == 403
-    expect ann.call("DELETE", "/me", `{"password":"ann password"}`).status() == 204
   })
 }

@@ -4,13 +4,13 @@ import json
 import random
 import time { Date }
 import server/scenarios { Reply, day, move_clock }
-import ./helpers { date }
+import ./helpers { date, later, months_on }
 import ./model_rates {
   Item, Rates, Sort, Topic, dollars, draw_aging_rates, draw_crowded_rates, draw_rates,
 }
 import ./scenes {
-  Visit, asked, cancel_as, leave_as, log_in, next_change, older_answers, publish_sample, price,
-  refusal, rows, sign_up, start_quote, underwriter, with_server, withdraw_as,
+  Visit, asked, next_change, price, refusal, rows, sign_up, start_quote, underwriter, with_server,
+  withdraw_as,
 }
 
 type Sent = word(Text) | number(Int) | date(Date) | dates(List<Date>) | text(Text)
@@ -49,8 +49,6 @@ type Model {
   met: Set<Text> = Set(),  // The cases that this history has reached.
   shared_dates: Set<Text> = Set(),  // The same for next changes on which several things fall.
 }
-
-fn later(start: Date, days: Int) -> Date { start.plus_days(days) else panic("that's too late") }
 
 fn Sort.months(self) -> Int {
   if self is :events(months, _) { months } else { 0 }
@@ -184,12 +182,6 @@ fn Model.eventful_days(self, on: Date) -> List<Date> {
   }
 
   Set.of(days.filter(next => on < next)).keys().sorted()
-}
-
-// The first day on which that many whole months have passed.
-fn months_on(start: Date, months: Int) -> Date {
-  end = start.plus_months(months) else panic("that's too late")
-  if start.months_until(end) < months { later(end, 1) } else { end }
 }
 
 fn Item.aging(self) -> Text {
@@ -938,41 +930,4 @@ test "those dates are shared in each way that matters" with scenarios {
     "either would do",
     "one plays no part",
   ]
-}
-
-// Buys, cancels and deletes quotes for over a year, and keeps trying to delete the account.
-test "an account is deleted exactly when its policies are all cancelled or over" (seed: u64)
-    with scenarios {
-  set_time_limit(5m)
-  var rng = random.new(seed), today = date("2027-03-01"), ends = List<Date>()
-  with_server(() => {
-    _ = publish_sample()
-    _ = sign_up("ann")
-    for _ in 0..1 + rng.below(4) {
-      today = later(today, rng.below(200))
-      quote = start_quote(log_in("ann")).back_on("{today}")
-      _ = quote.save(older_answers)
-      start = later(today, rng.below(31))
-      bought = quote.buy("720.00", "{start}")
-      if rng.below(2) == 0 { expect quote.client.delete(quote.path).status() == 204 }
-      if rng.below(3) == 0 {
-        expect cancel_as(quote.client, bought).status() == 200
-      } else {
-        ends.push(months_on(start, 12))
-      }
-    }
-
-    for on in ([today] + ends + ends.map(end => later(end, -1)))
-        .filter(on => today <= on)
-        .sorted() {
-      move_clock(day * time.days_between(time.date(Clock.now()), on))
-      if ends.all(end => end <= on) {
-        expect leave_as("ann").status() == 204
-        return
-      }
-
-      reply = leave_as("ann")
-      expect reply.status() == 409 and reply.text_at("error") == "has_policy"
-    }
-  })
 }

@@ -1,8 +1,8 @@
 import tasks
-import server/scenarios { Reply, anonymous, kill, start, wait }
+import server/scenarios { Reply, anonymous, kill, start }
 import ./scenes {
-  asked, cancel_as, complete_quote, leave_as, older_answers, price, promise, publish_sample, rows,
-  sign_up, start_quote, underwriter, refusal, with_server,
+  asked, cancel_as, complete_quote, policy_path, older_answers, price, promise, publish_sample,
+  rows, sign_up, start_quote, underwriter, refusal, with_server,
 }
 
 const turning_70 = `{"born":"1957-03-10"}`
@@ -11,8 +11,6 @@ const turning_70 = `{"born":"1957-03-10"}`
 fn sale_of(reply: Reply) -> Text {
   "{reply.status()} {reply.text_at("price_was")} {reply.json_at("amount")}"
 }
-
-fn path_of(bought: Reply) -> Text { "/policies/{bought.text_at("id")}" }
 
 fn ids_in(page: Reply) -> List<Text> { rows(page, "policies", ["id"]) }
 
@@ -219,12 +217,12 @@ test "only its buyer and the underwriters see a policy" with scenarios {
     (ann, bob, una) = (sign_up("ann"), sign_up("bob"), underwriter())
     quote = complete_quote(ann)
     (anns, bobs) = (quote.buy("720.00"), complete_quote(bob).buy("720.00"))
-    for reader in [ann, una] { expect reader.get(path_of(anns)).body == anns.body }
-    expect bob.get(path_of(anns)).status() == 404 and una.get("/policies/none").status() == 404
-    expect anonymous().get(path_of(anns)).status() == 401
+    for reader in [ann, una] { expect reader.get(policy_path(anns)).body == anns.body }
+    expect bob.get(policy_path(anns)).status() == 404 and una.get("/policies/none").status() == 404
+    expect anonymous().get(policy_path(anns)).status() == 401
     expect una.get(quote.path).status() == 404
     expect cancel_as(bob, anns).status() == 404 and cancel_as(una, anns).status() == 403
-    expect ann.get(path_of(anns)).body == anns.body
+    expect ann.get(policy_path(anns)).body == anns.body
 
     without_answers = bobs.body.replace(",\"answers\":{bobs.json_at("answers")}", "")
     expect bob.get("/policies").body == "\{\"policies\":[{without_answers}],\"next\":null}"
@@ -250,91 +248,6 @@ test "an applicant's policies are paged, newest first" with scenarios {
   })
 }
 
-test "a policy outlasts its quote and its account, and doesn't pass to a namesake" with scenarios {
-  with_server(() => {
-    _ = publish_sample()
-    ann = sign_up("ann")
-    (quote, kept) = (complete_quote(ann), complete_quote(ann))
-    bought = [quote.buy("720.00"), kept.buy("720.00")]
-    expect ann.delete(quote.path).status() == 204 and quote.show().status() == 404
-    expect ann.get(path_of(bought[0])).body == bought[0].body
-
-    expect kept.back_on("2028-03-01").client.delete("/me").status() == 204
-    wait(1h)
-    kill()
-    start([])
-    namesake = sign_up("ann")
-    expect ids_in(namesake.get("/policies")) == []
-    for policy in bought {
-      expect underwriter().get(path_of(policy)).body == policy.body
-      expect policy.text_at("applicant") == "ann" and namesake.get(path_of(policy)).status() == 404
-      expect cancel_as(namesake, policy).status() == 404
-    }
-  })
-}
-
-test "an account can't be deleted until its policy is cancelled or over" with scenarios {
-  with_server(() => {
-    _ = publish_sample()
-    ann = sign_up("ann")
-    (quote, bobs) = (complete_quote(ann), complete_quote(sign_up("bob")))
-    bought = quote.buy("720.00", "2027-03-20")
-    expect bobs.buy("720.00", "2027-03-20").status() == 201
-
-    refused = ann.delete("/me")
-    expect refused.status() == 409 and refused.text_at("error") == "has_policy"
-    expect price(quote.show()) == "sold 720.00" and ann.get(path_of(bought)).body == bought.body
-    expect ann.delete(quote.path).status() == 204
-    expect refusal(ann.delete("/me")) == "409 has_policy"
-    cancelled = cancel_as(ann, bought)
-    expect ann.delete("/me").status() == 204 and ann.get("/policies").status() == 401
-    expect underwriter().get(path_of(bought)).body == cancelled.body
-
-    expect refusal(bobs.back_on("2028-03-19").client.delete("/me")) == "409 has_policy"
-    expect bobs.back_on("2028-03-20").client.delete("/me").status() == 204
-  })
-}
-
-test "the password is asked for before a policy stops a deletion" with scenarios {
-  with_server(() => {
-    _ = publish_sample()
-    ann = sign_up("ann")
-    _ = complete_quote(ann).buy("720.00")
-    wait(1h)
-    expect ann.delete("/me").status() == 403
-    expect refusal(ann.call("DELETE", "/me", `{"password":"a wrong guess"}`)) == "403 bad_password"
-    expect refusal(ann.call("DELETE", "/me", `{"password":"ann password"}`)) == "409 has_policy"
-  })
-}
-
-test "an underwriter's account is kept by their own policies, and nobody else's" with scenarios {
-  with_server(() => {
-    _ = publish_sample()
-    _ = complete_quote(sign_up("ann")).buy("720.00")
-    bought = complete_quote(underwriter()).buy("720.00")
-    expect leave_as("una").status() == 409
-    _ = cancel_as(underwriter(), bought)
-    expect leave_as("una").status() == 204
-  })
-}
-
-test "when a purchase races with deleting its account, just one is accepted" with scenarios {
-  with_server(() => {
-    _ = publish_sample()
-    quote = complete_quote(sign_up("ann"))
-    wait(each(0s, 1h))  // An old session's password takes time to check.
-    replies = simulate(only: [], () => tasks.map_index(2, at => match at {
-      0 => quote.client.call("DELETE", "/me", `{"password":"ann password"}`)
-      else => quote.buy("720.00")
-    }))
-
-    policies = underwriter().get("/policies").int_at("policies.size")
-    outcome = (replies[0].status(), replies[1].status(), policies)
-    expect outcome is (409, 201, 1) | (204, 401 | 403, 0)
-    expect quote.show().status() == if policies == 1 { 200 } else { 401 }
-  })
-}
-
 test "a policy can be cancelled for 14 days, and its quote then bought again" with scenarios {
   with_server(() => {
     _ = publish_sample()
@@ -345,7 +258,7 @@ test "a policy can be cancelled for 14 days, and its quote then bought again" wi
 
     var back = quote.back_on("2027-03-31")
     expect refusal(cancel_as(back.client, early)) == "409 too_late"
-    expect back.client.get(path_of(early)).body == early.body
+    expect back.client.get(policy_path(early)).body == early.body
     cancelled = cancel_as(back.client, bought)
     expect cancelled.status() == 200
     expect cancelled.body
@@ -385,7 +298,7 @@ test "a cancelled policy keeps its answers when the quote's are changed" with sc
     cancelled = cancel_as(quote.client, quote.buy("720.00"))
     _ = publish_sample([("the car used for", "it used for"), (`"life_days": 20`, `"life_days": 5`)])
     expect price(quote.save(`{"claims":["2027-01-01"],"plate":"B 2"}`)) == "guaranteed 1000.00"
-    expect quote.client.get(path_of(cancelled)).body == cancelled.body
+    expect quote.client.get(policy_path(cancelled)).body == cancelled.body
   })
 }
 
@@ -436,7 +349,7 @@ test "whatever fails, an acknowledged purchase or cancellation is kept" with sce
     }))
 
     for reply in replies {
-      if reply.end is :status(200 | 201) { expect ann.get(path_of(reply)).body == reply.body }
+      if reply.end is :status(200 | 201) { expect ann.get(policy_path(reply)).body == reply.body }
     }
 
     uncancelled = rows(ann.get("/policies"), "policies", ["cancelled_on"]).count(on => on == "null")

@@ -88,12 +88,11 @@ pub fn Visit.buy(self, amount: Str, starts_on: Str? = none) -> Reply {
 }
 
 // `bought` is the reply to a purchase.
-pub fn cancel_as(client: TestClient, bought: Reply) -> Reply {
-  client.post("/policies/{bought.text_at("id")}/cancel", "")
-}
+pub fn policy_path(bought: Reply) -> Text { "/policies/{bought.text_at("id")}" }
 
-// Deletes the account, from a new session so that it needs no password.
-pub fn leave_as(name: Str) -> Reply { log_in(name).delete("/me") }
+pub fn cancel_as(client: TestClient, bought: Reply) -> Reply {
+  client.post("{policy_path(bought)}/cancel", "")
+}
 
 // One line for each item of a list in the reply, made of these fields.
 pub fn rows(reply: Reply, list: Str, fields: [Str]) -> List<Text> {

@@ -25,7 +25,7 @@ test "an answer isn't saved for a question that has changed since it was shown" 
   })
 }
 
-test "other rates refuse nothing, but the table has to exist" with scenarios {
+test "the table that was shown may have other rates, but has to exist" with scenarios {
   with_server(() => {
     first = publish_sample()
     second = publish_sample([("2027-03-01", "2027-03-02"), ("800.00", "900.00")])
@@ -156,7 +156,7 @@ test "of the answers sent as a guarantee ends, only those put differently are as
   })
 }
 
-test "such an answer is asked once it's relevant, under any table, until it's sent again"
+test "an answer that's set aside is asked once it's relevant, under any table, until it's sent again"
     with scenarios {
   with_server(() => {
     (first, _) = publish_with_successor([("miles a year", "miles a month")])

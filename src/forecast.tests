@@ -1,3 +1,4 @@
+// Calls `next_change` directly. forecast_scenes.tests reads it from the whole server's reports.
 import ./answer { Value }
 import ./helpers { answered_quote, date, sample }
 
@@ -26,7 +27,7 @@ test "a claim that drops out within a band is passed over" {
   expect next([("claims", claims)], "2027-03-10") == "2027-03-21 answer_goes_stale:claims"
 }
 
-test "every reason for that date is given" {
+test "every reason for the date of the next change is given" {
   expect next([], "2027-03-01", date("2027-03-05")) == "2027-03-05 new_rates:"
   expect next([], "2027-03-01", date("2027-03-10")) == "2027-03-10 new_rates: anniversary:born"
 }

@@ -1,4 +1,5 @@
 // Which birthdays and dropped claims a report's `next_change` gives, through the whole server.
+// forecast.tests calls `next_change` directly.
 import server/scenarios { Reply }
 import ./scenes {
   Visit, asked, complete_quote, next_change, price, publish_sample, rows, sign_up, start_quote,
@@ -103,7 +104,7 @@ test "claims that drop out on one day are judged together" with scenarios {
   })
 }
 
-test "two bands with equal factors are no change" with scenarios {
+test "a birthday between two bands with equal factors is passed over" with scenarios {
   with_server(() => {
     publish_long_lived([
       (middle_band, `{"from": 25, "to": 39, "factor": 1}, {"from": 40, "to": 69, "factor": 1}`),
@@ -112,7 +113,7 @@ test "two bands with equal factors are no change" with scenarios {
   })
 }
 
-test "two bands with different factors are" with scenarios {
+test "a birthday between two bands with different factors is given" with scenarios {
   with_server(() => {
     publish_long_lived([
       (middle_band, `{"from": 25, "to": 39, "factor": 1}, {"from": 40, "to": 69, "factor": 0.95}`),
@@ -139,7 +140,8 @@ test "the bands are those of the table on the report's day" with scenarios {
   })
 }
 
-test "a half-finished quote and a stale answer are judged in the same way" with scenarios {
+test "a birthday is judged by its factor even if the quote is half finished or the answer is stale"
+    with scenarios {
   with_server(() => {
     _ = publish_sample()
     (ann, bob) = (start_quote(sign_up("ann")), start_quote(sign_up("bob")))
@@ -230,7 +232,8 @@ test "an answer that came in unannounced is given when it goes stale" with scena
   })
 }
 
-test "and when its own factor changes, from the one that it came in with" with scenarios {
+test "an answer that came in unannounced is given when it leaves the factor that it came in with"
+    with scenarios {
   with_server(() => {
     bands = `[{"to": 1, "factor": 2}, {"from": 2, "to": 5, "factor": 1}, {"from": 6, "factor": 2}]`
     publish_long_lived([
@@ -280,7 +283,8 @@ test "a birthday that shares its date is given only if it plays a part" with sce
   })
 }
 
-test "when either of two would be enough, both are given" with scenarios {
+test "when a birthday or a dropped claim would each change the price alone, both are given"
+    with scenarios {
   with_server(() => {
     quote = turning_37(`{"from": 0, "to": 1}`)
     expect outlook(in_april(quote).show())

@@ -21,6 +21,20 @@ test "an old session needs the password to delete the account" with scenarios {
   })
 }
 
+test "the password to delete an account isn't checked until ten minutes after logging in"
+    with scenarios {
+  with_server(() => {
+    (ann, bob) = (sign_up("ann"), sign_up("bob"))
+    wrong = `{"password":"a wrong guess"}`
+    expect ann.call("DELETE", "/me", wrong).status() == 204
+
+    wait(11m)
+    expect refusal(bob.call("DELETE", "/me", wrong)) == "403 bad_password"
+    expect refusal(bob.delete("/me")) == "403 bad_password"
+    expect bob.call("DELETE", "/me", `{"password":"bob password"}`).status() == 204
+  })
+}
+
 test "a policy outlasts its quote and its account, and doesn't pass to a namesake" with scenarios {
   with_server(() => {
     _ = publish_sample()

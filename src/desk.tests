@@ -156,6 +156,35 @@ test "of the answers sent as a guarantee ends, only those put differently are as
   })
 }
 
+test "the follow-up of an answer that's set aside waits until that's sent again" with scenarios {
+  with_server(() => {
+    (first, second) = publish_with_successor([("the car used for", "it used for")])
+    quote = complete_quote(sign_up("ann")).back_on("2027-03-12")
+    ended = quote.having_seen(first).save(`{"use":"business","business_miles":6000}`)
+    expect price(ended) == "needs_answers null" and asked(ended) == ["use question_changed"]
+    expect rows(ended, "standing", ["question"]) == ["born", "claims", "plate"]
+
+    resent = quote.having_seen(second).save(`{"use":"business"}`)
+    expect price(resent) == "guaranteed 933.57"
+    expect rows(resent, "standing", ["question"])
+      == ["born", "claims", "use", "business_miles", "plate"]
+  })
+}
+
+test "an answer is set aside even if it's unchanged, and never affects the price" with scenarios {
+  with_server(() => {
+    (first, second) = publish_with_successor([("license plate", "registration")])
+    quote = complete_quote(sign_up("ann")).back_on("2027-03-12")
+    ended = quote.having_seen(first).save(`{"claims":["2027-03-11"],"plate":"A 1"}`)
+    expect ended.json_at("guarantee") == "null" and price(ended) == "needs_answers null"
+    expect asked(ended) == ["plate question_changed"]
+
+    resent = quote.having_seen(second).save(`{"plate":"A 1"}`)
+    expect price(resent) == "guaranteed 1000.00"
+    expect promise(resent) == "1000.00 from 2027-03-12 until 2027-04-11"
+  })
+}
+
 test "an answer that's set aside is asked once it's relevant, under any table, until it's sent again"
     with scenarios {
   with_server(() => {

@@ -104,6 +104,16 @@ test "claims that drop out on one day are judged together" with scenarios {
   })
 }
 
+test "a claim from the 31st drops out on the next 1st if its last month is shorter" with scenarios {
+  with_server(() => {
+    publish_long_lived([(`"months": 36`, `"months": 6`)])
+    quote = in_april(complete_quote(sign_up("ann"), `{"claims":["2026-10-31"]}`))
+    expect outlook(quote.show()) == "current 1000.00 until 2027-05-01 event_drops_out claims"
+    expect price(quote.look_ahead("2027-04-30")) == "current 1000.00"
+    expect price(quote.look_ahead("2027-05-01")) == "current 720.00"
+  })
+}
+
 test "a birthday between two bands with equal factors is passed over" with scenarios {
   with_server(() => {
     publish_long_lived([
@@ -165,6 +175,16 @@ test "a birthday within a band is given if a follow-up takes the price away" wit
     quote = complete_quote(sign_up("ann"))
     expect outlook(in_april(quote).show()) == "current 720.00 until 2030-01-01 anniversary born"
     expect price(in_april(quote).look_ahead("2030-01-01")) == "needs_answers null"
+  })
+}
+
+test "a birthday within a band is given if it brings in an answer that's declined" with scenarios {
+  with_server(() => {
+    publish_long_lived([(at_seventy, at_forty)])
+    quote = in_april(complete_quote(sign_up("ann"), `{"fit_to_drive":"no"}`))
+    expect outlook(quote.show()) == "current 720.00 until 2030-01-01 anniversary born"
+    at_40 = quote.look_ahead("2030-01-01")
+    expect price(at_40) == "declined null" and asked(at_40) == []
   })
 }
 

@@ -7,8 +7,8 @@ import server/scenarios { TestClient, anonymous, as_user, day, kill, move_clock,
 import server/two_worlds
 import ./helpers { sample_with }
 import ./scenes {
-  cancel_as, log_in, price, publish_sample, sign_up, start_quote, usual_answers, underwriter,
-  with_server, withdraw_as,
+  asked, cancel_as, complete_quote, promise, log_in, price, publish_sample, sign_up, start_quote,
+  usual_answers, underwriter, with_server, withdraw_as,
 }
 
 test "a quote is started once for each idempotency key, and survives a crash" with scenarios {
@@ -97,6 +97,17 @@ test "setting the clock back neither loses a guarantee's table nor breaks a quot
     move_clock(day * -2)
     expect withdraw_as(underwriter(), later).status() == 204
     expect price(quote.reconfirm(["claims"])) == "guaranteed 1458.00"
+  })
+}
+
+test "answers and a guarantee from a clock that ran ahead keep their dates" with scenarios {
+  with_server(() => {
+    _ = publish_sample()
+    move_clock(day * 365)
+    quote = complete_quote(sign_up("ann"))
+    report = quote.back_on("2027-06-01").show()
+    expect price(report) == "guaranteed 720.00" and asked(report) == []
+    expect promise(report) == "720.00 from 2028-02-29 until 2028-03-30"
   })
 }
 

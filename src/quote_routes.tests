@@ -1,7 +1,7 @@
 import server/scenarios { day, kill, move_clock, start }
 import ./scenes {
-  asked, complete_quote, older_answers, price, promise, publish_sample, sign_up, start_quote,
-  underwriter, usual_answers, with_server, withdraw_as,
+  asked, cancel_as, complete_quote, next_change, rows, older_answers, price, promise,
+  publish_sample, sign_up, start_quote, underwriter, usual_answers, with_server, withdraw_as,
 }
 
 test "a quote can't be started before there are rates" with scenarios {
@@ -61,6 +61,39 @@ test "a quote has a price once nothing is left to ask" with scenarios {
     expect price(quote.show()) == "needs_answers null"
     expect price(quote.save(usual_answers)) == "guaranteed 1296.00"
     expect price(quote.save(`{"use":"racing"}`)) == "declined null"
+  })
+}
+
+test "quotes are listed in the order that they were started, with the day of their last answer"
+    with scenarios {
+  with_server(() => {
+    _ = publish_sample()
+    ann = sign_up("ann")
+    quotes = [complete_quote(ann), complete_quote(ann), complete_quote(ann)]
+    expect quotes[0].back_on("2027-03-05").reconfirm(["claims"]).status() == 200
+    expect cancel_as(ann, quotes[1].buy("720.00")).status() == 200
+    expect quotes[2].save(`{"use":"flying"}`).status() == 400
+    expect quotes[2].save(`{}`).status() == 200
+
+    listed = ann.get("/quotes")
+    expect rows(listed, "quotes", ["id"]) == quotes.map(quote => quote.show().text_at("id"))
+    expect rows(listed, "quotes", ["saved_on"]) == ["2027-03-05", "2027-03-01", "2027-03-01"]
+  })
+}
+
+test "a birthday that ends a decline brings a price, and the next save brings its guarantee"
+    with scenarios {
+  with_server(() => {
+    _ = publish_sample()
+    quote = complete_quote(sign_up("ann"), `{"born":"2010-03-10"}`)
+    declined = quote.show()
+    expect price(declined) == "declined null" and declined.json_at("guarantee") == "null"
+    expect next_change(declined) == "2027-03-10 anniversary born"
+
+    priced = quote.back_on("2027-03-12").show()
+    expect price(priced) == "current 1296.00" and priced.json_at("guarantee") == "null"
+    expect rows(priced, "changed_by_time", ["question", "was", "now"]) == ["born 16 17"]
+    expect promise(quote.reconfirm(["claims"])) == "1296.00 from 2027-03-12 until 2027-04-11"
   })
 }
 

@@ -2,8 +2,8 @@ import tasks
 import server/scenarios { anonymous, day, move_clock }
 import ./helpers { sample, sample_json, sample_with }
 import ./scenes {
-  older_answers, price, publish_sample, sign_up, start_quote, underwriter, refusal, with_server,
-  withdraw_as,
+  older_answers, price, publish_sample, rows, sign_up, start_quote, underwriter, refusal,
+  with_server, withdraw_as,
 }
 
 fn in_force() -> Text { underwriter().get("/rate-tables").text_at("in_force") }
@@ -55,6 +55,27 @@ test "a table can be withdrawn until its date comes" with scenarios {
     move_clock(day)
     expect in_force() == current
     expect withdraw_as(una, later).status() == 204
+  })
+}
+
+test "tables are listed by page, last published first, and a withdrawn one can still be read"
+    with scenarios {
+  with_server(() => {
+    (una, first) = (underwriter(), publish_sample())
+    withdrawn = publish_sample([("2027-03-01", "2027-04-01"), ("800.00", "900.00")])
+    last = publish_sample([("2027-03-01", "2027-03-20"), ("800.00", "850.00")])
+    expect withdraw_as(una, withdrawn).status() == 204
+
+    page = una.get("/rate-tables?limit=2")
+    expect rows(page, "rate_tables", ["id", "withdrawn"]) == ["{last} false", "{withdrawn} true"]
+    expect page.text_at("in_force") == first
+    rest = una.get("/rate-tables?limit=2&from={page.text_at("next")}")
+    expect rows(rest, "rate_tables", ["id"]) == [first] and rest.json_at("next") == "null"
+    expect una.get("/rate-tables/{withdrawn}").json_at("base_premium") == "900.00"
+    for limit in [0, 201] { expect una.get("/rate-tables?limit={limit}").status() == 400 }
+
+    move_clock(day * 31)
+    expect in_force() == last
   })
 }
 

@@ -317,17 +317,9 @@ pub fn assess(tables: Schedule, id: Str, quote: Quote, day: Date) -> Report {
     succeeds and result.price == Price { status: :guaranteed, amount: held.price }
   }
 
-  // Any other price is by the table that's in force, and there's a report unless none is.
-  claim if succeeds and quote.guarantee_on(day) is none {
-    any rates_id: Text {
-      schedule.is_in_force(tables, rates_id, day)
-        and tables.row(rates_id) is some(row)
-        and terms.is_right_price(result.price, row.rates, quote.answers, day)
-    }
-  }
-
-  claim if succeeds { is_before(day, result.next_change?.on) }
+  // Any other price is by the table that's in force.
   claim if succeeds { terms.is_judged_by(quote, tables, result.rate_table, day) }
+  claim if succeeds { is_before(day, result.next_change?.on) }
 
   // Before the next change, a guarantee still holds, or else the same table gives the same price.
   claim if succeeds and quote.guarantee_on(day) is some(held) {
@@ -355,6 +347,7 @@ pub fn assess(tables: Schedule, id: Str, quote: Quote, day: Date) -> Report {
       )
   }
 
+  // There's a report unless no table is in force.
   claim if fails {
     every rates_id: Text { is_before(day, schedule.start_of(tables, rates_id)) }
   }

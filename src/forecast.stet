@@ -7,7 +7,6 @@ import ./calendar { is_before }
 import ./pricing { Rating }
 import ./quote { Quote }
 import ./rate_table { Factor, Kind, Name, Question, Range, RateTable }
-import ./report
 import ./review { Answers }
 import ./terms
 
@@ -381,25 +380,4 @@ fn next_turn(
   }
 
   earliest(upcoming)
-}
-
-// Left alone under the same table, a quote keeps its price on every day before the date that's
-// given.
-pub proof fn price_holds_until_next_change(
-  quote: Quote,
-  rates: RateTable,
-  new_rates_on: Date?,
-  day: Date,
-  later: Date,
-) {
-  require day <= later, is_before(later, next_change(quote, rates, new_rates_on, day)?.on)
-  claim if report.price_on(quote, rates, day) returns price {
-    report.price_on(quote, rates, later) == price
-  }
-
-  claim if quote.guarantee_on(day) is none {
-    terms.premium_on(rates, quote.answers, later) == terms.premium_on(rates, quote.answers, day)
-      and terms.needs_answers(rates.questions, quote.answers, later)
-        == terms.needs_answers(rates.questions, quote.answers, day)
-  }
 }

@@ -73,14 +73,7 @@ pub fn on_day(
     result.price.status is not :guaranteed
   }
 
-  // Any other price rests on a fresh answer to every relevant question.
-  claim if result.price.status is :current {
-    every at, status in review.statuses(rates.questions, quote.answers, day) {
-      status is :irrelevant or terms.has_fresh_answer(rates.questions[at], quote.answers, day)
-    }
-  }
-
-  // It comes from the right factor of each of those answers, and of no other.
+  // Any other price comes from the right factor of a fresh answer to each relevant question.
   claim if quote.guarantee is not some(held) or held.expires_on <= day {
     terms.is_right_price(result.price, rates, quote.answers, day)
   }

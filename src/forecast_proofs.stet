@@ -115,7 +115,7 @@ proof fn settles_until(
     if from <= on and is_before(on, until) { is_settled_on(changes, rates, answers, day, on) }
   } by {
     if from <= on and is_before(on, until) {
-      same_questions_apply(rates.questions, answers, from, on, rates.questions.size)
+      relevance_lasts(rates.questions, answers, from, on, rates.questions.size)
       same_premium(rates, answers, from, on)
     }
   }
@@ -150,7 +150,7 @@ proof fn settles_a_turn(
 }
 
 // If the relevant answers ask the same, no other question becomes relevant either.
-proof fn same_questions_apply(
+proof fn relevance_lasts(
   questions: [Question],
   answers: Answers,
   day: Date,
@@ -168,9 +168,7 @@ proof fn same_questions_apply(
     terms.applies(questions, at, answers, later) == terms.applies(questions, at, answers, day)
   }
 
-  if count > 0 {
-    same_questions_apply(questions, answers, day, later, count - 1)
-  }
+  if count > 0 { relevance_lasts(questions, answers, day, later, count - 1) }
 }
 
 proof fn same_premium(rates: RateTable, answers: Answers, day: Date, later: Date) {

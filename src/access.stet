@@ -43,6 +43,11 @@ pub fn read_quote(viewer: Viewer, stored: Private<Quote>) -> Quote? {
   stored.read(viewer.reader)
 }
 
+// What's stored as one of the viewer's quotes.
+pub spec fn stored_quote(state: State, viewer: Viewer, id: Str) -> Quote? {
+  read_quote(viewer, try state.quotes.row(viewer.key(id)))
+}
+
 // Someone else's quote gets 404, as if it didn't exist.
 pub fn find_quote(state: State, viewer: Viewer, id: Str) -> Quote {
   claim succeeds == (state.quotes.row(viewer.key(id))?.owner == some(viewer.reader.owner))

@@ -143,45 +143,37 @@ pub fn change_stored(
 ) -> Report {
   claim if succeeds { access.is_unsold(old state, viewer, id) }
 
-  // These say what the proofs of `State.rules` need, and that reconfirming stores the same
-  // guarantee.
+  // Nothing changes but that one quote.
   claim identical(state.schedule, old state.schedule)
   claim identical(state.policies, old state.policies)
   claim state.quotes.differs_only_at(old state.quotes, viewer.key(id))
-  claim if succeeds {
-    (old state.quotes).row(viewer.key(id)) is some(old_row)
-      and access.read_quote(viewer, old_row) is some(was)
-      and state.quotes.row(viewer.key(id)) is some(row)
-      and access.read_quote(viewer, row) is some(now)
-      and guarantee_rules.honors_guarantee(was, now, state.schedule, today)
-      and guarantee_rules.is_kept_or_fair(was, now, state.schedule, today)
-      and (change is not :reconfirm(_, _)
-        or was.guarantee is none
-        or now.guarantee == was.guarantee)
-  }
 
   // The change is made to the stored quote, and the reply is the report on what was stored.
+  spec before = access.stored_quote(old state, viewer, id)
   claim if succeeds {
-    (old state.quotes).row(viewer.key(id)) is some(old_row)
-      and access.read_quote(viewer, old_row) is some(was)
-      and state.quotes.row(viewer.key(id)) is some(row)
-      and access.read_quote(viewer, row) is some(now)
+    (before, access.stored_quote(state, viewer, id)) is (some(was), some(now))
       and desk.has_right_guarantee(was, now, state.schedule, change, today)
       and desk.has_right_dates(was.answers, now.answers, change, today)
       and desk.assess(state.schedule, id, now, today) returns report
       and identical(result, report)
   }
 
-  // Nothing is stored for a question that's put differently than it was shown.
+  // Reconfirming stores the same guarantee, and `State.rules` accepts whatever is stored.
+  claim if succeeds and (before, access.stored_quote(state, viewer, id)) is (some(was), some(now)) {
+    (change is not :reconfirm(_, _) or was.guarantee is none or now.guarantee == was.guarantee)
+      and guarantee_rules.honors_guarantee(was, now, state.schedule, today)
+      and guarantee_rules.is_kept_or_fair(was, now, state.schedule, today)
+  }
+
+  // Nothing is stored or priced for a question that's put differently than it was shown.
   claim if succeeds
-      and access.find_quote(old state, viewer, id) returns was
+      and before is some(was)
       and schedule.rates_for(state.schedule, was, today) returns (_, rates) {
     desk.is_as_shown(change, state.schedule, rates)
   }
 
   claim if succeeds
-      and state.quotes.row(viewer.key(id)) is some(row)
-      and access.read_quote(viewer, row) is some(now)
+      and access.stored_quote(state, viewer, id) is some(now)
       and schedule.rates_for(state.schedule, now, today) returns (_, rates) {
     desk.prices_nothing_unseen(change, now.answers, state.schedule, rates)
   }

@@ -3,17 +3,17 @@
 import error
 import json { RawJson }
 import time { Date }
-import ./answer { Answer }
 import ./answer_json
 import ./calendar { is_before }
 import ./forecast
 import ./guarantee_rules
 import ./quote { Quote }
-import ./rate_table { Kind, Name, Question, RateTable }
+import ./rate_table { Name, Question, RateTable }
 import ./report { Price, Report }
 import ./review { Answers }
 import ./schedule { Schedule }
 import ./terms
+import ./wording
 
 // `shown` is the id of the table that the applicant was shown, if they say.
 pub type Change =
@@ -21,31 +21,19 @@ pub type Change =
   | reconfirm(names: List<Name>, shown: Text?)
   | renew
 
-// If a change says which table was shown, that exists, and puts each of the questions that the
-// change names as `rates` does.
-pub spec fn is_as_shown(change: Change, tables: Schedule, rates: RateTable) -> Bool {
-  match change {
-    :save(answers, some(shown)) => tables.row(shown) is some(row)
-      and every id, _ in answers { terms.is_put_alike(id, row.rates, rates) }
-    :reconfirm(names, some(shown)) => tables.row(shown) is some(row)
-      and every id in names { terms.is_put_alike(id, row.rates, rates) }
-    else => true
+pub fn Change.shown(self) -> Str? {
+  match self {
+    :save(_, shown) | :reconfirm(_, shown) => shown
+    :renew => none
   }
 }
 
-// If a save says which table was shown, and `rates` puts one of its questions differently, that
-// answer fits no question of any table. So no price can be worked out from it.
-pub spec fn prices_nothing_unseen(
-  change: Change,
-  answers: Answers,
-  tables: Schedule,
-  rates: RateTable,
-) -> Bool {
-  :save(sent, some(shown)) = change else return true
-  tables.row(shown) is some(row) and every id, _ in sent {
-    if rates.question(id) is not none and not terms.is_put_alike(id, row.rates, rates) {
-      answers.get(id) is some(saved) and every kind: Kind { not terms.fits(saved, kind) }
-    }
+// The questions that it names, in the request's order.
+pub fn Change.names(self) -> List<Name> {
+  match self {
+    :save(answers, _) => answers.keys()
+    :reconfirm(names, _) => names
+    :renew => []
   }
 }
 
@@ -105,26 +93,16 @@ pub fn apply(edit quote: Quote, tables: Schedule, change: Change, today: Date) {
 
   // No answer is saved or reconfirmed for a question that's put differently than it was shown.
   claim if succeeds and schedule.rates_for(tables, old quote, today) returns (_, rates) {
-    is_as_shown(change, tables, rates)
+    wording.is_as_shown(change, tables, rates)
   }
 
   // Nor is one priced for such a question, by the table that the request leaves the quote with.
   claim if succeeds and schedule.rates_for(tables, quote, today) returns (_, rates) {
-    prices_nothing_unseen(change, quote.answers, tables, rates)
+    wording.prices_nothing_unseen(change, quote.answers, tables, rates)
   }
 
-  // No other answer that it saves has to be sent again.
   claim if succeeds and schedule.rates_for(tables, quote, today) returns (_, rates) {
-    every id: Name {
-      if change is :save(answers, shown)
-          and answers.has(id)
-          and quote.answers.get(id)?.must_resend == some(true) {
-        shown is some(shown_id)
-          and tables.row(shown_id) is some(row)
-          and rates.question(id) is not none
-          and not terms.is_put_alike(id, row.rates, rates)
-      }
-    }
+    wording.sets_aside_no_other(change, quote.answers, tables, rates)
   }
 
   // So the checks on each write never refuse it.
@@ -134,7 +112,7 @@ pub fn apply(edit quote: Quote, tables: Schedule, change: Change, today: Date) {
   }
 
   (rates_id, rates) = schedule.rates_for(tables, quote, today)
-  check_shown(change, tables, rates)
+  wording.check_shown(change, tables, rates)
   match change {
     :save(answers, _) => save(edit quote, rates, answers, today)
     :reconfirm(names, _) => reconfirm(edit quote, rates, names, today)
@@ -143,75 +121,11 @@ pub fn apply(edit quote: Quote, tables: Schedule, change: Change, today: Date) {
 
   // If that ended a guarantee, the quote is now judged by today's table.
   (new_id, new_rates) = schedule.rates_for(tables, quote, today)
-  if new_id != rates_id and change is :save(answers, some(_)) {
-    set_aside_unseen(edit quote, answers.keys(), rates, new_rates)
+  if new_id != rates_id {
+    wording.set_aside_unseen(edit quote, change, rates, new_rates)
   }
 
   quote.offer_guarantee(new_id, new_rates, today)
-}
-
-// These answers were given to the questions as `seen` puts them. Each that `rates` puts differently
-// has to be sent again.
-fn set_aside_unseen(edit quote: Quote, names: [Name], seen: RateTable, rates: RateTable) {
-  claim identical(quote.guarantee, old quote.guarantee)
-  claim every id: Name {
-    if names.has(id)
-        and rates.question(id) is not none
-        and not terms.is_put_alike(id, seen, rates) {
-      (old quote.answers).get(id) is some(saved)
-        and quote.answers.get(id) == some(Answer { ..saved, must_resend: true })
-    } else {
-      quote.answers.get(id) == (old quote.answers).get(id)
-    }
-  }
-
-  for name in names {
-    if rates.question(name) is not none and not report.is_put_alike(name, seen, rates) {
-      quote.require_resending(name)
-    }
-  }
-}
-
-// This comes before any answer is read, since one to an old question may not fit the new one.
-fn check_shown(change: Change, tables: Schedule, rates: RateTable) {
-  claim succeeds == is_as_shown(change, tables, rates)
-
-  match change {
-    :save(answers, some(shown)) => {
-      alike = questions_put_alike(tables, shown, rates)
-      for name, _ in answers {
-        if not alike.has(name) { fail question_changed("answers.{name}") }
-      }
-    }
-    :reconfirm(names, some(shown)) => {
-      alike = questions_put_alike(tables, shown, rates)
-      for at, name in names {
-        if not alike.has(name) { fail question_changed("questions[{at}]") }
-      }
-    }
-    :save(_, none) | :reconfirm(_, none) | :renew => {}
-  }
-}
-
-// Each question is compared once, however often a request names it.
-fn questions_put_alike(tables: Schedule, shown: Str, rates: RateTable) -> List<Name> {
-  claim succeeds == (tables.row(shown) is not none)
-  claim if succeeds and tables.row(shown) is some(row) {
-    every id: Name { result.has(id) == terms.is_put_alike(id, row.rates, rates) }
-  }
-
-  row = tables.get(shown) else fail error.with_field(
-    error.bad_request("isn't the id of a rate table", code: "unknown_rate_table"),
-    "rate_table",
-  )
-
-  rates.questions
-    .map(question => question.id)
-    .filter(id => report.is_put_alike(id, row.rates, rates))
-}
-
-fn question_changed(field: Str) -> error.Error {
-  error.with_field(error.conflict("isn't asked as it was shown", code: "question_changed"), field)
 }
 
 fn save(edit quote: Quote, rates: RateTable, answers: Map<Name, RawJson>, today: Date) {

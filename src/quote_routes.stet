@@ -13,6 +13,7 @@ import ./rate_table { Name }
 import ./report { Price, Report }
 import ./schedule
 import ./state { database, State }
+import ./wording
 
 pub fn add_routes(edit router: http.Router<Text>) {
   router.read("GET /quotes", list)
@@ -169,13 +170,13 @@ pub fn change_stored(
   claim if succeeds
       and before is some(was)
       and schedule.rates_for(state.schedule, was, today) returns (_, rates) {
-    desk.is_as_shown(change, state.schedule, rates)
+    wording.is_as_shown(change, state.schedule, rates)
   }
 
   claim if succeeds
       and access.stored_quote(state, viewer, id) is some(now)
       and schedule.rates_for(state.schedule, now, today) returns (_, rates) {
-    desk.prices_nothing_unseen(change, now.answers, state.schedule, rates)
+    wording.prices_nothing_unseen(change, now.answers, state.schedule, rates)
   }
 
   var quote = access.find_unsold_quote(state, viewer, id)

@@ -205,17 +205,7 @@ fn entry(answers: Answers, question: Question, reason: AskReason?) -> Entry {
   }
 }
 
-// Whether a report would show this question in the same way from either table.
-pub fn is_put_alike(id: Name, shown: RateTable, rates: RateTable) -> Bool {
-  claim result == terms.is_put_alike(id, shown, rates)
-
-  shown.question(id) is some(was)
-    and rates.question(id) is some(now)
-    and was.prompt == now.prompt
-    and format_of(was.answer) == format_of(now.answer)
-}
-
-fn format_of(kind: Kind) -> Format {
+pub fn format_of(kind: Kind) -> Format {
   match kind {
     :choice(choice) => :choice(OptionNames { options: choice.options.keys() })
     :number(_) => :number

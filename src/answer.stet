@@ -8,8 +8,8 @@ import ./terms
 pub type Value = option(Name) | number(Amount) | date(Date) | dates(List<Date>) | text(Text)
 
 // `months_asked` is how far back the applicant was asked to list events. A later table that looks
-// further back can't use the answer. No table can use one that `must_resend`, since it was about to
-// be priced for a question other than the one that was shown.
+// further back can't use the answer. No table can use one that wording.stet has set aside, which is
+// saved under the name `must_resend`.
 pub data Answer {
   value: Value,
   confirmed_on: Date,

@@ -15,8 +15,9 @@ import ./scenes {
 
 type Sent = word(Text) | number(Int) | date(Date) | dates(List<Date>) | text(Text)
 
-// `months` is how far back the question looked. `is_void` marks one that no longer fits any table.
-data Said { sent: Sent, on: Date, months: Int, is_void: Bool = false }
+// `months` is how far back the question looked. `is_set_aside` marks one that no longer fits any
+// table.
+data Said { sent: Sent, on: Date, months: Int, is_set_aside: Bool = false }
 data Filed { id: Text, rates: Rates, is_withdrawn: Bool = false }
 
 data Promised {
@@ -68,7 +69,7 @@ fn Model.answer(self, item: Item) -> Said? {
     else => false
   }
 
-  if fits and not said.is_void { said } else { none }
+  if fits and not said.is_set_aside { said } else { none }
 }
 
 fn Model.amount(self, item: Item, today: Date) -> Int? {
@@ -445,8 +446,8 @@ fn say_both(edit model: Model, edit rng: random.Rng, quote: Visit, items: [Item]
     for item in items {
       if model.rates(model.today).item(item.topic) is some(now)
           and now.wording() != item.wording() {
-        model.said[item.topic].is_void = true
-        model.met.add("ended under another wording")
+        model.said[item.topic].is_set_aside = true
+        model.met.add("set aside")
       }
     }
   }
@@ -784,7 +785,7 @@ test "those guarantees often end on an answer to a question that's now put diffe
   var reached = 0, rng = random.new(1)
   for _ in 0..20 {
     with_server(() => {
-      if change_under_new_rates(edit rng).has("ended under another wording") { reached += 1 }
+      if change_under_new_rates(edit rng).has("set aside") { reached += 1 }
     })
   }
 

@@ -192,8 +192,8 @@ pub fn Quote.reconfirm(edit self, question: Question, today: Date) -> Bool {
 }
 
 // Keeps a saved answer from fitting any question, until it's sent again.
-pub fn Quote.require_resending(edit self, id: Name) {
-  edit saved = @answers.get(id) else panic("only a saved answer can be sent again")
+pub fn Quote.set_aside(edit self, id: Name) {
+  edit saved = @answers.get(id) else panic("only a saved answer can be set aside")
   saved.must_resend = true
 }
 

@@ -25,7 +25,7 @@ pub spec fn is_as_shown(change: Change, tables: Schedule, rates: RateTable) -> B
 }
 
 // If a save says which table was shown, and `rates` puts one of its questions differently, that
-// answer fits no question of any table. So no price can be worked out from it.
+// answer is set aside. It fits no question of any table, so no price can be worked out from it.
 pub spec fn prices_nothing_unseen(
   change: Change,
   answers: Answers,
@@ -95,7 +95,7 @@ pub fn set_aside_unseen(edit quote: Quote, change: Change, checked: RateTable, r
   :save(sent, some(_)) = change else return
   for name, _ in sent {
     if rates.question(name) is not none and not is_put_alike(name, checked, rates) {
-      quote.require_resending(name)
+      quote.set_aside(name)
     }
   }
 }

@@ -17,22 +17,12 @@ pub fn rate(rates: RateTable, answers: Answers, day: Date) -> Rating {
   }
 
   statuses = review.statuses(rates.questions, answers, day)
-  if not statuses.any(status => status.must_ask()) {
-    prove every at, status in statuses {
-      if status is :stands(fact) {
-        units_for(rates.questions[at].answer, fact)
-          == terms.factor_of(rates.questions[at], answers, day)
-      }
-    }
-
-    prove standing_units(rates.questions, statuses, statuses.size)
-      == terms.factors(rates.questions, answers, day)
-  }
-
+  proof standing_answers_give_the_factors(rates.questions, answers, day, statuses)
   rate_statuses(rates, statuses)
 }
 
-// `statuses` has one for each of the table's questions.
+// `statuses` has one for each of the table's questions. This is apart from `rate` so that
+// `forecast.rate_without` can price statuses that no real day has.
 pub fn rate_statuses(rates: RateTable, statuses: [Status]) -> Rating {
   require statuses.size == rates.questions.size
   spec exact =
@@ -61,6 +51,25 @@ pub fn rate_statuses(rates: RateTable, statuses: [Status]) -> Rating {
   }
 
   :priced(premium(rates, factors) else return :declined)
+}
+
+// With nothing left to ask, the answers that stand are the relevant ones, with the same factors.
+proof fn standing_answers_give_the_factors(
+  questions: [Question],
+  answers: Answers,
+  day: Date,
+  statuses: [Status],
+) {
+  require statuses == review.statuses(questions, answers, day)
+  claim every at, status in statuses {
+    if status is :stands(fact) {
+      units_for(questions[at].answer, fact) == terms.factor_of(questions[at], answers, day)
+    }
+  }
+
+  claim if not any status in statuses { status.must_ask() } {
+    standing_units(questions, statuses, statuses.size) == terms.factors(questions, answers, day)
+  }
 }
 
 // The factor of each answer that stands among the first `count`, or 0 for one that's declined.

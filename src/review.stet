@@ -38,7 +38,8 @@ pub fn status_if_relevant(question: Question, answers: Answers, day: Date) -> St
   status_as_of(question, answers, fact_on: day, fresh_on: day)
 }
 
-// The same, with the answer's fact and its freshness each taken from a day of its own.
+// The same, with the answer's fact and its freshness each taken from a day of its own. That's for
+// `forecast.rate_without`, which holds one of them back to see whether it matters.
 pub fn status_as_of(question: Question, answers: Answers, fact_on: Date, fresh_on: Date) -> Status {
   answer = answers.get(question.id) else return :unanswered
   fact = answer.fact_on(question.answer, fact_on) else return :question_changed
@@ -70,7 +71,8 @@ pub fn statuses(questions: [Question], answers: Answers, day: Date) -> List<Stat
   statuses_by(questions, question => status_if_relevant(question, answers, day))
 }
 
-// `status_of` gives the status of each question that turns out to be relevant.
+// `status_of` gives the status of each question that turns out to be relevant. This is apart from
+// `statuses` so that `forecast.rate_without` can judge one answer by another day.
 pub fn statuses_by(questions: [Question], status_of: fn(Question) -> Status) -> List<Status> {
   var found = List<Status>()
   for question in questions {

@@ -101,7 +101,7 @@ pub fn next_change(quote: Quote, rates: RateTable, new_rates_on: Date?, day: Dat
     }
 
     spec before = changes
-    changes.append(changes_to_newly_relevant(rates.questions, quote.answers, from, turn.on))
+    changes.append(changes_to_relevant(rates.questions, quote.answers, turn.on, earlier: from))
     proof settles_a_turn(before, changes, rates, quote.answers, day, from, turn.on)
     from = turn.on
   }
@@ -177,50 +177,37 @@ fn earliest(changes: [Upcoming]) -> NextChange? {
 }
 
 // The next day on which each relevant answer goes stale, and the next on which its factor changes.
-fn changes_to_relevant(questions: [Question], answers: Answers, day: Date) -> List<Upcoming> {
-  claim every change in result {
-    day < change.on and is_warranted(change.reason, change.on, questions, answers, day)
-  }
-
-  claim every at, question in questions {
-    if terms.applies(questions, at, answers, day) {
-      foresees(result, question, answers, day)
-        and (going_stale(question, answers, day) is not some(change) or result.has(change))
-    }
-  }
-
-  var changes = List<Upcoming>()
-  for at, status in review.statuses(questions, answers, day) {
-    if status is :irrelevant { continue }
-    if going_stale(questions[at], answers, day) is some(change) { changes.push(change) }
-    if factor_change(questions[at], answers, day) is some(change) { changes.push(change) }
-  }
-
-  changes
-}
-
-// The next change to the factor of each answer that's relevant on `day`, and wasn't on `earlier`.
-fn changes_to_newly_relevant(
+// With an `earlier` day, it's just the factors of those that have become relevant since, as their
+// going stale is only a turn.
+fn changes_to_relevant(
   questions: [Question],
   answers: Answers,
-  earlier: Date,
   day: Date,
+  earlier: Date? = none,
 ) -> List<Upcoming> {
   claim every change in result {
     day < change.on and is_warranted(change.reason, change.on, questions, answers, day)
   }
 
-  claim every at, question in questions {
-    if terms.applies(questions, at, answers, day)
-        and not terms.applies(questions, at, answers, earlier) {
-      foresees(result, question, answers, day)
-    }
+  claim every at in 0..questions.size {
+    has_changes_to(result, questions, at, answers, day, earlier)
   }
 
-  was = review.statuses(questions, answers, earlier)
+  was = earlier.map(since => review.statuses(questions, answers, since))
   var changes = List<Upcoming>()
   for at, status in review.statuses(questions, answers, day) {
-    if status is :irrelevant or was[at] is not :irrelevant { continue }
+    invariant every done in 0..at {
+      has_changes_to(changes, questions, done, answers, day, earlier)
+    }
+
+    if status is :irrelevant or was is some(statuses) and statuses[at] is not :irrelevant {
+      continue
+    }
+
+    if earlier is none and going_stale(questions[at], answers, day) is some(change) {
+      changes.push(change)
+    }
+
     if factor_change(questions[at], answers, day) is some(change) { changes.push(change) }
   }
 

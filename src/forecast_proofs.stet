@@ -29,6 +29,24 @@ spec fn foresees(changes: [Upcoming], question: Question, answers: Answers, day:
   }
 }
 
+// Whether `changes` has what `changes_to_relevant` has to list for the question at this position.
+spec fn has_changes_to(
+  changes: [Upcoming],
+  questions: [Question],
+  at: Int,
+  answers: Answers,
+  day: Date,
+  earlier: Date?,
+) -> Bool {
+  if not terms.applies(questions, at, answers, day) { return true }
+  if earlier is some(since) {
+    terms.applies(questions, at, answers, since) or foresees(changes, questions[at], answers, day)
+  } else {
+    foresees(changes, questions[at], answers, day)
+      and (going_stale(questions[at], answers, day) is not some(change) or changes.has(change))
+  }
+}
+
 // Whether the answer asks the same on any two days from `day` on that have no turn between them.
 spec fn has_every_turn(
   turns: [Upcoming],

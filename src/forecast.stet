@@ -16,48 +16,14 @@ pub data NextChange { on: Date, reasons: List<Reason> }
 
 // `new_rates_on` is the next date after `day` on which a table takes effect.
 pub fn next_change(quote: Quote, rates: RateTable, new_rates_on: Date?, day: Date) -> NextChange? {
-  // The date is always still to come, and is no later than new rates that would apply.
+  // The date is always still to come.
   claim if is_before(day, new_rates_on) { is_before(day, result?.on) }
   claim if quote.guarantee_on(day) is some(held) {
     result?.on == some(held.expires_on)
   } else {
-    new_rates_on is not some(start) or result is some(next) and next.on <= start
-  }
-
-  claim if quote.guarantee_on(day) is none {
-    every change in changes_to_relevant(rates.questions, quote.answers, day) {
-      result is some(next) and next.on <= change.on
-    }
-  }
-
-  // Left alone, the quote has the same price on every day before that date.
-  claim if quote.guarantee_on(day) is none {
-    every later: Date {
-      if day <= later and is_before(later, result?.on) {
-        terms.has_same_price(rates, quote.answers, day, later)
-      }
-    }
-  }
-
-  // Once an answer is relevant, a change to its factor is never passed over, or left out of the
-  // reasons.
-  claim if quote.guarantee_on(day) is none {
-    every since: Date {
-      every at, question in rates.questions {
-        if day <= since and terms.applies(rates.questions, at, quote.answers, since) {
-          every later: Date {
-            if since <= later
-                and is_before(since, result?.on)
-                and terms.changes_factor(question, quote.answers, since, later) {
-              result is some(next)
-                and (next.on < later
-                  or next.on == later
-                    and any reason in next.reasons { terms.is_aging_of(reason, question) })
-            }
-          }
-        }
-      }
-    }
+    is_soon_enough(result?.on, rates.questions, quote.answers, new_rates_on, day)
+      and terms.keeps_price_until(result?.on, rates, quote.answers, day)
+      and terms.passes_over_no_factor(result, rates.questions, quote.answers, day)
   }
 
   // No other birthday or dropped event is given, unless the price does change on that date.
@@ -71,67 +37,87 @@ pub fn next_change(quote: Quote, rates: RateTable, new_rates_on: Date?, day: Dat
     return NextChange { on: held.expires_on, reasons: [Reason { cause: :guarantee_expires }] }
   }
 
-  var changes = changes_to_relevant(rates.questions, quote.answers, day)
+  found = try search(rates, quote.answers, new_rates_on, day)
+  NextChange { on: found.next.on, reasons: all_reasons(found, rates, quote.answers) }
+}
+
+// `next` has only the reasons of that date's changes. `turning` has those of its turns, if the
+// price moves then. Nothing that matters to the price happens between `quiet_from` and that date.
+data Found { next: NextChange, turning: List<Reason>, quiet_from: Date }
+
+// Goes from turn to turn, until it comes to a change or the price moves. A turn that leaves the
+// price alone is passed over, but may bring in answers whose changes then count.
+fn search(rates: RateTable, answers: Answers, new_rates_on: Date?, day: Date) -> Found? {
+  claim if is_before(day, new_rates_on) { is_before(day, result?.next.on) }
+  claim is_soon_enough(result?.next.on, rates.questions, answers, new_rates_on, day)
+  claim terms.keeps_price_until(result?.next.on, rates, answers, day)
+  claim terms.passes_over_no_factor(result?.next, rates.questions, answers, day)
+  claim if result is some(found) {
+    (found.turning.is_empty() or not terms.has_same_price(rates, answers, day, found.next.on))
+      and every reason in found.next.reasons {
+        is_warranted(reason, found.next.on, rates.questions, answers, day)
+      }
+  }
+
+  var changes = changes_to_relevant(rates.questions, answers, day)
   if new_rates_on is some(on) {
     changes.insert(0, Upcoming { on, reason: Reason { cause: :new_rates } })
   }
 
-  // The price is tried at each turn that comes before all of those. One that leaves it alone is
-  // passed over, but may bring in answers whose factors then count.
-  turns = rates.questions.map(question => turns_of(question, rates.questions, quote.answers, day))
+  all_turns = rates.questions.map(question => turns_of(question, rates.questions, answers, day))
   var from = day
-  while next_turn(turns, rates.questions, quote.answers, from) is some(turn)
-      and changes.all(change => turn.on < change.on) {
+  loop {
     invariant day <= from
     invariant every change in changes {
       (day < change.on or not is_before(day, new_rates_on))
-        and is_warranted(change.reason, change.on, rates.questions, quote.answers, day)
+        and is_warranted(change.reason, change.on, rates.questions, answers, day)
     }
 
     // So far the price hasn't changed, and no relevant answer's next factor has been missed.
-    invariant is_settled(changes, rates, quote.answers, day, from)
+    invariant is_settled(changes, rates, answers, day, from)
 
-    proof settles_until(changes, turns, rates, quote.answers, day, from, turn.on)
-    if pricing.rate(rates, quote.answers, turn.on) != pricing.rate(rates, quote.answers, day) {
-      // If no one thing decides the price, as when either of two would do, all of them are given.
-      reasons = deciding(turn, rates, quote.answers, from)
-      return if reasons.is_empty() { turn } else { NextChange { on: turn.on, reasons } }
+    turns = turns_after(all_turns, rates.questions, answers, from)
+    first = first_date(changes, turns)
+    proof settles_until(changes, all_turns, rates, answers, day, from, first)
+
+    on = try first
+    next = NextChange { on, reasons: reasons_on(changes, on) }
+    prove every change in changes {
+      on < change.on or on == change.on and next.reasons.has(change.reason)
     }
 
+    turning = reasons_on(turns, on)
+    if not turning.is_empty()
+        and pricing.rate(rates, answers, on) != pricing.rate(rates, answers, day) {
+      return Found { next, turning, quiet_from: from }
+    }
+
+    if not next.reasons.is_empty() { return Found { next, turning: [], quiet_from: from } }
+
     spec before = changes
-    changes.append(changes_to_relevant(rates.questions, quote.answers, turn.on, earlier: from))
-    proof settles_a_turn(before, changes, rates, quote.answers, day, from, turn.on)
-    from = turn.on
+    changes.append(changes_to_relevant(rates.questions, answers, on, earlier: from))
+    proof settles_a_turn(before, changes, rates, answers, day, from, on)
+    from = on
   }
-
-  proof settles_until(changes, turns, rates, quote.answers, day, from, earliest(changes)?.on)
-  var next = try earliest(changes)
-
-  // A turn that shares that date is given too, if it helps to change the price.
-  if next_turn(turns, rates.questions, quote.answers, from) is some(turn)
-      and turn.on == next.on
-      and pricing.rate(rates, quote.answers, turn.on) != pricing.rate(rates, quote.answers, day) {
-    next.add_reasons(deciding(turn, rates, quote.answers, from))
-  }
-
-  prove every change in changes {
-    next.on < change.on or next.on == change.on and next.reasons.has(change.reason)
-  }
-
-  next
 }
 
-fn NextChange.add_reasons(edit self, reasons: [Reason]) {
-  claim @on == old @on and every reason in old @reasons { @reasons.has(reason) }
+// The reasons of the date's changes, and then of each turn without which it would have another
+// price.
+fn all_reasons(found: Found, rates: RateTable, answers: Answers) -> List<Reason> {
+  claim every reason in found.next.reasons { result.has(reason) }
+  claim if found.turning.is_empty() { result == found.next.reasons }
 
-  for reason in reasons { _ = @reasons.push_unique(reason) }
-}
+  var reasons = copy found.next.reasons
+  if found.turning.is_empty() { return reasons }
+  rating = pricing.rate(rates, answers, found.next.on)
+  for reason in found.turning {
+    if rate_without(reason, rates, answers, found.quiet_from, found.next.on) != rating {
+      _ = reasons.push_unique(reason)
+    }
+  }
 
-// Those of a turn's reasons without which its date would have another price. Nothing that matters
-// to the price happens between `from` and that date.
-fn deciding(turn: NextChange, rates: RateTable, answers: Answers, from: Date) -> List<Reason> {
-  rating = pricing.rate(rates, answers, turn.on)
-  turn.reasons.filter(reason => rate_without(reason, rates, answers, from, turn.on) != rating)
+  // If no one thing decides the price, as when either of two would do, all of them are given.
+  if reasons.is_empty() { found.turning } else { reasons }
 }
 
 // The price on `day` if this one thing hadn't happened since `from`, and all the rest had.
@@ -153,23 +139,4 @@ fn rate_without(
   })
 
   pricing.rate_statuses(rates, statuses)
-}
-
-fn earliest(changes: [Upcoming]) -> NextChange? {
-  claim every change in changes {
-    result is some(next)
-      and (next.on < change.on or next.on == change.on and next.reasons.has(change.reason))
-  }
-
-  claim if result is some(next) {
-    (any change in changes { change.on == next.on }) and every reason in next.reasons {
-      any change in changes { change.on == next.on and change.reason == reason }
-    }
-  }
-
-  first = (try changes.min_by(change => change.on)).on
-  NextChange {
-    on: first,
-    reasons: changes.filter(change => change.on == first).map(change => change.reason),
-  }
 }

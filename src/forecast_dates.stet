@@ -172,16 +172,20 @@ fn follow_up_ranges(question: Question, questions: [Question]) -> List<Range> {
   })
 }
 
-// The first turn after `day` of the answers that are then relevant. `turns` has each question's.
-fn next_turn(
+// The turns after `day` of the answers that are then relevant. `turns` has each question's.
+fn turns_after(
   turns: [List<Upcoming>],
   questions: [Question],
   answers: Answers,
   day: Date,
-) -> NextChange? {
+) -> List<Upcoming> {
   require turns.size == questions.size
-  claim is_before(day, result?.on)
-  claim has_no_turn(turns, questions, answers, day, result?.on)
+  claim every turn in result { day < turn.on }
+  claim every at, own in turns {
+    if terms.applies(questions, at, answers, day) {
+      every turn in own { turn.on <= day or result.has(turn) }
+    }
+  }
 
   var upcoming = List<Upcoming>()
   for at, status in review.statuses(questions, answers, day) {
@@ -195,5 +199,24 @@ fn next_turn(
     if status is not :irrelevant { upcoming.append(turns[at].filter(turn => day < turn.on)) }
   }
 
-  earliest(upcoming)
+  upcoming
+}
+
+fn first_date(changes: [Upcoming], turns: [Upcoming]) -> Date? {
+  claim every change in changes { not is_before(change.on, result) }
+  claim every turn in turns { not is_before(turn.on, result) }
+  claim if result is some(on) {
+    (any change in changes { change.on == on }) or any turn in turns { turn.on == on }
+  }
+
+  (changes.map(change => change.on) + turns.map(turn => turn.on)).min()
+}
+
+fn reasons_on(upcoming: [Upcoming], on: Date) -> List<Reason> {
+  claim every item in upcoming { item.on != on or result.has(item.reason) }
+  claim every reason in result {
+    any item in upcoming { item.on == on and item.reason == reason }
+  }
+
+  upcoming.filter(item => item.on == on).map(item => item.reason)
 }

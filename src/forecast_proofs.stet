@@ -1,6 +1,21 @@
 // The terms and lemmas behind the claims in forecast.stet.
 part of forecast
 
+// Whether a date is no later than new rates, or than any change to an answer that's relevant on
+// `day`.
+spec fn is_soon_enough(
+  on: Date?,
+  questions: [Question],
+  answers: Answers,
+  new_rates_on: Date?,
+  day: Date,
+) -> Bool {
+  (new_rates_on is not some(start) or not is_before(start, on))
+    and every change in changes_to_relevant(questions, answers, day) {
+      not is_before(change.on, on)
+    }
+}
+
 // A birthday or a dropped event has to change the factor of an answer that has been relevant.
 spec fn is_warranted(
   reason: Reason,

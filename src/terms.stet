@@ -5,7 +5,8 @@
 import big
 import time { Date }
 import ./answer { Answer, Value }
-import ./forecast { Reason }
+import ./calendar { is_before }
+import ./forecast { NextChange, Reason }
 import ./policy { Policy }
 import ./quote { Guarantee, Quote }
 import ./rate_table { Band, Kind, Name, Premium, Question, RateTable, Test }
@@ -239,6 +240,39 @@ pub spec fn is_aging_of(reason: Reason, question: Question) -> Bool {
     } else {
       reason.cause is :anniversary
     }
+}
+
+// Whether, left alone, the answers have the same price on every day before `until`.
+pub spec fn keeps_price_until(until: Date?, rates: RateTable, answers: Answers, day: Date) -> Bool {
+  every later: Date {
+    if day <= later and is_before(later, until) { has_same_price(rates, answers, day, later) }
+  }
+}
+
+// Once an answer is relevant, a change to its factor is never passed over, or left out of the
+// reasons.
+pub spec fn passes_over_no_factor(
+  told: NextChange?,
+  questions: [Question],
+  answers: Answers,
+  day: Date,
+) -> Bool {
+  every since: Date {
+    every at, question in questions {
+      if day <= since and applies(questions, at, answers, since) {
+        every later: Date {
+          if since <= later
+              and is_before(since, told?.on)
+              and changes_factor(question, answers, since, later) {
+            told is some(next)
+              and (next.on < later
+                or next.on == later
+                  and any reason in next.reasons { is_aging_of(reason, question) })
+          }
+        }
+      }
+    }
+  }
 }
 
 // What's shown when no guarantee holds.

@@ -1,9 +1,11 @@
 // The stored data, and the rules that every change to it follows.
+part state_rules
+
 import time { Date }
 import server/private_rows { Private }
 import server/saved_state { Tx }
 import server/store
-import ./access
+import ./access { Viewer }
 import ./guarantee_rules { honors_guarantee, is_kept_or_fair }
 import ./policy { Policies }
 import ./policy_rules { is_fair_sale, is_kept_or_cancelled }
@@ -37,17 +39,19 @@ pub State is saved_state.Stored {
   keeps_members = true
 
   // This runs after every change, whichever route made it. If a rule is broken, nothing is saved.
-  // No route can break one that has a `proved require`.
+  // No route can break one that has a `proved require`, which has to be here and not in a helper.
+  // The numbers are those in NOTES.md.
   fn rules(before: State, after: State, edit tx: Tx) {
     // A new table won't compile until it's listed here.
     State { quotes, schedule: tables, policies } = after
-    today = time.date(tx.now)
+    (viewer, today) = (access.writer_for(tx), time.date(tx.now))
 
-    only_own = quotes.all_changes(before.quotes, ((owner, _), _, _) => owner == tx.user_id)
+    // Quotes: rule 7, and their limit.
+    only_own = changes_only_own_quotes(before, after, tx.user_id)
     kept_only_own = tx.keeps_rule("an applicant can change only their own quotes", only_own)
     proved require kept_only_own
 
-    true_owner = quotes.all_new_values(before.quotes, row => row.owner, id => id == tx.user_id)
+    true_owner = saves_quotes_as_own(before, after, tx.user_id)
     kept_true_owner = tx.keeps_rule("a quote belongs to the applicant who saved it", true_owner)
     proved require kept_true_owner
 
@@ -57,87 +61,52 @@ pub State is saved_state.Stored {
       message: "You have too many quotes. Delete one first.",
     )
 
-    viewer = access.writer_for(tx)
-    guarantees_stand = quotes.all_changes(before.quotes, (_, was, now) => {
-      quote = access.read_quote(viewer, now else return true) else return false
-      old_quote = access.read_quote(viewer, was else return true) else return false
-      honors_guarantee(old_quote, quote, tables, today)
-    })
-
+    // Guarantees: rules 1, 2 and 4.
+    guarantees_stand = honors_guarantees(before, after, viewer, today)
     kept_guarantees_stand = tx.keeps_rule(
       "a guarantee is neither altered nor extended while its facts stand",
       guarantees_stand,
     )
     proved require kept_guarantees_stand
 
-    offers_are_fair = quotes.all_changes(before.quotes, (_, was, now) => {
-      quote = access.read_quote(viewer, now else return true) else return false
-      old_quote = (if was is some(stored) { access.read_quote(viewer, stored) } else { none })
-        else Quote(today)
-      is_kept_or_fair(old_quote, quote, tables, today)
-    })
-
+    offers_are_fair = gives_fair_guarantees(before, after, viewer, today)
     kept_offers_are_fair = tx.keeps_rule(
       "a new guarantee is on today's terms, and none outlives its facts",
       offers_are_fair,
     )
     proved require kept_offers_are_fair
 
+    // Tables: rule 6.
     by_underwriter = tables.all_changes(before.schedule, (_, _, _) => tx.role >= underwriter_role)
     kept_by_underwriter = tx.keeps_rule("only underwriters set rates", by_underwriter)
     proved require kept_by_underwriter
 
-    history_stands = tables.all_changes(before.schedule, (_, was, now) => match (was, now) {
-      (_, none) => false
-      (none, some(added)) => today <= added.rates.effective_from
-      (some(old_row), some(row)) => row.rates == old_row.rates
-        and (row.is_withdrawn == old_row.is_withdrawn or today < row.rates.effective_from)
-    })
-
+    history_stands = keeps_past_rates(before.schedule, tables, today)
     kept_history_stands = tx.keeps_rule("rates aren't rewritten or backdated", history_stands)
     proved require kept_history_stands
 
-    none_brought_back = tables.all_old_rows(before.schedule, row => {
-      not schedule.brings_back(before.schedule, tables, row.rates.effective_from)
-    })
-
+    none_brought_back = brings_none_back(before.schedule, tables)
     kept_none_brought_back =
       tx.keeps_rule("a withdrawal never brings back a table that was replaced", none_brought_back)
     proved require kept_none_brought_back
 
-    by_buyer = policies.all_old_rows(before.policies, row => row.owner == tx.user_id)
-      and policies.all_new_values(before.policies, row => row.owner, id => id == tx.user_id)
+    // Sales: rules 9 and 10.
+    by_buyer = changes_only_own_policies(before, after, tx.user_id)
     kept_by_buyer = tx.keeps_rule("only its buyer makes or changes a policy", by_buyer)
     proved require kept_by_buyer
 
-    // The unique index refuses a write that sells one quote twice over.
-    sales_are_fair = policies.all_changes(before.policies, (_, was, now) => {
-      if was is not none { return true }
-      policy = access.read_policy(viewer, now else return true) else return false
-      stored = quotes.get(viewer.key(policy.quote)) else return false
-      quote = access.read_quote(viewer, stored) else return false
-      is_fair_sale(policy, quote, tables, today)
-        and before.policies.count_by(it => it.uncancelled, viewer.key(policy.quote)) == 0
-    })
-
+    sales_are_fair = sells_fairly(before, after, viewer, today)
     kept_sales_are_fair =
       tx.keeps_rule("a policy is sold for an unsold quote, on today's terms", sales_are_fair)
     proved require kept_sales_are_fair
 
-    policies_stand = policies.all_changes(before.policies, (_, was, now) => {
-      old_policy = access.read_policy(viewer, was else return true) else return false
-      policy = access.read_policy(viewer, now else return false) else return false
-      is_kept_or_cancelled(old_policy, policy, today)
-    })
-
+    // What was bought: rule 10, and the limit on policies.
+    policies_stand = keeps_policies(before, after, viewer, today)
     kept_policies_stand =
       tx.keeps_rule("a policy never changes, except to be cancelled in time", policies_stand)
     proved require kept_policies_stand
 
-    sold_quotes_stand = quotes.all_changes(before.quotes, (key, was, now) => {
-      was is none or now is none or policies.count_by(it => it.uncancelled, key) == 0
-    })
-
+    sold_quotes_stand = changes_no_sold_quote(before, after)
     kept_sold_quotes_stand =
       tx.keeps_rule("a sold quote can be deleted, but not changed", sold_quotes_stand)
     proved require kept_sold_quotes_stand

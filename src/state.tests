@@ -40,28 +40,18 @@ test "an applicant can change only their own quotes" {
 }
 
 test "a quote belongs to the applicant who saved it" {
-  quote = Private("ann", blank_quote())
-  expect not may_edit(
-    with_a_quote(),
-    "bo",
-    any_day,
-    state => state.quotes.insert(("bo", "1"), quote),
-  )
+  (before, quote) = (with_a_quote(), Private("ann", blank_quote()))
+  expect not may_edit(before, "bo", any_day, state => state.quotes.insert(("bo", "1"), quote))
+}
+
+fn may_have_quotes(count: Int) -> Bool {
+  may_edit(with_a_quote(), "ann", any_day, state => {
+    for number in 1..count { add_quote(edit state, "ann", number) }
+  })
 }
 
 test "an applicant has at most 100 quotes" {
-  expect may_edit(
-    with_a_quote(),
-    "ann",
-    any_day,
-    state => for i in 1..100 { add_quote(edit state, "ann", i) },
-  )
-  expect not may_edit(
-    with_a_quote(),
-    "ann",
-    any_day,
-    state => for i in 1..101 { add_quote(edit state, "ann", i) },
-  )
+  expect may_have_quotes(100) and not may_have_quotes(101)
 }
 
 test "a removed member's quotes are deleted, and nobody else's are" {
@@ -94,9 +84,8 @@ test "rates aren't rewritten or backdated" {
   expect may_change_table("una", "2027-02-28", row, withdrawn)
   expect not may_change_table("una", "2027-03-01", row, withdrawn)
   expect not may_change_table("una", "2027-02-28", row, none)
-  expect not may_change_table("una", "2027-02-28", row, Published {
-    rates: sample([("800", "900")]),
-  })
+  rewritten = Published { rates: sample([("800", "900")]) }
+  expect not may_change_table("una", "2027-02-28", row, rewritten)
 }
 
 // Returns whether one write may withdraw these of three tables for one date, "a", "b" and "c".
@@ -308,12 +297,8 @@ test "only its buyer makes or changes a policy" {
   (unsold, sold) = (with_policies([]), with_policies([bought()]))
   row = Private(each("ann", other), cancelled(day))
   expect not may_edit(sold, other, day, state => state.policies.put("0", row))
-  expect not may_edit(
-    unsold,
-    other,
-    day,
-    state => state.policies.put("0", Private("ann", bought())),
-  )
+  for_ann = Private("ann", bought())
+  expect not may_edit(unsold, other, day, state => state.policies.put("0", for_ann))
   expect not may_edit(sold, "ann", day, state => state.policies.put("0", Private(other, bought())))
 }
 

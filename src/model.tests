@@ -1,5 +1,5 @@
 // A plain model of the rules in NOTES.md and README.md, which calls none of the server's code.
-import json
+// model_steps.tests compares the two. A refusal is written as `scenes.refusal` writes the server's.
 import time { Date }
 import ./helpers { later, months_on }
 import ./model_rates { Item, Rates, Topic, dollars }
@@ -20,13 +20,12 @@ pub data Promised {
   said: Map<Topic, Said>,
 }
 
-// `answers` has a line for each, as `Model.line` writes it.
 pub data Bought {
   id: Text,
   cents: Int,
   table_at: Int,
   on: Date,
-  answers: List<Text>,
+  answers: List<(Item, Said)>,
   cancelled_on: Date? = none,
 }
 
@@ -38,9 +37,9 @@ pub data Model {
   promised: Promised? = none,
   policies: List<Bought> = [],
   delayed: Text? = none,  // A reason that's supposed to come a day late, to see if it matters.
-  met: Set<Text> = Set(),  // The cases that this history has reached.
-  shared_dates: Set<Text> = Set(),  // The same for next changes on which several things fall.
 }
+
+// Which questions are asked (rule 3).
 
 // Returns the saved answer, if it answers the question as it's now put.
 pub fn Model.answer(self, item: Item) -> Said? {
@@ -109,6 +108,13 @@ pub fn Model.to_ask(self, on: Date) -> List<Item> {
   @relevant(on).filter(item => not @is_fresh(item, on))
 }
 
+pub fn Model.reason_to_ask(self, item: Item) -> Text {
+  if not @said.has(item.topic) { return "unanswered" }
+  if @answer(item) is none { "question_changed" } else { "stale" }
+}
+
+// The price (rules 1 and 4).
+
 // In ten-thousandths, or 0 for a risk that's declined.
 fn Model.factor(self, item: Item, on: Date) -> Int {
   match item.sort {
@@ -148,6 +154,8 @@ pub fn Model.price(self, on: Date) -> Text {
   if @cents(on) is some(cents) { return "current {dollars(cents)}" }
   if @to_ask(on).is_empty() { "declined null" } else { "needs_answers null" }
 }
+
+// The next change (rule 5).
 
 // Each day after `on` on which anything at all happens, in order. No drawn band or follow-up tells
 // ages over 100 apart.
@@ -191,6 +199,16 @@ fn Model.moves_follow_up(self, item: Item, eve: Date, next: Date) -> Bool {
   })
 }
 
+fn Model.turns(self, eve: Date, next: Date) -> List<Text> {
+  var turns = List<Text>()
+  for item in @relevant(eve) {
+    if @goes_stale(item, eve, next) { turns.push(item.staling()) }
+    if @moves_follow_up(item, eve, next) { turns.push(item.aging()) }
+  }
+
+  turns
+}
+
 // Each thing without which `next` would have another price, if that isn't the price of the day
 // before. All are judged by the table of the report's day, `on`.
 fn Model.deciding(self, on: Date, next: Date) -> List<Text> {
@@ -202,46 +220,42 @@ fn Model.deciding(self, on: Date, next: Date) -> List<Text> {
     .filter(reason => Model { ..alone, delayed: reason }.price(next) != alone.price(next))
 }
 
-// The date that a report gives, and its reasons.
-pub fn Model.next_change(edit self, on: Date) -> (Date, List<Text>)? {
-  if @holding(on) is some(it) { return (it.until, ["guarantee_expires"]) }
+// `usual` has the reasons that are given whatever the price does, and `deciding` any others that
+// decide it. `turns` has every going stale and every move of a follow-up on that date.
+pub data Next { on: Date, usual: List<Text>, deciding: List<Text>, turns: List<Text> }
+
+pub fn Next.reasons(self) -> List<Text> {
+  if @usual.is_empty() and @deciding.is_empty() { @turns } else { @usual + @deciding }
+}
+
+pub fn Model.next_change(self, on: Date) -> Next? {
+  if @holding(on) is some(it) {
+    return Next { on: it.until, usual: ["guarantee_expires"], deciding: [], turns: [] }
+  }
+
   at_first = @relevant(on)
   var counted = copy at_first
   for next in @eventful_days(on) {
     eve = later(next, -1)
     for item in @relevant(eve) { _ = counted.push_unique(item) }
 
-    var reasons = List<Text>()
-    if @table_at(eve) != @table_at(next) { reasons.push("new_rates") }
+    var usual = List<Text>()
+    if @table_at(eve) != @table_at(next) { usual.push("new_rates") }
     for item in counted {
-      if at_first.has(item) and @goes_stale(item, eve, next) { reasons.push(item.staling()) }
-      if @changes_factor(item, eve, next) { reasons.push(item.aging()) }
+      if at_first.has(item) and @goes_stale(item, eve, next) { usual.push(item.staling()) }
+      if @changes_factor(item, eve, next) { usual.push(item.aging()) }
     }
 
-    if reasons.is_empty() and @price(next) == @price(on) { continue }
-
-    var turns = List<Text>()
-    for item in @relevant(eve) {
-      if @goes_stale(item, eve, next) { turns.push(item.staling()) }
-      if @moves_follow_up(item, eve, next) { turns.push(item.aging()) }
-    }
-
-    deciding = @deciding(on, next).filter(reason => not reasons.has(reason))
-    if reasons.is_empty() and deciding.is_empty() {
-      @shared_dates.add("either would do")
-      return (next, turns)
-    }
-
-    if reasons.is_empty() and deciding != turns { @shared_dates.add("one plays no part") }
-    if not reasons.is_empty() and not deciding.is_empty() {
-      @shared_dates.add("beside {reasons[0].cut(' ').0}")
-    }
-
-    return (next, reasons + deciding)
+    if usual.is_empty() and @price(next) == @price(on) { continue }
+    deciding = @deciding(on, next).filter(reason => not usual.has(reason))
+    return Next { on: next, usual, deciding, turns: @turns(eve, next) }
   }
 
   none
 }
+
+// Saving, reconfirming and renewing (rules 1, 2 and 8). `shown` is the position of the table that a
+// request says was shown.
 
 // What's left of `dates` once one has been crossed off for each of `others`.
 pub fn beyond(dates: [Date], others: [Date]) -> List<Date> {
@@ -253,25 +267,16 @@ pub fn beyond(dates: [Date], others: [Date]) -> List<Date> {
   left
 }
 
-// What this answer does to a guarantee that relied on the question, and whether that ends it.
-fn Model.verdict(self, it: Promised, item: Item, sent: Sent) -> (Text, Bool) {
-  (first, last) = (it.said[item.topic].sent, @said[item.topic].sent)
-  if sent == last { return ("repeated", false) }
-  if it.until <= @today { return ("changed once expired", false) }
-  (:dates(original), :dates(saved), :dates(dates)) = (first, last, sent) else return ("ended", true)
-
-  (added, left_out) = (beyond(dates, original), beyond(original, dates))
-  if not item.sort.recent(added + left_out, @today).is_empty() { return ("ended", true) }
-  if not item.sort.recent(added, it.from).is_empty() { return ("owned up late", true) }
-  (if left_out.size < beyond(original, saved).size { "put back" } else { "same claims" }, false)
+pub fn Model.ends_guarantee(self, item: Item, sent: Sent) -> Bool {
+  it = @holding(@today) else return false
+  if not it.relied_on.has(item.topic) or sent == @said[item.topic].sent { return false }
+  (:dates(original), :dates(dates)) = (it.said[item.topic].sent, sent) else return true
+  not item.sort.recent(beyond(dates, original), it.from).is_empty()
+    or not item.sort.recent(beyond(original, dates), @today).is_empty()
 }
 
-pub fn Model.say(edit self, item: Item, sent: Sent) {
-  if @promised is some(it) and it.relied_on.has(item.topic) {
-    (case, is_ended) = @verdict(it, item, sent)
-    @met.add(case)
-    if is_ended { @promised = none }
-  }
+fn Model.say(edit self, item: Item, sent: Sent) {
+  if @ends_guarantee(item, sent) { @promised = none }
 
   // The same list, with no day left out since it was given, goes back as far as it did.
   var months = item.sort.months()
@@ -287,7 +292,7 @@ pub fn Model.say(edit self, item: Item, sent: Sent) {
   @saved_on = @today
 }
 
-pub fn Model.promise_if_due(edit self) {
+fn Model.promise_if_due(edit self) {
   if @promised is none and @cents(@today) is some(cents) {
     @promised = Promised {
       cents,
@@ -300,6 +305,55 @@ pub fn Model.promise_if_due(edit self) {
   }
 }
 
+// The position of the first of these questions that was shown differently.
+pub fn Model.first_reworded(self, items: [Item], shown: Int?) -> Int? {
+  rates = @tables[try shown].rates
+  items.find_where(item => rates.item(item.topic)?.wording() != some(item.wording()))
+}
+
+pub fn Model.refusal_to_save(self, items: [Item], shown: Int?) -> Text? {
+  if @sold() is not none { return "409 already_sold" }
+  "409 question_changed answers.{items[try @first_reworded(items, shown)].topic.name}"
+}
+
+pub fn Model.save(edit self, answers: [(Item, Sent)], shown: Int?) {
+  for (item, sent) in answers { @say(item, sent) }
+
+  // If that ended a guarantee, today's table may put these questions differently.
+  for (item, _) in answers {
+    if shown is not none
+        and @rates(@today).item(item.topic) is some(now)
+        and now.wording() != item.wording() {
+      @said[item.topic].is_set_aside = true
+    }
+  }
+
+  @promise_if_due()
+}
+
+pub fn Model.refusal_to_reconfirm(self, items: [Item], shown: Int?) -> Text? {
+  if @sold() is not none { return "409 already_sold" }
+  if @first_reworded(items, shown) is some(at) { return "409 question_changed questions[{at}]" }
+  "409 nothing_to_reconfirm questions[{try items.find_where(item => @answer(item) is none)}]"
+}
+
+pub fn Model.reconfirm(edit self, items: [Item]) {
+  for item in items { @say(item, @said[item.topic].sent) }
+  @promise_if_due()
+}
+
+pub fn Model.refusal_to_renew(self) -> Text? {
+  if @sold() is not none { return "409 already_sold" }
+  if @cents_to_pay() is none { "409 no_price" } else { none }
+}
+
+pub fn Model.renew(edit self) {
+  if @holding(@today) is none { @promised = none }
+  @promise_if_due()
+}
+
+// Buying and cancelling (rules 9 and 10).
+
 pub fn Model.sold(self) -> Bought? { @policies.first_where(it => it.cancelled_on is none) }
 
 // The amount that today's report shows, unless it's sold.
@@ -307,41 +361,53 @@ pub fn Model.cents_to_pay(self) -> Int? {
   if @holding(@today) is some(it) { it.cents } else { @cents(@today) }
 }
 
-pub fn Model.refusal_to_sell(self, agreed: Int) -> Text? {
-  if @sold() is not none { return "already_sold" }
-  if not @to_ask(@today).is_empty() { return "needs_answers" }
-  cents = @cents_to_pay() else return "declined"
+pub fn Model.refusal_to_sell(self, agreed: Int, days_ahead: Int) -> Text? {
+  if not 0 <= days_ahead <= 30 { return "400 bad_request starts_on" }
+  if @sold() is not none { return "409 already_sold" }
+  if not @to_ask(@today).is_empty() { return "409 needs_answers" }
+  cents = @cents_to_pay() else return "409 declined"
   if @holding(@today) is some(it) {
     unrelied = @relevant(@today).filter(item => not it.relied_on.has(item.topic))
-    if unrelied.any(item => @factor(item, @today) == 0) { return "declined" }
+    if unrelied.any(item => @factor(item, @today) == 0) { return "409 declined" }
   }
 
-  if agreed != cents { return "price_changed" }
-  if @policies.size >= 100 { "too_many_policies" } else { none }
+  if agreed != cents { return "409 price_changed" }
+  if @policies.size >= 100 { "409 too_many_policies" } else { none }
 }
 
-pub const line_fields: [Str] = ["question", "answer", "confirmed_on", "stale_on"]
-
-// Those fields of a saved answer's entry.
-pub fn Model.line(self, item: Item) -> Text {
-  said = @said[item.topic]
-  shown = if said.sent is :dates(dates) { Sent.dates(dates.sorted()) } else { said.sent }
-  "{item.topic.name} {shown.json().replace("\"", "")} {said.on} {later(said.on, item.life)}"
+pub fn Model.price_was(self) -> Text {
+  if @holding(@today) is none { "current" } else { "guaranteed" }
 }
 
-pub fn Sent.json(self) -> Text {
-  match self {
-    :word(text) | :text(text) => json.quote(text)
-    :number(number) => "{number}"
-    :date(born) => json.encode(born)
-    :dates(dates) => json.encode(dates)
-  }
+pub fn Model.sell(edit self, id: Str, cents: Int) {
+  relevant = @relevant(@today)
+  items = @rates(@today).items.filter(item => {
+    relevant.has(item) or @holding(@today) is some(it) and it.relied_on.has(item.topic)
+  })
+
+  answers = items.map(item => (item, @said[item.topic]))
+  @policies.push(Bought { id, cents, table_at: @table_at(@today), on: @today, answers })
 }
+
+pub fn Model.refusal_to_cancel(self, at: Int) -> Text? {
+  policy = @policies[at]
+  if policy.cancelled_on is none and later(policy.on, 13) < @today { "409 too_late" } else { none }
+}
+
+pub fn Model.cancel(edit self, at: Int) {
+  if @policies[at].cancelled_on is none { @policies[at].cancelled_on = @today }
+}
+
+// Withdrawing a table (rule 6).
 
 pub fn Model.refusal_to_withdraw(self, at: Int) -> Text? {
   filed = @tables[at]
   if filed.is_withdrawn { return none }
-  if filed.rates.from <= @today { return "too_late" }
+  if filed.rates.from <= @today { return "409 too_late" }
   rivals = @tables.map(other => not other.is_withdrawn and other.rates.from == filed.rates.from)
-  if rivals[..at].has(true) and not rivals[at + 1..].has(true) { "replaces_another" } else { none }
+  if rivals[..at].has(true) and not rivals[at + 1..].has(true) {
+    "409 replaces_another"
+  } else {
+    none
+  }
 }

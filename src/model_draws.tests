@@ -182,3 +182,15 @@ pub fn draw_answer(edit rng: random.Rng, model: Model, item: Item) -> Sent {
     :text => :text(["A", "B", "C"][pick])
   }
 }
+
+// Half of the time, the position of a table to say was shown. That's often the right one.
+pub fn draw_shown(edit rng: random.Rng, model: Model) -> Int? {
+  if rng.below(2) == 0 { return none }
+  if rng.below(2) == 0 { model.table_at(model.today) } else { rng.below(model.tables.size) }
+}
+
+// An answer to a question of an age or of events, with at most that many of these dates.
+pub fn draw_past(edit rng: random.Rng, item: Item, most: Int, past: [Date]) -> Sent {
+  dates = List.filled_by(1 + rng.below(most), _ => past[rng.below(past.size)])
+  if item.sort is :events(_, _) { :dates(dates) } else { :date(dates[0]) }
+}

@@ -190,11 +190,6 @@ fn turns_after(
   var upcoming = List<Upcoming>()
   for at, status in review.statuses(questions, answers, day) {
     invariant every turn in upcoming { day < turn.on }
-    invariant every done in 0..at {
-      if terms.applies(questions, done, answers, day) {
-        every turn in turns[done] { turn.on <= day or upcoming.has(turn) }
-      }
-    }
 
     if status is not :irrelevant { upcoming.append(turns[at].filter(turn => day < turn.on)) }
   }

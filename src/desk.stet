@@ -243,9 +243,10 @@ pub fn assess(tables: Schedule, id: Str, quote: Quote, day: Date) -> Report {
   claim if succeeds and quote.guarantee_on(day) is none {
     tables.row(result.rate_table) is some(row)
       and terms.is_right_price(result.price, row.rates, quote.answers, day)
+      and terms.keeps_price_until(result.next_change?.on, row.rates, quote.answers, day)
       and every later: Date {
         if day <= later and is_before(later, result.next_change?.on) {
-          terms.has_same_price(row.rates, quote.answers, day, later) and every other: Text {
+          every other: Text {
             schedule.start_of(tables, other) is not some(start) or start <= day or later < start
           }
         }
